@@ -1,7 +1,7 @@
 // The fabric. Like a beetle's wing it has no dye, only fine ridges that split the light, so it has
 // no color until someone looks at it from somewhere.
 import ./color { Color }
-import ./space { Point, Spot, above, toward }
+import ./space { Point, toward }
 
 // These two set which hue an angle gives, and how fast the hue runs as the angle changes.
 const level_hue = 205.0
@@ -9,14 +9,6 @@ const hue_spread = 165.0
 
 // How a piece of fabric lies. `grain` runs up it toward the waist, and `face` points out of it.
 pub data Tilt { grain: Point, face: Point }
-
-// Fabric that faces `outward`, and has swung up from hanging straight by `lift` radians.
-pub fn Tilt.of(outward: Spot, lift: F64) -> Tilt {
-  Tilt {
-    grain: above(outward * -lift.sin(), lift.cos()),
-    face: above(outward * lift.cos(), lift.sin()),
-  }
-}
 
 // This is the only source of the dress's colors, for the critics and for the player alike. It's the
 // equation of a diffraction grating: the hue follows how far the light and the eye lie along the

@@ -1,10 +1,14 @@
-import ./space { point, spot }
+import ./space { point }
 
 const here = point(0.0, 0.0, 1.0)
 const overhead = point(0.0, 0.0, 4.0)
 const in_front = point(3.0, 0.0, 1.0)
 
-fn lifted(degrees: F64) -> Tilt { Tilt.of(spot(1.0, 0.0), degrees.to_radians()) }
+// Fabric that faces along the x axis, and has swung up this far from hanging straight.
+fn lifted(degrees: F64) -> Tilt {
+  (sin, cos) = (degrees.to_radians().sin(), degrees.to_radians().cos())
+  Tilt { grain: point(-sin, 0.0, cos), face: point(cos, 0.0, sin) }
+}
 
 // With the lamp overhead and the eye level, the hue is 205 - 165 * (cos lift - sin lift).
 test "lifting a panel takes it round the wheel" {
