@@ -1,0 +1,66 @@
+// What can be seen of the skirt from one place, and in what colors.
+import ./color { Color }
+import ./fabric { shimmer }
+import ./obstacle { Obstacle }
+import ./skirt { Panel }
+import ./space { Point }
+
+// Everything that decides how the dress looks at one instant.
+pub data Scene { panels: List<Panel>, obstacles: List<Obstacle>, lamp: Point }
+
+// How much of someone's view a thing fills, in millionths of a steradian.
+pub type Extent = Int where 0 <= it <= 1_000_000
+
+// One panel as someone sees it.
+pub data Patch { panel: Panel, color: Color, extent: Extent }
+
+// A patch for each panel that the eye can see, and for no other.
+pub fn Scene.seen_from(self, eye: Point) -> List<Patch> {
+  claim identical(result.map(patch => patch.panel), @panels.filter(it => @is_visible(it, eye)))
+  claim every patch in result { @is_visible(patch.panel, eye) }
+  claim every patch in result {
+    patch.color == shimmer(patch.panel.tilt, patch.panel.center, @lamp, eye)
+  }
+
+  var patches = List<Patch>()
+  for panel in @panels {
+    if @is_visible(panel, eye) { patches.push(@patch(panel, eye)) }
+  }
+
+  patches
+}
+
+pub fn Scene.patch(self, panel: Panel, eye: Point) -> Patch {
+  sightline = eye - panel.center
+  steradians = panel.area * panel.tilt.face.dot(sightline) / sightline.length().powi(3)
+  Patch {
+    panel,
+    color: shimmer(panel.tilt, panel.center, @lamp, eye),
+    extent: (steradians * 1e6).round().to_int_clamped(0, 1_000_000),
+  }
+}
+
+// A panel is seen whole or not at all, and its center decides which.
+pub fn Scene.is_visible(self, panel: Panel, eye: Point) -> Bool {
+  faces(panel, eye)
+    and not @obstacles.any(obstacle => obstacle.blocks(eye, panel.center))
+    and not @panels.any(other => screens(other, eye, panel.center))
+}
+
+pub fn faces(panel: Panel, eye: Point) -> Bool { panel.tilt.face.dot(eye - panel.center) > 0.0 }
+
+// Whether one panel of the skirt comes between the eye and a point on another.
+fn screens(panel: Panel, eye: Point, target: Point) -> Bool {
+  sightline = target - eye
+  distance = (panel.center - eye).dot(panel.tilt.face) / sightline.dot(panel.tilt.face)
+
+  // The line has to meet the panel's plane short of the target, so no panel hides itself.
+  if not (0.0 < distance < 0.999) { return false }
+  crossing = eye + sightline * distance
+  for index, corner in panel.corners {
+    edge = panel.corners[(index + 1) % 4] - corner
+    if edge.cross(crossing - corner).dot(panel.tilt.face) < 0.0 { return false }
+  }
+
+  true
+}

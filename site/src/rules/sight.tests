@@ -1,0 +1,81 @@
+import ./skirt { Pose }
+import ./space { above, compass, point, spot }
+
+const seated = point(3.0, 0.0, 1.2)
+
+// A square of fabric that's 20 cm wide, and hangs straight down facing along the x axis.
+pub fn swatch(x: F64, y: F64 = 0.0) -> Panel {
+  Panel.of([
+    point(x, y - 0.1, 1.3),
+    point(x, y - 0.1, 1.1),
+    point(x, y + 0.1, 1.1),
+    point(x, y + 0.1, 1.3),
+  ])
+}
+
+fn scene(panels: [Panel], obstacles: [Obstacle] = []) -> Scene {
+  Scene { panels, obstacles, lamp: point(0.0, 0.0, 4.0) }
+}
+
+fn skirt_at(spin: F64) -> List<Panel> {
+  Pose { at: spot(0.0, 0.0), heading: 0.0, spin, trail: spot(0.0, 0.0) }.panels()
+}
+
+test "a panel that's twice as far away fills a quarter as much of the view" {
+  expect scene([swatch(2.0)]).seen_from(seated).map(patch => patch.extent) == [40_000]
+  expect scene([swatch(1.0)]).seen_from(seated).map(patch => patch.extent) == [10_000]
+}
+
+test "a panel can't be seen from behind" {
+  expect scene([swatch(4.0)]).seen_from(seated).is_empty()
+}
+
+test "a panel hides the one behind it, but not one beside that" {
+  seen = scene([swatch(0.0), swatch(1.0), swatch(0.0, y: 0.5)]).seen_from(seated)
+  expect seen.map(patch => patch.panel.center.xy()) == [spot(1.0, 0.0), spot(0.0, 0.5)]
+}
+
+test "a seated critic sees the near side of the skirt, and a bird sees all of it" {
+  seen = scene(skirt_at(0.0)).seen_from(seated)
+  expect 34 <= seen.size <= 44 and seen.all(patch => patch.panel.center.x > -0.15)
+  expect scene(skirt_at(0.0)).seen_from(point(0.0, 0.0, 9.0)).size == 80
+}
+
+test "a column hides what's behind it, and a footstool doesn't" {
+  column = Obstacle { at: spot(1.5, 0.3), radius: 0.3, height: 3.0 }
+  open = scene(skirt_at(0.5)).seen_from(seated)
+  seen = scene(skirt_at(0.5), obstacles: [column]).seen_from(seated)
+  expect seen == open.filter(patch => patch.panel.center.y < 0.0)
+  expect scene(skirt_at(0.5), obstacles: [Obstacle { ..column, height: 0.4 }]).seen_from(seated)
+    == open
+}
+
+// A slower way to tell, which walks along the sightline in steps of a few millimeters.
+fn bumps_into(obstacle: Obstacle, from: Point, to: Point) -> Bool {
+  for step in 0..=1000 {
+    place = from.mix(to, F64(step) / 1000.0)
+    if (place.xy() - obstacle.at).length() < obstacle.radius and place.z < obstacle.height {
+      return true
+    }
+  }
+
+  false
+}
+
+test "obstacles block just the sightlines that bump into them" (
+  angle: u8,
+  x: i8,
+  y: i8,
+  height: u8,
+) {
+  eye = above(compass(F64(angle)) * 3.0, 1.2)
+  post = Obstacle { at: spot(F64(x), F64(y)) / 60.0, radius: 0.4, height: F64(height) / 100.0 }
+  larger = Obstacle { ..post, radius: 0.41, height: post.height + 0.01 }
+  for panel in skirt_at(0.5)[..8] {
+    if post.blocks(eye, panel.center) {
+      expect bumps_into(larger, eye, panel.center)
+    } else {
+      expect not bumps_into(post, eye, panel.center)
+    }
+  }
+}

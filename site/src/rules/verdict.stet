@@ -1,0 +1,50 @@
+// How a critic marks what they've seen.
+import ./color { Percent, Shade }
+import ./sight { Patch }
+
+// About what the whole skirt fills from three and a half meters away.
+pub const good_view = 34_000
+
+pub type Stars = Int where 0 <= it <= 5
+
+pub fn extent_of(patches: [Patch]) -> Int { patches.sum(patch => patch.extent) }
+
+pub fn extent_in(patches: [Patch], shade: Shade) -> Int {
+  patches.sum(patch => if patch.color.shade() == shade { patch.extent } else { 0 })
+}
+
+fn extent_next_to(patches: [Patch], shade: Shade) -> Int {
+  patches.sum(patch => if patch.color.shade().is_next_to(shade) { patch.extent } else { 0 })
+}
+
+// The share of the view that's in the favorite shade, where the shades next to it count for a
+// third. A dress that's far off or half hidden is measured against a good view, and so earns less.
+pub fn approval(patches: [Patch], favorite: Shade) -> Percent {
+  spec seen = extent_of(patches)
+  spec loved = extent_in(patches, favorite)
+
+  // Nobody approves of a dress that they couldn't see, or that was nowhere near their shade.
+  claim if patches.is_empty() { result == 0 }
+  claim if loved == 0 and extent_next_to(patches, favorite) == 0 { result == 0 }
+
+  // A good look at nothing but the favorite gets full marks.
+  claim if seen >= good_view and loved == seen { result == 100 }
+
+  // Nobody is pleased unless two fifths of what they saw was their shade.
+  claim if is_pleased(stars_for(result)) { loved * 5 >= seen * 2 and loved > 0 }
+
+  proof counted_once(patches, favorite)
+  thirds = 3 * extent_in(patches, favorite) + extent_next_to(patches, favorite)
+  100 * thirds / (3 * max(extent_of(patches), good_view))
+}
+
+// No patch is both in a shade and next to it.
+proof fn counted_once(patches: [Patch], shade: Shade) {
+  claim extent_in(patches, shade) + extent_next_to(patches, shade) <= extent_of(patches)
+
+  if patches.size > 0 { counted_once(patches[..patches.size - 1], shade) }
+}
+
+pub fn stars_for(approval: Percent) -> Stars { min(approval / 15, 5) }
+
+pub fn is_pleased(stars: Stars) -> Bool { stars >= 4 }
