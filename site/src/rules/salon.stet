@@ -1,0 +1,63 @@
+// A room, and the critics who sit in it.
+import ./color { Shade }
+import ./model { ticks_per_second }
+import ./obstacle { Obstacle }
+import ./sight { Scene }
+import ./skirt { Pose, waist_radius }
+import ./space { Point, Spot, above }
+
+// The band plays a waltz, and critics look up on the first beat of a bar.
+pub const ticks_per_beat = ticks_per_second / 2
+pub const ticks_per_bar = 3 * ticks_per_beat
+
+pub type Bar = Int where 1 <= it <= 1000
+
+const seated_eye_height = 1.2
+const model_height = 1.75
+
+// `dais` is the height of the platform under their chair, if there is one.
+pub data Critic { name: Text, favorite: Shade, seat: Spot, bar: Bar, dais: F64 = 0.0 }
+
+// The tick at which they look up.
+pub fn Critic.moment(self) -> Int { @bar * ticks_per_bar }
+
+pub fn Critic.eye(self) -> Point { above(@seat, @dais + seated_eye_height) }
+
+fn Critic.obstacle(self) -> Obstacle {
+  Obstacle { at: @seat, radius: if @dais > 0.0 { 0.42 } else { 0.3 }, height: @eye().z + 0.12 }
+}
+
+pub table Furnishing | radius: F64 | height: F64 {
+  column             | 0.3         | 2.3
+  topiary            | 0.42        | 1.5
+}
+
+pub data Prop { kind: Furnishing, at: Spot }
+
+fn Prop.obstacle(self) -> Obstacle {
+  Obstacle { at: @at, radius: @kind.radius, height: @kind.height }
+}
+
+pub data Salon { lamp: Point, entrance: Spot, critics: List<Critic>, props: List<Prop> = [] }
+
+// All that the model has to walk round.
+pub fn Salon.obstacles(self) -> List<Obstacle> {
+  @props.map(prop => prop.obstacle()) + @critics.map(critic => critic.obstacle())
+}
+
+// The furniture, the other critics and the model's own body can all get in a critic's way.
+pub fn Salon.scene_for(self, critic: Critic, pose: Pose) -> Scene {
+  var obstacles = @obstacles().filter(obstacle => obstacle.at != critic.seat)
+  obstacles.push(Obstacle { at: pose.at, radius: waist_radius * 0.9, height: model_height })
+  Scene { panels: pose.panels(), obstacles, lamp: @lamp }
+}
+
+// The bars on which anyone looks up, in order.
+pub fn Salon.cues(self) -> List<Bar> {
+  var bars = List<Bar>()
+  for critic in @critics {
+    if not bars.has(critic.bar) { bars.push(critic.bar) }
+  }
+
+  bars.sorted()
+}

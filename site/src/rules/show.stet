@@ -1,0 +1,87 @@
+// One show, from the model's entrance until the last critic has looked up.
+import ./model { Model, Steering }
+import ./salon { Bar, Critic, Salon, ticks_per_bar }
+import ./sketch { Sketch }
+
+// The show runs on after the last look, so that the model can finish her turn.
+const closing_ticks = 2 * ticks_per_bar
+
+// Each critic has one page, in the same order, which is blank until their moment.
+pub type Show {
+  pub readonly salon: Salon,
+  pub readonly tick: Int,
+  pub readonly model: Model,
+  pub readonly pages: List<Sketch?>,
+}
+  claim @pages.size == @salon.critics.size
+  claim every seat, page in @pages {
+    (page is not none) == (@salon.critics[seat].moment() <= @tick)
+  }
+  claim every seat, page in @pages {
+    if page is some(sketch) { identical(sketch.critic, @salon.critics[seat]) }
+  }
+
+pub fn Show.new(salon: Salon) -> Show {
+  pages = List<Sketch?>.filled(salon.critics.size, none)
+  Show { salon, tick: 0, model: Model.standing(salon.entrance), pages }
+}
+
+pub fn Show.step(edit self, steering: Steering) {
+  claim @tick == old @tick + 1 and identical(@salon, old @salon)
+
+  // A sketch is never redrawn, and it shows the dress as it was at that critic's moment.
+  claim every seat, page in old @pages {
+    if page is not none { identical(@pages[seat], page) }
+  }
+
+  claim every seat, critic in @salon.critics {
+    if critic.moment() == @tick {
+      identical(@pages[seat], some(Sketch.of(@salon, critic, @model)))
+    }
+  }
+
+  @model.step(steering, @salon.obstacles())
+  @tick += 1
+  for seat, critic in @salon.critics {
+    if critic.moment() == @tick { @pages[seat] = Sketch.of(@salon, critic, @model) }
+  }
+}
+
+pub fn Show.is_over(self) -> Bool {
+  // When it's over, nobody is left without a sketch.
+  claim if result {
+    every page in @pages { page is not none }
+  }
+
+  @salon.critics.all(critic => critic.moment() + closing_ticks <= @tick)
+}
+
+// The sketches that have been made so far.
+pub fn Show.sketches(self) -> List<Sketch> { @pages.filter_map(page => page) }
+
+pub fn Show.sketches_at(self, bar: Bar) -> List<Sketch> {
+  @sketches().filter(sketch => sketch.critic.bar == bar)
+}
+
+pub fn Show.stars(self) -> Int {
+  claim result == @pages.sum(page => page.map(sketch => Int(sketch.stars())) else 0)
+
+  @sketches().sum(sketch => Int(sketch.stars()))
+}
+
+// The bar on which someone next looks up.
+pub fn Show.next_cue(self) -> Bar? {
+  @salon.cues().first_where(bar => bar * ticks_per_bar > @tick)
+}
+
+// The critics who'll look up next.
+pub fn Show.next_critics(self) -> List<Critic> {
+  cue = @next_cue()
+  @salon.critics.filter(critic => cue == critic.bar)
+}
+
+// Whether one turn pleased everyone who looked up on this bar, and there were several of them.
+pub fn Show.has_ovation(self, bar: Bar) -> Bool {
+  sketches = @sketches_at(bar)
+  sketches.size > 1 and sketches.all(sketch => sketch.is_pleased())
+}

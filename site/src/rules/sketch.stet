@@ -1,0 +1,43 @@
+// What a critic takes away from their one look.
+import ./color { Percent, Shade }
+import ./fabric { shimmer }
+import ./model { Model }
+import ./salon { Critic, Salon }
+import ./sight { Patch }
+import ./verdict { Stars }
+
+// No other file can make or change one, so what's drawn and what's scored can't come apart.
+pub type Sketch {
+  pub readonly critic: Critic,
+  pub readonly model: Model,
+  pub readonly patches: List<Patch>,
+  pub readonly approval: Percent,
+}
+  claim @approval == verdict.approval(@patches, @critic.favorite)
+
+pub fn Sketch.of(salon: Salon, critic: Critic, model: Model) -> Sketch {
+  spec scene = salon.scene_for(critic, model.pose)
+  claim identical(result.critic, critic) and identical(result.model, model)
+  claim identical(result.patches, scene.seen_from(critic.eye()))
+  claim every patch in result.patches {
+    patch.color == shimmer(patch.panel.tilt, patch.panel.center, salon.lamp, critic.eye())
+  }
+
+  patches = salon.scene_for(critic, model.pose).seen_from(critic.eye())
+  Sketch { critic, model, approval: verdict.approval(patches, critic.favorite), patches }
+}
+
+pub fn Sketch.stars(self) -> Stars { verdict.stars_for(@approval) }
+pub fn Sketch.is_pleased(self) -> Bool { verdict.is_pleased(@stars()) }
+pub fn Sketch.has_good_view(self) -> Bool { verdict.extent_of(@patches) >= verdict.good_view }
+
+// The shade that there's most of, or none if the critic saw nothing.
+pub fn Sketch.main_shade(self) -> Shade? {
+  if verdict.extent_of(@patches) == 0 { return none }
+  Shade.all.max_by(shade => verdict.extent_in(@patches, shade))
+}
+
+// How much of what the critic saw was in this shade.
+pub fn Sketch.percent_in(self, shade: Shade) -> Int {
+  100 * verdict.extent_in(@patches, shade) / max(verdict.extent_of(@patches), 1)
+}
