@@ -77,3 +77,6 @@ fn Model.twirl(edit self, is_twirling: Bool) {
     @pose.heading += off_course * 9.0 * tick
   }
 }
+
+// The walk that brings her to a stop at this place.
+pub fn Model.walk_to(self, goal: Spot) -> Spot { (goal - @pose.at) * 2.5 - @velocity * 0.2 }

@@ -39,7 +39,7 @@ fn Pose.seam(self, number: Int) -> List<Point> {
   angle = tau * F64(number) / F64(gore_count)
   outward = compass(@heading + angle)
   flare = (@spin + @trail.dot(outward)).clamp(-0.15, 1.1)
-  flute = (angle * flute_count).cos() * (1.5 + 2.5 * @spin)
+  flute = (angle * flute_count).cos() * (1.5 + 1.5 * @spin)
 
   var joints: List<Point> = [above(@at + outward * waist_radius, waist_height)]
   for tier, low in hanging {

@@ -30,8 +30,8 @@ pub fn approval(patches: [Patch], favorite: Shade) -> Percent {
   // A good look at nothing but the favorite gets full marks.
   claim if seen >= good_view and loved == seen { result == 100 }
 
-  // Nobody is pleased unless two fifths of what they saw was their shade.
-  claim if is_pleased(stars_for(result)) { loved * 5 >= seen * 2 and loved > 0 }
+  // Nobody is pleased unless over a quarter of what they saw was their shade.
+  claim if is_pleased(stars_for(result)) { loved * 4 > seen }
 
   proof counted_once(patches, favorite)
   thirds = 3 * extent_in(patches, favorite) + extent_next_to(patches, favorite)
@@ -45,6 +45,6 @@ proof fn counted_once(patches: [Patch], shade: Shade) {
   if patches.size > 0 { counted_once(patches[..patches.size - 1], shade) }
 }
 
-pub fn stars_for(approval: Percent) -> Stars { min(approval / 15, 5) }
+pub fn stars_for(approval: Percent) -> Stars { min(approval / 13, 5) }
 
 pub fn is_pleased(stars: Stars) -> Bool { stars >= 4 }

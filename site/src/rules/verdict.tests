@@ -16,7 +16,7 @@ test "half of a good view earns half the marks" {
 
 expect approval([], :ruby) == 0
 
-expect [0, 14, 15, 44, 45, 59, 60, 74, 75, 100].map(n => stars_for(n))
+expect [0, 12, 13, 38, 39, 51, 52, 64, 65, 100].map(n => stars_for(n))
   == [0, 0, 1, 2, 3, 3, 4, 4, 5, 5]
 
 expect is_pleased(4) and not is_pleased(3)
