@@ -1,0 +1,15 @@
+.theater {
+  position: relative;
+  aspect-ratio: 1000 / 660;
+  overflow: hidden;
+  border-radius: 10px;
+  background: #1b1420;
+  box-shadow: 0 0 0 1px var(--gilt-faint), 0 18px 60px #000a;
+}
+
+canvas {
+  position: absolute;
+  inset: 0;
+  width: 100%;
+  height: 100%;
+}
