@@ -21,7 +21,7 @@ fn paint_room(canvas: HTMLCanvasElement) {
 fn paint_stage(canvas: HTMLCanvasElement) {
   loop {
     pen = fresh_pen(canvas, stage.size, density()) else return
-    stage.draw_stage(pen, game.salon, game.rehearsal)
+    stage.draw_stage(pen, game.salon, game.rehearsal, 0)
     _ = await Window.next_frame()
   }
 }

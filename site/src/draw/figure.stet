@@ -76,10 +76,14 @@ pub fn draw_upper_body(brush: Brush, pose: Pose, inks: Inks) {
   near_side = if compass(pose.heading).perpendicular().dot(to_eye) > 0.0 { 1.0 } else { -1.0 }
   limb(brush, arm(pose, -near_side), 0.045, inks)
   limb(brush, [above(pose.at, 1.4), above(pose.at, 1.6)], 0.055, inks)
-  limb(brush, [arm(pose, 1.0)[0], above(pose.at, 1.44), arm(pose, -1.0)[0]], 0.065, inks)
+  shoulders = [arm(pose, 1.0)[0], above(pose.at, 1.44), arm(pose, -1.0)[0]]
+  limb(brush, shoulders, 0.06, inks)
   draw_bodice(brush, pose, inks)
   draw_head(brush, pose, inks)
   limb(brush, arm(pose, near_side), 0.045, inks)
+
+  // This covers the outlines where her neck and arms join on.
+  brush.rod(shoulders, 0.06, inks.skin)
 }
 
 fn draw_bodice(brush: Brush, pose: Pose, inks: Inks) {
