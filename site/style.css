@@ -21,7 +21,92 @@ h1, h2, h3 {
 }
 
 .house {
+  --panel-width: 330px;
+  --gap: 16px;
+
+  /* The stage is as wide as it can be while its whole height stays in the window. */
+  --stage-width: min(100vw - var(--panel-width) - 3 * var(--gap), (100dvh - 140px) * 1000 / 660);
+
+  display: grid;
+  grid-template-columns: minmax(0, calc(var(--stage-width) + var(--gap) + var(--panel-width)));
+  place-content: safe center;
+  gap: 12px;
   min-height: 100dvh;
+  padding: 12px var(--gap);
   background: radial-gradient(ellipse at 40% 0, #2c1f33, #130e17 70%);
   color: var(--ivory);
+}
+
+.house > header {
+  display: flex;
+  align-items: center;
+  gap: 10px;
+  min-height: 44px;
+}
+
+h1 {
+  flex: 1;
+  margin: 0;
+  color: var(--gilt);
+  font-size: clamp(1.15rem, 3vw, 2.2rem);
+  font-style: italic;
+}
+
+.tally {
+  margin: 0;
+  color: var(--gilt);
+  font: 1.2rem var(--font-heading);
+  white-space: nowrap;
+}
+
+.floor {
+  display: grid;
+  grid-template-columns: minmax(0, 1fr) var(--panel-width);
+  gap: var(--gap);
+}
+
+.panel {
+  display: flex;
+  flex-direction: column;
+  gap: 12px;
+  padding: 16px;
+  border-radius: 10px;
+  background: var(--plum);
+  box-shadow: 0 0 0 1px var(--gilt-faint);
+}
+
+button.primary {
+  min-height: 46px;
+  background: var(--gilt);
+  color: var(--plum);
+  font-size: 1rem;
+}
+
+.interval[open] {
+  display: grid;
+  gap: 10px;
+  width: 20rem;
+  background: var(--plum);
+  color: var(--ivory);
+  text-align: center;
+}
+
+.interval > * { margin: 0; }
+.interval h2 { margin-bottom: 8px; font-size: 1.5rem; }
+
+@media (max-width: 900px) and (orientation: portrait) {
+  .house {
+    --gap: 8px;
+    grid-template-columns: minmax(0, 1fr);
+    grid-template-rows: auto 1fr;
+    gap: 4px;
+    padding-top: 4px;
+  }
+
+  .floor {
+    grid-template-columns: minmax(0, 1fr);
+    grid-template-rows: auto 1fr;
+  }
+
+  .panel { gap: 8px; padding: 12px; }
 }

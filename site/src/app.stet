@@ -1,8 +1,60 @@
+// The page's frame, and the keys that work anywhere in it.
+import icons { Icon }
+import widgets/dialog
+import ./controls
+import ./game
+import ./lobby { Lobby }
 import ./theater { Theater }
+import ./wings { Wings }
+
+fn key_down(event: KeyEvent) {
+  if event.ctrl or event.meta or event.alt { return }
+  if game.phase == :playing and event.key == "Escape" and not event.repeat {
+    event.prevent_default()
+    game.pause()
+  } else if game.phase == :playing and controls.is_control(event.code) {
+    event.prevent_default()
+    controls.press(event.code)
+  } else if game.phase == :gallery and event.repeat and event.code == "Space" {
+    // A twirl that's still held as the show ends mustn't scroll the sketches away.
+    event.prevent_default()
+  }
+}
+
+fn key_up(event: KeyEvent) {
+  // Some browsers press the focused button when Space comes up.
+  if game.phase == :playing and event.code == "Space" { event.prevent_default() }
+  controls.release(event.code)
+}
 
 view Page() {
-  <main class="house dark">
-    <header><h1>"A Dress for Every Seat"</h1></header>
-    <Theater/>
+  <main class="house dark" on.keydown={key_down(event)} on.keyup={key_up(event)}>
+    <header>
+      <h1>"A Dress for Every Seat"</h1>
+      if game.phase is :playing | :paused {
+        <p class="tally">"★ {game.current.stars()} of {game.current.most_stars()}"</p>
+        <button class="ghost icon" aria-label="Pause" on.click={game.pause()}>
+          <Icon name={icons.pause}/>
+        </button>
+      }
+    </header>
+    if game.phase == :gallery {
+      <button on.click={game.visit(game.venue)}>"All shows"</button>
+    } else {
+      <div class="floor">
+        <Theater/>
+        if game.phase == :lobby { <Lobby/> } else { <Wings/> }
+      </div>
+    }
+    if game.phase == :paused { <Interval/> }
   </main>
+}
+
+view Interval() {
+  <dialog.Dialog class="interval" aria-label="Paused" on.close={game.resume()}>
+    <h2>"The band is waiting"</h2>
+    <button class="primary" autofocus on.click={game.resume()}>"Carry on"</button>
+    <button on.click={game.begin()}>"Start over"</button>
+    <button class="ghost" on.click={game.visit(game.venue)}>"Leave the show"</button>
+  </dialog.Dialog>
 }

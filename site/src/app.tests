@@ -1,13 +1,97 @@
-import test_tabs { css, open_tab, role, wait }
+import test_tabs { BrowserTab, css, open_tab, role, wait }
 
 with test_tabs
 
+fn salon() -> Text { role(:img, "The salon") }
+
+// Opens the page and begins a show. The clock runs on ticks, so a low frame rate plays the same.
+pub fn begun(title: Str = "The Fitting Room") -> BrowserTab {
+  tab = open_tab("/")
+  tab.set_frame_rate(10)
+  tab.click(title)
+  tab.click("Begin the show")
+  tab
+}
+
+// Whether anything solid is drawn at this fraction of the way across and down the stage.
+fn is_occupied(tab: BrowserTab, across: F64, down: F64) -> Bool {
+  box = tab.bounding_box(salon())
+  tab.color_at(salon(), box.width * across, box.height * down).a == 255
+}
+
+fn countdown(tab: BrowserTab) -> Text { tab.texts(role(:timer)).join("") }
+
 test "the dress changes color as the model warms up" {
   tab = open_tab("/")
-  salon = role(:img, "The salon")
-  box = tab.bounding_box(salon)
+  box = tab.bounding_box(salon())
   (x, y) = (box.width * 0.44, box.height * 0.6)
-  hanging = tab.color_at(salon, x, y)
+  hanging = tab.color_at(salon(), x, y)
   wait(3s)
-  expect tab.color_at(salon, x, y) != hanging
+  expect tab.color_at(salon(), x, y) != hanging
+}
+
+test "she walks while a key is held, and stops when it's let go" {
+  name = each("right", "d")
+  tab = begun()
+  wait(200ms)
+  expect is_occupied(tab, 0.44, 0.6) and not is_occupied(tab, 0.61, 0.6)
+  tab.key_down(name)
+  wait(800ms)
+  tab.key_up(name)
+  wait(2s)
+  expect is_occupied(tab, 0.61, 0.6) and not is_occupied(tab, 0.44, 0.6)
+}
+
+test "she walks to where the floor was clicked, and ignores a pointer that only passes over" {
+  tab = begun()
+  box = tab.bounding_box(salon())
+  tab.point_at(salon(), box.width * 0.3, box.height * 0.85)
+  tab.pointer_down()
+  tab.pointer_up()
+  tab.point_at(salon(), box.width * 0.6, box.height * 0.5)
+  wait(3s)
+  expect is_occupied(tab, 0.3, 0.82) and not is_occupied(tab, 0.6, 0.47)
+}
+
+test "a pause stops the countdown, and lets go of a twirl" {
+  tab = begun()
+  tab.key_down("space")
+  wait(2s)
+  expect countdown(tab) == "Eyes up in 9"
+  expect tab.attribute("Hold to twirl", "aria-pressed") == "true"
+  tab.press("escape")
+  wait(5s)
+  tab.click("Carry on")
+  expect countdown(tab) == "Eyes up in 9"
+  expect tab.attribute("Hold to twirl", "aria-pressed") == "false"
+  wait(1s)
+  expect countdown(tab) == "Eyes up in 8"
+}
+
+test "leaving the tab pauses the show" {
+  tab = begun()
+  expect not tab.is_visible("The band is waiting")
+  tab.hide()
+  tab.show()
+  expect tab.is_visible("The band is waiting")
+}
+
+test "starting over forgets the stars so far" {
+  tab = begun()
+  wait(9s)
+  tab.key_down("space")
+  wait(2s)
+  expect tab.texts(css(".tally")) != ["★ 0 of 20"]
+  tab.click("Pause")
+  tab.click("Start over")
+  expect tab.texts(css(".tally")) == ["★ 0 of 20"] and countdown(tab) == "Eyes up in 11"
+}
+
+test "a finger that slides off the Twirl button, or is interrupted, still ends the twirl" {
+  tab = begun()
+  tab.finger_down("Hold to twirl", 10.0, 10.0)
+  expect tab.attribute("Hold to twirl", "aria-pressed") == "true"
+  tab.finger_move(salon(), 50.0, 50.0)
+  if each(true, false) { tab.cancel_touch() } else { tab.finger_up() }
+  expect tab.attribute("Hold to twirl", "aria-pressed") == "false"
 }

@@ -1,20 +1,60 @@
 // What's going on now, and the clock that moves it along.
+import ./controls
 import ./rules/model { Model, Steering, ticks_per_second }
 import ./rules/season { Venue }
+import ./rules/show { Show }
 
 const tick_ms = 1000.0 / F64(ticks_per_second)
 
 // A hidden or busy tab gets no frames, so a longer gap than this counts as this long.
 const longest_frame_ms = 250.0
 
-pub var venue = Venue.fitting
-pub live salon = @venue.salon()
+pub type Phase = lobby | playing | paused | gallery
 
-// Before a show, the model warms up by herself.
-pub var rehearsal = Model.standing(Venue.fitting.salon().entrance)
+pub var phase = Phase.lobby
+pub var venue = Venue.fitting
+pub var current = Show(Venue.fitting.salon())
+
+// In the lobby the show hasn't begun, and the model warms up by herself.
+var rehearsal = Model.standing(Venue.fitting.salon().entrance)
 var rehearsal_ticks = 0
 
+pub live on_stage = if @phase == :lobby { @rehearsal } else { @current.model }
+
+pub fn visit(chosen: Venue) {
+  @phase = :lobby
+  @venue = chosen
+  @current = Show(chosen.salon())
+  @rehearsal.pose.at = @current.salon.entrance
+  controls.let_go()
+}
+
+pub fn begin() {
+  visit(@venue)
+  @phase = :playing
+}
+
+// A key that's let go during a pause may never be reported, so this lets go of them all.
+pub fn pause() {
+  if @phase == :playing { @phase = :paused }
+  controls.let_go()
+}
+
+pub fn resume() {
+  if @phase == :paused { @phase = :playing }
+}
+
+task pause_when_away {
+  loop {
+    await Window.wait_for(["blur", "visibilitychange"])
+    pause()
+  }
+}
+
 task keep_time {
+  run while @phase is :lobby | :playing
+  restart on @phase
+
   var last_frame = await Window.next_frame()
   var owed_ms = 0.0
   loop {
@@ -23,7 +63,8 @@ task keep_time {
     last_frame = now
     while owed_ms >= tick_ms {
       owed_ms -= tick_ms
-      rehearse()
+      if @phase == :lobby { rehearse() }
+      if @phase == :playing { perform() }
     }
   }
 }
@@ -32,4 +73,9 @@ fn rehearse() {
   @rehearsal_ticks += 1
   is_twirling = @rehearsal_ticks % (8 * ticks_per_second) < 4 * ticks_per_second
   @rehearsal.step(Steering { is_twirling }, [])
+}
+
+fn perform() {
+  @current.step(controls.steering(@current.model))
+  if @current.is_over() { @phase = :gallery }
 }

@@ -13,3 +13,8 @@ canvas {
   width: 100%;
   height: 100%;
 }
+
+.playing canvas {
+  cursor: crosshair;
+  touch-action: none;
+}

@@ -1,9 +1,11 @@
 // The picture of the salon. The room has a canvas of its own, since it seldom needs repainting.
 import browser
+import ./controls
 import ./draw/brush { Brush, fresh_pen }
 import ./draw/room
 import ./draw/stage
 import ./game
+import ./rules/space { spot }
 
 // Enough pixels for a picture that's as wide as the window.
 fn density() -> F64 {
@@ -21,14 +23,34 @@ fn paint_room(canvas: HTMLCanvasElement) {
 fn paint_stage(canvas: HTMLCanvasElement) {
   loop {
     pen = fresh_pen(canvas, stage.size, density()) else return
-    stage.draw_stage(pen, game.salon, game.rehearsal, 0)
+    stage.draw_stage(pen, game.current.salon, game.on_stage, game.current.tick)
     _ = await Window.next_frame()
   }
 }
 
+fn lead_to(event: PointerEvent) {
+  pixel = spot(event.x, event.y) * (stage.size.x / event.width)
+  if game.phase == :playing { controls.point_at(stage.balcony.floor_at(pixel)) }
+}
+
 pub view Theater() {
-  <div class="theater">
+  // She follows one pointer for as long as it's down.
+  var leader: Int? = none
+
+  <div class="theater" class.playing={game.phase == :playing}>
     <canvas key={game.venue} aria-hidden="true" on.mount={await paint_room(element)}></canvas>
-    <canvas role="img" aria-label="The salon" on.mount={await paint_stage(element)}></canvas>
+    <canvas
+      role="img"
+      aria-label="The salon"
+      on.mount={await paint_stage(element)}
+      on.pointerdown={
+        if event.button != 0 { return }
+        @leader = event.id
+        lead_to(event)
+      }
+      on.pointermove={if @leader == event.id { lead_to(event) }}
+      on.pointerup={if @leader == event.id { @leader = none }}
+      on.pointercancel={if @leader == event.id { @leader = none }}
+    ></canvas>
   </div>
 }

@@ -1,0 +1,43 @@
+.lead {
+  margin: 0;
+  font: 1.1rem/1.4 var(--font-heading);
+}
+
+.venues {
+  display: grid;
+  flex: 1;
+  align-content: center;
+  gap: 4px;
+}
+
+.venues button {
+  display: flex;
+  align-items: baseline;
+  justify-content: space-between;
+  gap: 8px;
+  padding: 10px 12px;
+  border: 1px solid transparent;
+  border-radius: 8px;
+}
+
+.venues button:hover { background: #ffffff0c; }
+
+.venues button[aria-pressed="true"] {
+  border-color: var(--gilt);
+  background: #e3c27d14;
+}
+
+.title { font: 1.1rem var(--font-heading); }
+
+small, dd { color: var(--faded); }
+
+.keys {
+  display: grid;
+  grid-template-columns: auto 1fr;
+  gap: 4px 12px;
+  margin: 0;
+  font-size: 0.82rem;
+}
+
+dt { color: var(--gilt); }
+dd { margin: 0; }

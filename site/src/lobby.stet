@@ -1,0 +1,32 @@
+// The panel that explains the game, and offers the shows.
+import ./game
+import ./rules/season { Venue }
+
+pub view Lobby() {
+  <aside class="panel" aria-label="Shows">
+    <p class="lead">
+      "Like a beetle’s wing, this dress is a different color from every seat. "
+      "Show each critic the shade they wear, at the moment they look up."
+    </p>
+    <div class="venues">
+      for venue in Venue.all {
+        <button
+          class="plain"
+          aria-label={venue.title}
+          aria-pressed={venue == game.venue}
+          on.click={game.visit(venue)}
+        >
+          <span class="title">{venue.title}</span>
+          <small>"{venue.salon().critics.size} critics"</small>
+        </button>
+      }
+    </div>
+    <button class="primary" autofocus on.click={game.begin()}>"Begin the show"</button>
+    <dl class="keys">
+      <dt>"Walk"</dt>
+      <dd>"Point at the floor, or use the arrow keys"</dd>
+      <dt>"Twirl"</dt>
+      <dd>"Hold " <kbd>"Space"</kbd> " or the Twirl button"</dd>
+    </dl>
+  </aside>
+}

@@ -1,0 +1,18 @@
+h2 {
+  margin: 0;
+  font-size: 1.5rem;
+  text-align: center;
+  font-variant-numeric: lining-nums tabular-nums;
+}
+
+.twirl {
+  touch-action: none;
+  user-select: none;
+  -webkit-user-select: none;
+}
+
+.twirl[aria-pressed="true"] {
+  background: var(--ivory);
+  color: var(--plum);
+  box-shadow: 0 0 18px #e3c27d90;
+}

@@ -1,0 +1,34 @@
+// The panel beside a show that's under way.
+import ./controls
+import ./game
+import ./rules/model { ticks_per_second }
+
+fn countdown() -> Text {
+  [first, ..] = game.current.next_critics() else return "Take a bow"
+  seconds = (first.moment() - game.current.tick).ceil_div(ticks_per_second)
+  "Eyes up in {seconds}"
+}
+
+pub view Wings() {
+  <aside class="panel" aria-label="Next to look">
+    <h2 role="timer">{countdown()}</h2>
+    <TwirlButton/>
+  </aside>
+}
+
+// Listening for moves makes it follow a finger that slides off, so that it always hears the
+// release.
+view TwirlButton() {
+  <button
+    class="primary twirl"
+    autofocus
+    aria-pressed={controls.is_twirling}
+    on.pointerdown={controls.hold_button(event.button == 0)}
+    on.pointermove={}
+    on.pointerup={controls.hold_button(false)}
+    on.pointercancel={controls.hold_button(false)}
+    on.contextmenu={event.prevent_default()}
+  >
+    "Hold to twirl"
+  </button>
+}
