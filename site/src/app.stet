@@ -2,6 +2,7 @@
 import icons { Icon }
 import widgets/dialog
 import ./controls
+import ./gallery { Gallery }
 import ./game
 import ./lobby { Lobby }
 import ./theater { Theater }
@@ -39,7 +40,7 @@ view Page() {
       }
     </header>
     if game.phase == :gallery {
-      <button on.click={game.visit(game.venue)}>"All shows"</button>
+      <Gallery/>
     } else {
       <div class="floor">
         <Theater/>

@@ -13,11 +13,6 @@ const upholstery = "#2a1b2c"
 
 type Hat = brimmed | beret | tall | plumed
 
-// A number that's always the same for one critic, from which to choose their looks and habits.
-pub fn quirk(critic: Critic, choices: Int) -> Int {
-  critic.name.bytes.sum(letter => Int(letter)) % choices
-}
-
 // A critic, and the way that their chair faces.
 data Sitter { critic: Critic, front: Spot }
 
@@ -30,7 +25,7 @@ fn Sitter.cloth(self, shine: color.Percent) -> Text {
   Color { ..@critic.favorite.color(), shine }.css()
 }
 
-fn Sitter.skin(self) -> Str { skins[quirk(@critic, skins.size)] }
+fn Sitter.skin(self) -> Str { skins[@critic.quirk(skins.size)] }
 
 // `attention` goes from 0, with their head down over their pad, to 1, looking straight at `target`.
 pub fn draw_critic(brush: Brush, critic: Critic, attention: F64, target: Spot) {
@@ -118,7 +113,7 @@ fn draw_head(brush: Brush, sitter: Sitter, attention: F64, target: Spot) {
   turned = sitter.front.mix((target - sitter.critic.seat).normalize_or_zero(), attention)
   gaze = above(turned, attention - 1.0).normalize_or_zero()
 
-  brush.ball(head, 0.112, hairs[quirk(sitter.critic, 13) % hairs.size])
+  brush.ball(head, 0.112, hairs[sitter.critic.quirk(13) % hairs.size])
   if turned.y < 0.5 {
     brush.ball(head + gaze * 0.03 - point(0.0, 0.0, 0.015), 0.092, sitter.skin())
   }
@@ -134,7 +129,7 @@ fn draw_head(brush: Brush, sitter: Sitter, attention: F64, target: Spot) {
 
 // `up` is the direction from the head through the top of the hat.
 fn draw_hat(brush: Brush, sitter: Sitter, base: Point, up: Point) {
-  match Hat.all[quirk(sitter.critic, Hat.all.size)] {
+  match Hat.all[sitter.critic.quirk(Hat.all.size)] {
     :brimmed => {
       brush.disc(base, 0.19, sitter.cloth(50))
       brush.ball(base + up * 0.04, 0.085, sitter.cloth(25))

@@ -23,6 +23,9 @@ pub fn Critic.moment(self) -> Int { @bar * ticks_per_bar }
 
 pub fn Critic.eye(self) -> Point { above(@seat, @dais + seated_eye_height) }
 
+// A number below `choices` that's always the same for one critic, to pick their looks and habits.
+pub fn Critic.quirk(self, choices: Int) -> Int { @name.bytes.sum(letter => Int(letter)) % choices }
+
 fn Critic.obstacle(self) -> Obstacle {
   Obstacle { at: @seat, radius: if @dais > 0.0 { 0.42 } else { 0.3 }, height: @eye().z + 0.12 }
 }

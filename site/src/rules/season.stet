@@ -49,7 +49,7 @@ fn morning_salon() -> Salon {
       critic(7, "Idris", :sapphire, -0.9, -1.9),
       critic(14, "Yuki", :violet, 1.1, 2.3),
       critic(14, "Felix", :emerald, 4.2, -0.6),
-      critic(21, "Sabine", :ruby, -2.2, 2.3),
+      critic(21, "Sabine", :ruby, -1.7, 1.9),
       critic(21, "Tomas", :turquoise, 2.0, -1.9),
     ],
   }
@@ -64,7 +64,7 @@ fn winter_garden() -> Salon {
       critic(7, "Basil", :violet, 0.6, 2.4),
       critic(14, "Noor", :emerald, -4.3, 1.5),
       critic(14, "Linus", :gold, -3.6, -1.8),
-      critic(22, "Hazel", :ruby, -1.9, 2.4),
+      critic(22, "Hazel", :ruby, -1.6, 1.8),
       critic(22, "Emeka", :turquoise, 2.9, -1.9),
       critic(22, "Flora", :violet, -1.7, -2.2),
     ],

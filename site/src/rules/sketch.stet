@@ -3,7 +3,7 @@ import ./color { Percent, Shade }
 import ./fabric { shimmer }
 import ./model { Model }
 import ./salon { Critic, Salon }
-import ./sight { Patch }
+import ./sight { Patch, faces }
 import ./verdict { Stars }
 
 // No other file can make or change one, so what's drawn and what's scored can't come apart.
@@ -29,7 +29,17 @@ pub fn Sketch.of(salon: Salon, critic: Critic, model: Model) -> Sketch {
 
 pub fn Sketch.stars(self) -> Stars { verdict.stars_for(@approval) }
 pub fn Sketch.is_pleased(self) -> Bool { verdict.is_pleased(@stars()) }
-pub fn Sketch.has_good_view(self) -> Bool { verdict.extent_of(@patches) >= verdict.good_view }
+
+pub type Vantage = clear | blocked | distant
+
+// Why the critic saw too little, if they did. It explains their marks, and has no part in them.
+pub fn Sketch.vantage(self) -> Vantage {
+  extent = verdict.extent_of(@patches)
+  if extent >= verdict.good_view { return :clear }
+  turned_to_them = @model.pose.panels().count(panel => faces(panel, @critic.eye()))
+  if @patches.size * 4 < turned_to_them * 3 { return :blocked }
+  if extent * 4 < verdict.good_view * 3 { :distant } else { :clear }
+}
 
 // The shade that there's most of, or none if the critic saw nothing.
 pub fn Sketch.main_shade(self) -> Shade? {

@@ -2,8 +2,8 @@
 import ./color { Percent, Shade }
 import ./sight { Patch }
 
-// About what the whole skirt fills from three and a half meters away.
-pub const good_view = 34_000
+// What the hanging skirt fills from three and a half meters away.
+pub const good_view = 50_000
 
 pub type Stars = Int where 0 <= it <= 5
 

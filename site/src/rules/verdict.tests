@@ -10,8 +10,8 @@ test "the favorite counts in full, the shades next to it a third, and the rest n
 }
 
 test "half of a good view earns half the marks" {
-  expect approval([patch_of(:ruby, 17_000)], :ruby) == 50
-  expect approval([patch_of(:ruby, 34_000)], :ruby) == 100
+  expect approval([patch_of(:ruby, 25_000)], :ruby) == 50
+  expect approval([patch_of(:ruby, 50_000)], :ruby) == 100
 }
 
 expect approval([], :ruby) == 0

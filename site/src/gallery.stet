@@ -1,0 +1,85 @@
+// The close of a show: every critic's sketch, hung by the moment at which it was made.
+import browser
+import ./draw/brush { fresh_pen }
+import ./draw/sketchbook
+import ./game
+import ./rules/color { Shade }
+import ./rules/review
+import ./rules/salon { Bar }
+import ./rules/sketch { Sketch }
+import ./swatch { StarRow, Swatch }
+
+pub view Gallery() {
+  show = game.current
+  pleased = show.sketches().count(sketch => sketch.is_pleased())
+
+  <section class="gallery" aria-label="The sketches">
+    <header>
+      <hgroup>
+        // The focus goes here and not to a button, which a last press of Space would set off.
+        <h2 tabindex="-1" autofocus>{review.headline(show.stars(), show.most_stars())}</h2>
+        <p class="summary">
+          "{game.venue.title}: {show.stars()} of {show.most_stars()} stars, "
+          "and {pleased} of {show.pages.size} critics pleased."
+        </p>
+      </hgroup>
+      <div class="row">
+        <button on.click={game.visit(game.venue)}>"All shows"</button>
+        <button on.click={game.begin()}>"Encore"</button>
+        if game.venue.next() is some(next) {
+          <button class="primary" on.click={game.visit(next)}>"On to {next.title}"</button>
+        }
+      </div>
+    </header>
+    <div class="wall">
+      for index, bar in show.salon.cues() key index { <Look number={index + 1} bar={bar}/> }
+    </div>
+  </section>
+}
+
+view Look(number: Int, bar: Bar) {
+  sketches = game.current.sketches_at(bar)
+
+  <section class="look">
+    <h3>
+      "Look {number}"
+      if sketches.size > 1 { ": one instant, {sketches.size} seats" }
+      if game.current.has_ovation(bar) { " " <strong>"Ovation"</strong> }
+    </h3>
+    <div class="pages">
+      for sketch in sketches key sketch.critic.name { <SketchCard sketch={sketch}/> }
+    </div>
+  </section>
+}
+
+fn paint(canvas: HTMLCanvasElement, sketch: Sketch) {
+  pen = fresh_pen(canvas, sketchbook.page_size, 2.0) else return
+  sketchbook.draw_page(pen, sketch)
+}
+
+view SketchCard(sketch: Sketch) {
+  critic = sketch.critic
+
+  <figure style.rotate="{F64(critic.quirk(7) - 3) * 0.45}deg">
+    <canvas
+      role="img"
+      aria-label="{critic.name}’s sketch"
+      on.mount={paint(element, sketch)}
+    ></canvas>
+    <figcaption>
+      <h4>{review.caption(sketch)}</h4>
+      <div class="shares" aria-hidden="true">
+        for shade in Shade.all {
+          <Swatch shade={shade} style.flex-grow={sketch.percent_in(shade)}/>
+        }
+      </div>
+      <p class="marks">
+        <span class="share">
+          "Wanted {critic.favorite.label}: {sketch.percent_in(critic.favorite)}%"
+        </span>
+        <StarRow stars={sketch.stars()}/>
+      </p>
+      <q>{review.remark(sketch)}</q>
+    </figcaption>
+  </figure>
+}

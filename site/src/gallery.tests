@@ -1,0 +1,77 @@
+import test_tabs { BrowserTab, css, role, wait }
+import ./app { begun }
+import ./rules/model { Steering }
+import ./rules/season { Venue }
+import ./rules/show { Show }
+
+with test_tabs
+
+// Plays the Fitting Room without leaving the entrance, at a full spin throughout.
+pub fn finished_twirling() -> BrowserTab {
+  tab = begun()
+  tab.key_down("space")
+  wait(37s)
+  tab
+}
+
+// The same performance, with no page.
+fn twirled() -> Show {
+  var show = Show(Venue.fitting.salon())
+  while not show.is_over() { show.step(Steering { is_twirling: true }) }
+  show
+}
+
+test "the show closes with one sketch from each critic, and their marks" {
+  tab = finished_twirling()
+  expect tab.texts(css("h3")) == ["Look 1", "Look 2", "Look 3: one instant, 2 seats"]
+  expect tab.texts(css("h4"))
+    == ["violet", "gold", "turquoise", "gold"].map(it => "Dance frock in {it}")
+  expect tab.texts(css(".share"))
+    == ["Wanted sapphire: 19%", "Wanted violet: 3%", "Wanted turquoise: 61%", "Wanted ruby: 20%"]
+  expect tab.texts(css(".stars")) == ["★★★☆☆", "☆☆☆☆☆", "★★★★★", "★★★☆☆"]
+  expect tab.texts(css("q"))[1] == "So very far off! Was that gold?"
+  expect tab.texts(css("h2")) == ["The critics are divided"]
+  expect tab.is_visible("The Fitting Room: 11 of 20 stars, and 1 of 4 critics pleased.")
+}
+
+// Lines cross the skirt, so this samples a grid, and needs many exact matches with only this
+// critic.
+test "each sketch is painted in the very colors that its critic scored" {
+  tab = finished_twirling()
+  wait(2s)
+  sketches = twirled().sketches()
+  for sketch in sketches {
+    page = role(:img, "{sketch.critic.name}’s sketch")
+    var painted = List<(Int, Int, Int)>()
+    for x in 85..170 by 12 {
+      for y in 138..175 by 9 {
+        pixel = tab.color_at(page, F64(x), F64(y))
+        painted.push((pixel.r, pixel.g, pixel.b))
+      }
+    }
+
+    matches =
+      sketches.map(other => painted.count(rgb => other.patches.any(it => it.color.rgb() == rgb)))
+    own = painted.count(rgb => sketch.patches.any(it => it.color.rgb() == rgb))
+    expect own >= 12 and matches.count(count => count * 2 > own) == 1
+  }
+}
+
+test "a twirl that's held as the show ends doesn't skip the sketches" {
+  tab = finished_twirling()
+  tab.key_repeat("space")
+  tab.key_up("space")
+  tab.press("space")
+  expect tab.count(css("figure")) == 4
+}
+
+test "an encore starts afresh, and the next show waits in the lobby" {
+  tab = finished_twirling()
+  tab.click("Encore")
+  expect tab.texts(css(".tally")) == ["★ 0 of 20"]
+  expect tab.attribute("Hold to twirl", "aria-pressed") == "false"
+  wait(37s)
+  expect tab.texts(css("h2")) == ["Polite applause"] and tab.count(css("figure")) == 4
+  tab.click("On to The Morning Salon")
+  expect tab.attribute("The Morning Salon", "aria-pressed") == "true"
+}

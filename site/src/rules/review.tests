@@ -1,0 +1,43 @@
+import ./color { Shade }
+import ./model { Model }
+import ./salon { Critic, Prop, Salon }
+import ./space { point, spot }
+
+// Under the lamp and at this spin, the dress is turquoise from two and a half meters away.
+fn sketched(favorite: Shade, distance: F64 = 2.5, props: [Prop] = []) -> Sketch {
+  critic = Critic { name: "H", favorite, seat: spot(distance, 0.0), bar: 1 }
+  salon = Salon { lamp: point(0.0, 0.0, 3.4), entrance: spot(0.0, 0.0), critics: [critic], props }
+  var model = Model.standing(salon.entrance)
+  model.pose.spin = 0.63
+  Sketch.of(salon, critic, model)
+}
+
+test "the caption names what was seen, whatever the critic wanted" {
+  expect caption(sketched(:ruby)) == "Ball gown in turquoise"
+}
+
+test "a remark says why the critic felt as they did" {
+  expect remark(sketched(:turquoise)) == "At last, someone who understands turquoise."
+  expect remark(sketched(:sapphire)) == "So close to sapphire, and yet so turquoise."
+  expect remark(sketched(:ruby)) == "All that turquoise! I came for ruby."
+
+  // From further off the eye is more nearly level with the skirt, which takes the hue on a little.
+  expect remark(sketched(:turquoise, distance: 8.0)) == "So very far off! Was that sapphire?"
+
+  // Half of the skirt is still a good view from close by, but not from further back.
+  column = Prop { kind: :column, at: spot(1.5, 0.3) }
+  expect sketched(:ruby, props: [column]).vantage() == :clear
+  half_hidden = sketched(:ruby, distance: 3.2, props: [column])
+  expect remark(half_hidden) == "Something was in my way. Was that turquoise?"
+}
+
+test "a critic who saw nothing names no shade" {
+  hidden = sketched(:ruby, props: [Prop { kind: :column, at: spot(1.9, 0.0) }])
+  expect caption(hidden) == "A dress, presumably"
+  expect remark(hidden) == "I am told that there was a dress."
+}
+
+expect star_marks(2) == "★★☆☆☆"
+expect headline(20, 20) == "A dress for every seat" and headline(19, 20) == "The talk of the town"
+expect headline(16, 20) == "The talk of the town" and headline(15, 20) == "A warm reception"
+expect headline(8, 20) == "The critics are divided" and headline(7, 20) == "Polite applause"
