@@ -95,3 +95,16 @@ test "a finger that slides off the Twirl button, or is interrupted, still ends t
   if each(true, false) { tab.cancel_touch() } else { tab.finger_up() }
   expect tab.attribute("Hold to twirl", "aria-pressed") == "false"
 }
+
+test "a medallion marks only the critic who looks next, and shows their view of the dress" {
+  tab = begun()
+  wait(1s)
+  expect is_occupied(tab, 0.378, 0.235) and not is_occupied(tab, 0.862, 0.255)
+
+  // Odile sees an emerald skirt, while from the balcony the same skirt is gold.
+  box = tab.bounding_box(salon())
+  hers = tab.color_at(salon(), box.width * 0.378, box.height * 0.252)
+  expect hers.g > hers.r + 80 and hers.g > hers.b + 40
+  wait(13s)
+  expect is_occupied(tab, 0.862, 0.255) and not is_occupied(tab, 0.378, 0.235)
+}

@@ -3,6 +3,7 @@ import ./controls
 import ./rules/model { Model, Steering, ticks_per_second }
 import ./rules/season { Venue }
 import ./rules/show { Show }
+import ./rules/sketch { Sketch }
 
 const tick_ms = 1000.0 / F64(ticks_per_second)
 
@@ -16,10 +17,15 @@ pub var venue = Venue.fitting
 pub var current = Show(Venue.fitting.salon())
 
 // In the lobby the show hasn't begun, and the model warms up by herself.
-var rehearsal = Model.standing(Venue.fitting.salon().entrance)
+pub var rehearsal = Model.standing(Venue.fitting.salon().entrance)
 var rehearsal_ticks = 0
 
-pub live on_stage = if @phase == :lobby { @rehearsal } else { @current.model }
+// What the critics who matter now would draw, if they looked up. These never count for anything.
+pub live glimpses = if @phase == :lobby {
+  @current.salon.critics.map(critic => Sketch.of(@current.salon, critic, @rehearsal))
+} else {
+  @current.next_critics().map(critic => Sketch.of(@current.salon, critic, @current.model))
+}
 
 pub fn visit(chosen: Venue) {
   @phase = :lobby

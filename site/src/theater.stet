@@ -23,7 +23,12 @@ fn paint_room(canvas: HTMLCanvasElement) {
 fn paint_stage(canvas: HTMLCanvasElement) {
   loop {
     pen = fresh_pen(canvas, stage.size, density()) else return
-    stage.draw_stage(pen, game.current.salon, game.on_stage, game.current.tick)
+    if game.phase == :lobby {
+      stage.draw_rehearsal(pen, game.current.salon, game.rehearsal, game.glimpses)
+    } else {
+      stage.draw_show(pen, game.current, game.glimpses, controls.goal)
+    }
+
     _ = await Window.next_frame()
   }
 }

@@ -1,13 +1,16 @@
 // The salon as the player sees it, from a balcony at the front of the room.
 import ../rules/model { Model }
 import ../rules/salon { Critic, Prop, Salon }
+import ../rules/show { Show }
 import ../rules/sight { Scene, faces }
-import ../rules/space { Point, point, spot }
+import ../rules/sketch { Sketch }
+import ../rules/space { Point, Spot, point, spot }
 import ./audience
 import ./brush { Brush, Pen, fill }
 import ./camera { Camera }
 import ./figure { Inks }
 import ./furniture
+import ./signals
 
 pub const size = spot(1000.0, 660.0)
 
@@ -27,9 +30,30 @@ const model_inks = Inks {
 
 type Piece = model | critic(Critic) | prop(Prop)
 
-// `tick` is how far into the show it is.
-pub fn draw_stage(pen: Pen, salon: Salon, model: Model, tick: Int) {
+// Before a show, every seat has a medallion with its own view of the dress.
+pub fn draw_rehearsal(pen: Pen, salon: Salon, model: Model, glimpses: [Sketch]) {
   brush = Brush { pen, camera: balcony }
+  draw_company(brush, salon, model, 0)
+  for glimpse in glimpses { signals.draw_medallion(brush, glimpse, 1.0) }
+}
+
+// `glimpses` has what the next critics would see if they looked up now.
+pub fn draw_show(pen: Pen, show: Show, glimpses: [Sketch], goal: Spot?) {
+  brush = Brush { pen, camera: balcony }
+  if goal is some(place) { signals.draw_goal(brush, place) }
+  for glimpse in glimpses { signals.draw_summons(brush, glimpse, show.tick) }
+  draw_company(brush, show.salon, show.model, show.tick)
+
+  for sketch in show.sketches() {
+    if show.has_ovation(sketch.critic.bar) { signals.draw_ovation(brush, sketch, show.tick) }
+    signals.draw_verdict(brush, sketch, show.tick)
+  }
+
+  for glimpse in glimpses { signals.draw_countdown(brush, glimpse, show) }
+}
+
+// Everyone and everything that stands in the room, this many ticks into the show.
+fn draw_company(brush: Brush, salon: Salon, model: Model, tick: Int) {
   brush.pool(model.pose.at, 0.75 + 0.5 * model.pose.spin, "#000000", "a0")
   for piece in back_to_front(salon, model) {
     match piece {

@@ -1,0 +1,133 @@
+// What's drawn over the salon to show who looks next, when, and how it went.
+import browser
+import math { pi, tau }
+import ../rules/color { Color, Shade }
+import ../rules/model { ticks_per_second }
+import ../rules/review
+import ../rules/salon { Critic, ticks_per_beat }
+import ../rules/show { Show }
+import ../rules/sketch { Sketch }
+import ../rules/space { Point, Spot, above, compass, spot }
+import ./brush { Brush, Pen, circle, fill, stroke }
+import ./sketchbook
+
+const medallion_radius = 33.0
+
+// How long a critic's look and its applause stay on the stage.
+const afterglow_ticks = 110
+
+fn bright(shade: Shade) -> Text { Color { ..shade.color(), shine: 70 }.css() }
+
+// A ring round the chair, which pulses on the beat, and a line along which the critic will look.
+pub fn draw_summons(brush: Brush, glimpse: Sketch, tick: Int) {
+  critic = glimpse.critic
+  pulse = F64(tick % ticks_per_beat) / F64(ticks_per_beat)
+  brush.trace_ring(above(critic.seat, 0.0), 0.55)
+  stroke(brush.pen, 3.0, bright(critic.favorite))
+
+  brush.pen.save()
+  brush.pen.global_alpha = 0.6 * (1.0 - pulse)
+  brush.trace_ring(above(critic.seat, 0.0), 0.55 + 0.25 * pulse)
+  stroke(brush.pen, 2.0, bright(critic.favorite))
+
+  brush.pen.global_alpha = if glimpse.vantage() == :clear { 0.9 } else { 0.3 }
+  brush.pen.set_line_dash([0.1, 9.0])
+  brush.trace([above(critic.seat, 0.0), above(glimpse.model.pose.at, 0.0)])
+  stroke(brush.pen, 3.5, bright(critic.favorite))
+  brush.pen.restore()
+}
+
+pub fn draw_goal(brush: Brush, goal: Spot) {
+  brush.trace_ring(above(goal, 0.0), 0.14)
+  stroke(brush.pen, 2.0, "#f4ead8b0")
+}
+
+// It goes overhead, except in the front row, where it would hide the floor.
+fn medallion_place(brush: Brush, critic: Critic) -> Spot {
+  if critic.seat.y < -1.5 and critic.seat.x.abs() < 3.5 {
+    return brush.camera.project(above(critic.seat, 0.2)) + spot(critic.seat.x.sign() * 74.0, 16.0)
+  }
+
+  head = brush.camera.project(critic.eye())
+  spot(head.x.clamp(42.0, 958.0), head.y - 66.0)
+}
+
+// The dress as this critic would see it now. The rim is drawn for this fraction of the way round.
+pub fn draw_medallion(brush: Brush, glimpse: Sketch, rim: F64) {
+  at = medallion_place(brush, glimpse.critic)
+  circle(brush.pen, at, medallion_radius + 6.0)
+  fill(brush.pen, "#17101ccc")
+  circle(brush.pen, at, medallion_radius)
+  fill(brush.pen, sketchbook.paper)
+  sketchbook.draw_glimpse(brush.pen, glimpse, at - spot(0.0, 2.0), spot(56.0, 54.0))
+
+  brush.pen.begin_path()
+  brush.pen.arc(at.x, at.y, medallion_radius + 3.0, -pi / 2.0, -pi / 2.0 + tau * rim)
+  stroke(brush.pen, 5.0, bright(glimpse.critic.favorite))
+}
+
+// The rim closes as the moment nears, and the last three seconds are counted out.
+pub fn draw_countdown(brush: Brush, glimpse: Sketch, show: Show) {
+  ticks_left = glimpse.critic.moment() - show.tick
+  last_moment = show.sketches().map(sketch => sketch.critic.moment()).max() else 0
+  draw_medallion(brush, glimpse, 1.0 - F64(ticks_left) / F64(glimpse.critic.moment() - last_moment))
+  seconds = ticks_left.ceil_div(ticks_per_second)
+  if seconds > 3 { return }
+
+  badge = medallion_place(brush, glimpse.critic) + spot(28.0, -28.0)
+  swell = F64((ticks_left - 1) % ticks_per_second) / F64(ticks_per_second)
+  circle(brush.pen, badge, 13.0 + 6.0 * swell * swell)
+  fill(brush.pen, "#fff")
+  letter(brush.pen, "{seconds}", badge, "bold 20px sans-serif", "#17101c")
+}
+
+// The look itself is a beam that fades, and then the critic's stars stay by them.
+pub fn draw_verdict(brush: Brush, sketch: Sketch, tick: Int) {
+  freshness = max(1.0 - F64(tick - sketch.critic.moment()) / F64(afterglow_ticks), 0.0)
+  if freshness > 0.0 {
+    (at, across) = (above(sketch.model.pose.at, 0.6), beam_width(sketch))
+    brush.pen.global_alpha = 0.55 * freshness * freshness
+    brush.polygon([sketch.critic.eye(), at + across, at - across], bright(sketch.critic.favorite))
+    brush.pen.global_alpha = min(freshness * 4.0, 1.0)
+    draw_medallion(brush, sketch, 1.0)
+    brush.pen.global_alpha = 1
+  }
+
+  at = brush.camera.project(above(sketch.critic.seat, 0.0)) + spot(0.0, 34.0)
+  size = 15.0 + 12.0 * freshness * freshness
+  brush.pen.begin_path()
+  brush.pen.round_rect(at.x - size * 2.7, at.y - size * 0.7, size * 5.4, size * 1.4, size)
+  fill(brush.pen, "#17101cd0")
+  color = if sketch.is_pleased() { "#ffd977" } else { "#cfc3c8" }
+  letter(brush.pen, review.star_marks(sketch.stars()), at, "{size}px sans-serif", color)
+}
+
+fn beam_width(sketch: Sketch) -> Point {
+  above((sketch.model.pose.at - sketch.critic.seat).normalize_or_zero().perpendicular() * 0.7, 0.0)
+}
+
+// Critics who are pleased together throw petals in their own shades.
+pub fn draw_ovation(brush: Brush, sketch: Sketch, tick: Int) {
+  age = F64(tick - sketch.critic.moment()) / F64(afterglow_ticks)
+  if age > 2.0 { return }
+  brush.pen.global_alpha = min(2.0 - age, 1.0)
+  for petal in 0..28 {
+    scatter = compass(F64(petal) * 2.39996) * (0.3 + F64(petal % 7) * 0.2)
+    flight = min(age * (1.0 + F64(petal % 5) * 0.1), 1.0)
+    place = sketch.critic.seat.mix(sketch.model.pose.at + scatter, 1.0 - (1.0 - flight).powi(2))
+    at = brush.camera.project(above(place, (1.0 - flight) * (1.0 + 5.0 * flight)))
+    brush.pen.begin_path()
+    brush.pen.ellipse(at.x, at.y, 5.0, 2.4, F64(petal) + 9.0 * flight, 0, tau)
+    fill(brush.pen, bright(sketch.critic.favorite))
+  }
+
+  brush.pen.global_alpha = 1
+}
+
+fn letter(pen: Pen, text: Str, at: Spot, font: Str, color: Str) {
+  pen.font = font
+  pen.text_align = :center
+  pen.text_baseline = :middle
+  pen.fill_style = color
+  pen.fill_text(text, at.x, at.y + 1.0)
+}
