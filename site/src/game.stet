@@ -1,5 +1,6 @@
 // What's going on now, and the clock that moves it along.
 import ./controls
+import ./rules/forecast { Forecast }
 import ./rules/model { Model, Steering, ticks_per_second }
 import ./rules/season { Venue }
 import ./rules/show { Show }
@@ -15,6 +16,7 @@ pub type Phase = lobby | playing | paused | gallery
 pub var phase = Phase.lobby
 pub var venue = Venue.fitting
 pub var current = Show(Venue.fitting.salon())
+pub var outlook = Forecast.of(Show(Venue.fitting.salon()))
 
 // In the lobby the show hasn't begun, and the model warms up by herself.
 pub var rehearsal = Model.standing(Venue.fitting.salon().entrance)
@@ -37,6 +39,7 @@ pub fn visit(chosen: Venue) {
 
 pub fn begin() {
   visit(@venue)
+  @outlook = Forecast.of(@current)
   @phase = :playing
 }
 
@@ -72,6 +75,8 @@ task keep_time {
       if @phase == :lobby { rehearse() }
       if @phase == :playing { perform() }
     }
+
+    if @phase == :playing { @outlook.refresh(@current) }
   }
 }
 

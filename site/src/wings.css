@@ -16,3 +16,12 @@ h2 {
   color: var(--plum);
   box-shadow: 0 0 18px #e3c27d90;
 }
+
+.advice {
+  display: grid;
+  place-items: center;
+  min-height: 1.4em;
+  margin: 0;
+  font: italic 0.98rem/1.2 var(--font-heading);
+  text-align: center;
+}

@@ -1,6 +1,7 @@
 // The panel beside a show that's under way.
 import ./controls
 import ./game
+import ./gauge { Gauge }
 import ./rules/model { ticks_per_second }
 
 fn countdown() -> Text {
@@ -12,6 +13,8 @@ fn countdown() -> Text {
 pub view Wings() {
   <aside class="panel" aria-label="Next to look">
     <h2 role="timer">{countdown()}</h2>
+    <Gauge/>
+    <p class="advice">{game.outlook.advice(game.glimpses)}</p>
     <TwirlButton/>
   </aside>
 }

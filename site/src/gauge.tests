@@ -1,0 +1,49 @@
+import test_tabs { BrowserTab, css, wait }
+import ./app { begun }
+
+with test_tabs
+
+fn advice(tab: BrowserTab) -> Text { tab.texts(css(".advice")).join("") }
+
+test "the gauge names whoever looks next, and moves on once they have" {
+  tab = begun()
+  expect tab.texts(css(".head b")) == ["Odile"] and tab.texts(css(".head small")) == ["sapphire"]
+  wait(11s)
+  expect tab.texts(css(".head b")) == ["Bruno"] and advice(tab) == "Walk closer to Bruno."
+  wait(11s)
+  expect tab.texts(css(".head small")) == ["turquoise", "ruby"]
+  wait(12s)
+  expect tab.count(css(".head")) == 0 and tab.is_visible("Take a bow")
+}
+
+test "doing as the advice says puts the needle in the band, and pleases the critic" {
+  tab = begun()
+  wait(7s)
+  expect advice(tab) == "Twirl faster, up to the bright band."
+  expect tab.texts(css(".head .stars")) == ["☆☆☆☆☆"]
+
+  // This keeps the needle at the middle of the band by tapping, as a player would.
+  band = tab.bounding_boxes(css(".bright"))
+  aim = band[band.size / 2].y + band[0].height / 2.0
+  for _ in 0..33 {
+    is_low = tab.bounding_box(css(".needle")).y > aim
+    if is_low { tab.key_down("space") }
+    wait(100ms)
+    if is_low { tab.key_up("space") }
+  }
+
+  expect advice(tab) == "Just so! Tap Twirl to hold it there."
+  wait(300ms)
+  expect tab.texts(css(".tally")) == ["★ 4 of 20"]
+}
+
+test "the Twirl button lifts the needle for as long as it's held" {
+  tab = begun()
+  tab.point_at("Hold to twirl", 20.0, 20.0)
+  tab.pointer_down()
+  wait(3s)
+  expect tab.attribute(css(".needle"), "style") == "bottom: 97.6%;"
+  tab.pointer_up()
+  wait(4s)
+  expect tab.attribute(css(".needle"), "style") == "bottom: 2.4%;"
+}
