@@ -25,7 +25,7 @@ h1, h2, h3 {
   --gap: 16px;
 
   /* The stage is as wide as it can be while its whole height stays in the window. */
-  --stage-width: min(100vw - var(--panel-width) - 3 * var(--gap), (100dvh - 140px) * 1000 / 660);
+  --stage-width: min(100vw - var(--panel-width) - 3 * var(--gap), (100dvh - 120px) * 1000 / 660);
 
   display: grid;
   grid-template-columns: minmax(0, calc(var(--stage-width) + var(--gap) + var(--panel-width)));
@@ -62,7 +62,14 @@ h1 {
 .floor {
   display: grid;
   grid-template-columns: minmax(0, 1fr) var(--panel-width);
-  gap: var(--gap);
+  gap: 10px var(--gap);
+}
+
+.murmur {
+  margin: 0;
+  color: var(--gilt);
+  font: italic 1.15rem/1.25 var(--font-heading);
+  text-align: center;
 }
 
 .panel {
@@ -105,8 +112,10 @@ button.primary {
 
   .floor {
     grid-template-columns: minmax(0, 1fr);
-    grid-template-rows: auto 1fr;
+    grid-template-rows: auto 2.3rem 1fr;
+    gap: 4px;
   }
 
+  .murmur { grid-row: 2; align-self: center; font-size: 0.9rem; }
   .panel { gap: 8px; padding: 12px; }
 }

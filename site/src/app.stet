@@ -5,6 +5,7 @@ import ./controls
 import ./gallery { Gallery }
 import ./game
 import ./lobby { Lobby }
+import ./rules/review
 import ./theater { Theater }
 import ./wings { Wings }
 
@@ -45,6 +46,7 @@ view Page() {
       <div class="floor">
         <Theater/>
         if game.phase == :lobby { <Lobby/> } else { <Wings/> }
+        <p class="murmur" role="status">{review.murmur(game.current) else game.venue.advice}</p>
       </div>
     }
     if game.phase == :paused { <Interval/> }

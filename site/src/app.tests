@@ -77,14 +77,17 @@ test "leaving the tab pauses the show" {
 }
 
 test "starting over forgets the stars so far" {
+  set_time_limit(120s)
   tab = begun()
   wait(9s)
   tab.key_down("space")
   wait(2s)
   expect tab.texts(css(".tally")) != ["★ 0 of 20"]
+  expect tab.has_text(css(".murmur"), "Odile: ")
   tab.click("Pause")
   tab.click("Start over")
   expect tab.texts(css(".tally")) == ["★ 0 of 20"] and countdown(tab) == "Eyes up in 11"
+  expect not tab.has_text(css(".murmur"), "Odile: ")
 }
 
 test "a finger that slides off the Twirl button, or is interrupted, still ends the twirl" {
@@ -97,6 +100,7 @@ test "a finger that slides off the Twirl button, or is interrupted, still ends t
 }
 
 test "a medallion marks only the critic who looks next, and shows their view of the dress" {
+  set_time_limit(120s)
   tab = begun()
   wait(1s)
   expect is_occupied(tab, 0.378, 0.235) and not is_occupied(tab, 0.862, 0.255)

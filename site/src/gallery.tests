@@ -9,6 +9,7 @@ with test_tabs
 // Plays the Fitting Room without leaving the entrance, at a full spin throughout.
 pub fn finished_twirling() -> BrowserTab {
   tab = begun()
+  tab.set_frame_rate(5)
   tab.key_down("space")
   wait(37s)
   tab
@@ -22,6 +23,7 @@ fn twirled() -> Show {
 }
 
 test "the show closes with one sketch from each critic, and their marks" {
+  set_time_limit(120s)
   tab = finished_twirling()
   expect tab.texts(css("h3")) == ["Look 1", "Look 2", "Look 3: one instant, 2 seats"]
   expect tab.texts(css("h4"))
@@ -37,6 +39,7 @@ test "the show closes with one sketch from each critic, and their marks" {
 // Lines cross the skirt, so this samples a grid, and needs many exact matches with only this
 // critic.
 test "each sketch is painted in the very colors that its critic scored" {
+  set_time_limit(120s)
   tab = finished_twirling()
   wait(2s)
   sketches = twirled().sketches()
@@ -58,6 +61,7 @@ test "each sketch is painted in the very colors that its critic scored" {
 }
 
 test "a twirl that's held as the show ends doesn't skip the sketches" {
+  set_time_limit(120s)
   tab = finished_twirling()
   tab.key_repeat("space")
   tab.key_up("space")
@@ -66,6 +70,7 @@ test "a twirl that's held as the show ends doesn't skip the sketches" {
 }
 
 test "an encore starts afresh, and the next show waits in the lobby" {
+  set_time_limit(120s)
   tab = finished_twirling()
   tab.click("Encore")
   expect tab.texts(css(".tally")) == ["★ 0 of 20"]

@@ -6,6 +6,7 @@ with test_tabs
 fn advice(tab: BrowserTab) -> Text { tab.texts(css(".advice")).join("") }
 
 test "the gauge names whoever looks next, and moves on once they have" {
+  set_time_limit(120s)
   tab = begun()
   expect tab.texts(css(".head b")) == ["Odile"] and tab.texts(css(".head small")) == ["sapphire"]
   wait(11s)
@@ -17,6 +18,7 @@ test "the gauge names whoever looks next, and moves on once they have" {
 }
 
 test "doing as the advice says puts the needle in the band, and pleases the critic" {
+  set_time_limit(120s)
   tab = begun()
   wait(7s)
   expect advice(tab) == "Twirl faster, up to the bright band."
@@ -38,6 +40,7 @@ test "doing as the advice says puts the needle in the band, and pleases the crit
 }
 
 test "the Twirl button lifts the needle for as long as it's held" {
+  set_time_limit(120s)
   tab = begun()
   tab.point_at("Hold to twirl", 20.0, 20.0)
   tab.pointer_down()

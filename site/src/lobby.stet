@@ -24,9 +24,11 @@ pub view Lobby() {
     <button class="primary" autofocus on.click={game.begin()}>"Begin the show"</button>
     <dl class="keys">
       <dt>"Walk"</dt>
-      <dd>"Point at the floor, or use the arrow keys"</dd>
+      <dd>"Click or tap the floor, or use the arrows"</dd>
       <dt>"Twirl"</dt>
       <dd>"Hold " <kbd>"Space"</kbd> " or the Twirl button"</dd>
+      <dt>"Lost?"</dt>
+      <dd>"A chalk ✕ marks a good place to stand"</dd>
     </dl>
   </aside>
 }

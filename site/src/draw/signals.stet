@@ -4,10 +4,10 @@ import math { pi, tau }
 import ../rules/color { Color, Shade }
 import ../rules/model { ticks_per_second }
 import ../rules/review
-import ../rules/salon { Critic, ticks_per_beat }
+import ../rules/salon { Critic, ticks_per_bar, ticks_per_beat }
 import ../rules/show { Show }
 import ../rules/sketch { Sketch }
-import ../rules/space { Point, Spot, above, compass, spot }
+import ../rules/space { Spot, above, compass, spot }
 import ./brush { Brush, Pen, circle, fill, stroke }
 import ./sketchbook
 
@@ -42,6 +42,13 @@ pub fn draw_goal(brush: Brush, goal: Spot) {
   stroke(brush.pen, 2.0, "#f4ead8b0")
 }
 
+pub fn draw_chalk_mark(brush: Brush, at: Spot) {
+  brush.pool(at, 0.6, "#ffffff", "40")
+  for slant in [spot(0.2, 0.2), spot(0.2, -0.2)] {
+    brush.rod([above(at - slant, 0.0), above(at + slant, 0.0)], 0.05, "#fffaf0")
+  }
+}
+
 // It goes overhead, except in the front row, where it would hide the floor.
 fn medallion_place(brush: Brush, critic: Critic) -> Spot {
   if critic.seat.y < -1.5 and critic.seat.x.abs() < 3.5 {
@@ -69,7 +76,7 @@ pub fn draw_medallion(brush: Brush, glimpse: Sketch, rim: F64) {
 // The rim closes as the moment nears, and the last three seconds are counted out.
 pub fn draw_countdown(brush: Brush, glimpse: Sketch, show: Show) {
   ticks_left = glimpse.critic.moment() - show.tick
-  last_moment = show.sketches().map(sketch => sketch.critic.moment()).max() else 0
+  last_moment = (show.last_cue() else 0) * ticks_per_bar
   draw_medallion(brush, glimpse, 1.0 - F64(ticks_left) / F64(glimpse.critic.moment() - last_moment))
   seconds = ticks_left.ceil_div(ticks_per_second)
   if seconds > 3 { return }
@@ -81,29 +88,36 @@ pub fn draw_countdown(brush: Brush, glimpse: Sketch, show: Show) {
   letter(brush.pen, "{seconds}", badge, "bold 20px sans-serif", "#17101c")
 }
 
-// The look itself is a beam that fades, and then the critic's stars stay by them.
-pub fn draw_verdict(brush: Brush, sketch: Sketch, tick: Int) {
-  freshness = max(1.0 - F64(tick - sketch.critic.moment()) / F64(afterglow_ticks), 0.0)
-  if freshness > 0.0 {
-    (at, across) = (above(sketch.model.pose.at, 0.6), beam_width(sketch))
-    brush.pen.global_alpha = 0.55 * freshness * freshness
-    brush.polygon([sketch.critic.eye(), at + across, at - across], bright(sketch.critic.favorite))
-    brush.pen.global_alpha = min(freshness * 4.0, 1.0)
-    draw_medallion(brush, sketch, 1.0)
-    brush.pen.global_alpha = 1
-  }
+// From 1 at the critic's moment, down to 0 when the afterglow is over.
+pub fn freshness(sketch: Sketch, tick: Int) -> F64 {
+  max(1.0 - F64(tick - sketch.critic.moment()) / F64(afterglow_ticks), 0.0)
+}
 
+// The look itself, as a beam that fades.
+pub fn draw_gaze(brush: Brush, sketch: Sketch, tick: Int) {
+  (seat, at) = (sketch.critic.seat, sketch.model.pose.at)
+  across = (at - seat).normalize_or_zero().perpendicular() * 0.8
+  brush.pen.global_alpha = 0.65 * freshness(sketch, tick).powi(2)
+  beam = [sketch.critic.eye(), above(at + across, 0.6), above(at - across, 0.6)]
+  brush.polygon(beam, bright(sketch.critic.favorite))
+  brush.pen.global_alpha = 1
+}
+
+// The medallion holds what they saw for a moment, and then fades.
+pub fn draw_afterimage(brush: Brush, sketch: Sketch, tick: Int) {
+  brush.pen.global_alpha = min(freshness(sketch, tick) * 4.0, 1.0)
+  draw_medallion(brush, sketch, 1.0)
+  brush.pen.global_alpha = 1
+}
+
+pub fn draw_stars(brush: Brush, sketch: Sketch, tick: Int) {
   at = brush.camera.project(above(sketch.critic.seat, 0.0)) + spot(0.0, 34.0)
-  size = 15.0 + 12.0 * freshness * freshness
+  size = 15.0 + 12.0 * freshness(sketch, tick).powi(2)
   brush.pen.begin_path()
   brush.pen.round_rect(at.x - size * 2.7, at.y - size * 0.7, size * 5.4, size * 1.4, size)
   fill(brush.pen, "#17101cd0")
   color = if sketch.is_pleased() { "#ffd977" } else { "#cfc3c8" }
   letter(brush.pen, review.star_marks(sketch.stars()), at, "{size}px sans-serif", color)
-}
-
-fn beam_width(sketch: Sketch) -> Point {
-  above((sketch.model.pose.at - sketch.critic.seat).normalize_or_zero().perpendicular() * 0.7, 0.0)
 }
 
 // Critics who are pleased together throw petals in their own shades.

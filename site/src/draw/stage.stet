@@ -40,13 +40,26 @@ pub fn draw_rehearsal(pen: Pen, salon: Salon, model: Model, glimpses: [Sketch]) 
 // `glimpses` has what the next critics would see if they looked up now.
 pub fn draw_show(pen: Pen, show: Show, glimpses: [Sketch], goal: Spot?) {
   brush = Brush { pen, camera: balcony }
+  sketches = show.sketches()
+
+  // These go under the model, so that nothing tints the dress.
+  if show.chalk_mark() is some(place) { signals.draw_chalk_mark(brush, place) }
   if goal is some(place) { signals.draw_goal(brush, place) }
   for glimpse in glimpses { signals.draw_summons(brush, glimpse, show.tick) }
+  for sketch in sketches {
+    signals.draw_gaze(brush, sketch, show.tick)
+    signals.draw_stars(brush, sketch, show.tick)
+  }
+
   draw_company(brush, show.salon, show.model, show.tick)
 
-  for sketch in show.sketches() {
+  for sketch in sketches {
+    if signals.freshness(sketch, show.tick) > 0.0 {
+      signals.draw_afterimage(brush, sketch, show.tick)
+      signals.draw_stars(brush, sketch, show.tick)
+    }
+
     if show.has_ovation(sketch.critic.bar) { signals.draw_ovation(brush, sketch, show.tick) }
-    signals.draw_verdict(brush, sketch, show.tick)
   }
 
   for glimpse in glimpses { signals.draw_countdown(brush, glimpse, show) }

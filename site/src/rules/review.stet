@@ -1,4 +1,5 @@
 // What the critics and the papers say. The words only ever follow from the sketches.
+import ./show { Show }
 import ./sketch { Sketch }
 import ./verdict { Stars }
 
@@ -40,6 +41,18 @@ pub fn remark(sketch: Sketch) -> Text {
   }
 
   choices[sketch.critic.quirk(choices.size)]
+}
+
+// What's heard in the room after the latest look. It's none until someone has looked.
+pub fn murmur(show: Show) -> Text? {
+  cue = try show.last_cue()
+  sketches = show.sketches_at(cue)
+  if show.has_ovation(cue) {
+    return "An ovation! One turn pleased {sketches.size} critics at once."
+  }
+
+  harshest = try sketches.min_by(sketch => sketch.approval)
+  "{harshest.critic.name}: “{remark(harshest)}”"
 }
 
 pub fn headline(stars: Int, most: Int) -> Str {

@@ -1,6 +1,7 @@
 import ./color { Shade }
-import ./model { Model }
+import ./model { Model, Steering }
 import ./salon { Critic, Prop, Salon }
+import ./show { small_salon }
 import ./space { point, spot }
 
 // Under the lamp and at this spin, the dress is turquoise from two and a half meters away.
@@ -35,6 +36,18 @@ test "a critic who saw nothing names no shade" {
   hidden = sketched(:ruby, props: [Prop { kind: :column, at: spot(1.9, 0.0) }])
   expect caption(hidden) == "A dress, presumably"
   expect remark(hidden) == "I am told that there was a dress."
+}
+
+test "the room hears of an ovation, or else from whoever liked it least" {
+  var show = Show(small_salon())
+  for tick in 0..179 { show.step(Steering { is_twirling: tick >= 60 }) }
+  expect murmur(show) is none
+  show.step(Steering {})
+  expect murmur(show) == "An ovation! One turn pleased 2 critics at once."
+
+  show = Show(Salon { ..small_salon(), props: [Prop { kind: :column, at: spot(-1.9, 0.0) }] })
+  for tick in 0..180 { show.step(Steering { is_twirling: tick >= 60 }) }
+  expect murmur(show) == "West: “I am told that there was a dress.”"
 }
 
 expect star_marks(2) == "★★☆☆☆"

@@ -41,7 +41,14 @@ fn Prop.obstacle(self) -> Obstacle {
   Obstacle { at: @at, radius: @kind.radius, height: @kind.height }
 }
 
-pub data Salon { lamp: Point, entrance: Spot, critics: List<Critic>, props: List<Prop> = [] }
+// `marks` has a good place to stand for each cue, in order.
+pub data Salon {
+  lamp: Point,
+  entrance: Spot,
+  marks: List<Spot> = [],
+  critics: List<Critic>,
+  props: List<Prop> = [],
+}
 
 // All that the model has to walk round.
 pub fn Salon.obstacles(self) -> List<Obstacle> {

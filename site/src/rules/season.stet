@@ -4,8 +4,8 @@ import ./salon { Bar, Critic, Prop, Salon }
 import ./space { point, spot }
 
 pub table Venue | title: Str          | advice: Str {
-  fitting       | "The Fitting Room"  | "The faster she twirls, the further the colors run."
-  morning       | "The Morning Salon" | "Those on the chandelier's side of her see further round the wheel."
+  fitting       | "The Fitting Room"  | "Each circle shows the dress from that seat. Twirling shifts the colors."
+  morning       | "The Morning Salon" | "The colors run furthest for those on the chandelier’s side of her."
   garden        | "The Winter Garden" | "Nobody can judge what a hedge is hiding."
   opera         | "The Opera Foyer"   | "From a high seat, or from very close, the colors run back toward ruby."
   midnight      | "The Midnight Ball" | "Walking lifts the skirt behind her, and flattens it in front."
@@ -31,6 +31,7 @@ fn fitting_room() -> Salon {
   Salon {
     lamp: point(2.4, 0.4, 3.4),
     entrance: spot(-0.6, -0.4),
+    marks: [spot(-0.6, 0.0), spot(1.2, -1.2), spot(-0.8, 0.4)],
     critics: [
       critic(7, "Odile", :sapphire, -1.4, 2.2),
       critic(14, "Bruno", :violet, 4.1, 1.6),
@@ -44,6 +45,7 @@ fn morning_salon() -> Salon {
   Salon {
     lamp: point(-0.4, 0.8, 3.4),
     entrance: spot(0.0, -0.6),
+    marks: [spot(-3.2, 0.4), spot(2.4, -0.4), spot(0.4, -0.8)],
     critics: [
       critic(7, "Margot", :gold, -4.2, 0.9),
       critic(7, "Idris", :sapphire, -0.9, -1.9),
@@ -59,6 +61,7 @@ fn winter_garden() -> Salon {
   Salon {
     lamp: point(-3.0, 0.6, 3.4),
     entrance: spot(0.2, -1.8),
+    marks: [spot(0.4, -0.4), spot(-3.6, -0.4), spot(0.0, -1.2)],
     critics: [
       critic(7, "Iris", :turquoise, 4.3, 0.6),
       critic(7, "Basil", :violet, 0.6, 2.4),
@@ -80,6 +83,7 @@ fn opera_foyer() -> Salon {
   Salon {
     lamp: point(0.9, 0.3, 3.4),
     entrance: spot(0.0, -0.8),
+    marks: [spot(-2.8, 0.8), spot(3.2, 1.2), spot(-0.8, 0.0)],
     critics: [
       critic(8, "Aida", :gold, -4.0, 2.2, dais: 0.8),
       critic(8, "Otto", :emerald, -4.3, -0.9),
@@ -102,6 +106,7 @@ fn midnight_ball() -> Salon {
   Salon {
     lamp: point(-2.2, 0.5, 3.4),
     entrance: spot(0.4, -0.2),
+    marks: [spot(2.0, -0.4), spot(-2.8, 0.8), spot(2.0, 1.6), spot(-0.4, 0.8)],
     critics: [
       critic(7, "Vesper", :sapphire, 4.3, 1.0),
       critic(7, "Kasimir", :turquoise, 3.8, -1.7),

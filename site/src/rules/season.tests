@@ -1,46 +1,34 @@
+import ./forecast { Forecast }
 import ./model { Steering }
 import ./show { Show }
 
-// Where to stand for one cue, and how fast to spin there.
-data Mark { x: F64, y: F64, spin: F64 }
-
-fn mark(x: F64, y: F64, spin: F64) -> Mark { Mark { x, y, spin } }
-
-fn routine(venue: Venue) -> List<Mark> {
-  match venue {
-    :fitting => [mark(-3.2, -1.2, 0.1), mark(1.2, -1.2, 0.7), mark(-0.8, 0.4, 0.8)]
-    :morning => [mark(-3.2, 0.4, 0.4), mark(2.4, -0.4, 0.6), mark(0.4, -0.8, 1.0)]
-    :garden => [mark(0.4, -0.4, 0.7), mark(-3.6, -0.4, 0.3), mark(0.0, -1.2, 0.8)]
-    :opera => [mark(-2.8, 0.8, 0.3), mark(3.2, 1.2, 0.2), mark(-0.8, 0.0, 0.8)]
-    :midnight => [
-      mark(2.0, -0.4, 0.9),
-      mark(-2.8, 0.8, 0.1),
-      mark(2.0, 1.6, 0.5),
-      mark(-0.4, 0.8, 0.7),
-    ]
-  }
-}
-
-// Plays a whole show with only the controls that a player has.
-fn perform(venue: Venue, marks: [Mark]) -> Show {
+// Plays a whole show with only what a player has. It waits for each chalk mark, walks there, and
+// taps Twirl to keep the needle in the middle of the bright band.
+fn perform(venue: Venue) -> Show {
   var show = Show(venue.salon())
+  var aim = 0.0
   while not show.is_over() {
-    cues_past = show.salon.cues().count(bar => bar * 90 <= show.tick)
-    show.step(match marks.get(cues_past) {
-      some(next) => Steering {
-        walk: show.model.walk_to(spot(next.x, next.y)),
-        is_twirling: show.model.pose.spin < next.spin,
-      }
-      none => Steering {}
-    })
+    if show.tick % 45 == 0 {
+      band = Forecast.of(show).rungs.filter(rung => rung.pleases_all())
+      if not band.is_empty() { aim = band.sum(rung => rung.spin) / F64(band.size) }
+    }
+
+    walk = show.model.walk_to(show.chalk_mark() else show.model.pose.at)
+    show.step(Steering { walk, is_twirling: show.model.pose.spin < aim })
   }
 
   show
 }
 
-test "every critic of every show can be pleased in one performance" {
+fn stand_still(venue: Venue) -> Show {
+  var show = Show(venue.salon())
+  while not show.is_over() { show.step(Steering {}) }
+  show
+}
+
+test "following the chalk marks and the gauge pleases every critic of every show" {
   for venue in Venue.all {
-    show = perform(venue, routine(venue))
+    show = perform(venue)
     expect show.sketches().size == venue.salon().critics.size
     expect show.sketches().filter(it => not it.is_pleased()).map(it => it.critic.name) == []
   }
@@ -48,7 +36,7 @@ test "every critic of every show can be pleased in one performance" {
 
 test "standing still earns no ovation, and under a third of the stars" {
   for venue in Venue.all {
-    show = perform(venue, [])
+    show = stand_still(venue)
     expect show.stars() * 3 < 5 * show.salon.critics.size
     expect not show.salon.cues().any(bar => show.has_ovation(bar))
   }
@@ -73,4 +61,17 @@ test "no two critics share a name, and nothing stands on anything else or on the
       )
     }
   }
+}
+
+test "a chalk mark appears six seconds before its cue, and goes when the critics look" {
+  var show = Show(Venue.fitting.salon())
+  var changes = List<(Int, space.Spot?)>()
+  while show.tick < 1300 {
+    before = show.chalk_mark()
+    show.step(Steering {})
+    if show.chalk_mark() != before { changes.push((show.tick, show.chalk_mark())) }
+  }
+
+  expect changes
+    == [(270, some(spot(-0.6, 0.0))), (630, none), (900, some(spot(1.2, -1.2))), (1260, none)]
 }

@@ -2,9 +2,13 @@
 import ./model { Model, Steering }
 import ./salon { Bar, Critic, Salon, ticks_per_bar }
 import ./sketch { Sketch }
+import ./space { Spot }
 
 // The show runs on after the last look, so that the model can finish her turn.
 const closing_ticks = 2 * ticks_per_bar
+
+// A chalk mark is held back until this long before its cue, so that the player can explore first.
+const chalk_ticks = 4 * ticks_per_bar
 
 // Each critic has one page, in the same order, which is blank until their moment.
 pub type Show {
@@ -80,6 +84,18 @@ pub fn Show.next_cue(self) -> Bar? {
 pub fn Show.next_critics(self) -> List<Critic> {
   cue = @next_cue()
   @salon.critics.filter(critic => cue == critic.bar)
+}
+
+// A good place to stand, once the next cue is near.
+pub fn Show.chalk_mark(self) -> Spot? {
+  cue = try @next_cue()
+  if cue * ticks_per_bar - @tick > chalk_ticks { return none }
+  @salon.marks.get(try @salon.cues().find(cue))
+}
+
+// The bar on which someone last looked up.
+pub fn Show.last_cue(self) -> Bar? {
+  @salon.cues().last_where(bar => bar * ticks_per_bar <= @tick)
 }
 
 // Whether one turn pleased everyone who looked up on this bar, and there were several of them.
