@@ -34,7 +34,7 @@ view Page() {
     <header>
       <h1>"A Dress for Every Seat"</h1>
       if game.phase is :playing | :paused {
-        <p class="tally">"★ {game.current.stars()} of {game.current.most_stars()}"</p>
+        <p class="tally">"★ {game.current.stars()} of {game.current.salon.most_stars()}"</p>
         <button class="ghost icon" aria-label="Pause" on.click={game.pause()}>
           <Icon name={icons.pause}/>
         </button>

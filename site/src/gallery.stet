@@ -17,9 +17,9 @@ pub view Gallery() {
     <header>
       <hgroup>
         // The focus goes here and not to a button, which a last press of Space would set off.
-        <h2 tabindex="-1" autofocus>{review.headline(show.stars(), show.most_stars())}</h2>
+        <h2 tabindex="-1" autofocus>{review.headline(show.stars(), show.salon.most_stars())}</h2>
         <p class="summary">
-          "{game.venue.title}: {show.stars()} of {show.most_stars()} stars, "
+          "{game.venue.title}: {show.stars()} of {show.salon.most_stars()} stars, "
           "and {pleased} of {show.pages.size} critics pleased."
         </p>
       </hgroup>

@@ -1,5 +1,6 @@
 // What's going on now, and the clock that moves it along.
 import ./controls
+import ./records
 import ./rules/forecast { Forecast }
 import ./rules/model { Model, Steering, ticks_per_second }
 import ./rules/season { Venue }
@@ -88,5 +89,8 @@ fn rehearse() {
 
 fn perform() {
   @current.step(controls.steering(@current.model))
-  if @current.is_over() { @phase = :gallery }
+  if @current.is_over() {
+    @phase = :gallery
+    records.add(@venue, @current.stars())
+  }
 }

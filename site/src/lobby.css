@@ -30,6 +30,7 @@
 .title { font: 1.1rem var(--font-heading); }
 
 small, dd { color: var(--faded); }
+.best { color: var(--gilt); }
 
 .keys {
   display: grid;

@@ -1,5 +1,6 @@
 // The panel that explains the game, and offers the shows.
 import ./game
+import ./records
 import ./rules/season { Venue }
 
 pub view Lobby() {
@@ -17,7 +18,11 @@ pub view Lobby() {
           on.click={game.visit(venue)}
         >
           <span class="title">{venue.title}</span>
-          <small>"{venue.salon().critics.size} critics"</small>
+          if records.best(venue) is some(stars) {
+            <small class="best">"★ {stars} of {venue.salon().most_stars()}"</small>
+          } else {
+            <small>"{venue.salon().critics.size} critics"</small>
+          }
         </button>
       }
     </div>

@@ -50,6 +50,8 @@ pub data Salon {
   props: List<Prop> = [],
 }
 
+pub fn Salon.most_stars(self) -> Int { 5 * @critics.size }
+
 // All that the model has to walk round.
 pub fn Salon.obstacles(self) -> List<Obstacle> {
   @props.map(prop => prop.obstacle()) + @critics.map(critic => critic.obstacle())

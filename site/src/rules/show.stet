@@ -73,8 +73,6 @@ pub fn Show.stars(self) -> Int {
   @sketches().sum(sketch => Int(sketch.stars()))
 }
 
-pub fn Show.most_stars(self) -> Int { 5 * @pages.size }
-
 // The bar on which someone next looks up.
 pub fn Show.next_cue(self) -> Bar? {
   @salon.cues().first_where(bar => bar * ticks_per_bar > @tick)
