@@ -1,6 +1,7 @@
 // The page's frame, and the keys that work anywhere in it.
 import icons { Icon }
 import widgets/dialog
+import ./band
 import ./controls
 import ./gallery { Gallery }
 import ./game
@@ -39,6 +40,14 @@ view Page() {
           <Icon name={icons.pause}/>
         </button>
       }
+      <button
+        class="ghost icon"
+        aria-label="Music"
+        aria-pressed={band.is_on}
+        on.click={band.toggle()}
+      >
+        <Icon name={if band.is_on { icons.volume_2 } else { icons.volume_x }}/>
+      </button>
     </header>
     if game.phase == :gallery {
       <Gallery/>

@@ -112,3 +112,18 @@ test "a medallion marks only the critic who looks next, and shows their view of 
   wait(13s)
   expect is_occupied(tab, 0.862, 0.255) and not is_occupied(tab, 0.378, 0.235)
 }
+
+test "the music can be turned off, and stays off" {
+  tab = open_tab("/")
+  expect tab.attribute("Music", "aria-pressed") == "true"
+  tab.click("Music")
+  tab.reload()
+  expect tab.attribute("Music", "aria-pressed") == "false"
+}
+
+test "Space twirls, and doesn't press whichever button was clicked last" {
+  tab = begun()
+  tab.click("Music")
+  tab.press("space")
+  expect tab.attribute("Music", "aria-pressed") == "false"
+}

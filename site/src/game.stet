@@ -1,4 +1,5 @@
 // What's going on now, and the clock that moves it along.
+import ./band
 import ./controls
 import ./records
 import ./rules/forecast { Forecast }
@@ -6,6 +7,7 @@ import ./rules/model { Model, Steering, ticks_per_second }
 import ./rules/season { Venue }
 import ./rules/show { Show }
 import ./rules/sketch { Sketch }
+import ./rules/waltz
 
 const tick_ms = 1000.0 / F64(ticks_per_second)
 
@@ -42,6 +44,7 @@ pub fn begin() {
   visit(@venue)
   @outlook = Forecast.of(@current)
   @phase = :playing
+  band.tune_up()
 }
 
 // A key that's let go during a pause may never be reported, so this lets go of them all.
@@ -89,6 +92,7 @@ fn rehearse() {
 
 fn perform() {
   @current.step(controls.steering(@current.model))
+  for note in waltz.notes(@current) { band.play(note) }
   if @current.is_over() {
     @phase = :gallery
     records.add(@venue, @current.stars())
