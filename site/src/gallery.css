@@ -66,7 +66,7 @@ figure {
   figure { animation: none; }
 }
 
-canvas {
+figure canvas {
   display: block;
   width: 100%;
   aspect-ratio: 240 / 270;

@@ -1,6 +1,7 @@
 // The close of a show: every critic's sketch, hung by the moment at which it was made.
 import browser
 import ./draw/brush { fresh_pen }
+import ./draw/poster
 import ./draw/sketchbook
 import ./game
 import ./rules/color { Shade }
@@ -8,6 +9,17 @@ import ./rules/review
 import ./rules/salon { Bar }
 import ./rules/sketch { Sketch }
 import ./swatch { StarRow, Swatch }
+
+fn save_poster() {
+  canvas = document.element("canvas#poster")
+  sketches = game.current.sketches()
+  pen = fresh_pen(canvas, poster.size_for(sketches.size), 2.0) else return
+  poster.draw_poster(pen, "A Dress for Every Seat: {game.venue.title}", sketches)
+
+  name = "sketches-{game.venue.name}.png"
+  picture = await canvas.blob("image/png") else return
+  Files.download(File([picture], name, type: "image/png"))
+}
 
 pub view Gallery() {
   show = game.current
@@ -25,6 +37,7 @@ pub view Gallery() {
       </hgroup>
       <div class="row">
         <button on.click={game.visit(game.venue)}>"All shows"</button>
+        <button on.click={await save_poster()}>"Save the sketches"</button>
         <button on.click={game.begin()}>"Encore"</button>
         if game.venue.next() is some(next) {
           <button class="primary" on.click={game.visit(next)}>"On to {next.title}"</button>
@@ -34,6 +47,7 @@ pub view Gallery() {
     <div class="wall">
       for index, bar in show.salon.cues() key index { <Look number={index + 1} bar={bar}/> }
     </div>
+    <canvas id="poster" hidden></canvas>
   </section>
 }
 

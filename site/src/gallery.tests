@@ -80,3 +80,15 @@ test "an encore starts afresh, and the next show waits in the lobby" {
   tab.click("On to The Morning Salon")
   expect tab.attribute("The Morning Salon", "aria-pressed") == "true"
 }
+
+test "the sketches can be saved as one picture" {
+  set_time_limit(120s)
+  tab = finished_twirling()
+  tab.click("Save the sketches")
+  expect test_tabs.becomes_true(10s, () => tab.downloads().size == 1)
+  file = tab.downloads()[0]
+  expect file.name == "sketches-fitting.png" and file.body[1..4] == "PNG".bytes
+
+  // Four cards of 240 by 322 with margins of 24, under a title of 84, all at twice the size.
+  expect file.body.be32(16) == 2160 and file.body.be32(20) == 860
+}

@@ -110,6 +110,15 @@ pub fn stroke(pen: Pen, width: F64, color: Str) {
   pen.stroke()
 }
 
+// Text that's centered on a place.
+pub fn letter(pen: Pen, text: Str, at: Spot, font: Str, color: Str) {
+  pen.font = font
+  pen.text_align = :center
+  pen.text_baseline = :middle
+  pen.fill_style = color
+  pen.fill_text(text, at.x, at.y + 1.0)
+}
+
 // Clears the canvas, and returns a pen for which it measures `size`, whatever the screen's density.
 pub fn fresh_pen(canvas: HTMLCanvasElement, size: Spot, density: F64) -> Pen? {
   width = (size.x * density).round().to_int_clamped(1, 4096)

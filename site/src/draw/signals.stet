@@ -8,7 +8,7 @@ import ../rules/salon { Critic, ticks_per_bar, ticks_per_beat }
 import ../rules/show { Show }
 import ../rules/sketch { Sketch }
 import ../rules/space { Spot, above, compass, spot }
-import ./brush { Brush, Pen, circle, fill, stroke }
+import ./brush { Brush, circle, fill, letter, stroke }
 import ./sketchbook
 
 const medallion_radius = 33.0
@@ -136,12 +136,4 @@ pub fn draw_ovation(brush: Brush, sketch: Sketch, tick: Int) {
   }
 
   brush.pen.global_alpha = 1
-}
-
-fn letter(pen: Pen, text: Str, at: Spot, font: Str, color: Str) {
-  pen.font = font
-  pen.text_align = :center
-  pen.text_baseline = :middle
-  pen.fill_style = color
-  pen.fill_text(text, at.x, at.y + 1.0)
 }

@@ -62,6 +62,7 @@ pub fn draw_page(pen: Pen, sketch: Sketch) {
 
   pen.font = "italic 15px Georgia, serif"
   pen.text_align = :right
+  pen.text_baseline = :alphabetic
   pen.fill_style = medium.line
   pen.fill_text(sketch.critic.name, page_size.x - 12.0, page_size.y - 11.0)
 }
