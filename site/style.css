@@ -82,6 +82,14 @@ h1 {
   box-shadow: 0 0 0 1px var(--gilt-faint);
 }
 
+button:not(.primary, .ghost, .plain) {
+  background: #3a2c43;
+  color: var(--ivory);
+}
+
+button:not(.primary, .ghost, .plain):hover { background: #4a3955; }
+button.ghost:not(:hover) { background: none; }
+
 button.primary {
   min-height: 46px;
   background: var(--gilt);
@@ -118,4 +126,19 @@ button.primary {
 
   .murmur { grid-row: 2; align-self: center; font-size: 0.9rem; }
   .panel { gap: 8px; padding: 12px; }
+}
+
+/* A phone on its side. */
+@media (max-height: 520px) and (orientation: landscape) {
+  .house {
+    --panel-width: 290px;
+    --gap: 8px;
+    --stage-width: min(100vw - var(--panel-width) - 3 * var(--gap), (100dvh - 84px) * 1000 / 660);
+    gap: 0;
+    padding-block: 0 4px;
+  }
+
+  .floor { grid-template-rows: auto 1fr; row-gap: 4px; }
+  .murmur { font-size: 0.85rem; }
+  .panel { grid-area: 1 / 2 / span 2; gap: 6px; padding: 8px 12px; }
 }

@@ -127,3 +127,37 @@ test "Space twirls, and doesn't press whichever button was clicked last" {
   tab.press("space")
   expect tab.attribute("Music", "aria-pressed") == "false"
 }
+
+test "the stage and the buttons that matter fit a small screen" {
+  set_time_limit(120s)
+  (width, height) = each((360, 640), (844, 390), (1366, 640), (768, 1024))
+  tab = open_tab("/")
+  tab.resize(width, height)
+  begin = tab.bounding_box("Begin the show")
+  expect begin.y + begin.height <= F64(height)
+
+  tab.click("The Midnight Ball")
+  tab.click("Begin the show")
+  for box in [tab.bounding_box(salon()), tab.bounding_box("Hold to twirl")] {
+    expect box.y >= 0.0 and box.y + box.height <= F64(height)
+  }
+
+  expect not tab.overflows_horizontally(css("html"))
+}
+
+test "for someone who prefers less motion, the model waits in the lobby without twirling" {
+  tab = open_tab("/")
+  tab.set_reduced_motion(true)
+  wait(200ms)
+  box = tab.bounding_box(salon())
+  hanging = tab.color_at(salon(), box.width * 0.44, box.height * 0.6)
+  wait(3s)
+  expect tab.color_at(salon(), box.width * 0.44, box.height * 0.6) == hanging
+}
+
+test "nothing that someone clicks or presses breaks the page" {
+  set_time_limit(120s)
+  tab = open_tab("/")
+  tab.set_frame_rate(4)
+  tab.run_random_steps(40)
+}

@@ -86,6 +86,7 @@ task keep_time {
 
 fn rehearse() {
   @rehearsal_ticks += 1
+  if Window.matches_media("(prefers-reduced-motion)") { return }
   is_twirling = @rehearsal_ticks % (8 * ticks_per_second) < 4 * ticks_per_second
   @rehearsal.step(Steering { is_twirling }, [])
 }

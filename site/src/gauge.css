@@ -75,3 +75,10 @@ small :global(.swatch) {
   .heads { min-height: 108px; }
   canvas { width: 48px; height: 48px; margin-bottom: 3px; }
 }
+
+/* Where there's no room for them, the medallions on the stage show the same views. */
+@media (max-height: 520px), (max-height: 740px) and (orientation: portrait) {
+  .heads { min-height: 54px; }
+  .ladder { min-height: 63px; }
+  canvas { display: none; }
+}

@@ -42,3 +42,9 @@ small, dd { color: var(--faded); }
 
 dt { color: var(--gilt); }
 dd { margin: 0; }
+
+/* On a small screen the list may run off the bottom, so the button goes above it. */
+@media (max-height: 620px), (max-width: 900px) and (orientation: portrait) {
+  .lead { font-size: 1rem; }
+  .venues { order: 1; }
+}

@@ -4,7 +4,7 @@
   overflow: hidden;
   border-radius: 10px;
   background: #1b1420;
-  box-shadow: 0 0 0 1px var(--gilt-faint), 0 18px 60px #000a;
+  box-shadow: 0 0 0 1px var(--gilt-faint);
 }
 
 canvas {

@@ -25,3 +25,7 @@ h2 {
   font: italic 0.98rem/1.2 var(--font-heading);
   text-align: center;
 }
+
+@media (max-height: 520px), (max-width: 600px) {
+  h2 { font-size: 1.15rem; }
+}

@@ -10,7 +10,9 @@ const margin = 24.0
 const title_height = 84.0
 const card_size = page_size + spot(0.0, 52.0)
 
-fn columns(count: Int) -> Int { if count % 3 == 0 and count < 12 { 3 } else { 4 } }
+fn columns(count: Int) -> Int {
+  if count % 3 == 0 and count < 12 { 3 } else { 4 }
+}
 
 fn corner(column: Int, row: Int) -> Spot {
   spot(margin, title_height) + (card_size + spot(margin, margin)) * spot(F64(column), F64(row))
