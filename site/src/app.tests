@@ -1,8 +1,10 @@
 import test_tabs { BrowserTab, css, open_tab, role, wait }
+import ./draw/stage
+import ./rules/space { Spot, above, spot }
 
 with test_tabs
 
-fn salon() -> Text { role(:img, "The salon") }
+pub fn salon() -> Text { role(:img, "The salon") }
 
 // Opens the page and begins a show. The clock runs on ticks, so a low frame rate plays the same.
 pub fn begun(title: Str = "The Fitting Room") -> BrowserTab {
@@ -17,6 +19,17 @@ pub fn begun(title: Str = "The Fitting Room") -> BrowserTab {
 fn is_occupied(tab: BrowserTab, across: F64, down: F64) -> Bool {
   box = tab.bounding_box(salon())
   tab.color_at(salon(), box.width * across, box.height * down).a == 255
+}
+
+fn on_screen(tab: BrowserTab, place: Spot) -> Spot {
+  stage.balcony.project(above(place, 0.0)) * (tab.bounding_box(salon()).width / stage.size.x)
+}
+
+pub fn click_floor(tab: BrowserTab, place: Spot) {
+  pixel = on_screen(tab, place)
+  tab.point_at(salon(), pixel.x, pixel.y)
+  tab.pointer_down()
+  tab.pointer_up()
 }
 
 fn countdown(tab: BrowserTab) -> Text { tab.texts(role(:timer)).join("") }
@@ -40,6 +53,26 @@ test "she walks while a key is held, and stops when it's let go" {
   tab.key_up(name)
   wait(2s)
   expect is_occupied(tab, 0.61, 0.6) and not is_occupied(tab, 0.44, 0.6)
+}
+
+test "the up key takes her toward the back wall, and overrides a click" {
+  tab = begun()
+  click_floor(tab, spot(3.0, -2.5))
+  tab.key_down("up")
+  wait(400ms)
+  tab.key_up("up")
+  wait(3s)
+  expect is_occupied(tab, 0.44, 0.43) and not is_occupied(tab, 0.44, 0.7)
+}
+
+test "the chalk mark is drawn once its cue is near, even behind the model" {
+  set_time_limit(120s)
+  tab = begun(title: "The Winter Garden")
+  mark = on_screen(tab, spot(0.4, -0.4))
+  wait(4s)
+  expect tab.color_at(salon(), mark.x, mark.y).b < 150
+  wait(1s)
+  expect tab.color_at(salon(), mark.x, mark.y).b > 180
 }
 
 test "she walks to where the floor was clicked, and ignores a pointer that only passes over" {

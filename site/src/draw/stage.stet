@@ -1,4 +1,5 @@
 // The salon as the player sees it, from a balcony at the front of the room.
+import browser
 import ../rules/model { Model }
 import ../rules/salon { Critic, Prop, Salon }
 import ../rules/show { Show }
@@ -52,6 +53,13 @@ pub fn draw_show(pen: Pen, show: Show, glimpses: [Sketch], goal: Spot?) {
   }
 
   draw_company(brush, show.salon, show.model, show.tick)
+
+  // Until she's on it, the mark shows through whatever stands in front of it.
+  if show.chalk_mark() is some(place) and (place - show.model.pose.at).length() > 0.4 {
+    pen.global_alpha = 0.6
+    signals.draw_chalk_mark(brush, place)
+    pen.global_alpha = 1
+  }
 
   for sketch in sketches {
     if signals.freshness(sketch, show.tick) > 0.0 {
