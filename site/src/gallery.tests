@@ -1,8 +1,9 @@
 import test_tabs { BrowserTab, css, role, wait }
-import ./app { begun }
+import ./app { begun, click_floor }
 import ./rules/model { Steering }
 import ./rules/season { Venue }
 import ./rules/show { Show }
+import ./rules/space { spot }
 
 with test_tabs
 
@@ -22,6 +23,7 @@ fn twirled() -> Show {
   show
 }
 
+// These figures were worked out by a separate program, with its own geometry and ray casting.
 test "the show closes with one sketch from each critic, and their marks" {
   set_time_limit(120s)
   tab = finished_twirling()
@@ -29,11 +31,26 @@ test "the show closes with one sketch from each critic, and their marks" {
   expect tab.texts(css("h4"))
     == ["violet", "gold", "turquoise", "gold"].map(it => "Dance frock in {it}")
   expect tab.texts(css(".share"))
-    == ["Wanted sapphire: 19%", "Wanted violet: 3%", "Wanted turquoise: 61%", "Wanted ruby: 20%"]
-  expect tab.texts(css(".stars")) == ["★★★☆☆", "☆☆☆☆☆", "★★★★★", "★★★☆☆"]
+    == ["Wanted sapphire: 17%", "Wanted violet: 7%", "Wanted turquoise: 50%", "Wanted ruby: 24%"]
+  expect tab.texts(css(".stars")) == ["★★☆☆☆", "☆☆☆☆☆", "★★★★★", "★★★☆☆"]
+  turquoise = css(".look:nth-child(3) figure:first-child .swatch:nth-child(3)")
+  expect tab.attribute(turquoise, "style") == "flex-grow: 50; background-color: rgb(25, 205, 220);"
   expect tab.texts(css("q"))[1] == "So very far off! Was that gold?"
   expect tab.texts(css("h2")) == ["The critics are divided"]
-  expect tab.is_visible("The Fitting Room: 11 of 20 stars, and 1 of 4 critics pleased.")
+  expect tab.is_visible("The Fitting Room: 10 of 20 stars, and 1 of 4 critics pleased.")
+}
+
+test "one turn that pleases two critics gets an ovation" {
+  set_time_limit(120s)
+  tab = begun(title: "The Morning Salon")
+  tab.set_frame_rate(5)
+  click_floor(tab, spot(0.4, -0.8))
+  tab.key_down("space")
+  wait(32s)
+  expect tab.is_visible("An ovation! One turn pleased 2 critics at once.")
+  wait(3s)
+  expect tab.texts(css("h3")).map(text => text.ends_with("Ovation")) == [false, false, true]
+  expect tab.texts(css("h4"))[4..] == ["Dance frock in ruby", "Dance frock in turquoise"]
 }
 
 // Lines cross the skirt, so this samples a grid, and needs many exact matches with only this

@@ -23,6 +23,10 @@ test "doing as the advice says puts the needle in the band, and pleases the crit
   wait(7s)
   expect advice(tab) == "Twirl faster, up to the bright band."
   expect tab.texts(css(".head .stars")) == ["☆☆☆☆☆"]
+  expect tab.attribute(css(".rung:first-child .swatch"), "style")
+    == "width: 8%; background-color: rgb(30, 190, 85);"
+  expect tab.attribute(css(".rung:nth-child(13).bright .swatch"), "style")
+    == "width: 66%; background-color: rgb(45, 95, 245);"
 
   // This keeps the needle at the middle of the band by tapping, as a player would.
   band = tab.bounding_boxes(css(".bright"))

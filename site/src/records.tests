@@ -14,7 +14,7 @@ test "the best result survives a worse one, and a reload" {
   tab.click("All shows")
   tab.reload()
   expect tab.texts(css(".venues small"))
-    == ["★ 11 of 20", "6 critics", "7 critics", "9 critics", "12 critics"]
+    == ["★ 10 of 20", "6 critics", "7 critics", "9 critics", "12 critics"]
 }
 
 test "a show that's left early sets no record" {

@@ -21,9 +21,7 @@ test "a remark says why the critic felt as they did" {
   expect remark(sketched(:turquoise)) == "At last, someone who understands turquoise."
   expect remark(sketched(:sapphire)) == "So close to sapphire, and yet so turquoise."
   expect remark(sketched(:ruby)) == "All that turquoise! I came for ruby."
-
-  // From further off the eye is more nearly level with the skirt, which takes the hue on a little.
-  expect remark(sketched(:turquoise, distance: 8.0)) == "So very far off! Was that sapphire?"
+  expect remark(sketched(:turquoise, distance: 8.0)) == "So very far off! Was that turquoise?"
 
   // Half of the skirt is still a good view from close by, but not from further back.
   column = Prop { kind: :column, at: spot(1.5, 0.3) }

@@ -1,6 +1,7 @@
 import ./forecast { Forecast }
 import ./model { Steering }
 import ./show { Show }
+import ./sketch { Sketch }
 
 // Plays a whole show with only what a player has. It waits for each chalk mark, walks there, and
 // taps Twirl to keep the needle in the middle of the bright band.
@@ -31,6 +32,18 @@ test "following the chalk marks and the gauge pleases every critic of every show
     show = perform(venue)
     expect show.sketches().size == venue.salon().critics.size
     expect show.sketches().filter(it => not it.is_pleased()).map(it => it.critic.name) == []
+  }
+}
+
+test "a good turn pleases its critics whichever way she happens to be facing" {
+  for venue in Venue.all {
+    for sketch in perform(venue).sketches() {
+      var model = copy sketch.model
+      for _ in 0..12 {
+        model.pose.heading += 0.11
+        expect Sketch.of(venue.salon(), sketch.critic, model).is_pleased()
+      }
+    }
   }
 }
 

@@ -17,7 +17,12 @@ pub data Patch { panel: Panel, color: Color, extent: Extent }
 // A patch for each panel that the eye can see, and for no other.
 pub fn Scene.seen_from(self, eye: Point) -> List<Patch> {
   claim identical(result.map(patch => patch.panel), @panels.filter(it => @is_visible(it, eye)))
-  claim every patch in result { @is_visible(patch.panel, eye) }
+  claim every patch in result {
+    faces(patch.panel, eye)
+      and not @obstacles.any(obstacle => obstacle.blocks(eye, patch.panel.center))
+      and not @panels.any(other => screens(other, eye, patch.panel.center))
+  }
+
   claim every patch in result {
     patch.color == shimmer(patch.panel.tilt, patch.panel.center, @lamp, eye)
   }

@@ -7,7 +7,6 @@ pub const waist_height = 1.08
 pub const waist_radius = 0.12
 
 const gore_count = 20
-const flute_count = 5.0
 const panel_length = 0.24
 
 // How far each tier swings up, in degrees, from the waist down.
@@ -36,14 +35,16 @@ pub fn Panel.of(corners: [Point; 4]) -> Panel {
 
 // The line between two gores, as the points where its tiers meet.
 fn Pose.seam(self, number: Int) -> List<Point> {
-  angle = tau * F64(number) / F64(gore_count)
-  outward = compass(@heading + angle)
+  outward = compass(@heading + tau * F64(number) / F64(gore_count))
   flare = (@spin + @trail.dot(outward)).clamp(-0.15, 1.1)
-  flute = (angle * flute_count).cos() * (1.5 + 1.5 * @spin)
+
+  // The seams go in and out by turns. Wider folds would give neighboring gores different lifts, and
+  // then a critic's marks would depend on which way she happened to be facing.
+  pleat = (if number % 2 == 0 { 1.0 } else { -1.0 }) * (1.5 + 1.5 * @spin)
 
   var joints: List<Point> = [above(@at + outward * waist_radius, waist_height)]
   for tier, low in hanging {
-    lift = (low + (flying[tier] - low) * flare + flute * F64(tier) / 2.0).to_radians()
+    lift = (low + (flying[tier] - low) * flare + pleat * F64(tier) / 2.0).to_radians()
     joints.push(joints[tier] + above(outward * lift.sin(), -lift.cos()) * panel_length)
   }
 
