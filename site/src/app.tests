@@ -1,5 +1,8 @@
 import test_tabs { BrowserTab, css, open_tab, role, wait }
 import ./draw/stage
+import ./rules/fabric { shimmer }
+import ./rules/model { Model }
+import ./rules/season { Venue }
 import ./rules/space { Spot, above, spot }
 
 with test_tabs
@@ -41,6 +44,22 @@ test "the dress changes color as the model warms up" {
   hanging = tab.color_at(salon(), x, y)
   wait(3s)
   expect tab.color_at(salon(), x, y) != hanging
+}
+
+test "the dress on the stage has the colors that the fabric gives from the balcony" {
+  tab = begun()
+  wait(200ms)
+  room = Venue.fitting.salon()
+  scale = tab.bounding_box(salon()).width / stage.size.x
+
+  // These hem panels face the balcony, and are wide enough that no seam reaches their middles.
+  panels = Model.standing(room.entrance).pose.panels()
+  for panel in [panels[3], panels[7], panels[79]] {
+    at = stage.balcony.project(panel.center - panel.tilt.grain * 0.05) * scale
+    pixel = tab.color_at(salon(), at.x, at.y)
+    expect (pixel.r, pixel.g, pixel.b)
+      == shimmer(panel.tilt, panel.center, room.lamp, stage.balcony.eye).rgb()
+  }
 }
 
 test "she walks while a key is held, and stops when it's let go" {

@@ -54,3 +54,13 @@ test "the Twirl button lifts the needle for as long as it's held" {
   wait(4s)
   expect tab.attribute(css(".needle"), "style") == "bottom: 2.4%;"
 }
+
+test "a show opens with its own forecast, and not the last show's" {
+  tab = begun()
+  expect tab.count(css(".bar")) == 21
+  tab.click("Pause")
+  tab.click("Leave the show")
+  tab.click("The Morning Salon")
+  tab.click("Begin the show")
+  expect tab.count(css(".bar")) == 2 * 21
+}

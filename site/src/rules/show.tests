@@ -68,3 +68,12 @@ test "one critic can block another's view, unless that one sits on a dais" (dais
   salon = Salon { ..small_salon(), critics: small_salon().critics + [back] }
   expect Sketch.of(salon, back, Model.standing(spot(0.0, 0.0))).patches.is_empty() == not dais
 }
+
+test "from above, the far side of a flying skirt shows, except where her body is in the way" {
+  high = Critic { name: "High", favorite: :ruby, seat: spot(1.5, 0.0), bar: 1, dais: 1.0 }
+  var model = Model.standing(spot(0.0, 0.0))
+  model.pose.spin = 1.0
+  seen = Sketch.of(Salon { ..small_salon(), critics: [high] }, high, model).patches
+  far_side = seen.map(patch => patch.panel.center).filter(center => center.x < -0.3)
+  expect not far_side.is_empty() and far_side.all(center => center.y.abs() > 0.12)
+}
