@@ -105,6 +105,15 @@ test "she walks to where the floor was clicked, and ignores a pointer that only 
   expect is_occupied(tab, 0.3, 0.82) and not is_occupied(tab, 0.6, 0.47)
 }
 
+test "she follows a finger that's dragged over the floor" {
+  tab = begun()
+  box = tab.bounding_box(salon())
+  tab.finger_down(salon(), box.width * 0.6, box.height * 0.5)
+  tab.finger_move(salon(), box.width * 0.3, box.height * 0.85)
+  wait(3s)
+  expect is_occupied(tab, 0.3, 0.82)
+}
+
 test "a pause stops the countdown, and lets go of a twirl" {
   tab = begun()
   tab.key_down("space")
@@ -212,4 +221,18 @@ test "nothing that someone clicks or presses breaks the page" {
   tab = open_tab("/")
   tab.set_frame_rate(4)
   tab.run_random_steps(40)
+}
+
+test "a drag that a pause interrupts is over, and Escape carries on" {
+  tab = begun()
+  start = on_screen(tab, spot(-0.6, -0.4))
+  tab.point_at(salon(), start.x, start.y)
+  tab.pointer_down()
+  tab.press("escape")
+  expect tab.is_visible("The band is waiting")
+  tab.press("escape")
+  expect not tab.is_visible("The band is waiting")
+  tab.point_at(salon(), start.x + 200.0, start.y)
+  wait(2s)
+  expect is_occupied(tab, 0.44, 0.6)
 }

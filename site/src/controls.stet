@@ -20,6 +20,9 @@ var is_button_held = false
 // Where the player last pointed. She walks there, unless a key has taken over since.
 pub var goal: Spot? = none
 
+// The goal follows one pointer for as long as that's down.
+var leader: Int? = none
+
 pub live is_twirling = @is_button_held or is_held(:twirl)
 
 fn is_held(control: Control) -> Bool { @held_keys.any(code => control_for(code) == control) }
@@ -46,10 +49,23 @@ pub fn press(code: Str) {
 
 pub fn release(code: Str) { _ = @held_keys.swap_remove(code) }
 pub fn hold_button(is_down: Bool) { @is_button_held = is_down }
-pub fn point_at(place: Spot) { @goal = place }
+
+pub fn start_leading(pointer: Int, place: Spot) {
+  @leader = pointer
+  @goal = place
+}
+
+pub fn lead(pointer: Int, place: Spot) {
+  if @leader == pointer { @goal = place }
+}
+
+pub fn stop_leading(pointer: Int) {
+  if @leader == pointer { @leader = none }
+}
 
 pub fn let_go() {
   @held_keys = Set<Text>()
   @is_button_held = false
+  @leader = none
   @goal = none
 }

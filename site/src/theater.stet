@@ -5,7 +5,7 @@ import ./draw/brush { Brush, fresh_pen }
 import ./draw/room
 import ./draw/stage
 import ./game
-import ./rules/space { spot }
+import ./rules/space { Spot, spot }
 
 // Enough pixels for a picture that's as wide as the window.
 fn density() -> F64 {
@@ -33,29 +33,27 @@ fn paint_stage(canvas: HTMLCanvasElement) {
   }
 }
 
-fn lead_to(event: PointerEvent) {
-  pixel = spot(event.x, event.y) * (stage.size.x / event.width)
-  if game.phase == :playing { controls.point_at(stage.balcony.floor_at(pixel)) }
+fn floor_under(event: PointerEvent) -> Spot {
+  stage.balcony.floor_at(spot(event.x, event.y) * (stage.size.x / event.width))
 }
 
 pub view Theater() {
-  // She follows one pointer for as long as it's down.
-  var leader: Int? = none
+  live is_playing = game.phase == :playing
 
-  <div class="theater" class.playing={game.phase == :playing}>
+  <div class="theater" class.playing={@is_playing}>
     <canvas key={game.venue} aria-hidden="true" on.mount={await paint_room(element)}></canvas>
     <canvas
       role="img"
       aria-label="The salon"
       on.mount={await paint_stage(element)}
       on.pointerdown={
-        if event.button != 0 { return }
-        @leader = event.id
-        lead_to(event)
+        if @is_playing and event.button == 0 {
+          controls.start_leading(event.id, floor_under(event))
+        }
       }
-      on.pointermove={if @leader == event.id { lead_to(event) }}
-      on.pointerup={if @leader == event.id { @leader = none }}
-      on.pointercancel={if @leader == event.id { @leader = none }}
+      on.pointermove={controls.lead(event.id, floor_under(event))}
+      on.pointerup={controls.stop_leading(event.id)}
+      on.pointercancel={controls.stop_leading(event.id)}
     ></canvas>
   </div>
 }
