@@ -59,6 +59,27 @@ pub fn Salon.obstacles(self) -> List<Obstacle> {
 
 // The furniture, the other critics and the model's own body can all get in a critic's way.
 pub fn Salon.scene_for(self, critic: Critic, pose: Pose) -> Scene {
+  spec body = Obstacle { at: pose.at, radius: waist_radius * 0.9, height: model_height }
+  claim identical(result.panels, pose.panels()) and identical(result.lamp, @lamp)
+
+  // Nothing that stands in the room is left out, apart from what's on this critic's own seat.
+  claim every prop in @props {
+    prop.at == critic.seat or any it in result.obstacles { identical(it, prop.obstacle()) }
+  }
+
+  claim every other in @critics {
+    other.seat == critic.seat or any it in result.obstacles { identical(it, other.obstacle()) }
+  }
+
+  claim any it in result.obstacles { identical(it, body) }
+
+  // Nothing else gets in their way, and they're never in their own.
+  claim every it in result.obstacles {
+    identical(it, body)
+      or (it.at != critic.seat and any prop in @props { identical(it, prop.obstacle()) })
+      or (it.at != critic.seat and any other in @critics { identical(it, other.obstacle()) })
+  }
+
   var obstacles = @obstacles().filter(obstacle => obstacle.at != critic.seat)
   obstacles.push(Obstacle { at: pose.at, radius: waist_radius * 0.9, height: model_height })
   Scene { panels: pose.panels(), obstacles, lamp: @lamp }

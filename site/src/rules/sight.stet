@@ -14,9 +14,19 @@ pub type Extent = Int where 0 <= it <= 1_000_000
 // One panel as someone sees it.
 pub data Patch { panel: Panel, color: Color, extent: Extent }
 
+// The rule for what's seen. It's written apart from `is_visible`, so that no slip changes both.
+pub spec fn is_in_plain_view(scene: Scene, panel: Panel, eye: Point) -> Bool {
+  faces(panel, eye)
+    and (every obstacle in scene.obstacles { not obstacle.blocks(eye, panel.center) })
+    and (every other in scene.panels { not screens(other, eye, panel.center) })
+}
+
 // A patch for each panel that the eye can see, and for no other.
 pub fn Scene.seen_from(self, eye: Point) -> List<Patch> {
-  claim identical(result.map(patch => patch.panel), @panels.filter(it => @is_visible(it, eye)))
+  claim identical(
+    result.map(patch => patch.panel),
+    @panels.filter(panel => is_in_plain_view(self, panel, eye)),
+  )
   claim every patch in result {
     faces(patch.panel, eye)
       and not @obstacles.any(obstacle => obstacle.blocks(eye, patch.panel.center))
@@ -36,6 +46,9 @@ pub fn Scene.seen_from(self, eye: Point) -> List<Patch> {
 }
 
 pub fn Scene.patch(self, panel: Panel, eye: Point) -> Patch {
+  claim identical(result.panel, panel)
+  claim result.color == shimmer(panel.tilt, panel.center, @lamp, eye)
+
   sightline = eye - panel.center
   steradians = panel.area * panel.tilt.face.dot(sightline) / sightline.length().powi(3)
   Patch {
@@ -47,6 +60,8 @@ pub fn Scene.patch(self, panel: Panel, eye: Point) -> Patch {
 
 // A panel is seen whole or not at all, and its center decides which.
 pub fn Scene.is_visible(self, panel: Panel, eye: Point) -> Bool {
+  claim result == is_in_plain_view(self, panel, eye)
+
   faces(panel, eye)
     and not @obstacles.any(obstacle => obstacle.blocks(eye, panel.center))
     and not @panels.any(other => screens(other, eye, panel.center))

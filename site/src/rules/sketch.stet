@@ -3,7 +3,7 @@ import ./color { Percent, Shade }
 import ./fabric { shimmer }
 import ./model { Model }
 import ./salon { Critic, Salon }
-import ./sight { Patch, faces }
+import ./sight { Patch, faces, is_in_plain_view }
 import ./verdict { Stars }
 
 // No other file can make or change one, so what's drawn and what's scored can't come apart.
@@ -19,6 +19,12 @@ pub fn Sketch.of(salon: Salon, critic: Critic, model: Model) -> Sketch {
   spec scene = salon.scene_for(critic, model.pose)
   claim identical(result.critic, critic) and identical(result.model, model)
   claim identical(result.patches, scene.seen_from(critic.eye()))
+
+  // It has every panel of the skirt that's in plain view from their seat, once, and no other.
+  claim identical(
+    result.patches.map(patch => patch.panel),
+    model.pose.panels().filter(panel => is_in_plain_view(scene, panel, critic.eye())),
+  )
   claim every patch in result.patches {
     patch.color == shimmer(patch.panel.tilt, patch.panel.center, salon.lamp, critic.eye())
   }
