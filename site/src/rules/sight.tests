@@ -26,8 +26,34 @@ test "a panel that's twice as far away fills a quarter as much of the view" {
   expect scene([swatch(1.0)]).seen_from(seated).map(patch => patch.extent) == [10_000]
 }
 
+test "a panel that's turned 60° away fills half as much" {
+  eye = above(compass(60.0.to_radians()) * 2.0, 1.2)
+  expect scene([swatch(0.0)]).seen_from(eye).map(patch => patch.extent) == [5_000]
+}
+
 test "a panel can't be seen from behind" {
   expect scene([swatch(4.0)]).seen_from(seated).is_empty()
+}
+
+test "a panel is seen until it's quite edge on, however near or far it is" {
+  away = each(0.3, 3.0, 12.0)
+  sizes = [0.001, 0.0, -0.001].map(x => scene([swatch(0.0)]).seen_from(point(x, away, 1.2)).size)
+  expect sizes == [1, 0, 0]
+}
+
+test "a panel hides what's just inside each of its edges, and nothing just outside" {
+  (y, z) = each((1.0, 0.0), (-1.0, 0.0), (0.0, 1.0), (0.0, -1.0))
+
+  // The panel is halfway there, so its edges are in line with points 20 cm off center.
+  expect screens(swatch(1.5), seated, point(0.0, y * 0.199, 1.2 + z * 0.199))
+  expect not screens(swatch(1.5), seated, point(0.0, y * 0.201, 1.2 + z * 0.201))
+}
+
+test "a panel hides another from either side, but only if it's between that and the eye" {
+  target = point(0.0, 0.0, 1.2)
+  expect [-0.01, 0.0, 0.01, 2.99, 3.01].map(x => screens(swatch(x), seated, target))
+    == [false, false, true, true, false]
+  expect screens(swatch(1.5), target, seated)
 }
 
 test "a panel hides the one behind it, but not one beside that" {
