@@ -87,8 +87,19 @@ pub fn Salon.scene_for(self, critic: Critic, pose: Pose) -> Scene {
 
 // The bars on which anyone looks up, in order.
 pub fn Salon.cues(self) -> List<Bar> {
+  claim every critic in @critics { result.has(critic.bar) }
+  claim every bar in result {
+    any critic in @critics { critic.bar == bar }
+  }
+
+  claim every later in 0..result.size {
+    every earlier in 0..later { result[earlier] < result[later] }
+  }
+
   var bars = List<Bar>()
   for critic in @critics {
+    invariant bars.all_distinct(bar => bar)
+
     if not bars.has(critic.bar) { bars.push(critic.bar) }
   }
 

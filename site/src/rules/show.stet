@@ -57,14 +57,91 @@ pub fn Show.is_over(self) -> Bool {
     every page in @pages { page is not none }
   }
 
+  // It's over two bars after the last look, and no sooner.
+  claim result == every critic in @salon.critics { (critic.bar + 2) * ticks_per_bar <= @tick }
+
   @salon.critics.all(critic => critic.moment() + closing_ticks <= @tick)
 }
 
 // The sketches that have been made so far.
-pub fn Show.sketches(self) -> List<Sketch> { @pages.filter_map(page => page) }
+pub fn Show.sketches(self) -> List<Sketch> {
+  // There's one from each critic who has looked, and it's the one on their page.
+  claim identical(
+    result.map(sketch => sketch.critic),
+    @salon.critics.filter(critic => critic.moment() <= @tick),
+  )
+  claim identical(result.map(sketch => some(sketch)), @pages.filter(page => page is not none))
+
+  // The saved picture is given this list at the close, when it has every critic once.
+  claim if @is_over() {
+    identical(result.map(sketch => sketch.critic), @salon.critics)
+  }
+
+  @pages.filter_map(page => page)
+}
 
 pub fn Show.sketches_at(self, bar: Bar) -> List<Sketch> {
+  claim identical(
+    result.map(sketch => sketch.critic),
+    @salon.critics.filter(critic => critic.bar == bar and critic.moment() <= @tick),
+  )
+  claim identical(result, @sketches().filter(sketch => sketch.critic.bar == bar))
+
+  proof picked_by_bar(@sketches(), @salon.critics, @tick, bar)
   @sketches().filter(sketch => sketch.critic.bar == bar)
+}
+
+proof fn picked_by_bar(sketches: [Sketch], critics: [Critic], tick: Int, bar: Bar) {
+  claim identical(
+    sketches.filter(sketch => sketch.critic.bar == bar).map(sketch => sketch.critic),
+    sketches.map(sketch => sketch.critic).filter(critic => critic.bar == bar),
+  )
+  claim identical(
+    critics.filter(critic => critic.moment() <= tick).filter(critic => critic.bar == bar),
+    critics.filter(critic => critic.bar == bar and critic.moment() <= tick),
+  )
+}
+
+// The gallery hangs `sketches_at` each of the salon's cues, and that's every sketch once.
+pub proof fn hangs_each_sketch_once(show: Show) {
+  claim is_permutation(show.salon.cues().flat_map(bar => show.sketches_at(bar)), show.sketches())
+
+  (bars, sketches) = (show.salon.cues(), show.sketches())
+  grouped_by_bar(sketches, bars)
+  filter_all(sketches, sketch => bars.has(sketch.critic.bar))
+  flat_map_same(
+    bars,
+    bar => show.sketches_at(bar),
+    bars,
+    bar => sketches.filter(sketch => sketch.critic.bar == bar),
+  )
+}
+
+proof fn grouped_by_bar(sketches: [Sketch], bars: [Bar]) {
+  require every later in 0..bars.size {
+    every earlier in 0..later { bars[earlier] < bars[later] }
+  }
+
+  claim is_permutation(
+    bars.flat_map(bar => sketches.filter(sketch => sketch.critic.bar == bar)),
+    sketches.filter(sketch => bars.has(sketch.critic.bar)),
+  )
+
+  if bars.size > 0 {
+    grouped_by_bar(sketches, bars[..bars.size - 1])
+    one_more_bar(sketches, bars)
+  }
+}
+
+proof fn one_more_bar(sketches: [Sketch], bars: [Bar]) {
+  require bars.size > 0, not bars[..bars.size - 1].has(bars[bars.size - 1])
+  claim is_permutation(
+    sketches.filter(sketch => bars[..bars.size - 1].has(sketch.critic.bar))
+      + sketches.filter(sketch => sketch.critic.bar == bars[bars.size - 1]),
+    sketches.filter(sketch => bars.has(sketch.critic.bar)),
+  )
+
+  if sketches.size > 0 { one_more_bar(sketches[..sketches.size - 1], bars) }
 }
 
 pub fn Show.stars(self) -> Int {
