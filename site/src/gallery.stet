@@ -7,10 +7,15 @@ import ./game
 import ./rules/color { Shade }
 import ./rules/review
 import ./rules/salon { Bar }
+import ./rules/show { Show }
 import ./rules/sketch { Sketch }
 import ./swatch { StarRow, Swatch }
 
 fn save_poster() {
+  claim before poster.draw_poster(_, _, given) {
+    last Show.sketches returned made and identical(given, made)
+  }
+
   canvas = document.element("canvas#poster")
   sketches = game.current.sketches()
   pen = fresh_pen(canvas, poster.size_for(sketches.size), 2.0) else return

@@ -29,6 +29,9 @@ fn Sitter.skin(self) -> Str { skins[@critic.quirk(skins.size)] }
 
 // `attention` goes from 0, with their head down over their pad, to 1, looking straight at `target`.
 pub fn draw_critic(brush: Brush, critic: Critic, attention: F64, target: Spot) {
+  // All the cloth on them is in their favorite shade.
+  claim before Color.css(color) { color.shade() == critic.favorite }
+
   sitter = Sitter { critic, front: (spot(0.0, 0.1) - critic.seat).normalize_or_zero() }
   brush.pool(critic.seat, 0.62, "#000000", "90")
   if critic.dais > 0.0 { draw_dais(brush, critic) }

@@ -47,6 +47,17 @@ pub fn trace_panel(brush: Brush, panel: Panel) {
 // The patches come in the skirt's order, from waist to hem, so going backward gets the overlaps
 // right.
 pub fn draw_patches(brush: Brush, patches: [Patch], seam_width: F64, seam_color: Str) {
+  // Every patch is filled in, and each with its own color.
+  claim every patch in patches {
+    any trace_panel(_, panel) returned _ { identical(panel, patch.panel) }
+  }
+
+  claim fill.calls.size == patches.size
+  claim before fill(_, color) {
+    last trace_panel(_, panel) returned _
+      and any patch in patches { identical(patch.panel, panel) and color == patch.color.css() }
+  }
+
   for patch in reverse patches {
     trace_panel(brush, patch.panel)
     fill(brush.pen, patch.color.css())

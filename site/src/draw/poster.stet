@@ -21,6 +21,13 @@ fn corner(column: Int, row: Int) -> Spot {
 pub fn size_for(count: Int) -> Spot { corner(columns(count), count.ceil_div(columns(count))) }
 
 pub fn draw_poster(pen: Pen, title: Str, sketches: [Sketch]) {
+  // Each sketch is drawn once, in order.
+  claim before sketchbook.draw_page(_, drawn) {
+    identical(sketches.get(sketchbook.draw_page.calls.size), some(drawn))
+  }
+
+  claim sketchbook.draw_page.calls.size == sketches.size
+
   size = size_for(sketches.size)
   pen.fill_style = "#1d1523"
   pen.fill_rect(0, 0, size.x, size.y)

@@ -1,5 +1,6 @@
 // A critic's sketch on paper. Its only colors are those of the patches that they scored.
 import browser
+import ../rules/color { Color }
 import ../rules/sight { faces }
 import ../rules/skirt { Panel }
 import ../rules/sketch { Sketch }
@@ -45,6 +46,13 @@ pub fn draw_glimpse(pen: Pen, sketch: Sketch, middle: Spot, size: Spot) {
 }
 
 pub fn draw_page(pen: Pen, sketch: Sketch) {
+  // It paints the very patches that were scored, and mixes no color that isn't among them.
+  claim before figure.draw_patches(_, patches, _, _) { identical(patches, sketch.patches) }
+  claim figure.draw_patches.calls.size == 1
+  claim before Color.css(color) {
+    any patch in sketch.patches { patch.color == color }
+  }
+
   medium = Medium.all[sketch.critic.quirk(Medium.all.size)]
   panels = sketch.model.pose.panels()
 
@@ -69,9 +77,19 @@ pub fn draw_page(pen: Pen, sketch: Sketch) {
 
 // `seams` is the width and color of the lines between panels.
 fn draw_figure(brush: Brush, sketch: Sketch, panels: [Panel], inks: Inks, seams: (F64, Str)) {
-  figure.draw_legs(brush, sketch.model, inks)
+  claim before figure.draw_patches(_, patches, _, _) { identical(patches, sketch.patches) }
+  claim figure.draw_patches.calls.size == 1
 
-  // Whatever the critic couldn't see is left as bare paper, with a guess at its outline.
+  figure.draw_legs(brush, sketch.model, inks)
+  draw_unseen(brush, sketch, panels, inks)
+  figure.draw_patches(brush, sketch.patches, seams.0, seams.1)
+  figure.draw_upper_body(brush, sketch.model.pose, inks)
+}
+
+// Whatever the critic couldn't see is left as bare paper, with a guess at its outline.
+fn draw_unseen(brush: Brush, sketch: Sketch, panels: [Panel], inks: Inks) {
+  claim before fill(_, color) { color == paper }
+
   for panel in reverse panels {
     is_seen = sketch.patches.any(patch => patch.panel.center == panel.center)
     if is_seen or not faces(panel, brush.camera.eye) { continue }
@@ -79,9 +97,6 @@ fn draw_figure(brush: Brush, sketch: Sketch, panels: [Panel], inks: Inks, seams:
     fill(brush.pen, paper)
     stroke(brush.pen, 0.5, "{inks.outline}60")
   }
-
-  figure.draw_patches(brush, sketch.patches, seams.0, seams.1)
-  figure.draw_upper_body(brush, sketch.model.pose, inks)
 }
 
 // A plumb line, a scribble of shadow, and swirls if she's turning.

@@ -1,5 +1,6 @@
 // The salon as the player sees it, from a balcony at the front of the room.
 import browser
+import ../rules/fabric { shimmer }
 import ../rules/model { Model }
 import ../rules/salon { Critic, Prop, Salon }
 import ../rules/show { Show }
@@ -40,6 +41,16 @@ pub fn draw_rehearsal(pen: Pen, salon: Salon, model: Model, glimpses: [Sketch]) 
 
 // `glimpses` has what the next critics would see if they looked up now.
 pub fn draw_show(pen: Pen, show: Show, glimpses: [Sketch], goal: Spot?) {
+  // A critic is looking straight at the model when they judge her, and is looking down until a
+  // fifth of a second before.
+  claim before audience.draw_critic(_, critic, raised, target) {
+    identical(target, show.model.pose.at) and if critic.moment() == show.tick { raised == 1.0 }
+  }
+
+  claim before audience.draw_critic(_, critic, raised, _) {
+    if show.tick <= critic.moment() - 12 or show.tick >= critic.moment() + 75 { raised == 0.0 }
+  }
+
   brush = Brush { pen, camera: balcony }
   sketches = show.sketches()
 
@@ -97,12 +108,27 @@ fn back_to_front(salon: Salon, model: Model) -> List<Piece> {
 
 // A critic's head comes up just in time for their moment, and goes down to draw a second later.
 fn attention(critic: Critic, tick: Int) -> F64 {
+  claim if tick == critic.moment() { result == 1.0 }
+  claim if tick <= critic.moment() - 12 or tick >= critic.moment() + 75 { result == 0.0 }
+
   since = F64(tick - critic.moment())
+  prove if tick <= critic.moment() - 12 { since <= -12.0 }
+  prove if since <= -12.0 { since / 12.0 <= -1.0 }
+  prove if since <= -12.0 { since / 12.0 + 1.0 <= 0.0 }
+  prove if tick >= critic.moment() + 75 { since >= 75.0 }
+  prove if since >= 75.0 { 75.0 - since <= 0.0 }
+  prove if since >= 75.0 { (75.0 - since) / 20.0 <= 0.0 }
   min(since / 12.0 + 1.0, (75.0 - since) / 20.0).clamp(0.0, 1.0)
 }
 
 // The player is one more viewer, and so sees a dress that none of the critics do.
 fn draw_model(brush: Brush, model: Model, lamp: Point) {
+  claim before figure.draw_patches(_, patches, _, _) {
+    every patch in patches {
+      patch.color == shimmer(patch.panel.tilt, patch.panel.center, lamp, balcony.eye)
+    }
+  }
+
   scene = Scene { panels: model.pose.panels(), obstacles: [], lamp }
   for lining in scene.panels.filter(panel => not faces(panel, balcony.eye)) {
     figure.trace_panel(brush, lining)
