@@ -44,6 +44,13 @@ pub fn Show.step(edit self, steering: Steering) {
     }
   }
 
+  // Nobody judges her without having been signaled.
+  claim every critic in @salon.critics {
+    if critic.moment() == @tick {
+      any next in old @next_critics() { identical(next, critic) }
+    }
+  }
+
   @model.step(steering, @salon.obstacles())
   @tick += 1
   for seat, critic in @salon.critics {
@@ -152,11 +159,29 @@ pub fn Show.stars(self) -> Int {
 
 // The bar on which someone next looks up.
 pub fn Show.next_cue(self) -> Bar? {
+  claim if result is some(bar) {
+    any critic in @salon.critics { critic.bar == bar and critic.moment() > @tick }
+  }
+
+  claim every critic in @salon.critics {
+    critic.moment() <= @tick or (result is some(bar) and bar <= critic.bar)
+  }
+
   @salon.cues().first_where(bar => bar * ticks_per_bar > @tick)
 }
 
 // The critics who'll look up next.
 pub fn Show.next_critics(self) -> List<Critic> {
+  // They're the ones who haven't looked yet, and have nobody left ahead of them.
+  claim identical(
+    result,
+    @salon.critics.filter(
+      critic => critic.moment() > @tick and every other in @salon.critics {
+        other.moment() <= @tick or other.moment() >= critic.moment()
+      }
+    ),
+  )
+
   cue = @next_cue()
   @salon.critics.filter(critic => cue == critic.bar)
 }
@@ -175,6 +200,13 @@ pub fn Show.last_cue(self) -> Bar? {
 
 // Whether one turn pleased everyone who looked up on this bar, and there were several of them.
 pub fn Show.has_ovation(self, bar: Bar) -> Bool {
+  claim result
+    == (@salon.critics.count(critic => critic.bar == bar) > 1
+      and bar * ticks_per_bar <= @tick
+      and every page in @pages {
+        if page is some(sketch) and sketch.critic.bar == bar { sketch.approval >= 52 }
+      })
+
   sketches = @sketches_at(bar)
   sketches.size > 1 and sketches.all(sketch => sketch.is_pleased())
 }

@@ -33,8 +33,17 @@ pub fn Sketch.of(salon: Salon, critic: Critic, model: Model) -> Sketch {
   Sketch { critic, model, approval: verdict.approval(patches, critic.favorite), patches }
 }
 
-pub fn Sketch.stars(self) -> Stars { verdict.stars_for(@approval) }
-pub fn Sketch.is_pleased(self) -> Bool { verdict.is_pleased(@stars()) }
+pub fn Sketch.stars(self) -> Stars {
+  claim every star in 1..=5 { (result >= star) == (@approval >= 13 * star) }
+
+  verdict.stars_for(@approval)
+}
+
+pub fn Sketch.is_pleased(self) -> Bool {
+  claim result == (@stars() >= 4)
+
+  verdict.is_pleased(@stars())
+}
 
 pub type Vantage = clear | blocked | distant
 
@@ -49,6 +58,13 @@ pub fn Sketch.vantage(self) -> Vantage {
 
 // The shade that there's most of, or none if the critic saw nothing.
 pub fn Sketch.main_shade(self) -> Shade? {
+  claim (result is none) == (verdict.extent_of(@patches) == 0)
+  claim if result is some(main) {
+    every other: Shade {
+      verdict.extent_in(@patches, other) <= verdict.extent_in(@patches, main)
+    }
+  }
+
   if verdict.extent_of(@patches) == 0 { return none }
   Shade.all.max_by(shade => verdict.extent_in(@patches, shade))
 }

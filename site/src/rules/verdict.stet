@@ -23,6 +23,11 @@ pub fn approval(patches: [Patch], favorite: Shade) -> Percent {
   spec seen = extent_of(patches)
   spec loved = extent_in(patches, favorite)
 
+  // It's the whole percent of the view that they liked, rounded down.
+  spec thirds_liked = patches.sum(patch => patch.extent * thirds_for(patch.color.hue, favorite))
+  spec view = max(patches.sum(patch => patch.extent), 50_000)
+  claim result * 3 * view <= 100 * thirds_liked < (result + 1) * 3 * view
+
   // Nobody approves of a dress that they couldn't see, or that was nowhere near their shade.
   claim if patches.is_empty() { result == 0 }
   claim if loved == 0 and extent_next_to(patches, favorite) == 0 { result == 0 }
@@ -34,8 +39,26 @@ pub fn approval(patches: [Patch], favorite: Shade) -> Percent {
   claim if is_pleased(stars_for(result)) { loved * 4 > seen }
 
   proof counted_once(patches, favorite)
+  proof counted_in_thirds(patches, favorite)
   thirds = 3 * extent_in(patches, favorite) + extent_next_to(patches, favorite)
   100 * thirds / (3 * max(extent_of(patches), good_view))
+}
+
+// What a hue counts for, in thirds. This goes round the wheel by itself, without the code's
+// helpers.
+spec fn thirds_for(hue: Int, favorite: Shade) -> Int {
+  match (hue / 60 - Int(favorite) + 6) % 6 {
+    0 => 3
+    1 | 5 => 1
+    else => 0
+  }
+}
+
+proof fn counted_in_thirds(patches: [Patch], favorite: Shade) {
+  claim patches.sum(patch => patch.extent * thirds_for(patch.color.hue, favorite))
+    == 3 * extent_in(patches, favorite) + extent_next_to(patches, favorite)
+
+  if patches.size > 0 { counted_in_thirds(patches[..patches.size - 1], favorite) }
 }
 
 // No patch is both in a shade and next to it.
