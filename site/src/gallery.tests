@@ -1,5 +1,7 @@
 import test_tabs { BrowserTab, css, role, wait }
 import ./app { begun, click_floor }
+import ./draw/pixels { rgb_at }
+import ./draw/sketchbook { check_panels, garden_counts, garden_sketches }
 import ./rules/model { Steering }
 import ./rules/season { Venue }
 import ./rules/show { Show }
@@ -74,6 +76,43 @@ test "each sketch is painted in the very colors that its critic scored" {
       sketches.map(other => painted.count(rgb => other.patches.any(it => it.color.rgb() == rgb)))
     own = painted.count(rgb => sketch.patches.any(it => it.color.rgb() == rgb))
     expect own >= 12 and matches.count(count => count * 2 > own) == 1
+  }
+}
+
+test "each panel is in the color that was scored for it, or is bare paper if it was hidden" {
+  set_time_limit(120s)
+  tab = begun(title: "The Winter Garden")
+  tab.set_frame_rate(5)
+  wait(39s)
+  var counts = List<(Int, Int)>()
+  for sketch in garden_sketches() {
+    page = role(:img, "{sketch.critic.name}’s sketch")
+    box = tab.bounding_box(page)
+    scale = spot(box.width / 240.0, box.height / 270.0)
+    counts.push(check_panels(sketch, at => rgb_at(tab, page, at * scale)))
+  }
+
+  expect counts == garden_counts
+}
+
+test "the largest show hangs each of its critics once, under their own look" {
+  set_time_limit(120s)
+  tab = begun(title: "The Midnight Ball")
+  tab.set_frame_rate(5)
+  wait(43s)
+  looks: List<List<Text>> = [
+    ["Vesper", "Kasimir", "Selene"],
+    ["Lucian", "Nyx", "Amara"],
+    ["Orson", "Leila"],
+    ["Stella", "Dmitri", "Esme", "Hugo"],
+  ]
+
+  expect tab.count(css("figure")) == 12
+  for look, names in looks {
+    for place, name in names {
+      card = css(".look:nth-child({look + 1}) figure:nth-child({place + 1}) canvas")
+      expect tab.name_of(card) == "{name}’s sketch"
+    }
   }
 }
 

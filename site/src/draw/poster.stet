@@ -43,6 +43,9 @@ pub fn draw_poster(pen: Pen, title: Str, sketches: [Sketch]) {
 }
 
 fn draw_card(pen: Pen, sketch: Sketch) {
+  claim letter(text: review.caption(sketch)) called
+  claim letter(text: review.star_marks(sketch.stars())) called
+
   pen.fill_style = paper
   pen.fill_rect(0, 0, card_size.x, card_size.y)
   sketchbook.draw_page(pen, sketch)

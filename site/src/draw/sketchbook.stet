@@ -25,6 +25,8 @@ fn inks_of(medium: Medium) -> Inks {
 
 // The view from the critic's own eye, enlarged to fit a box.
 fn framed(sketch: Sketch, panels: [Panel], middle: Spot, size: Spot) -> Camera {
+  claim identical(result.eye, sketch.critic.eye())
+
   pose = sketch.model.pose
   lens = Camera { ..Camera.aimed(sketch.critic.eye(), above(pose.at, 0.9)), bulge: 0.5 }
   var low = lens.project(above(pose.at, 0.0))
@@ -36,6 +38,12 @@ fn framed(sketch: Sketch, panels: [Panel], middle: Spot, size: Spot) -> Camera {
 
   zoom = min(size.x / (high.x - low.x), size.y / (high.y - low.y))
   Camera { ..lens, zoom, middle: middle - low.mix(high, 0.5) * zoom }
+}
+
+// A dress that was far away is drawn small.
+fn page_camera(sketch: Sketch, panels: [Panel]) -> Camera {
+  nearness = (3.5 / (sketch.critic.seat - sketch.model.pose.at).length()).clamp(0.5, 1.0)
+  framed(sketch, panels, spot(120.0, 124.0), spot(204.0, 216.0) * nearness)
 }
 
 // Just the figure, with no pencil work, for showing small.
@@ -55,11 +63,7 @@ pub fn draw_page(pen: Pen, sketch: Sketch) {
 
   medium = Medium.all[sketch.critic.quirk(Medium.all.size)]
   panels = sketch.model.pose.panels()
-
-  // A dress that was far away is drawn small.
-  nearness = (3.5 / (sketch.critic.seat - sketch.model.pose.at).length()).clamp(0.5, 1.0)
-  frame = spot(204.0, 216.0) * nearness
-  brush = Brush { pen, camera: framed(sketch, panels, spot(120.0, 124.0), frame) }
+  brush = Brush { pen, camera: page_camera(sketch, panels) }
   pen.fill_style = paper
   pen.fill_rect(0, 0, page_size.x, page_size.y)
 

@@ -1,0 +1,41 @@
+import test_tabs { becomes_true, wait }
+import ../app { begun }
+import ./pixels { Picture, read_png }
+import ./sketchbook { check_panels, garden_counts, garden_sketches }
+
+test "every card is on the sheet, and none covers another" {
+  count = each(1..=30)
+  corners = List.filled_by(count, index => corner(index % columns(count), index / columns(count)))
+  for index, at in corners {
+    expect (at + card_size).max(size_for(count)) == size_for(count)
+    expect corners[..index].all(it => (at.x - it.x).abs() > 240.0 or (at.y - it.y).abs() > 322.0)
+  }
+}
+
+test "each card of the saved picture has its own critic's sketch" with test_tabs {
+  set_time_limit(120s)
+  tab = begun(title: "The Winter Garden")
+  tab.set_frame_rate(5)
+  wait(37s)
+  tab.click("Save the sketches")
+  expect becomes_true(10s, () => tab.downloads().size == 1)
+  picture = read_png(tab.downloads()[0].body)
+  expect (picture.width, picture.height) == (2160, 1552)
+
+  // Seven cards go in rows of four, at twice their size.
+  var counts = List<(Int, Int)>()
+  for index, sketch in garden_sketches() {
+    (left, top) = (48.0 + 528.0 * F64(index % 4), 168.0 + 692.0 * F64(index / 4))
+    counts.push(check_panels(sketch, at => picture.at(left + 2.0 * at.x, top + 2.0 * at.y)))
+  }
+
+  expect counts == garden_counts
+
+  // Noor saw nothing, so there's no color anywhere on the third page.
+  for y in 168..168 + 540 {
+    for x in 1104..1104 + 480 {
+      (red, green, blue) = picture.at(F64(x), F64(y))
+      expect max(red, max(green, blue)) - min(red, min(green, blue)) < 40
+    }
+  }
+}

@@ -1,0 +1,42 @@
+import ../rules/model { Steering }
+import ../rules/season { Venue }
+import ../rules/show { Show }
+import ../rules/space { toward }
+import ./pixels { Rgb }
+
+const bare_paper: Rgb = (246, 238, 221)
+
+// The Winter Garden, if she never leaves the entrance. Hedges hide the whole skirt from Noor, nearly
+// all of it from Iris and a quarter from Linus.
+pub fn garden_sketches() -> List<Sketch> {
+  var show = Show(Venue.garden.salon())
+  while not show.is_over() { show.step(Steering {}) }
+  show.sketches()
+}
+
+// What `check_panels` returns for each of those.
+pub const garden_counts: List<(Int, Int)> = [(0, 12), (10, 0), (0, 12), (9, 3), (12, 0), (12, 0), (10, 0)]
+
+// Expects each panel to have the color that was scored for it, or to be bare paper if it wasn't
+// seen. `color_at` reads the page. This returns how many were painted, and how many bare.
+pub fn check_panels(sketch: Sketch, color_at: fn(Spot) -> Rgb) -> (Int, Int) {
+  panels = sketch.model.pose.panels()
+  camera = page_camera(sketch, panels)
+  var painted = 0, bare = 0
+  for panel in panels {
+    // Her arms cover some of the upper tiers, and seams cover most of a panel at the side.
+    turn = panel.tilt.face.dot(toward(panel.center, sketch.critic.eye()))
+    if panel.center.z > 0.65 or turn < 0.6 { continue }
+
+    scored = sketch.patches.first_where(patch => patch.panel == panel)
+    wanted = scored.map(patch => patch.color.rgb()) else bare_paper
+    if scored is none { bare += 1 } else { painted += 1 }
+
+    // A pencil line may cross any one place, so this tries three.
+    [_, left, right, _] = panel.corners
+    found = [0.35, 0.5, 0.65].map(across => color_at(camera.project(left.mix(right, across).mix(panel.center, 0.4))))
+    expect found.has(wanted)
+  }
+
+  (painted, bare)
+}
