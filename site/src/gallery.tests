@@ -1,7 +1,7 @@
-import test_tabs { BrowserTab, css, role, wait }
+import test_tabs { BrowserTab, TestFile, css, role, wait }
 import ./app { begun, click_floor }
 import ./draw/pixels { rgb_at }
-import ./draw/sketchbook { check_panels, garden_counts, garden_sketches }
+import ./draw/sketchbook { check_page, garden_counts, garden_sketches }
 import ./rules/model { Steering }
 import ./rules/season { Venue }
 import ./rules/show { Show }
@@ -16,6 +16,19 @@ pub fn finished_twirling() -> BrowserTab {
   tab.key_down("space")
   wait(37s)
   tab
+}
+
+// The browser encodes a picture in real time, which `becomes_true` doesn't wait for, since it skips
+// the page's clock ahead. So this looks again and again, for up to about a real minute.
+pub fn save_sketches(tab: BrowserTab) -> TestFile {
+  tab.click("Save the sketches")
+  for _ in 0..75_000 {
+    if not tab.downloads().is_empty() { break }
+    wait(10ms)
+  }
+
+  expect tab.downloads().size == 1
+  tab.downloads()[0]
 }
 
 // The same performance, with no page.
@@ -89,7 +102,7 @@ test "each panel is in the color that was scored for it, or is bare paper if it 
     page = role(:img, "{sketch.critic.name}’s sketch")
     box = tab.bounding_box(page)
     scale = spot(box.width / 240.0, box.height / 270.0)
-    counts.push(check_panels(sketch, at => rgb_at(tab, page, at * scale)))
+    counts.push(check_page(sketch, at => rgb_at(tab, page, at * scale)))
   }
 
   expect counts == garden_counts
@@ -140,9 +153,7 @@ test "an encore starts afresh, and the next show waits in the lobby" {
 test "the sketches can be saved as one picture" {
   set_time_limit(120s)
   tab = finished_twirling()
-  tab.click("Save the sketches")
-  expect test_tabs.becomes_true(10s, () => tab.downloads().size == 1)
-  file = tab.downloads()[0]
+  file = save_sketches(tab)
   expect file.name == "sketches-fitting.png" and file.body[1..4] == "PNG".bytes
 
   // Four cards of 240 by 322 with margins of 24, under a title of 84, all at twice the size.

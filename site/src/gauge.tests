@@ -1,5 +1,7 @@
-import test_tabs { BrowserTab, css, wait }
+import test_tabs { BrowserTab, css, role, wait }
 import ./app { begun }
+import ./draw/pixels { rgb_at }
+import ./draw/sketchbook { check_glimpse, garden_sketches }
 
 with test_tabs
 
@@ -63,4 +65,18 @@ test "a show opens with its own forecast, and not the last show's" {
   tab.click("The Morning Salon")
   tab.click("Begin the show")
   expect tab.count(css(".bar")) == 2 * 21
+}
+
+test "each of the gauge's windows has its own critic's view, and their swatch" {
+  set_time_limit(120s)
+  tab = begun(title: "The Winter Garden")
+  wait(200ms)
+  for sketch in garden_sketches()[..2] {
+    canvas = role(:img, "What {sketch.critic.name} would see")
+    scale = tab.bounding_box(canvas).width / 80.0
+    check_glimpse(sketch, spot(40.0, 40.0), spot(68.8, 68.8), at => rgb_at(tab, canvas, at * scale))
+  }
+
+  expect [1, 2].map(n => tab.attribute(css(".head:nth-child({n}) small .swatch"), "style") else "")
+    == ["background-color: rgb(25, 205, 220);", "background-color: rgb(170, 70, 235);"]
 }

@@ -8,7 +8,8 @@ pub type Rgb = (Int, Int, Int)
 pub type Picture { pub readonly width: Int, pub readonly height: Int, depth: Int, bytes: List<u8> }
 
 pub fn Picture.at(self, x: F64, y: F64) -> Rgb {
-  start = y.to_int_clamped(0, @height) * (@width * @depth + 1) + 1 + x.to_int_clamped(0, @width) * @depth
+  start =
+    y.to_int_clamped(0, @height) * (@width * @depth + 1) + 1 + x.to_int_clamped(0, @width) * @depth
   (Int(@bytes[start]), Int(@bytes[start + 1]), Int(@bytes[start + 2]))
 }
 

@@ -1,7 +1,8 @@
-import test_tabs { becomes_true, wait }
+import test_tabs { wait }
 import ../app { begun }
-import ./pixels { Picture, read_png }
-import ./sketchbook { check_panels, garden_counts, garden_sketches }
+import ../gallery { save_sketches }
+import ./pixels { read_png }
+import ./sketchbook { check_page, garden_counts, garden_sketches }
 
 test "every card is on the sheet, and none covers another" {
   count = each(1..=30)
@@ -17,16 +18,14 @@ test "each card of the saved picture has its own critic's sketch" with test_tabs
   tab = begun(title: "The Winter Garden")
   tab.set_frame_rate(5)
   wait(37s)
-  tab.click("Save the sketches")
-  expect becomes_true(10s, () => tab.downloads().size == 1)
-  picture = read_png(tab.downloads()[0].body)
+  picture = read_png(save_sketches(tab).body)
   expect (picture.width, picture.height) == (2160, 1552)
 
   // Seven cards go in rows of four, at twice their size.
   var counts = List<(Int, Int)>()
   for index, sketch in garden_sketches() {
     (left, top) = (48.0 + 528.0 * F64(index % 4), 168.0 + 692.0 * F64(index / 4))
-    counts.push(check_panels(sketch, at => picture.at(left + 2.0 * at.x, top + 2.0 * at.y)))
+    counts.push(check_page(sketch, at => picture.at(left + 2.0 * at.x, top + 2.0 * at.y)))
   }
 
   expect counts == garden_counts

@@ -9,6 +9,7 @@ import ../rules/show { Show }
 import ../rules/sketch { Sketch }
 import ../rules/space { Spot, above, compass, spot }
 import ./brush { Brush, circle, fill, letter, stroke }
+import ./camera { Camera }
 import ./sketchbook
 
 const medallion_radius = 33.0
@@ -50,18 +51,18 @@ pub fn draw_chalk_mark(brush: Brush, at: Spot) {
 }
 
 // It goes overhead, except in the front row, where it would hide the floor.
-fn medallion_place(brush: Brush, critic: Critic) -> Spot {
+fn medallion_place(camera: Camera, critic: Critic) -> Spot {
   if critic.seat.y < -1.5 and critic.seat.x.abs() < 3.5 {
-    return brush.camera.project(above(critic.seat, 0.2)) + spot(critic.seat.x.sign() * 74.0, 16.0)
+    return camera.project(above(critic.seat, 0.2)) + spot(critic.seat.x.sign() * 74.0, 16.0)
   }
 
-  head = brush.camera.project(critic.eye())
+  head = camera.project(critic.eye())
   spot(head.x.clamp(42.0, 958.0), head.y - 66.0)
 }
 
 // The dress as this critic would see it now. The rim is drawn for this fraction of the way round.
 pub fn draw_medallion(brush: Brush, glimpse: Sketch, rim: F64) {
-  at = medallion_place(brush, glimpse.critic)
+  at = medallion_place(brush.camera, glimpse.critic)
   circle(brush.pen, at, medallion_radius + 6.0)
   fill(brush.pen, "#17101ccc")
   circle(brush.pen, at, medallion_radius)
@@ -81,7 +82,7 @@ pub fn draw_countdown(brush: Brush, glimpse: Sketch, show: Show) {
   seconds = ticks_left.ceil_div(ticks_per_second)
   if seconds > 3 { return }
 
-  badge = medallion_place(brush, glimpse.critic) + spot(28.0, -28.0)
+  badge = medallion_place(brush.camera, glimpse.critic) + spot(28.0, -28.0)
   swell = F64((ticks_left - 1) % ticks_per_second) / F64(ticks_per_second)
   circle(brush.pen, badge, 13.0 + 6.0 * swell * swell)
   fill(brush.pen, "#fff")

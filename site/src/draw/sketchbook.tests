@@ -6,24 +6,37 @@ import ./pixels { Rgb }
 
 const bare_paper: Rgb = (246, 238, 221)
 
-// The Winter Garden, if she never leaves the entrance. Hedges hide the whole skirt from Noor, nearly
-// all of it from Iris and a quarter from Linus.
+// The Winter Garden, if she never leaves the entrance. Hedges hide the whole skirt from Noor,
+// nearly all of it from Iris and a quarter from Linus.
 pub fn garden_sketches() -> List<Sketch> {
   var show = Show(Venue.garden.salon())
   while not show.is_over() { show.step(Steering {}) }
   show.sketches()
 }
 
-// What `check_panels` returns for each of those.
-pub const garden_counts: List<(Int, Int)> = [(0, 12), (10, 0), (0, 12), (9, 3), (12, 0), (12, 0), (10, 0)]
+// What `check_page` returns for each of those.
+pub const garden_counts: List<(Int, Int)> = [
+  (0, 12), (10, 0), (0, 12), (9, 3), (12, 0), (12, 0), (10, 0),
+]
+
+// `color_at` reads the page. This returns how many of the panels checked were painted, and how many
+// bare.
+pub fn check_page(sketch: Sketch, color_at: fn(Spot) -> Rgb) -> (Int, Int) {
+  check_panels(sketch, page_camera(sketch, sketch.model.pose.panels()), color_at)
+}
+
+// The same for a small figure, in a box with this middle and size.
+pub fn check_glimpse(sketch: Sketch, middle: Spot, size: Spot, color_at: fn(Spot) -> Rgb) {
+  camera = framed(sketch, sketch.model.pose.panels(), middle, size)
+  (painted, bare) = check_panels(sketch, camera, color_at)
+  expect painted + bare >= 10
+}
 
 // Expects each panel to have the color that was scored for it, or to be bare paper if it wasn't
-// seen. `color_at` reads the page. This returns how many were painted, and how many bare.
-pub fn check_panels(sketch: Sketch, color_at: fn(Spot) -> Rgb) -> (Int, Int) {
-  panels = sketch.model.pose.panels()
-  camera = page_camera(sketch, panels)
+// seen.
+fn check_panels(sketch: Sketch, camera: Camera, color_at: fn(Spot) -> Rgb) -> (Int, Int) {
   var painted = 0, bare = 0
-  for panel in panels {
+  for panel in sketch.model.pose.panels() {
     // Her arms cover some of the upper tiers, and seams cover most of a panel at the side.
     turn = panel.tilt.face.dot(toward(panel.center, sketch.critic.eye()))
     if panel.center.z > 0.65 or turn < 0.6 { continue }
@@ -34,8 +47,8 @@ pub fn check_panels(sketch: Sketch, color_at: fn(Spot) -> Rgb) -> (Int, Int) {
 
     // A pencil line may cross any one place, so this tries three.
     [_, left, right, _] = panel.corners
-    found = [0.35, 0.5, 0.65].map(across => color_at(camera.project(left.mix(right, across).mix(panel.center, 0.4))))
-    expect found.has(wanted)
+    places = [0.5, 0.35, 0.65].map(across => left.mix(right, across).mix(panel.center, 0.4))
+    expect places.any(place => color_at(camera.project(place)) == wanted)
   }
 
   (painted, bare)
