@@ -1,5 +1,5 @@
 import test_tabs { BrowserTab, css, open_tab, role, wait }
-import ./draw/stage
+import ./draw/stage { stage_pixel }
 import ./rules/fabric { shimmer }
 import ./rules/model { Model }
 import ./rules/season { Venue }
@@ -33,6 +33,20 @@ pub fn click_floor(tab: BrowserTab, place: Spot) {
   tab.point_at(salon(), pixel.x, pixel.y)
   tab.pointer_down()
   tab.pointer_up()
+}
+
+fn hold(tab: BrowserTab, key: Str) {
+  tab.key_down(key)
+  wait(500ms)
+  tab.key_up(key)
+  wait(600ms)
+}
+
+// This looks for both sides of her skirt. Its seams aren't quite solid, and her shadow is far from
+// it.
+fn is_standing_at(tab: BrowserTab, place: Spot) -> Bool {
+  sides = [-0.3, 0.3].map(side => above(place + spot(side, 0.0), 0.3))
+  sides.all(side => stage_pixel(tab, stage.balcony.project(side)).a > 200)
 }
 
 fn countdown(tab: BrowserTab) -> Text { tab.texts(role(:timer)).join("") }
@@ -72,6 +86,29 @@ test "she walks while a key is held, and stops when it's let go" {
   tab.key_up(name)
   wait(2s)
   expect is_occupied(tab, 0.61, 0.6) and not is_occupied(tab, 0.44, 0.6)
+}
+
+test "each arrow key and letter walks her its own way, unless it's part of a shortcut" {
+  set_time_limit(120s)
+  tab = begun()
+  entrance = Venue.fitting.salon().entrance
+
+  // Half a second of a key takes her a little over a meter, and the next key brings her back.
+  for (out, back, way) in [
+    ("left", "right", spot(-1.15, 0.0)),
+    ("a", "d", spot(-1.15, 0.0)),
+    ("down", "up", spot(0.0, -1.15)),
+    ("s", "w", spot(0.0, -1.15)),
+  ] {
+    hold(tab, out)
+    expect is_standing_at(tab, entrance + way)
+    hold(tab, back)
+    expect is_standing_at(tab, entrance) and not is_standing_at(tab, entrance + way)
+  }
+
+  tab.key_down("ctrl")
+  hold(tab, "a")
+  expect is_standing_at(tab, entrance)
 }
 
 test "the up key takes her toward the back wall, and overrides a click" {
@@ -135,6 +172,19 @@ test "leaving the tab pauses the show" {
   tab.hide()
   tab.show()
   expect tab.is_visible("The band is waiting")
+}
+
+test "no critic judges during a pause, or to catch up after one" {
+  set_time_limit(120s)
+  tab = begun()
+  wait(10s)
+  tab.click("Pause")
+  wait(1m)
+  tab.click("Carry on")
+  wait(300ms)
+  expect countdown(tab) == "Eyes up in 1" and not tab.has_text(css(".murmur"), "Odile: ")
+  wait(500ms)
+  expect tab.has_text(css(".murmur"), "Odile: ")
 }
 
 test "starting over forgets the stars so far" {

@@ -25,6 +25,10 @@ pub var outlook = Forecast.of(Show(Venue.fitting.salon()))
 pub var rehearsal = Model.standing(Venue.fitting.salon().entrance)
 var rehearsal_ticks = 0
 
+// The sketches are only hung once everyone has made theirs, and they're always of the chosen show.
+tested claim (@phase == :gallery) == @current.is_over()
+tested claim @current.salon == @venue.salon()
+
 // What the critics who matter now would draw, if they looked up. These never count for anything.
 pub live glimpses = if @phase == :lobby {
   @current.salon.critics.map(critic => Sketch.of(@current.salon, critic, @rehearsal))

@@ -17,6 +17,33 @@ test "the best result survives a worse one, and a reload" {
     == ["★ 10 of 20", "6 critics", "7 critics", "9 critics", "12 critics"]
 }
 
+test "a better result replaces the record, and leaves other shows' alone" {
+  set_time_limit(120s)
+  tab = begun()
+  tab.store(:local, key, `{"best_stars":{"fitting":9,"garden":21}}`)
+  tab.set_frame_rate(5)
+  tab.key_down("space")
+  wait(37s)
+  tab.click("All shows")
+  expect tab.texts(css(".venues small"))
+    == ["★ 10 of 20", "6 critics", "★ 21 of 35", "9 critics", "12 critics"]
+}
+
+test "three tabs that play at the same time keep the best of each show" {
+  set_time_limit(120s)
+  tabs = [begun(), begun(), begun(title: "The Winter Garden")]
+  for tab in tabs { tab.set_frame_rate(5) }
+
+  // All three end together, and the first does better than the second.
+  tabs[0].key_down("space")
+  wait(37s)
+  for tab in tabs {
+    tab.click("All shows")
+    expect tab.texts(css(".venues small"))
+      == ["★ 10 of 20", "6 critics", "★ 2 of 35", "9 critics", "12 critics"]
+  }
+}
+
 test "a show that's left early sets no record" {
   set_time_limit(120s)
   tab = begun()
