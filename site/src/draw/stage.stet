@@ -113,11 +113,7 @@ fn attention(critic: Critic, tick: Int) -> F64 {
 
   since = F64(tick - critic.moment())
   prove if tick <= critic.moment() - 12 { since <= -12.0 }
-  prove if since <= -12.0 { since / 12.0 <= -1.0 }
-  prove if since <= -12.0 { since / 12.0 + 1.0 <= 0.0 }
   prove if tick >= critic.moment() + 75 { since >= 75.0 }
-  prove if since >= 75.0 { 75.0 - since <= 0.0 }
-  prove if since >= 75.0 { (75.0 - since) / 20.0 <= 0.0 }
   min(since / 12.0 + 1.0, (75.0 - since) / 20.0).clamp(0.0, 1.0)
 }
 

@@ -116,12 +116,6 @@ pub proof fn hangs_each_sketch_once(show: Show) {
   (bars, sketches) = (show.salon.cues(), show.sketches())
   grouped_by_bar(sketches, bars)
   filter_all(sketches, sketch => bars.has(sketch.critic.bar))
-  flat_map_same(
-    bars,
-    bar => show.sketches_at(bar),
-    bars,
-    bar => sketches.filter(sketch => sketch.critic.bar == bar),
-  )
 }
 
 proof fn grouped_by_bar(sketches: [Sketch], bars: [Bar]) {
@@ -134,21 +128,7 @@ proof fn grouped_by_bar(sketches: [Sketch], bars: [Bar]) {
     sketches.filter(sketch => bars.has(sketch.critic.bar)),
   )
 
-  if bars.size > 0 {
-    grouped_by_bar(sketches, bars[..bars.size - 1])
-    one_more_bar(sketches, bars)
-  }
-}
-
-proof fn one_more_bar(sketches: [Sketch], bars: [Bar]) {
-  require bars.size > 0, not bars[..bars.size - 1].has(bars[bars.size - 1])
-  claim is_permutation(
-    sketches.filter(sketch => bars[..bars.size - 1].has(sketch.critic.bar))
-      + sketches.filter(sketch => sketch.critic.bar == bars[bars.size - 1]),
-    sketches.filter(sketch => bars.has(sketch.critic.bar)),
-  )
-
-  if sketches.size > 0 { one_more_bar(sketches[..sketches.size - 1], bars) }
+  if bars.size > 0 { grouped_by_bar(sketches, bars[..bars.size - 1]) }
 }
 
 pub fn Show.stars(self) -> Int {
