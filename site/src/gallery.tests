@@ -55,6 +55,17 @@ test "the show closes with one sketch from each critic, and their marks" {
   expect tab.is_visible("The Fitting Room: 10 of 20 stars, and 1 of 4 critics pleased.")
 }
 
+test "the tally adds each critic's stars as they judge" {
+  set_time_limit(120s)
+  tab = begun()
+  tab.set_frame_rate(5)
+  tab.key_down("space")
+  for (time, stars) in [(10s, 0), (1s, 2), (21s, 2), (2s, 10)] {
+    wait(time)
+    expect tab.texts(css(".tally")) == ["★ {stars} of 20"]
+  }
+}
+
 test "one turn that pleases two critics gets an ovation" {
   set_time_limit(120s)
   tab = begun(title: "The Morning Salon")

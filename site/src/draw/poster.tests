@@ -1,7 +1,7 @@
 import test_tabs { wait }
 import ../app { begun }
 import ../gallery { save_sketches }
-import ./pixels { read_png }
+import ./pixels { Rgb, read_png }
 import ./sketchbook { check_page, garden_counts, garden_sketches }
 
 test "every card is on the sheet, and none covers another" {
@@ -22,13 +22,17 @@ test "each card of the saved picture has its own critic's sketch" with test_tabs
   expect (picture.width, picture.height) == (2160, 1552)
 
   // Seven cards go in rows of four, at twice their size.
-  var counts = List<(Int, Int)>()
+  var counts = List<(Int, Int)>(), signatures = Set<List<Rgb>>()
   for index, sketch in garden_sketches() {
     (left, top) = (48.0 + 528.0 * F64(index % 4), 168.0 + 692.0 * F64(index / 4))
     counts.push(check_page(sketch, at => picture.at(left + 2.0 * at.x, top + 2.0 * at.y)))
+    signatures.add(List.filled_by(120, x => picture.at(left + 340.0 + F64(x), top + 510.0)))
   }
 
   expect counts == garden_counts
+
+  // This can't read a name, but a line through each signature shows that no two are alike.
+  expect signatures.size == 7
 
   // Noor saw nothing, so there's no color anywhere on the third page.
   for y in 168..168 + 540 {

@@ -21,6 +21,8 @@ fn bright(shade: Shade) -> Text { Color { ..shade.color(), shine: 70 }.css() }
 
 // A ring round the chair, which pulses on the beat, and a line along which the critic will look.
 pub fn draw_summons(brush: Brush, glimpse: Sketch, tick: Int) {
+  claim before Color.css(color) { color.shade() == glimpse.critic.favorite }
+
   critic = glimpse.critic
   pulse = F64(tick % ticks_per_beat) / F64(ticks_per_beat)
   brush.trace_ring(above(critic.seat, 0.0), 0.55)
@@ -76,6 +78,11 @@ pub fn draw_medallion(brush: Brush, glimpse: Sketch, rim: F64) {
 
 // The rim closes as the moment nears, and the last three seconds are counted out.
 pub fn draw_countdown(brush: Brush, glimpse: Sketch, show: Show) {
+  // The count is the seconds that are left, rounded up.
+  claim before letter(_, text, _, _, _) {
+    text == "{(glimpse.critic.moment() - show.tick).ceil_div(60)}"
+  }
+
   ticks_left = glimpse.critic.moment() - show.tick
   last_moment = (show.last_cue() else 0) * ticks_per_bar
   draw_medallion(brush, glimpse, 1.0 - F64(ticks_left) / F64(glimpse.critic.moment() - last_moment))
@@ -112,6 +119,8 @@ pub fn draw_afterimage(brush: Brush, sketch: Sketch, tick: Int) {
 }
 
 pub fn draw_stars(brush: Brush, sketch: Sketch, tick: Int) {
+  claim letter(text: review.star_marks(sketch.stars())) called
+
   at = brush.camera.project(above(sketch.critic.seat, 0.0)) + spot(0.0, 34.0)
   size = 15.0 + 12.0 * freshness(sketch, tick).powi(2)
   brush.pen.begin_path()

@@ -63,6 +63,19 @@ test "a critic's head is up as they judge, and for a second after" {
   }
 }
 
+test "a critic who judges faces the model, and a beam in their shade runs to her" {
+  set_time_limit(120s)
+  tab = begun()
+
+  // Odile's beret hides her brown face until she looks up, and her beam is a bright blue.
+  (face, beside_model) = (point(-1.38, 2.13, 1.13), point(-1.2, -0.45, 0.62))
+  for (time, is_looking) in [(10.3s, false), (300ms, true), (2s, false)] {
+    wait(time)
+    expect (color_of(tab, face) == (95, 61, 43)) == is_looking
+    expect (color_of(tab, beside_model).2 > 240) == is_looking
+  }
+}
+
 test "the chandelier and the furniture are drawn where they light and block the view" {
   set_time_limit(120s)
   venue = each(Venue.garden, Venue.opera)
