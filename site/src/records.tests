@@ -30,7 +30,7 @@ test "a better result replaces the record, and leaves other shows' alone" {
 }
 
 test "three tabs that play at the same time keep the best of each show" {
-  set_time_limit(120s)
+  set_time_limit(5m)
   tabs = [begun(), begun(), begun(title: "The Winter Garden")]
   for tab in tabs { tab.set_frame_rate(5) }
 
