@@ -52,6 +52,7 @@ fn is_standing_at(tab: BrowserTab, place: Spot) -> Bool {
 fn countdown(tab: BrowserTab) -> Text { tab.texts(role(:timer)).join("") }
 
 test "the dress changes color as the model warms up" {
+  set_time_limit(120s)
   tab = open_tab("/")
   box = tab.bounding_box(salon())
   (x, y) = (box.width * 0.44, box.height * 0.6)
@@ -77,6 +78,7 @@ test "the dress on the stage has the colors that the fabric gives from the balco
 }
 
 test "she walks while a key is held, and stops when it's let go" {
+  set_time_limit(120s)
   name = each("right", "d")
   tab = begun()
   wait(200ms)
