@@ -77,3 +77,17 @@ test "from above, the far side of a flying skirt shows, except where her body is
   far_side = seen.map(patch => patch.panel.center).filter(center => center.x < -0.3)
   expect not far_side.is_empty() and far_side.all(center => center.y.abs() > 0.12)
 }
+
+test "a critic doesn't see the hem through their own chair or dais" {
+  (dais, distance) = each((0.0, 0.65), (0.8, 0.77))
+  critic = Critic { name: "Near", favorite: :ruby, seat: spot(0.0, 0.0), bar: 1, dais }
+  salon = Salon { ..small_salon(), critics: [critic] }
+
+  // She stands as close as she can, so her hem is under the chair or inside the dais.
+  model = Model.standing(spot(distance, 0.0))
+  beneath = model.pose.panels()
+    .filter(it => it.center.z < 0.4 and it.center.xy().length() < 0.29 + dais / 8.0)
+  seen = Sketch.of(salon, critic, model).patches
+  expect not beneath.is_empty() and seen.size >= 10
+  expect seen.count(patch => beneath.has(patch.panel)) == 0
+}
