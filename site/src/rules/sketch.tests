@@ -1,7 +1,7 @@
 import ./salon { Furnishing }
 import ./season { Venue }
 import ./skirt { Panel, Pose }
-import ./space { Point, Spot, point, spot }
+import ./space { Point, Spot, compass, point, spot }
 
 // The claims about sight share `faces`, `blocks` and `screens` with the code. This ray caster
 // checks those, so it mustn't call them, and it has its own copy of every measurement.
@@ -16,7 +16,10 @@ table post_for(kind: Furnishing, at: Spot) -> Post {
 }
 
 fn posts_around(salon: Salon, critic: Critic, pose: Pose) -> List<Post> {
-  var posts: List<Post> = [Post { at: pose.at, radius: 0.108, height: 1.75 }]
+  body = Post { at: pose.at, radius: 0.108, height: 1.75 }
+  own_chair = Post { at: critic.seat, radius: 0.29, height: critic.dais + 0.44 }
+  own_dais = Post { at: critic.seat, radius: 0.42, height: critic.dais }
+  var posts: List<Post> = [body, own_chair, own_dais]
   for prop in salon.props { posts.push(post_for(prop.kind, prop.at)) }
   for other in salon.critics.filter(it => it.name != critic.name) {
     radius = if other.dais > 0.0 { 0.42 } else { 0.3 }
@@ -131,6 +134,26 @@ test "a critic sees the panels that a ray caster does, wherever and however she 
   }
 
   expect compare(salon, salon.critics[Int(seat) % salon.critics.size], pose).size == 80
+}
+
+test "a critic sees the panels that a ray caster does, when her skirt reaches their seat" (
+  venue: Venue,
+  seat: u8,
+  side: u8,
+  gap: u8,
+  spin: u8,
+  trail: (i8, i8),
+) {
+  salon = venue.salon()
+  critic = salon.critics[Int(seat) % salon.critics.size]
+  pose = Pose {
+    at: critic.seat + compass(F64(side)) * (0.65 + F64(gap) / 400.0),
+    heading: 0.0,
+    spin: F64(spin) / 255.0,
+    trail: spot(F64(trail.0), F64(trail.1)) / 370.0,
+  }
+
+  expect compare(salon, critic, pose).size == 80
 }
 
 test "the ray caster meets every way of being hidden, from the seats of the real salons" {
