@@ -2,7 +2,7 @@
 import browser
 import math { tau }
 import ../rules/color { Color }
-import ../rules/salon { Critic }
+import ../rules/salon { Critic, chair_height, chair_radius }
 import ../rules/space { Point, Spot, above, point, spot }
 import ./brush { Brush, fill, stroke }
 import ./room { gilt }
@@ -63,7 +63,7 @@ fn draw_chair(brush: Brush, sitter: Sitter) {
     brush.rod([sitter.at(ahead, left, 0.42), sitter.at(ahead, left, 0.0)], 0.035, gilt)
   }
 
-  brush.disc(sitter.at(0.0, 0.0, 0.44), 0.29, upholstery)
+  brush.disc(sitter.at(0.0, 0.0, chair_height), chair_radius, upholstery)
   stroke(brush.pen, 2.5, gilt)
 }
 

@@ -12,6 +12,9 @@ pub const ticks_per_bar = 3 * ticks_per_beat
 
 pub type Bar = Int where 1 <= it <= 1000
 
+pub const chair_radius = 0.29
+pub const chair_height = 0.44
+
 const seated_eye_height = 1.2
 const model_height = 1.75
 
@@ -28,6 +31,11 @@ pub fn Critic.quirk(self, choices: Int) -> Int { @name.bytes.sum(letter => Int(l
 
 fn Critic.obstacle(self) -> Obstacle {
   Obstacle { at: @seat, radius: if @dais > 0.0 { 0.42 } else { 0.3 }, height: @eye().z + 0.12 }
+}
+
+// The part of their own place that's in their way. Seen from above, the chair covers the dais too.
+fn Critic.chair(self) -> Obstacle {
+  Obstacle { at: @seat, radius: chair_radius, height: @dais + chair_height }
 }
 
 pub table Furnishing | radius: F64 | height: F64 {
@@ -57,12 +65,12 @@ pub fn Salon.obstacles(self) -> List<Obstacle> {
   @props.map(prop => prop.obstacle()) + @critics.map(critic => critic.obstacle())
 }
 
-// The furniture, the other critics and the model's own body can all get in a critic's way.
+// The furniture, the other critics, the model's body and their own chair can get in a critic's way.
 pub fn Salon.scene_for(self, critic: Critic, pose: Pose) -> Scene {
   spec body = Obstacle { at: pose.at, radius: waist_radius * 0.9, height: model_height }
   claim identical(result.panels, pose.panels()) and identical(result.lamp, @lamp)
 
-  // Nothing that stands in the room is left out, apart from what's on this critic's own seat.
+  // Nothing that stands in the room is left out, but only their chair counts on their own seat.
   claim every prop in @props {
     prop.at == critic.seat or any it in result.obstacles { identical(it, prop.obstacle()) }
   }
@@ -72,15 +80,18 @@ pub fn Salon.scene_for(self, critic: Critic, pose: Pose) -> Scene {
   }
 
   claim any it in result.obstacles { identical(it, body) }
+  claim any it in result.obstacles { identical(it, critic.chair()) }
 
-  // Nothing else gets in their way, and they're never in their own.
+  // Nothing else gets in their way.
   claim every it in result.obstacles {
     identical(it, body)
+      or identical(it, critic.chair())
       or (it.at != critic.seat and any prop in @props { identical(it, prop.obstacle()) })
       or (it.at != critic.seat and any other in @critics { identical(it, other.obstacle()) })
   }
 
   var obstacles = @obstacles().filter(obstacle => obstacle.at != critic.seat)
+  obstacles.push(critic.chair())
   obstacles.push(Obstacle { at: pose.at, radius: waist_radius * 0.9, height: model_height })
   Scene { panels: pose.panels(), obstacles, lamp: @lamp }
 }
