@@ -91,3 +91,12 @@ test "a critic doesn't see the hem through their own chair or dais" {
   expect not beneath.is_empty() and seen.size >= 10
   expect seen.count(patch => beneath.has(patch.panel)) == 0
 }
+
+test "a critic doesn't see the part of the skirt that swings behind their back" {
+  critic = Critic { name: "Near", favorite: :ruby, seat: spot(0.0, 0.0), bar: 1 }
+  var model = Model.standing(spot(0.65, 0.0))
+  model.pose.spin = 1.0
+  seen = Sketch.of(Salon { ..small_salon(), critics: [critic] }, critic, model).patches
+  expect model.pose.panels().any(panel => panel.center.x < -0.2) and seen.size >= 10
+  expect seen.count(patch => patch.panel.center.x < 0.0) == 0
+}
