@@ -29,6 +29,11 @@ pub fn Sketch.of(salon: Salon, critic: Critic, model: Model) -> Sketch {
     patch.color == shimmer(patch.panel.tilt, patch.panel.center, salon.lamp, critic.eye())
   }
 
+  // They're turned toward her, and judge nothing that's behind their back.
+  claim every patch in result.patches {
+    (patch.panel.center.xy() - critic.eye().xy()).dot(model.pose.at - critic.eye().xy()) >= 0.0
+  }
+
   patches = salon.scene_for(critic, model.pose).seen_from(critic.eye())
   Sketch { critic, model, approval: verdict.approval(patches, critic.favorite), patches }
 }

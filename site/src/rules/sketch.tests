@@ -3,8 +3,8 @@ import ./season { Venue }
 import ./skirt { Panel, Pose }
 import ./space { Point, Spot, compass, point, spot }
 
-// The claims about sight share `faces`, `blocks` and `screens` with the code. This ray caster
-// checks those, so it mustn't call them, and it has its own copy of every measurement.
+// The claims about sight share their geometry with the code. This ray caster checks that geometry,
+// so it mustn't call any of it, and it has its own copy of every measurement.
 
 data Post { at: Spot, radius: F64, height: F64 }
 
@@ -82,12 +82,23 @@ fn turn_toward(panel: Panel, eye: Point) -> F64 {
 // those cases, with flat panels.
 const edge_on = 0.1
 
-type Sight = in_view | turned_away | behind_post | behind_skirt | too_close_to_call
+type Sight = in_view | turned_away | behind_them | behind_post | behind_skirt | too_close_to_call
 
-fn cast_ray(panels: [Panel], index: Int, posts: [Post], eye: Point) -> Sight {
+// How many degrees someone who faces `focus` would have to turn to face `target`.
+fn bearing(eye: Point, focus: Spot, target: Point) -> F64 {
+  turn = (target.y - eye.y).atan2(target.x - eye.x) - (focus.y - eye.y).atan2(focus.x - eye.x)
+  ((turn.to_degrees() + 180.0).floor_mod(360.0) - 180.0).abs()
+}
+
+fn cast_ray(panels: [Panel], index: Int, posts: [Post], eye: Point, focus: Spot) -> Sight {
   target = middle_of(panels[index])
   others = panels[..index] + panels[index + 1..]
   if turn_toward(panels[index], eye) < -1e-9 { return :turned_away }
+  if (bearing(eye, focus, target) - 90.0).abs() < 1e-6 or focus == eye.xy() {
+    return :too_close_to_call
+  }
+
+  if bearing(eye, focus, target) > 90.0 { return :behind_them }
   if posts.any(post => runs_into(post, 0.0, eye, target)) { return :behind_post }
   if turn_toward(panels[index], eye) < edge_on { return :too_close_to_call }
 
@@ -105,7 +116,7 @@ fn compare(salon: Salon, critic: Critic, pose: Pose) -> List<Sight> {
   (panels, posts) = (pose.panels(), posts_around(salon, critic, pose))
   var sights = List<Sight>()
   for index, panel in panels {
-    sight = cast_ray(panels, index, posts, eye_of(critic))
+    sight = cast_ray(panels, index, posts, eye_of(critic), pose.at)
     times_drawn = sketch.patches.count(patch => patch.panel == panel)
     if sight != :too_close_to_call {
       expect (index, sight, times_drawn) == (index, sight, if sight == :in_view { 1 } else { 0 })
@@ -168,6 +179,10 @@ test "the ray caster meets every way of being hidden, from the seats of the real
         pose = Pose { at, heading: F64(number), spin: F64(number) * 0.33, trail }
         sights.append(compare(salon, critic, pose))
       }
+
+      brushing_past = critic.seat - critic.seat.normalize_or_zero() * 0.77
+      pose = Pose { at: brushing_past, heading: 0.0, spin: 1.0, trail: spot(0.0, 0.0) }
+      sights.append(compare(salon, critic, pose))
     }
   }
 
