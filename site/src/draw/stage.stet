@@ -125,7 +125,7 @@ fn draw_model(brush: Brush, model: Model, lamp: Point) {
     }
   }
 
-  scene = Scene { panels: model.pose.panels(), obstacles: [], lamp }
+  scene = Scene { panels: model.pose.panels(), obstacles: [], lamp, focus: model.pose.at }
   for lining in scene.panels.filter(panel => not faces(panel, balcony.eye)) {
     figure.trace_panel(brush, lining)
     fill(brush.pen, model_inks.velvet)

@@ -69,6 +69,7 @@ pub fn Salon.obstacles(self) -> List<Obstacle> {
 pub fn Salon.scene_for(self, critic: Critic, pose: Pose) -> Scene {
   spec body = Obstacle { at: pose.at, radius: waist_radius * 0.9, height: model_height }
   claim identical(result.panels, pose.panels()) and identical(result.lamp, @lamp)
+  claim identical(result.focus, pose.at)
 
   // Nothing that stands in the room is left out, but only their chair counts on their own seat.
   claim every prop in @props {
@@ -93,7 +94,7 @@ pub fn Salon.scene_for(self, critic: Critic, pose: Pose) -> Scene {
   var obstacles = @obstacles().filter(obstacle => obstacle.at != critic.seat)
   obstacles.push(critic.chair())
   obstacles.push(Obstacle { at: pose.at, radius: waist_radius * 0.9, height: model_height })
-  Scene { panels: pose.panels(), obstacles, lamp: @lamp }
+  Scene { panels: pose.panels(), obstacles, lamp: @lamp, focus: pose.at }
 }
 
 // The bars on which anyone looks up, in order.

@@ -3,10 +3,11 @@ import ./color { Color }
 import ./fabric { shimmer }
 import ./obstacle { Obstacle }
 import ./skirt { Panel }
-import ./space { Point }
+import ./space { Point, Spot }
 
-// Everything that decides how the dress looks at one instant.
-pub data Scene { panels: List<Panel>, obstacles: List<Obstacle>, lamp: Point }
+// Everything that decides how the dress looks at one instant. Whoever looks is turned toward
+// `focus`, which is where the model stands.
+pub data Scene { panels: List<Panel>, obstacles: List<Obstacle>, lamp: Point, focus: Spot }
 
 // How much of someone's view a thing fills, in millionths of a steradian.
 pub type Extent = Int where 0 <= it <= 1_000_000
@@ -17,6 +18,7 @@ pub data Patch { panel: Panel, color: Color, extent: Extent }
 // The rule for what's seen. It's written apart from `is_visible`, so that no slip changes both.
 pub spec fn is_in_plain_view(scene: Scene, panel: Panel, eye: Point) -> Bool {
   faces(panel, eye)
+    and (panel.center.xy() - eye.xy()).dot(scene.focus - eye.xy()) >= 0.0
     and (every obstacle in scene.obstacles { not obstacle.blocks(eye, panel.center) })
     and (every other in scene.panels { not screens(other, eye, panel.center) })
 }
@@ -63,11 +65,17 @@ pub fn Scene.is_visible(self, panel: Panel, eye: Point) -> Bool {
   claim result == is_in_plain_view(self, panel, eye)
 
   faces(panel, eye)
+    and @is_ahead(panel, eye)
     and not @obstacles.any(obstacle => obstacle.blocks(eye, panel.center))
     and not @panels.any(other => screens(other, eye, panel.center))
 }
 
 pub fn faces(panel: Panel, eye: Point) -> Bool { panel.tilt.face.dot(eye - panel.center) > 0.0 }
+
+// When she twirls beside a seat, some of the skirt swings round behind whoever sits there.
+fn Scene.is_ahead(self, panel: Panel, eye: Point) -> Bool {
+  (panel.center.xy() - eye.xy()).dot(@focus - eye.xy()) >= 0.0
+}
 
 // Whether one panel of the skirt comes between the eye and a point on another.
 fn screens(panel: Panel, eye: Point, target: Point) -> Bool {

@@ -14,7 +14,7 @@ pub fn swatch(x: F64, y: F64 = 0.0) -> Panel {
 }
 
 fn scene(panels: [Panel], obstacles: [Obstacle] = []) -> Scene {
-  Scene { panels, obstacles, lamp: point(0.0, 0.0, 4.0) }
+  Scene { panels, obstacles, lamp: point(0.0, 0.0, 4.0), focus: spot(0.0, 0.0) }
 }
 
 fn skirt_at(spin: F64) -> List<Panel> {
@@ -32,7 +32,13 @@ test "a panel that's turned 60° away fills half as much" {
 }
 
 test "a panel can't be seen from behind" {
-  expect scene([swatch(4.0)]).seen_from(seated).is_empty()
+  expect Scene { ..scene([swatch(4.0)]), focus: spot(4.0, 0.0) }.seen_from(seated).is_empty()
+}
+
+test "a panel is seen until it's right beside the viewer, and not once it's behind them" {
+  looking_across = Scene { ..scene([]), focus: spot(3.0, 2.0) }
+  expect [0.001, 0.0, -0.001].map(y => looking_across.is_visible(swatch(0.0, y: y), seated))
+    == [true, true, false]
 }
 
 test "a panel is seen until it's quite edge on, however near or far it is" {
