@@ -288,3 +288,19 @@ test "a drag that a pause interrupts is over, and Escape carries on" {
   wait(2s)
   expect is_occupied(tab, 0.44, 0.6)
 }
+
+test "an Escape that's held a little long doesn't end the pause that it began" {
+  tab = begun()
+  tab.key_down("escape")
+  tab.key_repeat("escape")
+  expect tab.is_visible("The band is waiting")
+}
+
+test "letting go of a twirl after clicking Pause doesn't carry on" {
+  tab = begun()
+  tab.key_down("space")
+  tab.click("Pause")
+  tab.key_repeat("space")
+  tab.key_up("space")
+  expect tab.is_visible("The band is waiting")
+}
