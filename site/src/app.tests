@@ -9,6 +9,9 @@ with test_tabs
 
 pub fn salon() -> Text { role(:img, "The salon") }
 
+// Every key that does something during a show.
+pub const show_keys = ["space", "up", "down", "left", "right", "w", "a", "s", "d"]
+
 // Opens the page and begins a show. The clock runs on ticks, so a low frame rate plays the same.
 pub fn begun(title: Str = "The Fitting Room") -> BrowserTab {
   tab = open_tab("/")
@@ -303,4 +306,28 @@ test "letting go of a twirl after clicking Pause doesn't carry on" {
   tab.key_repeat("space")
   tab.key_up("space")
   expect tab.is_visible("The band is waiting")
+}
+
+test "no key that's held from the show does anything in a pause, and a fresh press does" {
+  set_time_limit(120s)
+  tab = begun()
+  for key in show_keys {
+    for pause in ["button", "key", "hiding"] {
+      tab.key_down(key)
+      match pause {
+        "button" => tab.click("Pause")
+        "key" => tab.press("escape")
+        else => {
+          tab.hide()
+          tab.show()
+        }
+      }
+
+      tab.key_repeat(key)
+      tab.key_up(key)
+      expect (key, pause, tab.is_visible("The band is waiting")) == (key, pause, true)
+      tab.press("space")
+      expect not tab.is_visible("The band is waiting")
+    }
+  }
 }

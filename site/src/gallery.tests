@@ -1,5 +1,5 @@
 import test_tabs { BrowserTab, TestFile, css, role, wait }
-import ./app { begun, click_floor }
+import ./app { begun, click_floor, show_keys }
 import ./draw/pixels { rgb_at }
 import ./draw/sketchbook { check_page, garden_counts, garden_sketches }
 import ./rules/model { Steering }
@@ -147,6 +147,29 @@ test "a twirl that's held as the show ends doesn't skip the sketches" {
   tab.key_up("space")
   tab.press("space")
   expect tab.count(css("figure")) == 4
+}
+
+test "no key that's held from the show scrolls the sketches away, and a fresh one does" {
+  set_time_limit(120s)
+  tab = begun()
+  tab.resize(390, 500)
+  tab.set_frame_rate(5)
+  for key in show_keys { tab.key_down(key) }
+  wait(37s)
+  top = tab.bounding_box("Encore").y
+  for key in show_keys {
+    tab.key_repeat(key)
+    tab.key_up(key)
+    wait(1s)
+    expect (key, tab.bounding_box("Encore").y) == (key, top)
+  }
+
+  tab.key_down("down")
+  wait(1s)
+  one_step = tab.bounding_box("Encore").y
+  tab.key_repeat("down")
+  wait(1s)
+  expect tab.bounding_box("Encore").y < one_step < top
 }
 
 test "an encore starts afresh, and the next show waits in the lobby" {
