@@ -18,8 +18,8 @@ fn key_down(event: KeyEvent) {
   } else if game.phase == :playing and controls.is_control(event.code) {
     event.prevent_default()
     controls.press(event.code)
-  } else if game.phase == :gallery and event.repeat and event.code == "Space" {
-    // A twirl that's still held as the show ends mustn't scroll the sketches away.
+  } else if game.phase == :gallery and event.repeat and controls.is_pressed(event.code) {
+    // A key that's still held as the show ends mustn't scroll the sketches away.
     event.prevent_default()
   }
 }
@@ -62,8 +62,14 @@ view Page() {
   </main>
 }
 
+// An Escape or a Space that's still held as this opens mustn't close it again.
 view Interval() {
-  <dialog.Dialog class="interval" aria-label="Paused" on.close={game.resume()}>
+  <dialog.Dialog
+    class="interval"
+    aria-label="Paused"
+    on.close={game.resume()}
+    on.keydown={if event.repeat and event.key != "Tab" { event.prevent_default() }}
+  >
     <h2>"The band is waiting"</h2>
     <button class="primary" autofocus on.click={game.resume()}>"Carry on"</button>
     <button on.click={game.begin()}>"Start over"</button>

@@ -41,6 +41,7 @@ pub fn steering(model: Model) -> Steering {
 }
 
 pub fn is_control(code: Str) -> Bool { control_for(code) is not none }
+pub fn is_pressed(code: Str) -> Bool { @held_keys.has(code) }
 
 pub fn press(code: Str) {
   @held_keys.add(code)
