@@ -1,5 +1,5 @@
-import test_tabs { BrowserTab, TestFile, css, role, wait }
-import ./app { begun, click_floor, show_keys }
+import test_tabs { BrowserTab, TestFile, becomes_true, css, role, wait }
+import ./app { begun, click_floor, salon, show_keys }
 import ./draw/pixels { rgb_at }
 import ./draw/sketchbook { check_page, garden_counts, garden_sketches }
 import ./rules/model { Steering }
@@ -170,6 +170,24 @@ test "no key that's held from the show scrolls the sketches away, and a fresh on
   tab.key_repeat("down")
   wait(1s)
   expect tab.bounding_box("Encore").y < one_step < top
+}
+
+test "a tap on the floor that comes just as the show ends doesn't throw the sketches away" {
+  set_time_limit(120s)
+  tab = begun()
+  tab.resize(390, 700)
+  tab.set_frame_rate(5)
+  wait(35s)
+  floor = tab.bounding_box(salon())
+  expect becomes_true(2s, () => tab.count(css("figure")) == 4)
+
+  // On a phone, this button appears where the middle of the floor was.
+  button = tab.bounding_box("All shows")
+  expect button.overlaps(floor)
+  wait(200ms)
+  tab.finger_down(css("main"), button.x + 20.0, button.y + 20.0)
+  tab.finger_up()
+  expect tab.count(css("figure")) == 4
 }
 
 test "an encore starts afresh, and the next show waits in the lobby" {
