@@ -190,6 +190,27 @@ test "a tap on the floor that comes just as the show ends doesn't throw the sket
   expect tab.count(css("figure")) == 4
 }
 
+test "no button takes a click that was meant for the show, and soon afterward they work" {
+  set_time_limit(120s)
+  tab = begun()
+  tab.set_frame_rate(5)
+  wait(35s)
+  expect becomes_true(2s, () => tab.count(css("figure")) == 4)
+  wait(300ms)
+  buttons = tab.bounding_boxes(css(".gallery button"))
+  expect buttons.size == 4
+  for button in buttons {
+    tab.point_at(css("main"), button.x + 20.0, button.y + 20.0)
+    tab.pointer_down()
+    tab.pointer_up()
+    expect tab.count(css("figure")) == 4
+  }
+
+  wait(500ms)
+  tab.click("Encore")
+  expect tab.texts(css(".tally")) == ["★ 0 of 20"]
+}
+
 test "an encore starts afresh, and the next show waits in the lobby" {
   set_time_limit(120s)
   tab = finished_twirling()
