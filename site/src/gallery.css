@@ -9,6 +9,7 @@ header {
 }
 
 header button { min-height: 46px; }
+.opening { pointer-events: none; }
 
 h2 {
   margin: 0;

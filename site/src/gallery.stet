@@ -27,6 +27,14 @@ fn save_poster() {
 }
 
 pub view Gallery() {
+  // The buttons appear where the floor was, so for a moment a tap is still meant for the show.
+  var is_opening = true
+
+  task finish_opening {
+    await sleep(700ms)
+    @is_opening = false
+  }
+
   show = game.current
   pleased = show.sketches().count(sketch => sketch.is_pleased())
 
@@ -40,7 +48,7 @@ pub view Gallery() {
           "and {pleased} of {show.pages.size} critics pleased."
         </p>
       </hgroup>
-      <div class="row">
+      <div class="row" class.opening={@is_opening}>
         <button on.click={game.visit(game.venue)}>"All shows"</button>
         <button on.click={await save_poster()}>"Save the sketches"</button>
         <button on.click={game.begin()}>"Encore"</button>
