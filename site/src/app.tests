@@ -331,3 +331,11 @@ test "no key that's held from the show does anything in a pause, and a fresh pre
     }
   }
 }
+
+test "changing thumbs on the Twirl button keeps her twirling" {
+  tab = begun()
+  tab.finger_down("Hold to twirl", 20.0, 10.0)
+  tab.finger_down("Hold to twirl", 120.0, 10.0, finger: 2)
+  tab.finger_up()
+  expect tab.attribute("Hold to twirl", "aria-pressed") == "true"
+}
