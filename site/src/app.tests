@@ -339,3 +339,38 @@ test "changing thumbs on the Twirl button keeps her twirling" {
   tab.finger_up()
   expect tab.attribute("Hold to twirl", "aria-pressed") == "true"
 }
+
+test "she twirls until the last finger or key lets go, in any order" {
+  set_time_limit(120s)
+  tab = begun()
+
+  // 1 and 2 are fingers, and 0 is Space.
+  for order in [[0, 1, 2], [0, 2, 1], [1, 0, 2], [1, 2, 0], [2, 0, 1], [2, 1, 0]] {
+    tab.key_down("space")
+    for finger in [1, 2] {
+      tab.finger_down("Hold to twirl", 60.0 * F64(finger), 10.0, finger: finger)
+    }
+
+    for holder in order {
+      expect (order, tab.attribute("Hold to twirl", "aria-pressed")) == (order, some("true"))
+      if holder == 0 { tab.key_up("space") } else { tab.finger_up(finger: holder) }
+    }
+
+    expect tab.attribute("Hold to twirl", "aria-pressed") == "false"
+  }
+}
+
+test "she follows whichever of two fingers stays on the floor" {
+  set_time_limit(120s)
+  (lifted, kept) = each((1, 2), (2, 1))
+  tab = begun()
+  (start, end) = (on_screen(tab, spot(-0.6, -0.4)), on_screen(tab, spot(0.8, -2.0)))
+  for finger in [1, 2] {
+    tab.finger_down(salon(), start.x + 20.0 * F64(finger), start.y, finger: finger)
+  }
+
+  tab.finger_up(finger: lifted)
+  tab.finger_move(salon(), end.x, end.y, finger: kept)
+  wait(3s)
+  expect is_standing_at(tab, spot(0.8, -2.0))
+}
