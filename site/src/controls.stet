@@ -15,15 +15,15 @@ table control_for(code: Str) -> Control? {
 }
 
 var held_keys = Set<Text>()
-var is_button_held = false
+var pointers_on_button = Set<Int>()
 
 // Where the player last pointed. She walks there, unless a key has taken over since.
 pub var goal: Spot? = none
 
-// The goal follows one pointer for as long as that's down.
-var leader: Int? = none
+// The goal follows each of these pointers for as long as it's down.
+var leaders = Set<Int>()
 
-pub live is_twirling = @is_button_held or is_held(:twirl)
+pub live is_twirling = not @pointers_on_button.is_empty() or is_held(:twirl)
 
 fn is_held(control: Control) -> Bool { @held_keys.any(code => control_for(code) == control) }
 
@@ -49,24 +49,23 @@ pub fn press(code: Str) {
 }
 
 pub fn release(code: Str) { _ = @held_keys.swap_remove(code) }
-pub fn hold_button(is_down: Bool) { @is_button_held = is_down }
+pub fn press_button(pointer: Int) { @pointers_on_button.add(pointer) }
+pub fn release_button(pointer: Int) { _ = @pointers_on_button.swap_remove(pointer) }
 
 pub fn start_leading(pointer: Int, place: Spot) {
-  @leader = pointer
+  @leaders.add(pointer)
   @goal = place
 }
 
 pub fn lead(pointer: Int, place: Spot) {
-  if @leader == pointer { @goal = place }
+  if @leaders.has(pointer) { @goal = place }
 }
 
-pub fn stop_leading(pointer: Int) {
-  if @leader == pointer { @leader = none }
-}
+pub fn stop_leading(pointer: Int) { _ = @leaders.swap_remove(pointer) }
 
 pub fn let_go() {
   @held_keys = Set<Text>()
-  @is_button_held = false
-  @leader = none
+  @pointers_on_button = Set<Int>()
+  @leaders = Set<Int>()
   @goal = none
 }

@@ -26,10 +26,10 @@ view TwirlButton() {
     class="primary twirl"
     autofocus
     aria-pressed={controls.is_twirling}
-    on.pointerdown={controls.hold_button(event.button == 0)}
+    on.pointerdown={if event.button == 0 { controls.press_button(event.id) }}
     on.pointermove={}
-    on.pointerup={controls.hold_button(false)}
-    on.pointercancel={controls.hold_button(false)}
+    on.pointerup={controls.release_button(event.id)}
+    on.pointercancel={controls.release_button(event.id)}
     on.contextmenu={event.prevent_default()}
   >
     "Hold to twirl"
