@@ -1,5 +1,5 @@
 import test_tabs { wait }
-import ../app { begun }
+import ../app { begun, click_floor }
 import ../gallery { save_sketches }
 import ./pixels { Rgb, read_png }
 import ./sketchbook { check_page, garden_counts, garden_sketches }
@@ -41,4 +41,20 @@ test "each card of the saved picture has its own critic's sketch" with test_tabs
       expect max(red, max(green, blue)) - min(red, min(green, blue)) < 40
     }
   }
+}
+
+test "a sketch from arm's length stays on its own card" with test_tabs {
+  set_time_limit(120s)
+  tab = begun(title: "The Opera Foyer")
+  tab.set_frame_rate(5)
+
+  // She twirls right up against Otto, and has a hand over his head as he looks.
+  click_floor(tab, spot(-3.5, -0.8))
+  wait(3s)
+  click_floor(tab, spot(-4.2, -0.89))
+  tab.key_down("space")
+  wait(37s)
+  picture = read_png(save_sketches(tab).body)
+  above_cards = List.filled_by(picture.width, x => picture.at(F64(x), 166.0))
+  expect above_cards.count(rgb => rgb != (29, 21, 35)) == 0
 }
