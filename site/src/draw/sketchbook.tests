@@ -1,7 +1,9 @@
-import ../rules/model { Steering }
+import ../rules/model { Model, Steering }
 import ../rules/season { Venue }
 import ../rules/show { Show }
+import ../rules/skirt { Pose }
 import ../rules/space { toward }
+import ./figure { extremities }
 import ./pixels { Rgb }
 
 const bare_paper: Rgb = (246, 238, 221)
@@ -52,4 +54,30 @@ fn check_panels(sketch: Sketch, camera: Camera, color_at: fn(Spot) -> Rgb) -> (I
   }
 
   (painted, bare)
+}
+
+test "all of the figure is on the page, from any seat and however near she is" (
+  seat: u8,
+  side: u8,
+  gap: u8,
+  heading: u8,
+  spin: u8,
+  trail: (i8, i8),
+) {
+  salon = Venue.opera.salon()
+  critic = salon.critics[Int(seat) % salon.critics.size]
+
+  // Cubing puts half of these within a meter and a half, and the furthest across the room.
+  distance = 0.65 + 8.0 * (F64(gap) / 255.0).powi(3)
+  pose = Pose {
+    at: critic.seat + compass(F64(side)) * distance,
+    heading: F64(heading),
+    spin: F64(spin) / 255.0,
+    trail: spot(F64(trail.0), F64(trail.1)) / 370.0,
+  }
+
+  camera = page_camera(Sketch.of(salon, critic, Model { pose }), pose.panels())
+  for at in extremities(pose).map(it => camera.project(it)) {
+    expect 10.0 < at.x < 230.0 and 10.0 < at.y < 240.0
+  }
 }
