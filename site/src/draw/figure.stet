@@ -66,7 +66,7 @@ pub fn draw_patches(brush: Brush, patches: [Patch], seam_width: F64, seam_color:
 }
 
 // Her arms float up as she twirls: the left goes overhead, and the right reaches out.
-fn arm(pose: Pose, side: F64) -> List<Point> {
+pub fn arm(pose: Pose, side: F64) -> List<Point> {
   raised = min(pose.spin * 1.8, 1.0)
   (elbow, hand) = if side > 0.0 {
     (point(0.02, 0.33, 1.66), point(0.04, 0.13, 1.9))

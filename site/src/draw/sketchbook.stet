@@ -31,7 +31,8 @@ fn framed(sketch: Sketch, panels: [Panel], middle: Spot, size: Spot) -> Camera {
   lens = Camera { ..Camera.aimed(sketch.critic.eye(), above(pose.at, 0.9)), bulge: 0.5 }
   var low = lens.project(above(pose.at, 0.0))
   var high = low
-  for each in panels.map(panel => panel.corners[1]) + [above(pose.at, 1.92)] {
+  arms = figure.arm(pose, -1.0) + figure.arm(pose, 1.0)
+  for each in panels.map(panel => panel.corners[1]) + arms + [above(pose.at, 1.92)] {
     low = low.min(lens.project(each))
     high = high.max(lens.project(each))
   }
