@@ -16,9 +16,14 @@ pub fn tune_up() {
 }
 
 pub fn play(note: Note) {
-  context = @audio else return
-  if not @is_on { return }
+  // A note is sounded just when the music is on.
+  claim sound.calls.size == if old @is_on { 1 } else { 0 }
 
+  if @is_on { sound(note) }
+}
+
+fn sound(note: Note) {
+  context = @audio else return
   start = context.current_time + note.delay
   end = start + note.voice.seconds
   tone = OscillatorNode(
