@@ -55,6 +55,20 @@ test "standing still earns no ovation, and under a third of the stars" {
   }
 }
 
+test "in a show, she stops short of every chair, hedge and column that she's sent to" {
+  salon = each(Venue.all).salon()
+  solids = salon.critics.map(it => (it.seat, 0.3)) + salon.props.map(it => (it.at, it.kind.radius))
+  for (goal, _) in solids {
+    var show = Show(salon)
+    for _ in 0..240 {
+      show.step(Steering { walk: show.model.walk_to(goal) })
+      expect solids.all(((at, radius)) => (show.model.pose.at - at).length() > radius + 0.34)
+    }
+
+    expect (show.model.pose.at - salon.entrance).length() > 0.3
+  }
+}
+
 test "critics who look up together want different shades" {
   for venue in Venue.all {
     critics = venue.salon().critics

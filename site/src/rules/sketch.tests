@@ -1,4 +1,4 @@
-import ./salon { Furnishing }
+import ./salon { Furnishing, Prop }
 import ./season { Venue }
 import ./skirt { Panel, Pose }
 import ./space { Point, Spot, compass, point, spot }
@@ -165,6 +165,19 @@ test "a critic sees the panels that a ray caster does, when her skirt reaches th
   }
 
   expect compare(salon, critic, pose).size == 80
+}
+
+// No real seat is high enough to look over a hedge or past her head, so only this tests how tall
+// things are.
+test "a critic sees the panels that a ray caster does, over the top of whatever is in the way" {
+  dais = F64(each(1..=16)) / 2.0
+  high = Critic { name: "High", favorite: :ruby, seat: spot(2.0, 0.0), bar: 1, dais }
+  low = Critic { ..high, name: "Low", seat: spot(1.0, 0.0), dais: 0.0 }
+  empty = Salon { lamp: point(0.0, 0.0, 3.4), entrance: spot(0.0, 0.0), critics: [high] }
+  crowded = [0.0, 0.8].map(it => Salon { ..empty, critics: [high, Critic { ..low, dais: it }] })
+  furnished = Furnishing.all.map(kind => Salon { ..empty, props: [Prop { kind, at: low.seat }] })
+  pose = Pose { at: spot(0.0, 0.0), heading: 0.1, spin: 1.0, trail: spot(0.0, 0.0) }
+  for salon in crowded + furnished + [empty] { expect compare(salon, high, pose).size == 80 }
 }
 
 test "the ray caster meets every way of being hidden, from the seats of the real salons" {
