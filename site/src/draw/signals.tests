@@ -13,6 +13,18 @@ fn rim_reaches(tab: BrowserTab, critic: Critic, fractions: [F64]) -> List<F64> {
   fractions.filter(it => stage_color(tab, middle + compass(tau * it - pi / 2.0) * 36.0) == lit)
 }
 
+// Whether the floor in front of their chair has a ring in their shade. The chair's shadow darkens
+// it by up to a tenth.
+fn has_ring(tab: BrowserTab, critic: Critic) -> Bool {
+  middle = balcony.project(above(critic.seat, 0.0))
+  near_edge = spot(middle.x, balcony.project(above(critic.seat - spot(0.0, 0.55), 0.0)).y)
+  lit = Color { ..critic.favorite.color(), shine: 70 }.rgb()
+  [-4.0, -3.0, -2.0, -1.0].any(down => {
+    seen = stage_color(tab, near_edge + spot(0.0, down))
+    [lit.0 - seen.0, lit.1 - seen.1, lit.2 - seen.2].all(darker => 0 <= darker <= 25)
+  })
+}
+
 test "the rim closes as its critic judges, and the next one starts from nothing" {
   set_time_limit(120s)
   [odile, bruno, ..] = Venue.fitting.salon().critics else panic("there should be four critics")
@@ -32,6 +44,17 @@ test "the rim closes as its critic judges, and the next one starts from nothing"
   wait(5.3s)
   expect rim_reaches(tab, odile, fractions) == []
   expect rim_reaches(tab, bruno, fractions) == [0.28, 0.45]
+}
+
+test "critics who look together are each signaled, and nobody else is" {
+  set_time_limit(120s)
+  tab = begun(title: "The Opera Foyer")
+  wait(4s)
+  critics = Venue.opera.salon().critics
+  with_rims = critics.filter(critic => rim_reaches(tab, critic, [0.1, 0.28]).size == 2)
+  with_rings = critics.filter(critic => has_ring(tab, critic))
+  expect with_rims.map(critic => critic.name) == ["Aida", "Otto", "Mimi"]
+  expect with_rings == with_rims
 }
 
 test "in the lobby, each medallion has its own seat's view, with hidden panels left bare" {

@@ -51,6 +51,11 @@ pub fn draw_show(pen: Pen, show: Show, glimpses: [Sketch], goal: Spot?) {
     if show.tick <= critic.moment() - 12 or show.tick >= critic.moment() + 75 { raised == 0.0 }
   }
 
+  // Each of the next critics is signaled, however many look together.
+  claim every glimpse in glimpses {
+    any signals.draw_countdown(_, drawn, _) returned _ { identical(drawn, glimpse) }
+  }
+
   brush = Brush { pen, camera: balcony }
   sketches = show.sketches()
 
