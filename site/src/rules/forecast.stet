@@ -41,7 +41,8 @@ pub fn Forecast.refresh(edit self, show: Show) {
 fn rung(show: Show, index: Int) -> Rung {
   spin = F64(index) / F64(rung_count - 1)
 
-  // Her heading moves the marks by a few points, and is left out so that the rungs don't flicker.
+  // Her heading can move the marks by a star or two, but is left out so that the rungs don't
+  // flicker.
   model = Model { pose: Pose { ..show.model.pose, spin, heading: 0.3 } }
   sketches = show.next_critics().map(critic => Sketch.of(show.salon, critic, model))
   Rung { spin, readings: sketches.map(it => Reading { shade: it.main_shade(), stars: it.stars() }) }
