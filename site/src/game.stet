@@ -1,8 +1,9 @@
 // What's going on now, and the clock that moves it along.
+import worker
 import ./band
 import ./controls
 import ./records
-import ./rules/forecast { Forecast }
+import ./rules/forecast { Forecast, Stance }
 import ./rules/model { Model, Steering, ticks_per_second }
 import ./rules/season { Venue }
 import ./rules/show { Show }
@@ -19,7 +20,10 @@ pub type Phase = lobby | playing | paused | gallery
 pub var phase = Phase.lobby
 pub var venue = Venue.fitting
 pub var current = Show(Venue.fitting.salon())
-pub var outlook = Forecast.of(Show(Venue.fitting.salon()))
+
+var latest_forecast = Forecast.of(Show(Venue.fitting.salon()))
+live next_critics = @current.next_critics()
+pub live outlook = @latest_forecast.shown_for(@next_critics)
 
 // In the lobby the show hasn't begun, and the model warms up by herself.
 pub var rehearsal = Model.standing(Venue.fitting.salon().entrance)
@@ -33,7 +37,7 @@ tested claim @current.salon == @venue.salon()
 pub live glimpses = if @phase == :lobby {
   @current.salon.critics.map(critic => Sketch.of(@current.salon, critic, @rehearsal))
 } else {
-  @current.next_critics().map(critic => Sketch.of(@current.salon, critic, @current.model))
+  @next_critics.map(critic => Sketch.of(@current.salon, critic, @current.model))
 }
 
 pub fn visit(chosen: Venue) {
@@ -46,7 +50,7 @@ pub fn visit(chosen: Venue) {
 
 pub fn begin() {
   visit(@venue)
-  @outlook = Forecast.of(@current)
+  @latest_forecast = Forecast.of(@current)
   @phase = :playing
   band.tune_up()
 }
@@ -83,8 +87,21 @@ task keep_time {
       if @phase == :lobby { rehearse() }
       if @phase == :playing { perform() }
     }
+  }
+}
 
-    if @phase == :playing { @outlook.refresh(@current) }
+// A forecast takes longer than a frame, so a worker makes it, unless none could be loaded.
+task keep_forecast {
+  run while @phase == :playing
+
+  loop {
+    stance = Stance.of(@current)
+    if stance != @latest_forecast.stance {
+      made = await worker.run(() => stance.forecast())
+      @latest_forecast = made else stance.forecast()
+    }
+
+    await sleep(50ms)
   }
 }
 

@@ -1,11 +1,56 @@
 import test_tabs { BrowserTab, css, role, wait }
-import ./app { begun }
+import ./app { begun, click_floor }
 import ./draw/pixels { rgb_at }
 import ./draw/sketchbook { check_glimpse, garden_sketches }
+import ./rules/forecast { Forecast }
+import ./rules/model { Steering }
+import ./rules/season { Venue }
+import ./rules/show { Show }
 
 with test_tabs
 
 fn advice(tab: BrowserTab) -> Text { tab.texts(css(".advice")).join("") }
+
+// Which of one critic's bars are wide, from the bottom up. The first critic's column is 1.
+fn wide_bars(tab: BrowserTab, column: Int) -> List<Bool> {
+  List.filled_by(
+    21,
+    rung => tab.count(css(".rung:nth-child({rung + 1}) .bar:nth-child({column}).wide")) == 1,
+  )
+}
+
+fn is_showing(tab: BrowserTab, forecast: Forecast) -> Bool {
+  columns = List.filled_by(forecast.stance.critics.size, column => column)
+  tab.count(css(".bar")) == 21 * columns.size
+    and columns.all(
+      column => wide_bars(tab, column + 1)
+        == forecast.rungs.map(it => it.readings[column].stars >= 4)
+    )
+}
+
+test "the gauge catches up within half a second of a stop or a look, even with few frames" {
+  set_time_limit(120s)
+  tab = begun(title: "The Opera Foyer")
+  tab.set_frame_rate(each(5, 30))
+  var show = Show(Venue.opera.salon())
+  at_entrance = Forecast.of(show)
+
+  // She's slower than 5 cm a second after 2.2 s.
+  mark = spot(-2.8, 0.8)
+  click_floor(tab, mark)
+  for tick in 0..600 {
+    show.step(Steering { walk: show.model.walk_to(mark) })
+    if tick == 132 { expect show.model.velocity.length() < 0.05 }
+  }
+
+  wait(2.7s)
+  expect is_showing(tab, Forecast.of(show)) and not is_showing(tab, at_entrance)
+
+  // The first critics look at 12 s.
+  for _ in 600..720 { show.step(Steering {}) }
+  wait(9.8s)
+  expect is_showing(tab, Forecast.of(show))
+}
 
 test "the gauge names whoever looks next, and moves on once they have" {
   set_time_limit(120s)

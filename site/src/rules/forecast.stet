@@ -1,10 +1,11 @@
 // What the next critics would see at each speed of twirl, if the model were otherwise as she is.
 import ./color { Shade }
 import ./model { Model }
-import ./salon { Bar }
+import ./salon { Critic, Salon }
 import ./show { Show }
 import ./skirt { Pose }
 import ./sketch { Sketch }
+import ./space { Spot, spot }
 import ./verdict { Stars, is_pleased }
 
 pub const rung_count = 21
@@ -18,40 +19,54 @@ pub fn Rung.pleases_all(self) -> Bool {
   not @readings.is_empty() and @readings.all(reading => is_pleased(reading.stars))
 }
 
+// All that a forecast depends on. It leaves out her heading and her spin, so that the gauge holds
+// still as she twirls.
+pub data Stance { salon: Salon, critics: List<Critic>, at: Spot, trail: Spot }
+
+pub fn Stance.of(show: Show) -> Stance {
+  Stance {
+    salon: show.salon,
+    critics: show.next_critics(),
+    at: to_millimeter(show.model.pose.at),
+    trail: to_millimeter(show.model.pose.trail),
+  }
+}
+
+// She only ever nears a stop, so without this her stance would go on changing.
+fn to_millimeter(place: Spot) -> Spot { spot(place.x.round_to(3), place.y.round_to(3)) }
+
 // The rungs go from standing still up to a full spin.
-pub type Forecast { cue: Bar?, pub readonly rungs: List<Rung>, stalest: Int = 0 }
+pub type Forecast { pub readonly stance: Stance, pub readonly rungs: List<Rung> }
 
-pub fn Forecast.of(show: Show) -> Forecast {
-  Forecast { cue: show.next_cue(), rungs: List.filled_by(rung_count, index => rung(show, index)) }
+pub fn Forecast.of(show: Show) -> Forecast { Stance.of(show).forecast() }
+
+pub fn Stance.forecast(self) -> Forecast {
+  Forecast { stance: self, rungs: List.filled_by(rung_count, index => @rung(index)) }
 }
 
-// Working out every rung takes too long for one frame, so each call renews only a few.
-pub fn Forecast.refresh(edit self, show: Show) {
-  if @cue != show.next_cue() {
-    self = Forecast.of(show)
-    return
-  }
-
-  for _ in 0..3 {
-    @rungs[@stalest] = rung(show, @stalest)
-    @stalest = (@stalest + 1) % rung_count
-  }
-}
-
-fn rung(show: Show, index: Int) -> Rung {
+fn Stance.rung(self, index: Int) -> Rung {
   spin = F64(index) / F64(rung_count - 1)
 
   // Her heading can move the marks by a star or two, but is left out so that the rungs don't
   // flicker.
-  model = Model { pose: Pose { ..show.model.pose, spin, heading: 0.3 } }
-  sketches = show.next_critics().map(critic => Sketch.of(show.salon, critic, model))
+  model = Model { pose: Pose { at: @at, heading: 0.3, spin, trail: @trail } }
+  sketches = @critics.map(critic => Sketch.of(@salon, critic, model))
   Rung { spin, readings: sketches.map(it => Reading { shade: it.main_shade(), stars: it.stars() }) }
+}
+
+// A forecast that was made for other critics says nothing about these, so it has no rungs.
+pub fn Forecast.shown_for(self, critics: [Critic]) -> Forecast {
+  claim identical(result.rungs, @rungs) or result.rungs.is_empty()
+  claim result.rungs.is_empty() == (@rungs.is_empty() or @stance.critics != critics)
+
+  if @stance.critics == critics { self } else { Forecast { ..self, rungs: [] } }
 }
 
 // What to do next, given what the next critics would see right now.
 pub fn Forecast.advice(self, glimpses: [Sketch]) -> Text {
   first = glimpses.first() else return "Everyone has made their sketch."
   if glimpses.all(glimpse => glimpse.is_pleased()) { return "Just so! Tap Twirl to hold it there." }
+  if @rungs.is_empty() { return "" }
 
   spin = first.model.pose.spin
   if @rungs.filter(it => it.pleases_all()).min_by(it => (it.spin - spin).abs()) is some(nearest) {

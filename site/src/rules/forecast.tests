@@ -1,5 +1,6 @@
 import ./model { Steering }
 import ./salon { Prop, Salon }
+import ./season { Venue }
 import ./show { small_salon }
 import ./space { spot }
 
@@ -22,17 +23,32 @@ test "following the forecast pleases the critics, and ignoring it doesn't" {
   }
 }
 
-test "a few refreshes catch up with a walk, and one is enough for a new cue" {
-  var show = Show(small_salon())
-  var forecast = Forecast.of(show)
-  for _ in 0..40 { show.step(Steering { walk: spot(0.5, 0.5) }) }
-  expect forecast.rungs != Forecast.of(show).rungs
-  for _ in 0..7 { forecast.refresh(show) }
-  expect forecast.rungs == Forecast.of(show).rungs
+test "a twirl leaves her stance as it was, and a walk changes it only until she has settled" {
+  var show = Show(Venue.fitting.salon())
+  at_entrance = Stance.of(show)
+  for _ in 0..100 {
+    show.step(Steering { is_twirling: true })
+    expect Stance.of(show) == at_entrance
+  }
 
-  for _ in 40..180 { show.step(Steering {}) }
-  forecast.refresh(show)
-  expect forecast.rungs.all(rung => rung.readings.size == 1)
+  for _ in 0..40 { show.step(Steering { walk: spot(0.5, 0.5) }) }
+  expect Forecast.of(show).rungs != at_entrance.forecast().rungs
+  for _ in 0..120 { show.step(Steering {}) }
+  settled = Stance.of(show)
+  for _ in 0..120 { show.step(Steering {}) }
+  expect Stance.of(show) == settled
+}
+
+test "once its critics have looked, a forecast shows nothing and gives no advice" {
+  var show = Show(small_salon())
+  forecast = Forecast.of(show)
+  expect forecast.shown_for(show.next_critics()) == forecast
+
+  for _ in 0..180 { show.step(Steering {}) }
+  stale = forecast.shown_for(show.next_critics())
+  glimpses = show.next_critics().map(_ => show.sketches()[0])
+  expect stale.rungs == [] and stale.advice(glimpses) == ""
+  expect Forecast.of(show).rungs.all(rung => rung.readings.size == 1)
 }
 
 test "the advice points toward the band" {
