@@ -19,6 +19,10 @@ fn wide_bars(tab: BrowserTab, column: Int) -> List<Bool> {
   )
 }
 
+fn is_bright(tab: BrowserTab, percent: Int) -> Bool {
+  tab.count(css(".rung:nth-child({percent / 5 + 1}).bright")) == 1
+}
+
 fn is_showing(tab: BrowserTab, forecast: Forecast) -> Bool {
   columns = List.filled_by(forecast.stance.critics.size, column => column)
   tab.count(css(".bar")) == 21 * columns.size
@@ -124,4 +128,28 @@ test "each of the gauge's windows has its own critic's view, and their swatch" {
 
   expect [1, 2].map(n => tab.attribute(css(".head:nth-child({n}) small .swatch"), "style") else "")
     == ["background-color: rgb(25, 205, 220);", "background-color: rgb(170, 70, 235);"]
+}
+
+test "on the Opera Foyer's first mark, a speed that only some headings suit isn't bright" {
+  set_time_limit(120s)
+  tab = begun(title: "The Opera Foyer")
+  click_floor(tab, spot(-2.8, 0.8))
+  wait(5s)
+  expect tab.texts(css(".head b")) == ["Aida", "Otto", "Mimi"]
+
+  // At 45%, Otto's approval runs from 44 to 54 with her heading.
+  expect not is_bright(tab, 45) and not wide_bars(tab, 2)[45 / 5]
+  expect is_bright(tab, 25) and is_bright(tab, 30)
+}
+
+test "on the Fitting Room's third mark, only the critic who's sure to be pleased has a wide bar" {
+  set_time_limit(120s)
+  tab = begun()
+  click_floor(tab, spot(-0.8, 0.4))
+  wait(22s)
+  expect tab.texts(css(".head b")) == ["Colette", "Anselm"]
+
+  // At 65%, Anselm's approval runs from 48 to 54.
+  expect wide_bars(tab, 1)[65 / 5] and not wide_bars(tab, 2)[65 / 5]
+  expect is_bright(tab, 75) and is_bright(tab, 80)
 }
