@@ -1,8 +1,9 @@
-import ./model { Steering }
+import random
+import ./model { Steering, reach }
 import ./salon { Prop, Salon }
 import ./season { Venue }
 import ./show { small_salon }
-import ./space { spot }
+import ./space { compass, spot }
 
 fn advice_in(salon: Salon, spin: F64) -> Text {
   show = Show(salon)
@@ -71,4 +72,70 @@ test "when no twirl will do, the advice says why" {
   swapped.critics[1].favorite = :turquoise
   swapped.critics[2].favorite = :violet
   expect advice_in(swapped, 0.0) == "Walk until the wide bars line up."
+}
+
+// Standing still on each of the chalk marks, before its look.
+fn on_the_marks() -> List<Stance> {
+  var stances = List<Stance>()
+  for venue in Venue.all {
+    salon = venue.salon()
+    for index, bar in salon.cues() {
+      critics = salon.critics.filter(critic => critic.bar == bar)
+      stances.push(Stance { salon, critics, at: salon.marks[index], trail: spot(0.0, 0.0) })
+    }
+  }
+
+  stances
+}
+
+// Anywhere that she can be, before any look. Every other one is at a walk.
+fn anywhere(count: Int) -> List<Stance> {
+  var rng = random.new(1), stances = List<Stance>()
+  looks = on_the_marks()
+  while stances.size < count {
+    look = looks[rng.below(looks.size)]
+    at = reach * spot(2.0 * rng.float() - 1.0, 2.0 * rng.float() - 1.0)
+    trail = compass(7.0 * rng.float()) * (0.345 * rng.float() * F64(stances.size % 2))
+    if look.salon.obstacles().all(it => (at - it.at).length() > it.radius + 0.35) {
+      stances.push(Stance { ..look, at, trail })
+    }
+  }
+
+  stances
+}
+
+// Tries each wide bar at 37 headings, which go all the way round and owe nothing to the gauge's.
+// Returns how many tries there were, and how many of them left the critic unpleased.
+fn broken_promises(stances: [Stance]) -> (Int, Int) {
+  var tries = 0, broken = 0
+  for stance in stances {
+    for rung in stance.forecast().rungs {
+      for column, critic in stance.critics {
+        if rung.readings[column].stars < 4 { continue }
+        for step in 0..37 {
+          heading = (F64(step) * 360.0 / 37.0).to_radians()
+          pose = Pose { at: stance.at, heading, spin: rung.spin, trail: stance.trail }
+          tries += 1
+          if not Sketch.of(stance.salon, critic, Model { pose }).is_pleased() { broken += 1 }
+        }
+      }
+    }
+  }
+
+  (tries, broken)
+}
+
+test "a wide bar pleases its critic over 99 times in 100, whichever way she faces" {
+  set_time_limit(120s)
+  (tries, broken) = broken_promises(if each(true, false) { on_the_marks() } else { anywhere(100) })
+  expect tries > 10_000 and broken * 100 < tries
+}
+
+test "every chalk mark has a bright band that's at least two rungs tall" {
+  set_time_limit(120s)
+  expect on_the_marks().size == 16
+  for stance in on_the_marks() {
+    bright = stance.forecast().rungs.map(rung => rung.pleases_all())
+    expect List.filled_by(20, index => bright[index] and bright[index + 1]).has(true)
+  }
 }
