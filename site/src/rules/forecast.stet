@@ -3,12 +3,16 @@ import ./color { Shade }
 import ./model { Model }
 import ./salon { Critic, Salon }
 import ./show { Show }
-import ./skirt { Pose }
+import ./skirt { Pose, pleat_angle }
 import ./sketch { Sketch }
 import ./space { Spot, spot }
 import ./verdict { Stars, is_pleased }
 
 pub const rung_count = 21
+
+// Her heading can move the marks by a star or two. These take in every way that the pleats can lie,
+// and they're fixed in the room, so that the rungs don't flicker as she turns.
+const headings = List.filled_by(8, step => 0.3 + pleat_angle * F64(step) / 8.0)
 
 pub data Reading { shade: Shade?, stars: Stars }
 
@@ -46,12 +50,24 @@ pub fn Stance.forecast(self) -> Forecast {
 
 fn Stance.rung(self, index: Int) -> Rung {
   spin = F64(index) / F64(rung_count - 1)
+  Rung { spin, readings: @critics.map(critic => @reading(critic, spin)) }
+}
 
-  // Her heading can move the marks by a star or two, but is left out so that the rungs don't
-  // flicker.
-  model = Model { pose: Pose { at: @at, heading: 0.3, spin, trail: @trail } }
-  sketches = @critics.map(critic => Sketch.of(@salon, critic, model))
-  Rung { spin, readings: sketches.map(it => Reading { shade: it.main_shade(), stars: it.stars() }) }
+// The fewest stars that this critic would give at any of the headings, and the shade they'd see.
+fn Stance.reading(self, critic: Critic, spin: F64) -> Reading {
+  claim every heading in headings { result.stars <= @sketch(critic, spin, heading).stars() }
+  claim any heading in headings {
+    result.stars == @sketch(critic, spin, heading).stars()
+      and result.shade == @sketch(critic, spin, heading).main_shade()
+  }
+
+  sketches = headings.map(heading => @sketch(critic, spin, heading))
+  worst = sketches.min_by(sketch => sketch.stars()) else panic("there are no headings")
+  Reading { shade: worst.main_shade(), stars: worst.stars() }
+}
+
+fn Stance.sketch(self, critic: Critic, spin: F64, heading: F64) -> Sketch {
+  Sketch.of(@salon, critic, Model { pose: Pose { at: @at, heading, spin, trail: @trail } })
 }
 
 // A forecast that was made for other critics says nothing about these, so it has no rungs.

@@ -9,6 +9,9 @@ pub const waist_radius = 0.12
 const gore_count = 20
 const panel_length = 0.24
 
+// The seams go in and out by turns, so the skirt is the same shape after she turns by two gores.
+pub const pleat_angle = 2.0 * tau / F64(gore_count)
+
 // How far each tier swings up, in degrees, from the waist down.
 const hanging = [27.0, 21.0, 18.0, 19.0]
 const flying = [61.0, 66.0, 69.0, 70.0]
