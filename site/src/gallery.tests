@@ -38,6 +38,21 @@ fn twirled() -> Show {
   show
 }
 
+// Plays a whole show and touches nothing.
+pub fn watched(venue: Venue) -> BrowserTab {
+  tab = begun(title: venue.title)
+  tab.set_frame_rate(5)
+  wait(43s)
+  tab
+}
+
+// The lines of text that these parts of one critic's card have, in order.
+fn on_card(tab: BrowserTab, name: Str, parts: Str) -> List<Text> {
+  tab.texts(css("figure:has([aria-label='{name}’s sketch']) :is({parts})"))
+}
+
+const marks = ".loves, .approval, .stars, .view"
+
 // These figures were worked out by a separate program, with its own geometry and ray casting.
 test "the show closes with one sketch from each critic, and their marks" {
   set_time_limit(120s)
@@ -231,4 +246,23 @@ test "the sketches can be saved as one picture" {
 
   // Four cards of 240 by 322 with margins of 24, under a title of 84, all at twice the size.
   expect file.body.be32(16) == 2160 and file.body.be32(20) == 860
+}
+
+test "a card gives the approval that its stars come from, and says if the view was poor" {
+  set_time_limit(120s)
+  tab = watched(:morning)
+  expect on_card(tab, "Felix", marks)
+    == ["Loves emerald", "Approval 55%", "★★★★☆", "Saw 70% of a good view"]
+  expect on_card(tab, "Tomas", marks) == ["Loves turquoise", "Approval 10%", "☆☆☆☆☆"]
+  expect tab.texts(css(".scale"))
+    == ["A neighboring shade counts for a third, and every 13% earns a star."]
+}
+
+test "a critic who saw nothing has no approval, and none of a good view" {
+  set_time_limit(120s)
+  tab = watched(:garden)
+  expect on_card(tab, "Noor", "h4, .approval, .view")
+    == ["A dress, presumably", "Approval 0%", "Saw 0% of a good view"]
+  expect on_card(tab, "Emeka", "h4, .loves, .approval, .stars")
+    == ["Evening gown in emerald", "Loves turquoise", "Approval 35%", "★★☆☆☆"]
 }
