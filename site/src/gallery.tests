@@ -266,3 +266,28 @@ test "a critic who saw nothing has no approval, and none of a good view" {
   expect on_card(tab, "Emeka", "h4, .loves, .approval, .stars")
     == ["Evening gown in emerald", "Loves turquoise", "Approval 35%", "★★☆☆☆"]
 }
+
+test "on every card, the stars follow from the figure, and all of it comes from the scored sketch" {
+  set_time_limit(120s)
+  venue = each(Venue.all)
+  tab = watched(venue)
+  var show = Show(venue.salon())
+  while not show.is_over() { show.step(Steering {}) }
+  for sketch in show.sketches() {
+    name = sketch.critic.name
+    text = on_card(tab, name, ".marks").join("")
+    digits = text.cut('%').0.words().list().last() else ""
+    figure = digits.to_int() else panic("the card has no figure")
+    stars = min(figure / 13, 5)
+    expect (name, on_card(tab, name, ".stars"))
+      == (name, ["★".repeat(stars) + "☆".repeat(5 - stars)])
+
+    expect figure == sketch.approval
+    expect on_card(tab, name, ".loves") == ["Loves {sketch.critic.favorite.label}"]
+    seen = sketch.patches.sum(patch => patch.extent)
+    expect on_card(tab, name, "figcaption").join("").contains("good view") == (seen < 50_000)
+    if seen < 50_000 {
+      expect on_card(tab, name, ".view") == ["Saw {seen / 500}% of a good view"]
+    }
+  }
+}
