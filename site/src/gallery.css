@@ -17,11 +17,13 @@ h2 {
   outline: none;
 }
 
-.summary {
+.summary, .scale {
   margin: 4px 0 0;
   color: var(--faded);
   font-size: 1rem;
 }
+
+.scale { font-size: 0.85rem; }
 
 .wall, .pages {
   display: flex;
@@ -97,6 +99,8 @@ h4 {
   font-size: 0.82rem;
 }
 
+.loves, .view { flex-basis: 100%; }
+.approval { font-weight: 600; }
 .marks :global(.stars) { color: #8a5f10; font-size: 1.05rem; }
 
 q { font: italic 0.95rem/1.3 var(--font-heading); }

@@ -47,6 +47,7 @@ pub view Gallery() {
           "{game.venue.title}: {show.stars()} of {show.salon.most_stars()} stars, "
           "and {pleased} of {show.pages.size} critics pleased."
         </p>
+        <p class="scale">"A neighboring shade counts for a third, and every 13% earns a star."</p>
       </hgroup>
       <div class="row" class.opening={@is_opening}>
         <button on.click={game.visit(game.venue)}>"All shows"</button>
@@ -101,10 +102,12 @@ view SketchCard(sketch: Sketch) {
         }
       </div>
       <p class="marks">
-        <span class="share">
-          "Wanted {critic.favorite.label}: {sketch.percent_in(critic.favorite)}%"
-        </span>
+        <span class="loves">"Loves {critic.favorite.label}"</span>
+        <span class="approval">"Approval {sketch.approval}%"</span>
         <StarRow stars={sketch.stars()}/>
+        if sketch.percent_of_good_view() is some(percent) {
+          <span class="view">"Saw {percent}% of a good view"</span>
+        }
       </p>
       <q>{review.remark(sketch)}</q>
     </figcaption>

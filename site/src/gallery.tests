@@ -46,9 +46,11 @@ pub fn watched(venue: Venue) -> BrowserTab {
   tab
 }
 
+fn card_of(name: Str) -> Text { "figure:has([aria-label='{name}’s sketch'])" }
+
 // The lines of text that these parts of one critic's card have, in order.
 fn on_card(tab: BrowserTab, name: Str, parts: Str) -> List<Text> {
-  tab.texts(css("figure:has([aria-label='{name}’s sketch']) :is({parts})"))
+  tab.texts(css("{card_of(name)} :is({parts})"))
 }
 
 const marks = ".loves, .approval, .stars, .view"
@@ -60,8 +62,13 @@ test "the show closes with one sketch from each critic, and their marks" {
   expect tab.texts(css("h3")) == ["Look 1", "Look 2", "Look 3: one instant, 2 seats"]
   expect tab.texts(css("h4"))
     == ["violet", "gold", "turquoise", "gold"].map(it => "Dance frock in {it}")
-  expect tab.texts(css(".share"))
-    == ["Wanted sapphire: 17%", "Wanted violet: 7%", "Wanted turquoise: 50%", "Wanted ruby: 24%"]
+  expect tab.texts(css(".loves"))
+    == ["sapphire", "violet", "turquoise", "ruby"].map(it => "Loves {it}")
+  for (name, favorite, share) in [("Odile", 4, 17), ("Bruno", 5, 7), ("Anselm", 6, 24)] {
+    swatch = css("{card_of(name)} .swatch:nth-child({favorite})")
+    expect (tab.attribute(swatch, "style") else "").starts_with("flex-grow: {share};")
+  }
+
   expect tab.texts(css(".stars")) == ["★★☆☆☆", "☆☆☆☆☆", "★★★★★", "★★★☆☆"]
   turquoise = css(".look:nth-child(3) figure:first-child .swatch:nth-child(3)")
   expect tab.attribute(turquoise, "style") == "flex-grow: 50; background-color: rgb(25, 205, 220);"
@@ -275,14 +282,12 @@ test "on every card, the stars follow from the figure, and all of it comes from 
   while not show.is_over() { show.step(Steering {}) }
   for sketch in show.sketches() {
     name = sketch.critic.name
-    text = on_card(tab, name, ".marks").join("")
-    digits = text.cut('%').0.words().list().last() else ""
-    figure = digits.to_int() else panic("the card has no figure")
+    figure = sketch.approval
+    expect (name, on_card(tab, name, ".approval")) == (name, ["Approval {figure}%"])
     stars = min(figure / 13, 5)
     expect (name, on_card(tab, name, ".stars"))
       == (name, ["★".repeat(stars) + "☆".repeat(5 - stars)])
 
-    expect figure == sketch.approval
     expect on_card(tab, name, ".loves") == ["Loves {sketch.critic.favorite.label}"]
     seen = sketch.patches.sum(patch => patch.extent)
     expect on_card(tab, name, "figcaption").join("").contains("good view") == (seen < 50_000)

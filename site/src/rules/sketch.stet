@@ -50,6 +50,17 @@ pub fn Sketch.is_pleased(self) -> Bool {
   verdict.is_pleased(@stars())
 }
 
+// How much of a good view the critic had, rounded down. It's none if they had all of one.
+pub fn Sketch.percent_of_good_view(self) -> Int? {
+  spec seen = @patches.sum(patch => patch.extent)
+  claim (result is none) == (seen >= 50_000)
+  claim if result is some(percent) { percent * 500 <= seen < (percent + 1) * 500 }
+
+  extent = verdict.extent_of(@patches)
+  if extent >= verdict.good_view { return none }
+  100 * extent / verdict.good_view
+}
+
 pub type Vantage = clear | blocked | distant
 
 // Why the critic saw too little, if they did. It explains their marks, and has no part in them.
