@@ -296,3 +296,17 @@ test "on every card, the stars follow from the figure, and all of it comes from 
     }
   }
 }
+
+test "a pleased critic who saw more of another shade names both" {
+  set_time_limit(120s)
+  tab = watched(:midnight)
+  expect tab.has_text(css(".summary"), ": 16 of 60 stars")
+  expect on_card(tab, "Amara", "h4, .approval") == ["Evening gown in emerald", "Approval 71%"]
+  expect on_card(tab, "Esme", ".approval, .view") == ["Approval 3%", "Saw 99% of a good view"]
+  expect on_card(tab, "Stella", "h4, .approval, .stars, q") == [
+    "Evening gown in gold and emerald",
+    "Approval 59%",
+    "★★★★☆",
+    "Such emerald! I very nearly smiled.",
+  ]
+}
