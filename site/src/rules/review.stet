@@ -1,4 +1,5 @@
 // What the critics and the papers say. The words only ever follow from the sketches.
+import ./color { Shade }
 import ./show { Show }
 import ./sketch { Sketch }
 import ./verdict { Stars }
@@ -7,6 +8,20 @@ pub fn star_marks(stars: Stars) -> Text { "★".repeat(stars) + "☆".repeat(5 -
 
 // What the critic believes they saw.
 pub fn caption(sketch: Sketch) -> Text {
+  spec loved = sketch.critic.favorite
+  spec is_outshone = any other: Shade {
+    verdict.extent_in(sketch.patches, other) > verdict.extent_in(sketch.patches, loved)
+  }
+
+  // It names the shade that they saw most of. If that outshone a pleased critic's favorite, which
+  // their remark will praise, it names that too.
+  claim match sketch.main_shade() {
+    none => result == "A dress, presumably"
+    some(main) if sketch.is_pleased() and is_outshone =>
+      result.ends_with(" in {main.label} and {loved.label}")
+    some(main) => result.ends_with(" in {main.label}")
+  }
+
   shade = sketch.main_shade() else return "A dress, presumably"
   spin = sketch.model.pose.spin
   cut = if spin < 0.25 { "Evening gown" } else if spin < 0.65 { "Ball gown" } else { "Dance frock" }

@@ -1,6 +1,6 @@
-import ./color { Shade }
 import ./model { Model, Steering }
 import ./salon { Critic, Prop, Salon }
+import ./season { Venue }
 import ./show { small_salon }
 import ./space { point, spot }
 
@@ -28,6 +28,27 @@ test "a remark says why the critic felt as they did" {
   expect sketched(:ruby, props: [column]).vantage() == :clear
   half_hidden = sketched(:ruby, distance: 3.2, props: [column])
   expect remark(half_hidden) == "Something was in my way. Was that turquoise?"
+}
+
+test "all over the floor, a pleased critic praises no shade that their caption leaves out" {
+  salon = Venue.midnight.salon()
+  var with_two = 0
+  for critic in salon.critics {
+    for step in 0..300 {
+      var model = Model.standing(spot(F64(step % 20) * 0.4 - 4.0, F64(step / 20) * 0.3 - 2.0))
+      model.pose.spin = F64(step % 7) / 6.0
+      sketch = Sketch.of(salon, critic, model)
+      named = Shade.all.filter(shade => caption(sketch).contains(shade.label))
+      if named.size == 2 { with_two += 1 }
+      if sketch.is_pleased() {
+        expect Shade.all.all(shade => named.has(shade) or not remark(sketch).contains(shade.label))
+      } else {
+        expect named.size <= 1
+      }
+    }
+  }
+
+  expect with_two >= 10
 }
 
 test "a critic who saw nothing names no shade" {
