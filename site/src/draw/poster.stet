@@ -9,6 +9,8 @@ import ./sketchbook { page_size, paper }
 const margin = 24.0
 const title_height = 84.0
 const card_size = page_size + spot(0.0, 52.0)
+const caption_size = 17.0
+const caption_width = page_size.x - 16.0
 
 fn columns(count: Int) -> Int {
   if count % 3 == 0 and count < 12 { 3 } else { 4 }
@@ -51,6 +53,14 @@ fn draw_card(pen: Pen, sketch: Sketch) {
   sketchbook.draw_page(pen, sketch)
 
   below = spot(page_size.x / 2.0, page_size.y + 12.0)
-  letter(pen, review.caption(sketch), below, "17px Georgia, serif", "#2a2230")
+  caption = review.caption(sketch)
+  letter(pen, caption, below, font_to_fit(pen, caption), "#2a2230")
   letter(pen, review.star_marks(sketch.stars()), below + spot(0.0, 22.0), "16px serif", "#8a5f10")
+}
+
+// A caption that's too long for its card is set smaller.
+fn font_to_fit(pen: Pen, caption: Str) -> Text {
+  pen.font = "{caption_size}px Georgia, serif"
+  scale = min(caption_width / pen.measure_text(caption).width, 1.0)
+  "{caption_size * scale}px Georgia, serif"
 }

@@ -1,7 +1,7 @@
-import test_tabs { wait }
+import test_tabs { css, wait }
 import ../app { begun, click_floor }
-import ../gallery { save_sketches }
-import ./pixels { Rgb, read_png }
+import ../gallery { save_sketches, watched }
+import ./pixels { Picture, Rgb, read_png }
 import ./sketchbook { check_page, garden_counts, garden_sketches }
 
 test "every card is on the sheet, and none covers another" {
@@ -57,4 +57,40 @@ test "a sketch from arm's length stays on its own card" with test_tabs {
   picture = read_png(save_sketches(tab).body)
   above_cards = List.filled_by(picture.width, x => picture.at(F64(x), 166.0))
   expect above_cards.count(rgb => rgb != (29, 21, 35)) == 0
+}
+
+// How far from the left of its card a caption starts and ends. Ink in the gaps on either side of
+// the card counts too.
+fn caption_ends(picture: Picture, column: Int, row: Int) -> (Int, Int) {
+  (left, top) = (48 + 528 * column, 168 + 692 * row)
+  inked = List.filled_by(528, x => x - 24).filter(x => {
+    blank: Rgb = if 0 <= x < 480 { (246, 238, 221) } else { (29, 21, 35) }
+    List.filled_by(40, y => picture.at(F64(left + x), F64(top + 544 + y))).any(it => it != blank)
+  })
+
+  (inked[0] / 2, inked[inked.size - 1] / 2)
+}
+
+test "the longest caption fits its card, on a phone and in the saved picture" with test_tabs {
+  set_time_limit(120s)
+  tab = begun()
+  tab.set_frame_rate(5)
+  click_floor(tab, spot(-4.2, 1.1))
+  wait(37s)
+  tab.resize(360, 640)
+  expect tab.texts(css("h4"))[0] == "Evening gown in turquoise and sapphire"
+  expect not tab.overflows_horizontally(css("figure, figcaption, h4, .marks"))
+
+  (start, end) = caption_ends(read_png(save_sketches(tab).body), 0, 0)
+  expect 6 <= start <= 12 and 228 <= end <= 234
+}
+
+test "in the saved picture, Stella's caption has a second shade and Amara's doesn't"
+    with test_tabs {
+  set_time_limit(120s)
+  picture = read_png(save_sketches(watched(:midnight)).body)
+
+  // This can't read them. Amara's is "Evening gown in emerald", and Stella's adds "gold and".
+  (stella, amara) = (caption_ends(picture, 0, 2), caption_ends(picture, 1, 1))
+  expect 6 <= stella.0 < amara.0 and amara.1 < stella.1 <= 234
 }

@@ -25,6 +25,12 @@ pub fn caption(sketch: Sketch) -> Text {
   shade = sketch.main_shade() else return "A dress, presumably"
   spin = sketch.model.pose.spin
   cut = if spin < 0.25 { "Evening gown" } else if spin < 0.65 { "Ball gown" } else { "Dance frock" }
+  favorite = sketch.critic.favorite
+  if sketch.is_pleased()
+      and verdict.extent_in(sketch.patches, shade) > verdict.extent_in(sketch.patches, favorite) {
+    return "{cut} in {shade.label} and {favorite.label}"
+  }
+
   "{cut} in {shade.label}"
 }
 
