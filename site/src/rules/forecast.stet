@@ -55,19 +55,17 @@ fn Stance.rung(self, index: Int) -> Rung {
 
 // The fewest stars that this critic would give at any of the headings, and the shade they'd see.
 fn Stance.reading(self, critic: Critic, spin: F64) -> Reading {
-  claim every heading in headings { result.stars <= @sketch(critic, spin, heading).stars() }
-  claim any heading in headings {
-    result.stars == @sketch(critic, spin, heading).stars()
-      and result.shade == @sketch(critic, spin, heading).main_shade()
-  }
+  claim every heading in headings { result.stars <= @reading_at(critic, spin, heading).stars }
+  claim any heading in headings { result == @reading_at(critic, spin, heading) }
 
-  sketches = headings.map(heading => @sketch(critic, spin, heading))
-  worst = sketches.min_by(sketch => sketch.stars()) else panic("there are no headings")
-  Reading { shade: worst.main_shade(), stars: worst.stars() }
+  readings = headings.map(heading => @reading_at(critic, spin, heading))
+  readings.min_by(reading => reading.stars) else panic("there are no headings")
 }
 
-fn Stance.sketch(self, critic: Critic, spin: F64, heading: F64) -> Sketch {
-  Sketch.of(@salon, critic, Model { pose: Pose { at: @at, heading, spin, trail: @trail } })
+fn Stance.reading_at(self, critic: Critic, spin: F64, heading: F64) -> Reading {
+  model = Model { pose: Pose { at: @at, heading, spin, trail: @trail } }
+  sketch = Sketch.of(@salon, critic, model)
+  Reading { shade: sketch.main_shade(), stars: sketch.stars() }
 }
 
 // A forecast that was made for other critics says nothing about these, so it has no rungs.
