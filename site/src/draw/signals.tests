@@ -71,3 +71,19 @@ test "in the lobby, each medallion has its own seat's view, with hidden panels l
     check_glimpse(sketch, middle, spot(56.0, 54.0), at => stage_color(tab, at))
   }
 }
+
+test "before the Midnight Ball's first look, the three circles are whole and leave Vesper in view" {
+  set_time_limit(120s)
+  (width, height) = each((390, 800), (1366, 768))
+  tab = begun(title: "The Midnight Ball")
+  tab.resize(width, height)
+  wait(10.4s)
+
+  // The count sits on the first quarter of each rim.
+  critics = Venue.midnight.salon().critics[..3]
+  fractions = [0.0, 0.25, 0.375, 0.5, 0.625, 0.75, 0.875]
+  for critic in critics { expect rim_reaches(tab, critic, fractions) == fractions }
+
+  // This is a back leg of her gilt chair.
+  expect stage_color(tab, balcony.project(above(spot(4.535, 0.855), 0.1))) == (201, 164, 92)
+}
