@@ -223,7 +223,7 @@ test "a medallion marks only the critic who looks next, and shows their view of 
 
   // Odile sees an emerald skirt, while from the balcony the same skirt is gold.
   box = tab.bounding_box(salon())
-  hers = tab.color_at(salon(), box.width * 0.378, box.height * 0.252)
+  hers = tab.color_at(salon(), box.width * 0.378, box.height * 0.237)
   expect hers.g > hers.r + 80 and hers.g > hers.b + 40
   wait(13s)
   expect is_occupied(tab, 0.862, 0.255) and not is_occupied(tab, 0.378, 0.235)

@@ -52,14 +52,17 @@ pub fn draw_chalk_mark(brush: Brush, at: Spot) {
   }
 }
 
-// It goes overhead, except in the front row, where it would hide the floor.
+// It goes overhead, clear of the tallest hat. In the front row it would hide the floor there, or
+// whoever sits behind, so it goes beside the chair at the foot of the stage.
 fn medallion_place(camera: Camera, critic: Critic) -> Spot {
-  if critic.seat.y < -1.5 and critic.seat.x.abs() < 3.5 {
-    return camera.project(above(critic.seat, 0.2)) + spot(critic.seat.x.sign() * 74.0, 16.0)
+  place = if critic.seat.y < -1.5 {
+    spot(camera.project(above(critic.seat, 0.2)).x + critic.seat.x.sign() * 80.0, 608.0)
+  } else {
+    camera.project(critic.eye()) - spot(0.0, 76.0)
   }
 
-  head = camera.project(critic.eye())
-  spot(head.x.clamp(42.0, 958.0), head.y - 66.0)
+  // The count needs room on the right.
+  spot(place.x.clamp(42.0, 950.0), place.y)
 }
 
 // The dress as this critic would see it now. The rim is drawn for this fraction of the way round.
