@@ -1,5 +1,5 @@
 import test_tabs { BrowserTab, TestColor, css, wait }
-import ../app { begun }
+import ../app { begun, click_floor }
 import ../rules/color { Shade }
 import ../rules/model { Steering }
 import ../rules/season { Venue }
@@ -105,5 +105,19 @@ test "in mid-twirl, the dress has the colors that the salon's own lamp gives fro
   for panel in near_side {
     expect color_of(tab, panel.center - panel.tilt.grain * 0.05)
       == shimmer(panel.tilt, panel.center, show.salon.lamp, balcony.eye).rgb()
+  }
+}
+
+// The Winter Garden's first chalk mark, which appears at 4.5 s.
+const garden_mark = spot(0.4, -0.4)
+
+test "at the Winter Garden's entrance, the chalk mark doesn't show through her waist" {
+  set_time_limit(120s)
+  tab = begun(title: "The Winter Garden")
+
+  // One arm of the ✕ is behind her black bodice.
+  for time in [4s, 1s] {
+    wait(time)
+    expect color_of(tab, above(garden_mark + spot(-0.13, -0.13), 0.0)) == (18, 13, 22)
   }
 }
