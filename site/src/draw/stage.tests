@@ -121,3 +121,18 @@ test "at the Winter Garden's entrance, the chalk mark doesn't show through her w
     expect color_of(tab, above(garden_mark + spot(-0.13, -0.13), 0.0)) == (18, 13, 22)
   }
 }
+
+test "wherever she stands in front of the chalk mark, none of it is painted over her" {
+  set_time_limit(120s)
+  place = each(spot(0.4, -0.9), spot(0.2, -1.3), spot(0.35, -2.6), spot(0.0, -0.6), spot(0.4, -0.4))
+  tab = begun(title: "The Winter Garden")
+  click_floor(tab, place)
+  wait(4.3s)
+  arms = [spot(0.1, 0.1), spot(0.1, -0.1), spot(-0.1, 0.1), spot(-0.1, -0.1), spot(0.0, 0.0)]
+  hers = arms
+    .map(arm => balcony.project(above(garden_mark + arm, 0.0)))
+    .filter(at => stage_pixel(tab, at).a == 255)
+  before = hers.map(at => stage_color(tab, at))
+  wait(400ms)
+  expect not hers.is_empty() and hers.map(at => stage_color(tab, at)) == before
+}
