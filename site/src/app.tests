@@ -3,7 +3,7 @@ import ./draw/stage { stage_pixel }
 import ./rules/fabric { shimmer }
 import ./rules/model { Model }
 import ./rules/season { Venue }
-import ./rules/space { Spot, above, spot }
+import ./rules/space { Spot, above, compass, spot }
 
 with test_tabs
 
@@ -126,14 +126,20 @@ test "the up key takes her toward the back wall, and overrides a click" {
   expect is_occupied(tab, 0.44, 0.43) and not is_occupied(tab, 0.44, 0.7)
 }
 
-test "the chalk mark is drawn once its cue is near, even behind the model" {
+test "the chalk mark is drawn once its cue is near, and a ring shows round the model if she hides it" {
   set_time_limit(120s)
   tab = begun(title: "The Winter Garden")
   mark = on_screen(tab, spot(0.4, -0.4))
+  ring = List.filled_by(
+    12,
+    step => on_screen(tab, spot(0.4, -0.4) + compass(2.4 + 0.06 * F64(step)) * 0.8),
+  )
   wait(4s)
   expect tab.color_at(salon(), mark.x, mark.y).b < 150
+  expect ring.all(at => tab.color_at(salon(), at.x, at.y).b < 150)
   wait(1s)
   expect tab.color_at(salon(), mark.x, mark.y).b > 180
+  expect ring.any(at => tab.color_at(salon(), at.x, at.y).b > 180)
 }
 
 test "she walks to where the floor was clicked, and ignores a pointer that only passes over" {

@@ -45,13 +45,6 @@ pub fn draw_goal(brush: Brush, goal: Spot) {
   stroke(brush.pen, 2.0, "#f4ead8b0")
 }
 
-pub fn draw_chalk_mark(brush: Brush, at: Spot) {
-  brush.pool(at, 0.6, "#ffffff", "40")
-  for slant in [spot(0.2, 0.2), spot(0.2, -0.2)] {
-    brush.rod([above(at - slant, 0.0), above(at + slant, 0.0)], 0.05, "#fffaf0")
-  }
-}
-
 // It goes overhead, clear of the tallest hat. In the front row it would hide the floor there, or
 // whoever sits behind, so it goes beside the chair at the foot of the stage.
 fn medallion_place(camera: Camera, critic: Critic) -> Spot {

@@ -10,6 +10,7 @@ import ../rules/space { Point, Spot, point, spot }
 import ./audience
 import ./brush { Brush, Pen, fill }
 import ./camera { Camera }
+import ./chalk
 import ./figure { Inks }
 import ./furniture
 import ./signals
@@ -60,7 +61,7 @@ pub fn draw_show(pen: Pen, show: Show, glimpses: [Sketch], goal: Spot?) {
   sketches = show.sketches()
 
   // These go under the model, so that nothing tints the dress.
-  if show.chalk_mark() is some(place) { signals.draw_chalk_mark(brush, place) }
+  chalk.draw_on_floor(brush, show)
   if goal is some(place) { signals.draw_goal(brush, place) }
   for glimpse in glimpses { signals.draw_summons(brush, glimpse, show.tick) }
   for sketch in sketches {
@@ -69,13 +70,7 @@ pub fn draw_show(pen: Pen, show: Show, glimpses: [Sketch], goal: Spot?) {
   }
 
   draw_company(brush, show.salon, show.model, show.tick)
-
-  // Until she's on it, the mark shows through whatever stands in front of it.
-  if show.chalk_mark() is some(place) and (place - show.model.pose.at).length() > 0.4 {
-    pen.global_alpha = 0.6
-    signals.draw_chalk_mark(brush, place)
-    pen.global_alpha = 1
-  }
+  chalk.draw_on_top(brush, show)
 
   for sketch in sketches {
     if signals.freshness(sketch, show.tick) > 0.0 {

@@ -109,7 +109,7 @@ test "in mid-twirl, the dress has the colors that the salon's own lamp gives fro
 }
 
 // The Winter Garden's first chalk mark, which appears at 4.5 s.
-const garden_mark = spot(0.4, -0.4)
+pub const garden_mark = spot(0.4, -0.4)
 
 test "at the Winter Garden's entrance, the chalk mark doesn't show through her waist" {
   set_time_limit(120s)
@@ -124,7 +124,7 @@ test "at the Winter Garden's entrance, the chalk mark doesn't show through her w
 
 test "wherever she stands in front of the chalk mark, none of it is painted over her" {
   set_time_limit(120s)
-  place = each(spot(0.4, -0.9), spot(0.2, -1.3), spot(0.35, -2.6), spot(0.0, -0.6), spot(0.4, -0.4))
+  place = each(spot(0.4, -0.9), spot(0.2, -1.3), spot(0.35, -2.2), spot(0.0, -0.6), spot(0.4, -0.4))
   tab = begun(title: "The Winter Garden")
   click_floor(tab, place)
   wait(4.3s)

@@ -102,3 +102,20 @@ test "a chalk mark appears six seconds before its cue, and goes when the critics
   expect changes
     == [(270, some(spot(-0.6, 0.0))), (630, none), (900, some(spot(1.2, -1.2))), (1260, none)]
 }
+
+test "she has reached a chalk mark within 0.3 m of it, once it's showing" {
+  (place, is_near) = each(
+    (spot(0.2, -1.8), false),
+    (spot(0.4, -0.75), false),
+    (spot(0.4, -0.65), true),
+    (spot(0.69, -0.4), true),
+    (spot(0.18, -0.18), false),
+  )
+  var show = Show(Salon { ..Venue.garden.salon(), entrance: place })
+  for _ in 0..270 {
+    expect not show.has_reached_mark()
+    show.step(Steering {})
+  }
+
+  expect show.has_reached_mark() == is_near
+}

@@ -10,6 +10,9 @@ const closing_ticks = 2 * ticks_per_bar
 // A chalk mark is held back until this long before its cue, so that the player can explore first.
 const chalk_ticks = 4 * ticks_per_bar
 
+// She has reached a chalk mark once she's this near it.
+const chalk_radius = 0.3
+
 // Each critic has one page, in the same order, which is blank until their moment.
 pub type Show {
   pub readonly salon: Salon,
@@ -171,6 +174,10 @@ pub fn Show.chalk_mark(self) -> Spot? {
   cue = try @next_cue()
   if cue * ticks_per_bar - @tick > chalk_ticks { return none }
   @salon.marks.get(try @salon.cues().find(cue))
+}
+
+pub fn Show.has_reached_mark(self) -> Bool {
+  @chalk_mark() is some(mark) and (mark - @model.pose.at).length() <= chalk_radius
 }
 
 // The bar on which someone last looked up.
