@@ -38,6 +38,15 @@ small :global(.swatch) {
 .head :global(.stars) { color: var(--faded); font-size: 0.85rem; }
 .pleased :global(.stars) { color: var(--gilt); }
 
+.speeds {
+  display: flex;
+  flex: 1;
+  flex-direction: column;
+  gap: 3px;
+  margin-block: -4px;
+  line-height: 1;
+}
+
 .ladder {
   position: relative;
   display: flex;

@@ -19,13 +19,17 @@ pub view Gauge() {
   <div class="heads">
     for glimpse in game.glimpses key glimpse.critic.name { <Head glimpse={glimpse}/> }
   </div>
-  <div class="ladder" aria-hidden="true">
-    for index, rung in game.outlook.rungs key index {
-      <div class="rung" class.bright={rung.pleases_all()}>
-        for column, reading in rung.readings key column { <Bar reading={reading}/> }
-      </div>
-    }
-    <div class="needle" style.bottom="{(needle * 100.0).round_to(1)}%"></div>
+  <div class="speeds">
+    <small>"Full twirl"</small>
+    <div class="ladder" aria-hidden="true">
+      for index, rung in game.outlook.rungs key index {
+        <div class="rung" class.bright={rung.pleases_all()}>
+          for column, reading in rung.readings key column { <Bar reading={reading}/> }
+        </div>
+      }
+      <div class="needle" style.bottom="{(needle * 100.0).round_to(1)}%"></div>
+    </div>
+    <small>"Still"</small>
   </div>
 }
 

@@ -1,4 +1,4 @@
-import test_tabs { BrowserTab, css, role, wait }
+import test_tabs { BrowserTab, css, open_tab, role, wait }
 import ./app { begun, click_floor }
 import ./draw/pixels { rgb_at }
 import ./draw/sketchbook { check_glimpse, garden_sketches }
@@ -152,4 +152,32 @@ test "on the Fitting Room's third mark, only the critic who's sure to be pleased
   // At 65%, Anselm's approval runs from 48 to 54.
   expect wide_bars(tab, 1)[65 / 5] and not wide_bars(tab, 2)[65 / 5]
   expect is_bright(tab, 75) and is_bright(tab, 80)
+}
+
+test "the first screen explains the gauge, and its ends are labeled, all without scrolling" {
+  set_time_limit(120s)
+  (width, height) = each((390, 800), (1366, 768), (360, 640))
+  tab = open_tab("/")
+  tab.set_frame_rate(10)
+  tab.resize(width, height)
+  line = tab.bounding_box(
+    css("dd", text: "A wide bar pleases its critic, and the bright band pleases them all")
+  )
+  expect line.y + line.height <= F64(height)
+
+  tab.click("The Midnight Ball")
+  tab.click("Begin the show")
+  from_the_top: List<Text> = [
+    css(".speeds small", text: "Full twirl"),
+    css(".ladder"),
+    css(".speeds small", text: "Still"),
+    "Hold to twirl",
+  ]
+  var bottom = 0.0
+  for box in from_the_top.map(target => tab.bounding_box(target)) {
+    expect box.y >= bottom
+    bottom = box.y + box.height
+  }
+
+  expect bottom <= F64(height)
 }

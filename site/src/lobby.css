@@ -43,6 +43,10 @@ small, dd { color: var(--faded); }
 dt { color: var(--gilt); }
 dd { margin: 0; }
 
+@media (max-height: 700px) and (min-width: 901px) {
+  .venues button { padding-block: 6px; }
+}
+
 /* On a small screen the list may run off the bottom, so the button goes above it. */
 @media (max-height: 620px), (max-width: 900px) and (orientation: portrait) {
   .lead { font-size: 1rem; }

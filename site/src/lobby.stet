@@ -32,6 +32,8 @@ pub view Lobby() {
       <dd>"Click or tap the floor, or use the arrows"</dd>
       <dt>"Twirl"</dt>
       <dd>"Hold " <kbd>"Space"</kbd> " or the Twirl button"</dd>
+      <dt>"Gauge"</dt>
+      <dd>"A wide bar pleases its critic, and the bright band pleases them all"</dd>
       <dt>"Lost?"</dt>
       <dd>"A chalk ✕ marks a good place to stand"</dd>
     </dl>
