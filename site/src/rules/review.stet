@@ -14,11 +14,12 @@ pub fn caption(sketch: Sketch) -> Text {
   }
 
   // It names the shade that they saw most of. If that outshone a pleased critic's favorite, which
-  // their remark will praise, it names that too.
+  // their remark will praise, it names that too. A pleased critic's favorite wins a tie.
   claim match sketch.main_shade() {
     none => result == "A dress, presumably"
     some(main) if sketch.is_pleased() and is_outshone =>
       result.ends_with(" in {main.label} and {loved.label}")
+    some(_) if sketch.is_pleased() => result.ends_with(" in {loved.label}")
     some(main) => result.ends_with(" in {main.label}")
   }
 
@@ -26,12 +27,12 @@ pub fn caption(sketch: Sketch) -> Text {
   spin = sketch.model.pose.spin
   cut = if spin < 0.25 { "Evening gown" } else if spin < 0.65 { "Ball gown" } else { "Dance frock" }
   favorite = sketch.critic.favorite
-  if sketch.is_pleased()
-      and verdict.extent_in(sketch.patches, shade) > verdict.extent_in(sketch.patches, favorite) {
+  if not sketch.is_pleased() { return "{cut} in {shade.label}" }
+  if verdict.extent_in(sketch.patches, shade) > verdict.extent_in(sketch.patches, favorite) {
     return "{cut} in {shade.label} and {favorite.label}"
   }
 
-  "{cut} in {shade.label}"
+  "{cut} in {favorite.label}"
 }
 
 pub fn remark(sketch: Sketch) -> Text {

@@ -2,6 +2,7 @@ import ./model { Model, Steering }
 import ./salon { Critic, Prop, Salon }
 import ./season { Venue }
 import ./show { small_salon }
+import ./sketch { sketch_with }
 import ./space { point, spot }
 
 // Under the lamp and at this spin, the dress is turquoise from two and a half meters away.
@@ -49,6 +50,20 @@ test "all over the floor, a pleased critic praises no shade that their caption l
   }
 
   expect with_two >= 10
+}
+
+test "a pleased critic whose favorite ties for the most seen names just the favorite" {
+  (loved, other) = each((Shade.gold, Shade.emerald), (Shade.emerald, Shade.gold))
+  tied = sketch_with(loved, [(loved, 30_000), (other, 30_000)])
+  expect tied.is_pleased() and caption(tied) == "Evening gown in {loved.label}"
+  outshone = sketch_with(loved, [(loved, 30_000), (other, 30_001)])
+  expect caption(outshone) == "Evening gown in {other.label} and {loved.label}"
+}
+
+test "a tie doesn't change the caption of a critic who isn't pleased" {
+  tied = [(Shade.gold, 10_000), (Shade.emerald, 10_000)]
+  expect not sketch_with(:gold, tied).is_pleased()
+  expect caption(sketch_with(:gold, tied)) == caption(sketch_with(:emerald, tied))
 }
 
 test "a critic who saw nothing names no shade" {

@@ -202,3 +202,12 @@ test "the ray caster meets every way of being hidden, from the seats of the real
   expect Sight.all.all(sight => sights.count(it => it == sight) >= 10)
   expect sights.count(it => it == :too_close_to_call) * 10 < sights.size
 }
+
+// A sketch with just this much of each shade. A real tie is too rare to play for.
+pub fn sketch_with(favorite: Shade, extents: [(Shade, Int)]) -> Sketch {
+  model = Model.standing(spot(0.0, 0.0))
+  panel = model.pose.panels()[0]
+  patches = extents.map(((shade, extent)) => Patch { panel, color: shade.color(), extent })
+  critic = Critic { name: "H", favorite, seat: spot(2.0, 0.0), bar: 1 }
+  Sketch { critic, model, patches, approval: verdict.approval(patches, favorite) }
+}
