@@ -3,12 +3,15 @@
 import browser
 import ../rules/show { Show }
 import ../rules/space { Spot, above, spot }
+import ./area { Area }
 import ./brush { Brush, fill, letter, stroke }
 import ./camera { Camera }
+import ./signals
 import ./stage
 
 const white = "#fffaf0"
 const gold = "#ffd977"
+const tag_font = "bold 16px sans-serif"
 
 // The part that lies on the floor, under everyone. Each ring is wide enough to show round her.
 pub fn draw_on_floor(brush: Brush, show: Show) {
@@ -27,13 +30,13 @@ pub fn draw_on_floor(brush: Brush, show: Show) {
 }
 
 // The mark shows through the furniture and the critics. Through her it would seem to be where she
-// is, so then a tag says where it lies.
-pub fn draw_on_top(brush: Brush, show: Show) {
+// is, so then a tag says where it lies. `circles` are the ones that are showing.
+pub fn draw_on_top(brush: Brush, show: Show, circles: [Area]) {
   mark = show.chalk_mark() else return
   at = show.model.pose.at
   if show.has_reached_mark() { return }
   if may_hide(brush.camera, at, mark) {
-    draw_tag(brush, at, directions(mark - at))
+    draw_tag(brush, directions(mark - at), at, circles + in_the_way(show, mark))
   } else {
     brush.pen.global_alpha = 0.6
     draw_cross(brush, mark)
@@ -67,14 +70,29 @@ fn draw_cross(brush: Brush, at: Spot) {
   }
 }
 
-// A few words in front of a place, and always on the stage.
-fn draw_tag(brush: Brush, place: Spot, text: Str) {
-  font = "bold 24px sans-serif"
-  brush.pen.font = font
-  half = spot(brush.pen.measure_text(text).width / 2.0 + 14.0, 18.0)
-  at = brush.camera.project(above(place - spot(0.0, 1.2), 0.0)).max(half).min(stage.size - half)
+// The critics, the stars that they've given, and the mark.
+fn in_the_way(show: Show, mark: Spot) -> List<Area> {
+  show.salon.critics.map(critic => area.of_critic(critic))
+    + show.sketches().map(sketch => signals.stars_area(stage.balcony, sketch.critic, 0.0))
+    + [Area.around(mark, 0.3, (0.0, 0.0))]
+}
+
+fn draw_tag(brush: Brush, text: Str, model_at: Spot, taken: [Area]) {
+  brush.pen.font = tag_font
+  half = spot(brush.pen.measure_text(text).width / 2.0 + 9.0, 12.0)
+  at = tag_place(model_at, half, taken)
   brush.pen.begin_path()
   brush.pen.round_rect(at.x - half.x, at.y - half.y, 2.0 * half.x, 2.0 * half.y, half.y)
   fill(brush.pen, "#17101cd0")
-  letter(brush.pen, text, at, font, white)
+  letter(brush.pen, text, at, tag_font, white)
+}
+
+// In front of her, or else as near her as there's room.
+fn tag_place(model_at: Spot, half: Spot, taken: [Area]) -> Spot {
+  others = taken + [area.of_model(model_at)]
+  in_front = stage.balcony.project(above(model_at - spot(0.0, 1.2), 0.0))
+  if Area.centered(in_front, half).fits_among(others) { return in_front }
+  waist = stage.balcony.project(above(model_at, 0.6))
+  area.nearest_where(waist, stage.size.length(), at => Area.centered(at, half).fits_among(others))
+    else panic("the back wall always has room for the tag")
 }

@@ -1,7 +1,11 @@
 import test_tabs { BrowserTab, wait }
 import ../app { begun, click_floor }
+import ../rules/model { Steering }
+import ../rules/salon { Salon }
+import ../rules/season { Venue }
 import ../rules/skirt { Pose }
 import ./figure { extremities }
+import ./signals { Disc, circle_of, figure_of, medallion_area }
 import ./stage { balcony, garden_mark, stage_color, stage_pixel }
 
 // Whether the left of the gold ring is there. Her shadow can darken it a little.
@@ -55,6 +59,66 @@ test "the mark is only drawn on top when it's clear of all of her" (
       expect may_hide(balcony, pose.at, covered + tip)
     }
   }
+}
+
+// This is a little larger than the longest tag, "✕ 1.0 m to the right".
+const tag_half = spot(90.0, 12.0)
+
+fn tag_covers(middle: Spot, discs: [Disc]) -> Bool {
+  discs.any(
+    ((at, radius)) => (at.max(middle - tag_half).min(middle + tag_half) - at).length() < radius
+  )
+}
+
+// The show as each chalk mark appears, with what the tag has to keep off then.
+fn at_each_mark(salon: Salon) -> List<(Show, List<Area>)> {
+  var show = Show(salon), moments = List<(Show, List<Area>)>()
+  for bar in salon.cues() {
+    while show.tick < bar * 90 - 360 { show.step(Steering {}) }
+    circles = show.next_critics().map(critic => medallion_area(balcony, critic))
+    moments.push(
+      (show, circles + in_the_way(show, show.chalk_mark() else panic("there's no mark")))
+    )
+  }
+
+  moments
+}
+
+test "wherever she stands in any show, the tag is whole, near her, and off the critics and circles" {
+  salon = each(Venue.all).salon()
+  figures = salon.critics.flat_map(critic => figure_of(critic))
+  for (show, taken) in at_each_mark(salon) {
+    for step in 0..23 * 10 {
+      place = spot(F64(step % 23) * 0.4 - 4.4, F64(step / 23) * 0.6 - 2.7)
+      at = tag_place(place, tag_half, taken)
+      expect at.max(tag_half).min(stage.size - tag_half) == at
+      expect (at - balcony.project(above(place, 0.9))).length() < 330.0
+      expect not tag_covers(at, figures + show.next_critics().flat_map(critic => circle_of(critic)))
+    }
+  }
+}
+
+test "before the Midnight Ball's last look, the tag is small and leaves Leila in view"
+    with test_tabs {
+  set_time_limit(120s)
+  tab = begun(title: "The Midnight Ball")
+  tab.set_frame_rate(5)
+  salon = Venue.midnight.salon()
+  leila = List.filled_by(12, step => balcony.project(above(salon.critics[7].seat, 0.1 * F64(step))))
+
+  // The mark appears at 33 s.
+  wait(32.5s)
+  before = leila.map(at => stage_color(tab, at))
+  wait(2s)
+  expect leila.map(at => stage_color(tab, at)) == before
+
+  // Nothing else is painted on the floor to her right. The tag was 36 pixels by about 245.
+  rows = List
+    .filled_by(45, step => spot(720.0, 350.0 + 2.0 * F64(step)))
+    .filter(at => stage_pixel(tab, at).a > 200)
+  expect 11 <= rows.size <= 13
+  columns = List.filled_by(45, step => spot(605.0 + 5.0 * F64(step), rows[6].y))
+  expect 28 <= columns.count(at => stage_pixel(tab, at).a > 200) <= 35
 }
 
 test directions {

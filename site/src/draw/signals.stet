@@ -8,6 +8,7 @@ import ../rules/salon { Critic, ticks_per_bar, ticks_per_beat }
 import ../rules/show { Show }
 import ../rules/sketch { Sketch }
 import ../rules/space { Spot, above, compass, spot }
+import ./area { Area }
 import ./brush { Brush, circle, fill, letter, stroke }
 import ./camera { Camera }
 import ./sketchbook
@@ -56,6 +57,12 @@ fn medallion_place(camera: Camera, critic: Critic) -> Spot {
 
   // The count needs room on the right.
   spot(place.x.clamp(42.0, 950.0), place.y)
+}
+
+// All that a critic's medallion can cover, with its border and its count.
+pub fn medallion_area(camera: Camera, critic: Critic) -> Area {
+  at = medallion_place(camera, critic)
+  Area { low: at - spot(39.0, 47.0), high: at + spot(47.0, 39.0) }
 }
 
 // The dress as this critic would see it now. The rim is drawn for this fraction of the way round.
@@ -114,11 +121,18 @@ pub fn draw_afterimage(brush: Brush, sketch: Sketch, tick: Int) {
   brush.pen.global_alpha = 1
 }
 
+fn star_size(fresh: F64) -> F64 { 15.0 + 12.0 * fresh.powi(2) }
+
+pub fn stars_area(camera: Camera, critic: Critic, fresh: F64) -> Area {
+  middle = camera.project(above(critic.seat, 0.0)) + spot(0.0, 34.0)
+  Area.centered(middle, spot(2.7, 0.7) * star_size(fresh))
+}
+
 pub fn draw_stars(brush: Brush, sketch: Sketch, tick: Int) {
   claim letter(text: review.star_marks(sketch.stars())) called
 
-  at = brush.camera.project(above(sketch.critic.seat, 0.0)) + spot(0.0, 34.0)
-  size = 15.0 + 12.0 * freshness(sketch, tick).powi(2)
+  at = stars_area(brush.camera, sketch.critic, 0.0).middle()
+  size = star_size(freshness(sketch, tick))
   brush.pen.begin_path()
   brush.pen.round_rect(at.x - size * 2.7, at.y - size * 0.7, size * 5.4, size * 1.4, size)
   fill(brush.pen, "#17101cd0")

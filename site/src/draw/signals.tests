@@ -90,15 +90,15 @@ test "before the Midnight Ball's first look, the three circles are whole and lea
 }
 
 // A middle and a radius, in the stage's picture.
-type Disc = (Spot, F64)
+pub type Disc = (Spot, F64)
 
 // A critic's circle with its dark border, and its count at the largest.
-fn circle_of(critic: Critic) -> List<Disc> {
+pub fn circle_of(critic: Critic) -> List<Disc> {
   middle = medallion_place(balcony, critic)
   [(middle, 39.0), (middle + spot(28.0, -28.0), 19.0)]
 }
 
-fn figure_of(critic: Critic) -> List<Disc> {
+pub fn figure_of(critic: Critic) -> List<Disc> {
   outline(critic).map(((at, radius)) => (balcony.project(at), radius * balcony.scale_at(at)))
 }
 

@@ -70,7 +70,7 @@ pub fn draw_show(pen: Pen, show: Show, glimpses: [Sketch], goal: Spot?) {
   }
 
   draw_company(brush, show.salon, show.model, show.tick)
-  chalk.draw_on_top(brush, show)
+  chalk.draw_on_top(brush, show, glimpses.map(it => signals.medallion_area(balcony, it.critic)))
 
   for sketch in sketches {
     if signals.freshness(sketch, show.tick) > 0.0 {
