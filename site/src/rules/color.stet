@@ -1,4 +1,5 @@
 // The colors that the fabric can take, and the six shades that critics sort them into.
+import json { Json }
 
 const degrees_per_shade = 60
 
@@ -11,6 +12,8 @@ pub table Shade | label: Str  | red: F64 | green: F64 | blue: F64 {
   violet        | "violet"    | 170.0    | 70.0       | 235.0
   ruby          | "ruby"      | 238.0    | 40.0       | 85.0
 }
+
+pub Shade is Json
 
 pub type Hue = Int where 0 <= it < 360
 pub type Percent = Int where 0 <= it <= 100

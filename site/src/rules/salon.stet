@@ -1,4 +1,5 @@
 // A room, and the critics who sit in it.
+import json { Json }
 import ./color { Shade }
 import ./model { ticks_per_second }
 import ./obstacle { Obstacle }
@@ -38,10 +39,12 @@ fn Critic.chair(self) -> Obstacle {
   Obstacle { at: @seat, radius: chair_radius, height: @dais + chair_height }
 }
 
-pub table Furnishing | radius: F64 | height: F64 {
-  column             | 0.3         | 2.3
-  topiary            | 0.42        | 1.5
+pub table Furnishing | label: Str | radius: F64 | height: F64 {
+  column             | "column" | 0.3         | 2.3
+  topiary            | "hedge" | 0.42        | 1.5
 }
+
+pub Furnishing is Json
 
 pub data Prop { kind: Furnishing, at: Spot }
 

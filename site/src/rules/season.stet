@@ -1,4 +1,5 @@
 // The shows that can be played, from the easiest to the hardest.
+import json { Json }
 import ./color { Shade }
 import ./salon { Bar, Critic, Prop, Salon }
 import ./space { point, spot }
@@ -10,6 +11,8 @@ pub table Venue | title: Str          | advice: Str {
   opera         | "The Opera Foyer"   | "From a high seat, or from very close, the colors run back toward ruby."
   midnight      | "The Midnight Ball" | "Walking lifts the skirt behind her, and flattens it in front."
 }
+
+pub Venue is Json
 
 pub fn Venue.next(self) -> Venue? { Venue.all.get(Int(self) + 1) }
 
