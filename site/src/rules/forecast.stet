@@ -12,7 +12,7 @@ pub const rung_count = 21
 
 // Her heading can move the marks by a star or two. These take in every way that the pleats can lie,
 // and they're fixed in the room, so that the rungs don't flicker as she turns.
-const headings = List.filled_by(8, step => 0.3 + pleat_angle * F64(step) / 8.0)
+pub const headings = List.filled_by(8, step => 0.3 + pleat_angle * F64(step) / 8.0)
 
 pub data Reading { shade: Shade?, stars: Stars }
 
@@ -48,8 +48,20 @@ pub fn Stance.forecast(self) -> Forecast {
   Forecast { stance: self, rungs: List.filled_by(rung_count, index => @rung(index)) }
 }
 
-fn Stance.rung(self, index: Int) -> Rung {
-  spin = F64(index) / F64(rung_count - 1)
+pub fn spin_at(index: Int) -> F64 { F64(index) / F64(rung_count - 1) }
+
+// It stops at the first frown, so for most rungs it's far quicker than making them.
+pub fn Stance.is_bright(self, index: Int) -> Bool {
+  claim result == @rung(index).pleases_all()
+
+  not @critics.is_empty()
+    and headings.all(
+      heading => @critics.all(critic => is_pleased(@reading_at(critic, spin_at(index), heading).stars))
+    )
+}
+
+pub fn Stance.rung(self, index: Int) -> Rung {
+  spin = spin_at(index)
   Rung { spin, readings: @critics.map(critic => @reading(critic, spin)) }
 }
 
@@ -63,9 +75,12 @@ fn Stance.reading(self, critic: Critic, spin: F64) -> Reading {
 }
 
 fn Stance.reading_at(self, critic: Critic, spin: F64, heading: F64) -> Reading {
-  model = Model { pose: Pose { at: @at, heading, spin, trail: @trail } }
-  sketch = Sketch.of(@salon, critic, model)
+  sketch = @sketch_at(critic, spin, heading)
   Reading { shade: sketch.main_shade(), stars: sketch.stars() }
+}
+
+pub fn Stance.sketch_at(self, critic: Critic, spin: F64, heading: F64) -> Sketch {
+  Sketch.of(@salon, critic, Model { pose: Pose { at: @at, heading, spin, trail: @trail } })
 }
 
 // A forecast that was made for other critics says nothing about these, so it has no rungs.

@@ -1,0 +1,89 @@
+// The search for an arranged salon's chalk marks.
+import ./forecast { Stance, rung_count }
+import ./passage { Floor }
+import ./place { Place, from_the_middle }
+import ./plan { Draft }
+import ./space { spot }
+
+// In tenths of a meter.
+const mark_spacing = 4
+
+const least_band = 2
+
+// The rungs from `low` up to `high`, inclusive.
+pub data Band { low: Int, high: Int }
+
+pub fn Band.height(self) -> Int { @high - @low + 1 }
+
+pub data Mark { at: Place, band: Band }
+
+// She stands still at this place, before this look.
+pub fn standing_at(layout: Draft, look: Int, at: Place) -> Stance {
+  salon = layout.salon()
+  critics = salon.critics.filter(critic => critic.bar == layout.bar_of(look))
+  Stance { salon, critics, at: at.spot(), trail: spot(0.0, 0.0) }
+}
+
+// The places that could be a mark, in the order in which they win a tie.
+pub fn candidates(layout: Draft) -> List<Place> {
+  floor = Floor.of(layout.salon())
+  from_the_middle(mark_spacing).filter(at => floor.can_reach(at))
+}
+
+// The search for one look's mark. It goes a place at a time, so that a page can do it between
+// frames.
+pub type Search {
+  pub readonly layout: Draft,
+  pub readonly look: Int,
+  pub readonly best: Mark?,
+  places: List<Place>,
+  tried: Int,
+}
+
+pub fn Search.new(layout: Draft, look: Int) -> Search {
+  Search { layout, look, best: none, places: candidates(layout), tried: 0 }
+}
+
+pub fn Search.is_over(self) -> Bool { @tried == @places.size }
+
+pub fn Search.try_next(edit self) {
+  require not @is_over()
+
+  at = @places[@tried]
+  to_beat = @best.map(mark => mark.band.height()) else (least_band - 1)
+  if tallest_band(standing_at(@layout, @look, at), to_beat) is some(band) {
+    @best = Mark { at, band }
+  }
+
+  @tried += 1
+}
+
+pub fn Search.finished(take self) -> Search {
+  while not @is_over() { @try_next() }
+  self
+}
+
+// The tallest unbroken bright band, if it has more than `to_beat` rungs.
+fn tallest_band(stance: Stance, to_beat: Int) -> Band? {
+  var best: Band? = none
+  var low = 0, needed = to_beat + 1
+  while low + needed <= rung_count {
+    // A dark rung rules out every band that starts at or below it here, so the top is tried first.
+    if highest_dark(stance, low, low + needed) is some(dark) {
+      low = dark + 1
+    } else {
+      best = Band { low, high: low + needed - 1 }
+      needed += 1
+    }
+  }
+
+  best
+}
+
+fn highest_dark(stance: Stance, from: Int, to: Int) -> Int? {
+  for index in reverse from..to {
+    if not stance.is_bright(index) { return index }
+  }
+
+  none
+}
