@@ -1,0 +1,88 @@
+// The search for shades that would give a look a chalk mark.
+import ./color { Shade }
+import ./forecast { Stance, headings, rung_count, spin_at }
+import ./marks { candidates, standing_at }
+import ./place { Place }
+import ./plan { Draft, Guest, Plan }
+import ./verdict { is_pleased, stars_for }
+
+// For each of a look's critics, the shades that they could love and still be pleased.
+type Options = List<List<Shade>>
+
+// Like the search for a mark, it goes a place at a time. `shades` has a favorite for each of the
+// look's critics, and is the fewest changes that it has found so far.
+pub type Suggestion {
+  pub readonly layout: Draft,
+  pub readonly look: Int,
+  pub readonly shades: List<Shade>?,
+  changes_to_beat: Int,
+  places: List<Place>,
+  tried: Int,
+}
+
+pub fn Suggestion.new(layout: Draft, look: Int) -> Suggestion {
+  changes_to_beat = layout.guests.count(guest => guest.look == look) + 1
+  Suggestion { layout, look, shades: none, changes_to_beat, places: candidates(layout), tried: 0 }
+}
+
+pub fn Suggestion.is_over(self) -> Bool { @tried == @places.size }
+
+pub fn Suggestion.try_next(edit self) {
+  require not @is_over()
+
+  stance = standing_at(@layout, @look, @places[@tried])
+  any_shade: Options = stance.critics.map(_ => Shade.all)
+
+  // A band has two rungs in a row, so it has an odd one.
+  for odd in 1..rung_count - 1 by 2 {
+    at_odd = narrowed(copy any_shade, stance, odd, @changes_to_beat) else continue
+    for even in [odd - 1, odd + 1] {
+      options = narrowed(copy at_odd, stance, even, @changes_to_beat) else continue
+      @changes_to_beat = changes_in(options, stance)
+      @shades = List.filled_by(options.size, index => {
+        favorite = stance.critics[index].favorite
+        if options[index].has(favorite) { favorite } else { options[index][0] }
+      })
+    }
+  }
+
+  @tried += 1
+}
+
+// Keeps the shades that please on this rung at every heading. It gives up once a critic has none
+// left, or it would take too many changes.
+fn narrowed(take options: Options, stance: Stance, rung: Int, changes_to_beat: Int) -> Options? {
+  for heading in headings {
+    for index, critic in stance.critics {
+      // What they see doesn't depend on what they love, so one sketch does for all six shades.
+      seen = stance.sketch_at(critic, spin_at(rung), heading).patches
+      options[index].retain(shade => is_pleased(stars_for(verdict.approval(seen, shade))))
+      if options[index].is_empty() or changes_in(options, stance) >= changes_to_beat { return none }
+    }
+  }
+
+  options
+}
+
+fn changes_in(options: Options, stance: Stance) -> Int {
+  var changes = 0
+  for index, critic in stance.critics {
+    if not options[index].has(critic.favorite) { changes += 1 }
+  }
+
+  changes
+}
+
+// The salon with the suggested favorites. It's none if no shades will do.
+pub fn Suggestion.applied_to(self, original: Plan) -> Draft? {
+  require original.layout() == @layout
+
+  shades = try @shades
+  guests = List.filled_by(original.guests.size, index => {
+    guest = original.guests[index]
+    order = original.guests[..index].count(it => it.look == @look)
+    if guest.look == @look { Guest { ..guest, favorite: shades[order] } } else { guest }
+  })
+
+  Draft { ..original, guests }
+}
