@@ -2,6 +2,7 @@
 import browser
 import ./controls
 import ./draw/brush { Brush, fresh_pen }
+import ./draw/circles { Circles }
 import ./draw/room
 import ./draw/stage
 import ./game
@@ -24,9 +25,9 @@ fn paint_stage(canvas: HTMLCanvasElement) {
   loop {
     pen = fresh_pen(canvas, stage.size, density()) else return
     if game.phase == :lobby {
-      stage.draw_rehearsal(pen, game.current.salon, game.rehearsal, game.glimpses)
+      stage.draw_rehearsal(pen, game.current.salon, game.rehearsal, game.glimpses, Circles.usual())
     } else {
-      stage.draw_show(pen, game.current, game.glimpses, controls.goal)
+      stage.draw_show(pen, game.current, game.glimpses, Circles.usual(), controls.goal)
     }
 
     _ = await Window.next_frame()

@@ -55,6 +55,11 @@ pub fn of_critic(critic: Critic) -> Area {
 // The model, and the floor at her feet.
 pub fn of_model(at: Spot) -> Area { Area.around(at, 0.9, (0.0, 1.3)) }
 
+pub fn distance_to_line(at: Spot, from: Spot, to: Spot) -> F64 {
+  along = (at - from).dot(to - from) / max((to - from).length_squared(), 1.0)
+  (at - from.mix(to, along.clamp(0.0, 1.0))).length()
+}
+
 // Searches outward in rings, for up to `reach` pixels.
 pub fn nearest_where(start: Spot, reach: F64, is_free: fn(Spot) -> Bool) -> Spot? {
   if is_free(start) { return start }

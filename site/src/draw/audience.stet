@@ -16,6 +16,11 @@ type Hat = brimmed | beret | tall | plumed
 // A critic, and the way that their chair faces.
 data Sitter { critic: Critic, front: Spot }
 
+// A chair faces the middle of the room, or the balcony if it stands right there.
+fn Sitter.of(critic: Critic) -> Sitter {
+  Sitter { critic, front: (spot(0.0, 0.1) - critic.seat).normalize() else spot(0.0, -1.0) }
+}
+
 // A point that's given as how far it is to their front, to their left and off their platform.
 fn Sitter.at(self, ahead: F64, left: F64, height: F64) -> Point {
   above(@critic.seat + @front * ahead + @front.perpendicular() * left, @critic.dais + height)
@@ -32,7 +37,7 @@ pub fn draw_critic(brush: Brush, critic: Critic, attention: F64, target: Spot) {
   // All the cloth on them is in their favorite shade.
   claim before Color.css(color) { color.shade() == critic.favorite }
 
-  sitter = Sitter { critic, front: (spot(0.0, 0.1) - critic.seat).normalize_or_zero() }
+  sitter = Sitter.of(critic)
   brush.pool(critic.seat, 0.62, "#000000", "90")
   if critic.dais > 0.0 { draw_dais(brush, critic) }
 

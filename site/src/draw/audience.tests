@@ -6,7 +6,7 @@ pub type Ball = (Point, F64)
 // Balls that take in a critic, their hat and their chair, whichever way they look. The dais is left
 // out.
 pub fn outline(critic: Critic) -> List<Ball> {
-  sitter = Sitter { critic, front: (spot(0.0, 0.1) - critic.seat).normalize_or_zero() }
+  sitter = Sitter.of(critic)
   var balls: List<Ball> = [(sitter.at(-0.05, 0.0, 0.6), 0.2), (sitter.at(0.0, 0.0, 0.92), 0.22)]
   for step in 0..=10 {
     along = F64(step) / 10.0
@@ -40,4 +40,9 @@ fn hat_outline(critic: Critic, head: Point, up: Point) -> List<Ball> {
   }
 
   [(head, 0.12), top] + [-0.1, 0.1].map(side => (base + point(side, 0.0, 0.0), 0.1))
+}
+
+test "a critic in the very middle of the room still faces somewhere" {
+  expect Sitter.of(Critic { name: "A", favorite: :ruby, seat: spot(0.0, 0.1), bar: 1 }).front
+    == spot(0.0, -1.0)
 }

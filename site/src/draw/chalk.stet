@@ -73,7 +73,7 @@ fn draw_cross(brush: Brush, at: Spot) {
 // The critics, the stars that they've given, and the mark.
 fn in_the_way(show: Show, mark: Spot) -> List<Area> {
   show.salon.critics.map(critic => area.of_critic(critic))
-    + show.sketches().map(sketch => signals.stars_area(stage.balcony, sketch.critic, 0.0))
+    + show.sketches().map(sketch => signals.stars_area(sketch.critic, 0.0))
     + [Area.around(mark, 0.3, (0.0, 0.0))]
 }
 

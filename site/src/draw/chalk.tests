@@ -1,11 +1,13 @@
 import test_tabs { BrowserTab, wait }
 import ../app { begun, click_floor }
 import ../rules/model { Steering }
+import ../rules/plan { scattered }
 import ../rules/salon { Salon }
 import ../rules/season { Venue }
 import ../rules/skirt { Pose }
+import ./circles { Circles }
 import ./figure { extremities }
-import ./signals { Disc, circle_of, figure_of, medallion_area }
+import ./signals { Disc, circle_of, figure_of }
 import ./stage { balcony, garden_mark, stage_color, stage_pixel }
 
 // Whether the left of the gold ring is there. Her shadow can darken it a little.
@@ -71,13 +73,13 @@ fn tag_covers(middle: Spot, discs: [Disc]) -> Bool {
 }
 
 // The show as each chalk mark appears, with what the tag has to keep off then.
-fn at_each_mark(salon: Salon) -> List<(Show, List<Area>)> {
+fn at_each_mark(salon: Salon, circles: Circles) -> List<(Show, List<Area>)> {
   var show = Show(salon), moments = List<(Show, List<Area>)>()
   for bar in salon.cues() {
     while show.tick < bar * 90 - 360 { show.step(Steering {}) }
-    circles = show.next_critics().map(critic => medallion_area(balcony, critic))
+    showing = show.next_critics().map(critic => circles.area_of(critic))
     moments.push(
-      (show, circles + in_the_way(show, show.chalk_mark() else panic("there's no mark")))
+      (show, showing + in_the_way(show, show.chalk_mark() else panic("there's no mark")))
     )
   }
 
@@ -87,13 +89,32 @@ fn at_each_mark(salon: Salon) -> List<(Show, List<Area>)> {
 test "wherever she stands in any show, the tag is whole, near her, and off the critics and circles" {
   salon = each(Venue.all).salon()
   figures = salon.critics.flat_map(critic => figure_of(critic))
-  for (show, taken) in at_each_mark(salon) {
+  for (show, taken) in at_each_mark(salon, Circles.usual()) {
     for step in 0..23 * 10 {
       place = spot(F64(step % 23) * 0.4 - 4.4, F64(step / 23) * 0.6 - 2.7)
       at = tag_place(place, tag_half, taken)
       expect at.max(tag_half).min(stage.size - tag_half) == at
       expect (at - balcony.project(above(place, 0.9))).length() < 330.0
       expect not tag_covers(at, figures + show.next_critics().flat_map(critic => circle_of(critic)))
+    }
+  }
+}
+
+test "in a crowded salon of one's own, the tag still keeps off the critics and circles" {
+  seed = each(0..12)
+  salon = Salon {
+    ..scattered(seed, 12, spread: 88 - 6 * seed).salon(),
+    marks: List.filled(4, spot(0.0, 0.0)),
+  }
+
+  circles = Circles.fitted_to(salon)
+  figures = salon.critics.flat_map(critic => figure_of(critic))
+  for (show, taken) in at_each_mark(salon, circles) {
+    showing = show.next_critics().flat_map(critic => circle_of(critic, circles: circles))
+    for step in 0..16 {
+      at = tag_place(spot(F64(step % 4) * 2.9 - 4.4, F64(step / 4) * 1.8 - 2.7), tag_half, taken)
+      expect at.max(tag_half).min(stage.size - tag_half) == at
+        and not tag_covers(at, figures + showing)
     }
   }
 }

@@ -10,8 +10,9 @@ import ../rules/sketch { Sketch }
 import ../rules/space { Spot, above, compass, spot }
 import ./area { Area }
 import ./brush { Brush, circle, fill, letter, stroke }
-import ./camera { Camera }
+import ./circles { Circles, head_of }
 import ./sketchbook
+import ./stage
 
 const medallion_radius = 33.0
 
@@ -46,28 +47,24 @@ pub fn draw_goal(brush: Brush, goal: Spot) {
   stroke(brush.pen, 2.0, "#f4ead8b0")
 }
 
-// It goes overhead, clear of the tallest hat. In the front row it would hide the floor there, or
-// whoever sits behind, so it goes beside the chair at the foot of the stage.
-fn medallion_place(camera: Camera, critic: Critic) -> Spot {
-  place = if critic.seat.y < -1.5 {
-    spot(camera.project(above(critic.seat, 0.2)).x + critic.seat.x.sign() * 80.0, 608.0)
-  } else {
-    camera.project(critic.eye()) - spot(0.0, 76.0)
+// The line from a critic's circle to the edge of their head.
+pub fn draw_tie(brush: Brush, critic: Critic, circles: Circles) {
+  if not circles.is_tied(critic) { return }
+  (middle, head) = (circles.place_of(critic), head_of(critic))
+  way = (head - middle).normalize_or_zero()
+  (from, to) = (middle + way * (medallion_radius + 6.0), head - way * 14.0)
+  for (width, color) in [(8.0, "#17101c"), (4.0, bright(critic.favorite))] {
+    brush.pen.begin_path()
+    brush.pen.move_to(from.x, from.y)
+    brush.pen.line_to(to.x, to.y)
+    stroke(brush.pen, width, color)
+    circle(brush.pen, to, 3.0 + width / 2.0)
+    fill(brush.pen, color)
   }
-
-  // The count needs room on the right.
-  spot(place.x.clamp(42.0, 950.0), place.y)
-}
-
-// All that a critic's medallion can cover, with its border and its count.
-pub fn medallion_area(camera: Camera, critic: Critic) -> Area {
-  at = medallion_place(camera, critic)
-  Area { low: at - spot(39.0, 47.0), high: at + spot(47.0, 39.0) }
 }
 
 // The dress as this critic would see it now. The rim is drawn for this fraction of the way round.
-pub fn draw_medallion(brush: Brush, glimpse: Sketch, rim: F64) {
-  at = medallion_place(brush.camera, glimpse.critic)
+pub fn draw_medallion(brush: Brush, glimpse: Sketch, at: Spot, rim: F64) {
   circle(brush.pen, at, medallion_radius + 6.0)
   fill(brush.pen, "#17101ccc")
   circle(brush.pen, at, medallion_radius)
@@ -80,7 +77,7 @@ pub fn draw_medallion(brush: Brush, glimpse: Sketch, rim: F64) {
 }
 
 // The rim closes as the moment nears, and the last three seconds are counted out.
-pub fn draw_countdown(brush: Brush, glimpse: Sketch, show: Show) {
+pub fn draw_countdown(brush: Brush, glimpse: Sketch, at: Spot, show: Show) {
   // The count is the seconds that are left, rounded up.
   claim before letter(_, text, _, _, _) {
     text == "{(glimpse.critic.moment() - show.tick).ceil_div(60)}"
@@ -88,11 +85,16 @@ pub fn draw_countdown(brush: Brush, glimpse: Sketch, show: Show) {
 
   ticks_left = glimpse.critic.moment() - show.tick
   last_moment = (show.last_cue() else 0) * ticks_per_bar
-  draw_medallion(brush, glimpse, 1.0 - F64(ticks_left) / F64(glimpse.critic.moment() - last_moment))
+  draw_medallion(
+    brush,
+    glimpse,
+    at,
+    1.0 - F64(ticks_left) / F64(glimpse.critic.moment() - last_moment),
+  )
   seconds = ticks_left.ceil_div(ticks_per_second)
   if seconds > 3 { return }
 
-  badge = medallion_place(brush.camera, glimpse.critic) + spot(28.0, -28.0)
+  badge = at + spot(28.0, -28.0)
   swell = F64((ticks_left - 1) % ticks_per_second) / F64(ticks_per_second)
   circle(brush.pen, badge, 13.0 + 6.0 * swell * swell)
   fill(brush.pen, "#fff")
@@ -114,24 +116,31 @@ pub fn draw_gaze(brush: Brush, sketch: Sketch, tick: Int) {
   brush.pen.global_alpha = 1
 }
 
+pub fn afterimage_alpha(sketch: Sketch, tick: Int) -> F64 {
+  min(freshness(sketch, tick) * 4.0, 1.0)
+}
+
 // The medallion holds what they saw for a moment, and then fades.
-pub fn draw_afterimage(brush: Brush, sketch: Sketch, tick: Int) {
-  brush.pen.global_alpha = min(freshness(sketch, tick) * 4.0, 1.0)
-  draw_medallion(brush, sketch, 1.0)
+pub fn draw_afterimage(brush: Brush, sketch: Sketch, at: Spot, tick: Int) {
+  brush.pen.global_alpha = afterimage_alpha(sketch, tick)
+  draw_medallion(brush, sketch, at, 1.0)
   brush.pen.global_alpha = 1
 }
 
 fn star_size(fresh: F64) -> F64 { 15.0 + 12.0 * fresh.powi(2) }
 
-pub fn stars_area(camera: Camera, critic: Critic, fresh: F64) -> Area {
-  middle = camera.project(above(critic.seat, 0.0)) + spot(0.0, 34.0)
+// They go in front of the chair, or as near there as they stay on the stage.
+pub fn stars_area(critic: Critic, fresh: F64) -> Area {
+  half = spot(2.7, 0.7) * star_size(0.0)
+  in_front = stage.balcony.project(above(critic.seat, 0.0)) + spot(0.0, 34.0)
+  middle = in_front.max(half).min(stage.size - half)
   Area.centered(middle, spot(2.7, 0.7) * star_size(fresh))
 }
 
 pub fn draw_stars(brush: Brush, sketch: Sketch, tick: Int) {
   claim letter(text: review.star_marks(sketch.stars())) called
 
-  at = stars_area(brush.camera, sketch.critic, 0.0).middle()
+  at = stars_area(sketch.critic, 0.0).middle()
   size = star_size(freshness(sketch, tick))
   brush.pen.begin_path()
   brush.pen.round_rect(at.x - size * 2.7, at.y - size * 0.7, size * 5.4, size * 1.4, size)

@@ -2,6 +2,7 @@ import test_tabs { BrowserTab, open_blank_tab, wait }
 import ../app { begun }
 import ../rules/season { Venue }
 import ./audience { outline }
+import ./circles { usual_place }
 import ./sketchbook { check_glimpse, garden_sketches }
 import ./stage { balcony, stage_color }
 
@@ -9,7 +10,7 @@ with test_tabs
 
 // Which of these fractions of the way round a critic's medallion have a rim in their shade.
 fn rim_reaches(tab: BrowserTab, critic: Critic, fractions: [F64]) -> List<F64> {
-  middle = medallion_place(balcony, critic)
+  middle = usual_place(critic)
   lit = Color { ..critic.favorite.color(), shine: 70 }.rgb()
   fractions.filter(it => stage_color(tab, middle + compass(tau * it - pi / 2.0) * 36.0) == lit)
 }
@@ -68,7 +69,7 @@ test "in the lobby, each medallion has its own seat's view, with hidden panels l
   tab.click("The Winter Garden")
   wait(200ms)
   for sketch in garden_sketches() {
-    middle = medallion_place(balcony, sketch.critic) - spot(0.0, 2.0)
+    middle = usual_place(sketch.critic) - spot(0.0, 2.0)
     check_glimpse(sketch, middle, spot(56.0, 54.0), at => stage_color(tab, at))
   }
 }
@@ -93,8 +94,8 @@ test "before the Midnight Ball's first look, the three circles are whole and lea
 pub type Disc = (Spot, F64)
 
 // A critic's circle with its dark border, and its count at the largest.
-pub fn circle_of(critic: Critic) -> List<Disc> {
-  middle = medallion_place(balcony, critic)
+pub fn circle_of(critic: Critic, circles: Circles = Circles.usual()) -> List<Disc> {
+  middle = circles.place_of(critic)
   [(middle, 39.0), (middle + spot(28.0, -28.0), 19.0)]
 }
 
@@ -102,7 +103,7 @@ pub fn figure_of(critic: Critic) -> List<Disc> {
   outline(critic).map(((at, radius)) => (balcony.project(at), radius * balcony.scale_at(at)))
 }
 
-fn overlap(ones: [Disc], others: [Disc]) -> Bool {
+pub fn overlap(ones: [Disc], others: [Disc]) -> Bool {
   ones.any(one => others.any(other => (one.0 - other.0).length() < one.1 + other.1))
 }
 

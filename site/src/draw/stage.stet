@@ -11,6 +11,7 @@ import ./audience
 import ./brush { Brush, Pen, fill }
 import ./camera { Camera }
 import ./chalk
+import ./circles { Circles }
 import ./figure { Inks }
 import ./furniture
 import ./signals
@@ -34,14 +35,15 @@ const model_inks = Inks {
 type Piece = model | critic(Critic) | prop(Prop)
 
 // Before a show, every seat has a medallion with its own view of the dress.
-pub fn draw_rehearsal(pen: Pen, salon: Salon, model: Model, glimpses: [Sketch]) {
+pub fn draw_rehearsal(pen: Pen, salon: Salon, model: Model, glimpses: [Sketch], circles: Circles) {
   brush = Brush { pen, camera: balcony }
   draw_company(brush, salon, model, 0)
-  for glimpse in glimpses { signals.draw_medallion(brush, glimpse, 1.0) }
+  for glimpse in glimpses { signals.draw_tie(brush, glimpse.critic, circles) }
+  for glimpse in glimpses { signals.draw_medallion(brush, glimpse, circles.place_of(glimpse.critic), 1.0) }
 }
 
 // `glimpses` has what the next critics would see if they looked up now.
-pub fn draw_show(pen: Pen, show: Show, glimpses: [Sketch], goal: Spot?) {
+pub fn draw_show(pen: Pen, show: Show, glimpses: [Sketch], circles: Circles, goal: Spot?) {
   // A critic is looking straight at the model when they judge her, and is looking down until a
   // fifth of a second before.
   claim before audience.draw_critic(_, critic, raised, target) {
@@ -54,7 +56,7 @@ pub fn draw_show(pen: Pen, show: Show, glimpses: [Sketch], goal: Spot?) {
 
   // Each of the next critics is signaled, however many look together.
   claim every glimpse in glimpses {
-    any signals.draw_countdown(_, drawn, _) returned _ { identical(drawn, glimpse) }
+    any signals.draw_countdown(_, drawn, _, _) returned _ { identical(drawn, glimpse) }
   }
 
   brush = Brush { pen, camera: balcony }
@@ -70,18 +72,30 @@ pub fn draw_show(pen: Pen, show: Show, glimpses: [Sketch], goal: Spot?) {
   }
 
   draw_company(brush, show.salon, show.model, show.tick)
-  chalk.draw_on_top(brush, show, glimpses.map(it => signals.medallion_area(balcony, it.critic)))
+  draw_ties(brush, show, glimpses, circles)
+  chalk.draw_on_top(brush, show, glimpses.map(it => circles.area_of(it.critic)))
 
   for sketch in sketches {
     if signals.freshness(sketch, show.tick) > 0.0 {
-      signals.draw_afterimage(brush, sketch, show.tick)
+      signals.draw_afterimage(brush, sketch, circles.place_of(sketch.critic), show.tick)
       signals.draw_stars(brush, sketch, show.tick)
     }
 
     if show.has_ovation(sketch.critic.bar) { signals.draw_ovation(brush, sketch, show.tick) }
   }
 
-  for glimpse in glimpses { signals.draw_countdown(brush, glimpse, show) }
+  for glimpse in glimpses { signals.draw_countdown(brush, glimpse, circles.place_of(glimpse.critic), show) }
+}
+
+// These all go under the circles, so that each circle is whole.
+fn draw_ties(brush: Brush, show: Show, glimpses: [Sketch], circles: Circles) {
+  for sketch in show.sketches() {
+    brush.pen.global_alpha = signals.afterimage_alpha(sketch, show.tick)
+    signals.draw_tie(brush, sketch.critic, circles)
+  }
+
+  brush.pen.global_alpha = 1
+  for glimpse in glimpses { signals.draw_tie(brush, glimpse.critic, circles) }
 }
 
 // Everyone and everything that stands in the room, this many ticks into the show.

@@ -1,0 +1,95 @@
+// Where each critic's circle goes. The five shows were seated to leave room for the usual places,
+// and an arranged salon may not have been.
+import ../rules/salon { Critic, Salon }
+import ../rules/space { Spot, above, spot }
+import ./area { Area }
+import ./signals
+import ./stage { balcony }
+
+// A circle goes this many pixels out of its way to keep off those who aren't looking.
+const polite_reach = 200.0
+
+// A circle that was fitted in is tied to its critic by a line.
+pub type Circles { fitted: Map<Text, Spot> }
+
+pub fn Circles.usual() -> Circles { Circles { fitted: Map() } }
+
+pub fn Circles.place_of(self, critic: Critic) -> Spot {
+  @fitted.get(critic.name) else usual_place(critic)
+}
+
+pub fn Circles.is_tied(self, critic: Critic) -> Bool { @fitted.has(critic.name) }
+
+pub fn Circles.area_of(self, critic: Critic) -> Area { area_at(@place_of(critic)) }
+
+// All that a circle can cover, with its border and its count.
+fn area_at(middle: Spot) -> Area {
+  Area { low: middle - spot(39.0, 47.0), high: middle + spot(47.0, 39.0) }
+}
+
+// It goes overhead, clear of the tallest hat. In the front row it would hide the floor there, or
+// whoever sits behind, so it goes beside the chair at the foot of the stage.
+pub fn usual_place(critic: Critic) -> Spot {
+  place = if critic.seat.y < -1.5 {
+    spot(balcony.project(above(critic.seat, 0.2)).x + critic.seat.x.sign() * 80.0, 608.0)
+  } else {
+    balcony.project(critic.eye()) - spot(0.0, 76.0)
+  }
+
+  // The count needs room on the right.
+  spot(place.x.clamp(42.0, 950.0), place.y)
+}
+
+// Where a critic's line is tied.
+pub fn head_of(critic: Critic) -> Spot { balcony.project(critic.eye()) }
+
+data Placed { critic: Critic, at: Spot }
+
+pub fn Circles.fitted_to(salon: Salon) -> Circles {
+  var placed = List<Placed>()
+  for critic in salon.critics.sorted_by(it => it.bar) {
+    placed.push(Placed { critic, at: room_for(salon, critic, placed) })
+  }
+
+  Circles { fitted: Map.of(placed, it => (it.critic.name, it.at)) }
+}
+
+// `placed` has the circles of the earlier looks, and some of this one's.
+fn room_for(salon: Salon, critic: Critic, placed: [Placed]) -> Spot {
+  cues = salon.cues()
+  look = cues.count(bar => bar < critic.bar)
+
+  // A circle is still fading when the next look's are up, so it has to keep off those critics too.
+  is_up_with = placed.filter(it => it.critic.bar >= cues[max(look - 1, 0)])
+  following = cues[min(look + 1, cues.size - 1)]
+  needed = is_up_with.map(it => area_at(it.at))
+    + salon.critics.filter(it => critic.bar <= it.bar <= following).map(it => area.of_critic(it))
+
+  // Their stars would swell over it as it fades, and it would hide her on the chalk mark.
+  wanted = needed
+    + placed.map(it => area_at(it.at))
+    + salon.critics.filter(it => it.bar == critic.bar).map(it => signals.stars_area(it, 1.0))
+    + [salon.marks.get(look)].filter_map(mark => mark.map(at => area.of_model(at)))
+  polite = wanted + salon.critics.map(it => area.of_critic(it))
+
+  overhead = head_of(critic) - spot(0.0, 80.0)
+  anywhere = stage.size.length()
+  area.nearest_where(overhead, polite_reach, at => fits(Placed { critic, at }, polite, placed))
+    else area.nearest_where(
+      overhead,
+      anywhere,
+      at => fits(Placed { critic, at }, wanted, is_up_with),
+    )
+    else area.nearest_where(overhead, anywhere, at => fits(Placed { critic, at }, needed, []))
+    else panic("seven circles and eight critics can't fill the stage")
+}
+
+// A line that ran under another circle could be taken for that one's.
+fn fits(circle: Placed, taken: [Area], others: [Placed]) -> Bool {
+  area_at(circle.at).fits_among(taken)
+    and not others.any(other => circle.runs_under(other) or other.runs_under(circle))
+}
+
+fn Placed.runs_under(self, other: Placed) -> Bool {
+  area.distance_to_line(other.at, @at, head_of(@critic)) < 42.0
+}

@@ -1,0 +1,84 @@
+import ../rules/place { place }
+import ../rules/plan { Draft, huddled, scattered }
+import ./signals { circle_of, figure_of, overlap }
+
+// Each circle is up with its own look's, and as it fades with the next look's.
+fn faults_in(salon: Salon) -> List<Text> {
+  circles = Circles.fitted_to(salon)
+  var faults = List<Text>()
+  for critic in salon.critics {
+    own = circle_of(critic, circles: circles)
+    if own.any(((at, radius)) => min(min(at.x, 1000.0 - at.x), min(at.y, 660.0 - at.y)) < radius) {
+      faults.push("{critic.name}’s is off the stage")
+    }
+
+    if not circles.is_tied(critic) { faults.push("{critic.name}’s has no line") }
+    for other in salon.critics.filter(it => it.bar - critic.bar is 0 | 7) {
+      if overlap(own, figure_of(other)) { faults.push("{critic.name}’s covers {other.name}") }
+      if other != critic and overlap(own, circle_of(other, circles: circles)) {
+        faults.push("{critic.name}’s covers {other.name}’s")
+      }
+    }
+  }
+
+  faults
+}
+
+test "four critics who huddle together each have a whole circle, close by and clear of the rest" {
+  salon = huddled().salon()
+  expect faults_in(salon) == []
+  circles = Circles.fitted_to(salon)
+  expect salon.critics.all(it => (circles.place_of(it) - head_of(it)).length() < 190.0)
+}
+
+test "however critics are seated, each circle is whole, and covers no circle or critic who's next" {
+  set_time_limit(120s)
+  for seed in 0..300 {
+    salon = scattered(seed, 12 - seed % 5 * (seed % 2), spread: [88, 40, 10][seed % 3]).salon()
+    marks = List.filled_by(4, look => spot(F64((seed + look) % 9) - 4.0, F64(seed % 5) - 2.0))
+    expect (seed, faults_in(Salon { ..salon, marks })) == (seed, [])
+  }
+}
+
+// Twelve critics, 1 m apart, in rows of this many from this place.
+pub fn packed(corner: (Int, Int), per_row: Int, has_dais: Bool) -> Draft {
+  var draft = Draft { ..scattered(1, 12), pieces: [] }
+  for index in 0..12 {
+    draft.guests[index].seat =
+      place(corner.0 + index % per_row * 10, corner.1 + index / per_row * 10)
+    draft.guests[index].has_dais = has_dais
+    draft.guests[index].look = index / 4 + 1
+  }
+
+  draft
+}
+
+test "that holds for twelve who are packed into a corner, a row or the middle" {
+  (corner, per_row) = each(
+    ((-44, -27), 4),
+    ((14, -27), 4),
+    ((-44, 7), 4),
+    ((14, 7), 4),
+    ((-15, -10), 4),
+    ((-44, -27), 2),
+    ((34, -23), 2),
+    ((-40, -27), 9),
+    ((-40, 17), 9),
+  )
+  expect faults_in(packed(corner, per_row, each(true, false)).salon()) == []
+}
+
+test "where there's room, a circle keeps off her chalk mark" {
+  salon = Salon {
+    ..huddled().salon(),
+    critics: [Critic { name: "A", favorite: :ruby, seat: spot(0.0, -2.0), bar: 7 }],
+  }
+
+  (critic, mark) = (salon.critics[0], spot(0.0, 0.8))
+  cross: List<signals.Disc> = [(balcony.project(above(mark, 0.0)), 25.0)]
+  expect overlap(circle_of(critic, circles: Circles.fitted_to(salon)), cross)
+  expect not overlap(
+    circle_of(critic, circles: Circles.fitted_to(Salon { ..salon, marks: [mark] })),
+    cross,
+  )
+}
