@@ -55,7 +55,7 @@ view Page() {
       <div class="floor">
         <Theater/>
         if game.phase == :lobby { <Lobby/> } else { <Wings/> }
-        <p class="murmur" role="status">{review.murmur(game.current) else game.venue.advice}</p>
+        <p class="murmur" role="status">{review.murmur(game.current) else game.choice.advice()}</p>
       </div>
     }
     if game.phase == :paused { <Interval/> }
@@ -73,6 +73,6 @@ view Interval() {
     <h2>"The band is waiting"</h2>
     <button class="primary" autofocus on.click={game.resume()}>"Carry on"</button>
     <button on.click={game.begin()}>"Start over"</button>
-    <button class="ghost" on.click={game.visit(game.venue)}>"Leave the show"</button>
+    <button class="ghost" on.click={game.visit(game.choice)}>"Leave the show"</button>
   </dialog.Dialog>
 }

@@ -19,9 +19,9 @@ fn save_poster() {
   canvas = document.element("canvas#poster")
   sketches = game.current.sketches()
   pen = fresh_pen(canvas, poster.size_for(sketches.size), 2.0) else return
-  poster.draw_poster(pen, "A Dress for Every Seat: {game.venue.title}", sketches)
+  poster.draw_poster(pen, "A Dress for Every Seat: {game.choice.title()}", sketches)
 
-  name = "sketches-{game.venue.name}.png"
+  name = "sketches-{game.choice.file_name()}.png"
   picture = await canvas.blob("image/png") else return
   Files.download(File([picture], name, type: "image/png"))
 }
@@ -44,17 +44,17 @@ pub view Gallery() {
         // The focus goes here and not to a button, which a last press of Space would set off.
         <h2 tabindex="-1" autofocus>{review.headline(show.stars(), show.salon.most_stars())}</h2>
         <p class="summary">
-          "{game.venue.title}: {show.stars()} of {show.salon.most_stars()} stars, "
+          "{game.choice.title()}: {show.stars()} of {show.salon.most_stars()} stars, "
           "and {pleased} of {show.pages.size} critics pleased."
         </p>
         <p class="scale">"A neighboring shade counts for a third, and every 13% earns a star."</p>
       </hgroup>
       <div class="row" class.opening={@is_opening}>
-        <button on.click={game.visit(game.venue)}>"All shows"</button>
+        <button on.click={game.visit(game.choice)}>"All shows"</button>
         <button on.click={await save_poster()}>"Save the sketches"</button>
         <button on.click={game.begin()}>"Encore"</button>
-        if game.venue.next() is some(next) {
-          <button class="primary" on.click={game.visit(next)}>"On to {next.title}"</button>
+        if game.choice is :show(venue) and venue.next() is some(next) {
+          <button class="primary" on.click={game.visit(:show(next))}>"On to {next.title}"</button>
         }
       </div>
     </header>

@@ -1,9 +1,12 @@
 // What's going on now, and the clock that moves it along.
 import worker
+import ./background
 import ./band
 import ./controls
 import ./records
+import ./rules/choice { Choice }
 import ./rules/forecast { Forecast, Stance }
+import ./rules/marks { Finding, Search }
 import ./rules/model { Model, Steering, ticks_per_second }
 import ./rules/season { Venue }
 import ./rules/show { Show }
@@ -15,11 +18,22 @@ const tick_ms = 1000.0 / F64(ticks_per_second)
 // A hidden or busy tab gets no frames, so a longer gap than this counts as this long.
 const longest_frame_ms = 250.0
 
+// Enough for every look of every kept salon, and a few changes besides.
+const searches_remembered = 48
+
 pub type Phase = lobby | playing | paused | gallery
 
 pub var phase = Phase.lobby
-pub var venue = Venue.fitting
+pub var choice = Choice.show(:fitting)
 pub var current = Show(Venue.fitting.salon())
+
+var searches = List<Search>()
+live layout = if @choice is :show(_) { none } else { some(@choice.plan().layout()) }
+live ready = @choice.ready(@searches)
+pub live can_begin = @ready is not none
+
+// This is `current.salon`, but it doesn't change with every tick.
+pub live staged = if @phase != :lobby and @ready is some(salon) { salon } else { @choice.salon() }
 
 var latest_forecast = Forecast.of(Show(Venue.fitting.salon()))
 live next_critics = @current.next_critics()
@@ -31,7 +45,7 @@ var rehearsal_ticks = 0
 
 // The sketches are only hung once everyone has made theirs, and they're always of the chosen show.
 tested claim (@phase == :gallery) == @current.is_over()
-tested claim @current.salon == @venue.salon()
+tested claim @current.salon == @staged
 
 // What the critics who matter now would draw, if they looked up. These never count for anything.
 pub live glimpses = if @phase == :lobby {
@@ -40,16 +54,18 @@ pub live glimpses = if @phase == :lobby {
   @next_critics.map(critic => Sketch.of(@current.salon, critic, @current.model))
 }
 
-pub fn visit(chosen: Venue) {
+pub fn visit(chosen: Choice) {
   @phase = :lobby
-  @venue = chosen
+  @choice = chosen
   @current = Show(chosen.salon())
   @rehearsal.pose.at = @current.salon.entrance
   controls.let_go()
 }
 
 pub fn begin() {
-  visit(@venue)
+  salon = @ready else return
+  visit(@choice)
+  @current = Show(salon)
   @latest_forecast = Forecast.of(@current)
   @phase = :playing
   band.tune_up()
@@ -105,6 +121,23 @@ task keep_forecast {
   }
 }
 
+pub fn finding_for(look: Int) -> Finding { marks.finding_for(@choice.plan(), look, @searches) }
+
+task find_marks {
+  restart on @layout
+
+  sought = @layout else return
+
+  // A drag changes the layout many times a second.
+  await sleep(150ms)
+  for look in sought.looks() {
+    if marks.finding_for(sought, look, @searches) != :unknown { continue }
+    search = await background.finish(Search(sought, look))
+    @searches.insert(0, search)
+    @searches.truncate(searches_remembered)
+  }
+}
+
 fn rehearse() {
   @rehearsal_ticks += 1
   if Window.matches_media("(prefers-reduced-motion)") { return }
@@ -117,6 +150,6 @@ fn perform() {
   for note in waltz.notes(@current) { band.play(note) }
   if @current.is_over() {
     @phase = :gallery
-    records.add(@venue, @current.stars())
+    if @choice is :show(venue) { records.add(venue, @current.stars()) }
   }
 }

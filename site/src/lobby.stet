@@ -14,8 +14,8 @@ pub view Lobby() {
         <button
           class="plain"
           aria-label={venue.title}
-          aria-pressed={venue == game.venue}
-          on.click={game.visit(venue)}
+          aria-pressed={game.choice == :show(venue)}
+          on.click={game.visit(:show(venue))}
         >
           <span class="title">{venue.title}</span>
           if records.best(venue) is some(stars) {

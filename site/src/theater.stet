@@ -8,6 +8,9 @@ import ./draw/stage
 import ./game
 import ./rules/space { Spot, spot }
 
+live is_arranged = game.choice is not :show(_)
+live circles = if @is_arranged { Circles.fitted_to(game.staged) } else { Circles.usual() }
+
 // Enough pixels for a picture that's as wide as the window.
 fn density() -> F64 {
   (F64(Window.size().0) * window.device_pixel_ratio / stage.size.x).clamp(1.0, 2.0)
@@ -16,7 +19,7 @@ fn density() -> F64 {
 fn paint_room(canvas: HTMLCanvasElement) {
   loop {
     pen = fresh_pen(canvas, stage.size, density()) else return
-    room.draw_room(Brush { pen, camera: stage.balcony }, game.venue)
+    room.draw_room(Brush { pen, camera: stage.balcony }, game.choice.room(), game.staged.lamp.xy())
     await Window.wait_for(["resize"])
   }
 }
@@ -25,9 +28,9 @@ fn paint_stage(canvas: HTMLCanvasElement) {
   loop {
     pen = fresh_pen(canvas, stage.size, density()) else return
     if game.phase == :lobby {
-      stage.draw_rehearsal(pen, game.current.salon, game.rehearsal, game.glimpses, Circles.usual())
+      stage.draw_rehearsal(pen, game.current.salon, game.rehearsal, game.glimpses, @circles)
     } else {
-      stage.draw_show(pen, game.current, game.glimpses, Circles.usual(), controls.goal)
+      stage.draw_show(pen, game.current, game.glimpses, @circles, controls.goal)
     }
 
     _ = await Window.next_frame()
@@ -42,7 +45,11 @@ pub view Theater() {
   live is_playing = game.phase == :playing
 
   <div class="theater" class.playing={@is_playing}>
-    <canvas key={game.venue} aria-hidden="true" on.mount={await paint_room(element)}></canvas>
+    <canvas
+      key="{game.choice.room().name} {game.staged.lamp.x} {game.staged.lamp.y}"
+      aria-hidden="true"
+      on.mount={await paint_room(element)}
+    ></canvas>
     <canvas
       role="img"
       aria-label="The salon"

@@ -29,14 +29,14 @@ fn decor_of(venue: Venue) -> Decor {
   Decor { wall, wainscot, floor, tile, sky, horizon }
 }
 
-pub fn draw_room(brush: Brush, venue: Venue) {
+pub fn draw_room(brush: Brush, venue: Venue, under_lamp: Spot) {
   decor = decor_of(venue)
   draw_floor(brush, decor)
-  brush.pool(venue.salon().lamp.xy(), 3.6, "#ffd9a0", "58")
+  brush.pool(under_lamp, 3.6, "#ffd9a0", "58")
   draw_walls(brush, decor)
   for x in [-4.0, -2.0, 0.0, 2.0, 4.0] { draw_window(brush, x, decor) }
   for x in [-3.0, -1.0, 1.0, 3.0] { draw_molding(brush, x) }
-  draw_light_mark(brush, venue.salon().lamp.xy())
+  draw_light_mark(brush, under_lamp)
 }
 
 fn draw_floor(brush: Brush, decor: Decor) {

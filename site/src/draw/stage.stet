@@ -39,7 +39,9 @@ pub fn draw_rehearsal(pen: Pen, salon: Salon, model: Model, glimpses: [Sketch], 
   brush = Brush { pen, camera: balcony }
   draw_company(brush, salon, model, 0)
   for glimpse in glimpses { signals.draw_tie(brush, glimpse.critic, circles) }
-  for glimpse in glimpses { signals.draw_medallion(brush, glimpse, circles.place_of(glimpse.critic), 1.0) }
+  for glimpse in glimpses {
+    signals.draw_medallion(brush, glimpse, circles.place_of(glimpse.critic), 1.0)
+  }
 }
 
 // `glimpses` has what the next critics would see if they looked up now.
@@ -84,7 +86,9 @@ pub fn draw_show(pen: Pen, show: Show, glimpses: [Sketch], circles: Circles, goa
     if show.has_ovation(sketch.critic.bar) { signals.draw_ovation(brush, sketch, show.tick) }
   }
 
-  for glimpse in glimpses { signals.draw_countdown(brush, glimpse, circles.place_of(glimpse.critic), show) }
+  for glimpse in glimpses {
+    signals.draw_countdown(brush, glimpse, circles.place_of(glimpse.critic), show)
+  }
 }
 
 // These all go under the circles, so that each circle is whole.

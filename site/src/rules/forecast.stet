@@ -56,7 +56,9 @@ pub fn Stance.is_bright(self, index: Int) -> Bool {
 
   not @critics.is_empty()
     and headings.all(
-      heading => @critics.all(critic => is_pleased(@reading_at(critic, spin_at(index), heading).stars))
+      heading => @critics.all(
+        critic => is_pleased(@reading_at(critic, spin_at(index), heading).stars)
+      )
     )
 }
 

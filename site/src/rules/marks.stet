@@ -1,8 +1,10 @@
 // The search for an arranged salon's chalk marks.
 import ./forecast { Stance, rung_count }
+import ./job { Job }
 import ./passage { Floor }
 import ./place { Place, from_the_middle }
 import ./plan { Draft }
+import ./salon { Salon }
 import ./space { spot }
 
 // In tenths of a meter.
@@ -30,8 +32,7 @@ pub fn candidates(layout: Draft) -> List<Place> {
   from_the_middle(mark_spacing).filter(at => floor.can_reach(at))
 }
 
-// The search for one look's mark. It goes a place at a time, so that a page can do it between
-// frames.
+// The search for one look's mark.
 pub type Search {
   pub readonly layout: Draft,
   pub readonly look: Int,
@@ -44,23 +45,18 @@ pub fn Search.new(layout: Draft, look: Int) -> Search {
   Search { layout, look, best: none, places: candidates(layout), tried: 0 }
 }
 
-pub fn Search.is_over(self) -> Bool { @tried == @places.size }
+pub Search is Job {
+  fn is_over(self) -> Bool { @tried == @places.size }
 
-pub fn Search.try_next(edit self) {
-  require not @is_over()
+  fn try_next(edit self) {
+    at = @places.get(@tried) else return
+    to_beat = @best.map(mark => mark.band.height()) else (least_band - 1)
+    if tallest_band(standing_at(@layout, @look, at), to_beat) is some(band) {
+      @best = Mark { at, band }
+    }
 
-  at = @places[@tried]
-  to_beat = @best.map(mark => mark.band.height()) else (least_band - 1)
-  if tallest_band(standing_at(@layout, @look, at), to_beat) is some(band) {
-    @best = Mark { at, band }
+    @tried += 1
   }
-
-  @tried += 1
-}
-
-pub fn Search.finished(take self) -> Search {
-  while not @is_over() { @try_next() }
-  self
 }
 
 // The tallest unbroken bright band, if it has more than `to_beat` rungs.
@@ -86,4 +82,25 @@ fn highest_dark(stance: Stance, from: Int, to: Int) -> Int? {
   }
 
   none
+}
+
+pub type Finding = unknown | no_mark | found(Mark)
+
+// Only a finished search of this very layout counts, so a change can't leave an old mark standing.
+pub fn finding_for(draft: Draft, look: Int, searches: [Search]) -> Finding {
+  layout = draft.layout()
+  search = searches.first_where(it => it.look == look and it.layout == layout and it.is_over())
+    else return :unknown
+  if search.best is some(mark) { :found(mark) } else { :no_mark }
+}
+
+// The salon with a mark for each look, if every one has been found.
+pub fn chalked(draft: Draft, searches: [Search]) -> Salon? {
+  var salon = draft.salon()
+  for look in draft.looks() {
+    :found(mark) = finding_for(draft, look, searches) else return none
+    salon.marks.push(mark.at.spot())
+  }
+
+  salon
 }

@@ -40,8 +40,8 @@ fn Critic.chair(self) -> Obstacle {
 }
 
 pub table Furnishing | label: Str | radius: F64 | height: F64 {
-  column             | "column" | 0.3         | 2.3
-  topiary            | "hedge" | 0.42        | 1.5
+  column             | "column"   | 0.3         | 2.3
+  topiary            | "hedge"    | 0.42        | 1.5
 }
 
 pub Furnishing is Json

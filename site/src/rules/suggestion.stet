@@ -1,6 +1,7 @@
 // The search for shades that would give a look a chalk mark.
 import ./color { Shade }
 import ./forecast { Stance, headings, rung_count, spin_at }
+import ./job { Job }
 import ./marks { candidates, standing_at }
 import ./place { Place }
 import ./plan { Draft, Guest, Plan }
@@ -9,7 +10,7 @@ import ./verdict { is_pleased, stars_for }
 // For each of a look's critics, the shades that they could love and still be pleased.
 type Options = List<List<Shade>>
 
-// Like the search for a mark, it goes a place at a time. `shades` has a favorite for each of the
+// `shades` has a favorite for each of the
 // look's critics, and is the fewest changes that it has found so far.
 pub type Suggestion {
   pub readonly layout: Draft,
@@ -25,12 +26,17 @@ pub fn Suggestion.new(layout: Draft, look: Int) -> Suggestion {
   Suggestion { layout, look, shades: none, changes_to_beat, places: candidates(layout), tried: 0 }
 }
 
-pub fn Suggestion.is_over(self) -> Bool { @tried == @places.size }
+pub Suggestion is Job {
+  fn is_over(self) -> Bool { @tried == @places.size }
 
-pub fn Suggestion.try_next(edit self) {
-  require not @is_over()
+  fn try_next(edit self) {
+    at = @places.get(@tried) else return
+    @try_standing(standing_at(@layout, @look, at))
+    @tried += 1
+  }
+}
 
-  stance = standing_at(@layout, @look, @places[@tried])
+fn Suggestion.try_standing(edit self, stance: Stance) {
   any_shade: Options = stance.critics.map(_ => Shade.all)
 
   // A band has two rungs in a row, so it has an odd one.
@@ -45,8 +51,6 @@ pub fn Suggestion.try_next(edit self) {
       })
     }
   }
-
-  @tried += 1
 }
 
 // Keeps the shades that please on this rung at every heading. It gives up once a critic has none

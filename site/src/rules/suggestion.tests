@@ -1,11 +1,10 @@
+import ./job { finished }
 import ./marks { mark_for, with_colette_in }
 import ./plan { fitting_copy, huddled, scattered, walled_in }
 import ./salon { Critic }
 
 fn suggested(draft: Draft, look: Int) -> Draft? {
-  var search = Suggestion(draft.layout(), look)
-  while not search.is_over() { search.try_next() }
-  search.applied_to(draft)
+  finished(Suggestion(draft.layout(), look)).applied_to(draft)
 }
 
 fn recolored(before: Draft, after: Draft) -> List<Text> {
