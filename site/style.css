@@ -72,6 +72,15 @@ h1 {
   text-align: center;
 }
 
+.notice {
+  min-height: 2.5em;
+  margin: 0;
+  color: var(--gilt);
+  font-size: 0.85rem;
+  line-height: 1.25;
+  overflow-wrap: anywhere;
+}
+
 .panel {
   display: flex;
   flex-direction: column;

@@ -1,12 +1,14 @@
 // The page's frame, and the keys that work anywhere in it.
 import icons { Icon }
 import widgets/dialog
+import ./arranging { Arranging }
 import ./band
 import ./controls
 import ./gallery { Gallery }
 import ./game
 import ./lobby { Lobby }
 import ./rules/review
+import ./studio
 import ./theater { Theater }
 import ./wings { Wings }
 
@@ -54,7 +56,13 @@ view Page() {
     } else {
       <div class="floor">
         <Theater/>
-        if game.phase == :lobby { <Lobby/> } else { <Wings/> }
+        if studio.is_open {
+          <Arranging/>
+        } else if game.phase == :lobby {
+          <Lobby/>
+        } else {
+          <Wings/>
+        }
         <p class="murmur" role="status">{review.murmur(game.current) else game.choice.advice()}</p>
       </div>
     }

@@ -50,7 +50,9 @@ pub view Gallery() {
         <p class="scale">"A neighboring shade counts for a third, and every 13% earns a star."</p>
       </hgroup>
       <div class="row" class.opening={@is_opening}>
-        <button on.click={game.visit(game.choice)}>"All shows"</button>
+        <button on.click={game.visit(game.choice)}>
+          if game.choice is :draft(_) { "Back to arranging" } else { "All shows" }
+        </button>
         <button on.click={await save_poster()}>"Save the sketches"</button>
         <button on.click={game.begin()}>"Encore"</button>
         if game.choice is :show(venue) and venue.next() is some(next) {

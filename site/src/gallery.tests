@@ -49,7 +49,7 @@ pub fn watched(venue: Venue) -> BrowserTab {
 fn card_of(name: Str) -> Text { "figure:has([aria-label='{name}’s sketch'])" }
 
 // The lines of text that these parts of one critic's card have, in order.
-fn on_card(tab: BrowserTab, name: Str, parts: Str) -> List<Text> {
+pub fn on_card(tab: BrowserTab, name: Str, parts: Str) -> List<Text> {
   tab.texts(css("{card_of(name)} :is({parts})"))
 }
 

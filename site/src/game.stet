@@ -3,6 +3,7 @@ import worker
 import ./background
 import ./band
 import ./controls
+import ./notice
 import ./records
 import ./rules/choice { Choice }
 import ./rules/forecast { Forecast, Stance }
@@ -31,6 +32,7 @@ var searches = List<Search>()
 live layout = if @choice is :show(_) { none } else { some(@choice.plan().layout()) }
 live ready = @choice.ready(@searches)
 pub live can_begin = @ready is not none
+pub live holdup = if @can_begin { none } else { some(marks.holdup(@choice.plan(), @searches)) }
 
 // This is `current.salon`, but it doesn't change with every tick.
 pub live staged = if @phase != :lobby and @ready is some(salon) { salon } else { @choice.salon() }
@@ -59,6 +61,7 @@ pub fn visit(chosen: Choice) {
   @choice = chosen
   @current = Show(chosen.salon())
   @rehearsal.pose.at = @current.salon.entrance
+  notice.clear()
   controls.let_go()
 }
 

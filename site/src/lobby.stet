@@ -2,6 +2,7 @@
 import ./game
 import ./records
 import ./rules/season { Venue }
+import ./studio
 
 pub view Lobby() {
   <aside class="panel" aria-label="Shows">
@@ -27,6 +28,7 @@ pub view Lobby() {
       }
     </div>
     <button class="primary" autofocus on.click={game.begin()}>"Begin the show"</button>
+    <button on.click={studio.open_copy()}>"Arrange a salon"</button>
     <dl class="keys">
       <dt>"Walk"</dt>
       <dd>"Click or tap the floor, or use the arrows"</dd>

@@ -27,7 +27,7 @@ fn area_at(middle: Spot) -> Area {
   Area { low: middle - spot(39.0, 47.0), high: middle + spot(47.0, 39.0) }
 }
 
-// It goes overhead, clear of the tallest hat. In the front row it would hide the floor there, or
+// It goes usual, clear of the tallest hat. In the front row it would hide the floor there, or
 // whoever sits behind, so it goes beside the chair at the foot of the stage.
 pub fn usual_place(critic: Critic) -> Spot {
   place = if critic.seat.y < -1.5 {
@@ -70,17 +70,13 @@ fn room_for(salon: Salon, critic: Critic, placed: [Placed]) -> Spot {
     + placed.map(it => area_at(it.at))
     + salon.critics.filter(it => it.bar == critic.bar).map(it => signals.stars_area(it, 1.0))
     + [salon.marks.get(look)].filter_map(mark => mark.map(at => area.of_model(at)))
-  polite = wanted + salon.critics.map(it => area.of_critic(it))
+  polite = wanted + salon.critics.map(it => area.of_critic(it)) + [area.of_model(salon.entrance)]
 
-  overhead = head_of(critic) - spot(0.0, 80.0)
+  usual = usual_place(critic)
   anywhere = stage.size.length()
-  area.nearest_where(overhead, polite_reach, at => fits(Placed { critic, at }, polite, placed))
-    else area.nearest_where(
-      overhead,
-      anywhere,
-      at => fits(Placed { critic, at }, wanted, is_up_with),
-    )
-    else area.nearest_where(overhead, anywhere, at => fits(Placed { critic, at }, needed, []))
+  area.nearest_where(usual, polite_reach, at => fits(Placed { critic, at }, polite, placed))
+    else area.nearest_where(usual, anywhere, at => fits(Placed { critic, at }, wanted, is_up_with))
+    else area.nearest_where(usual, anywhere, at => fits(Placed { critic, at }, needed, []))
     else panic("seven circles and eight critics can't fill the stage")
 }
 

@@ -71,10 +71,10 @@ test "that holds for twelve who are packed into a corner, a row or the middle" {
 test "where there's room, a circle keeps off her chalk mark" {
   salon = Salon {
     ..huddled().salon(),
-    critics: [Critic { name: "A", favorite: :ruby, seat: spot(0.0, -2.0), bar: 7 }],
+    critics: [Critic { name: "A", favorite: :ruby, seat: spot(2.5, -1.4), bar: 7 }],
   }
 
-  (critic, mark) = (salon.critics[0], spot(0.0, 0.8))
+  (critic, mark) = (salon.critics[0], spot(2.9, 1.6))
   cross: List<signals.Disc> = [(balcony.project(above(mark, 0.0)), 25.0)]
   expect overlap(circle_of(critic, circles: Circles.fitted_to(salon)), cross)
   expect not overlap(

@@ -73,6 +73,12 @@ pub fn changed(plan: Plan, change: Change) -> Plan {
   checked(draft)
 }
 
+// Why the change would be refused, if it would.
+pub fn refusal(plan: Plan, change: Change) -> Text? {
+  _ = changed(plan, change) catch refused { return refused.reason }
+  none
+}
+
 // Something new starts toward the back wall, where it's least in her way.
 fn free_place(draft: Draft) -> Place {
   standing = draft.standing()

@@ -1,10 +1,5 @@
 import ./plan { copy_of, fitting_copy, huddled, scattered, with_hedge }
 
-fn refusal(draft: Draft, change: Change) -> Text? {
-  _ = changed(draft, change) catch e { return e.reason }
-  none
-}
-
 test "a hedge can be exactly 1 m from Odile, and no nearer" {
   expect changed(with_hedge(), :move(:piece(0), place(-8, 14))).pieces[0].at == place(-8, 14)
   expect refusal(with_hedge(), :move(:piece(0), place(-8, 15)))

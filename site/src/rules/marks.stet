@@ -17,6 +17,11 @@ pub data Band { low: Int, high: Int }
 
 pub fn Band.height(self) -> Int { @high - @low + 1 }
 
+// In percent of a full twirl.
+pub fn Band.label(self) -> Text {
+  "{100 * @low / (rung_count - 1)}% to {100 * @high / (rung_count - 1)}%"
+}
+
 pub data Mark { at: Place, band: Band }
 
 // She stands still at this place, before this look.
@@ -103,4 +108,11 @@ pub fn chalked(draft: Draft, searches: [Search]) -> Salon? {
   }
 
   salon
+}
+
+// Why a salon isn't chalked, in a player's words.
+pub fn holdup(draft: Draft, searches: [Search]) -> Text {
+  look = draft.looks().first_where(it => finding_for(draft, it, searches) == :no_mark)
+    else return "Looking for the chalk marks…"
+  "Look {look} has no chalk mark, so this salon can’t be begun or shared."
 }

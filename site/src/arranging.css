@@ -1,0 +1,79 @@
+/* It takes the room that the stage leaves, and scrolls inside, so that the stage stays in view. */
+.arranging {
+  --spacing: 3px;
+  contain: size;
+  min-height: 280px;
+  gap: 6px;
+  padding: 12px;
+}
+
+.settings {
+  display: flex;
+  flex: 1;
+  flex-direction: column;
+  gap: 8px;
+  min-height: 0;
+  margin: -4px;
+  padding: 4px;
+  overflow-y: auto;
+}
+
+.line, .field, .actions {
+  display: flex;
+  flex-direction: row;
+  align-items: center;
+  gap: 6px;
+  margin: 0;
+}
+
+.field, form { flex: 1; min-width: 0; }
+.settings > .field { flex: none; }
+.short { flex: 0 0 6.5rem; }
+.field :is(input, select) { flex: 1; width: 100%; min-width: 0; padding-inline: 6px; }
+.line button { align-self: center; margin: 0; }
+.actions { flex-wrap: wrap; }
+.actions button { flex: 1; padding-inline: 4px; white-space: nowrap; }
+.actions .primary { flex-basis: 100%; }
+
+.things { display: flex; flex-wrap: wrap; gap: 4px; }
+
+.things button {
+  padding: 4px 8px;
+  border: 1px solid var(--gilt-faint);
+  border-radius: 14px;
+  font-size: 0.82rem;
+}
+
+.things button[aria-pressed="true"] { border-color: var(--gilt); background: #e3c27d28; }
+
+.things :global(.swatch) {
+  display: inline-block;
+  width: 8px;
+  height: 8px;
+  margin-right: 5px;
+  border-radius: 50%;
+}
+
+.details {
+  display: grid;
+  gap: 6px;
+  padding: 8px;
+  border-radius: 8px;
+  background: #ffffff0a;
+}
+
+.looks { display: grid; gap: 4px; margin: 0; padding: 0; list-style: none; }
+
+.looks li {
+  display: grid;
+  grid-template-columns: auto 1fr auto;
+  align-items: center;
+  gap: 0 8px;
+  margin: 0;
+  font-size: 0.85rem;
+  line-height: 1.25;
+}
+
+.looks b { color: var(--gilt); font-weight: 400; }
+.looks small { grid-area: 2 / 2; color: var(--faded); overflow-wrap: anywhere; }
+.lacking .finding { color: #ff9d9d; }

@@ -1,0 +1,173 @@
+// The panel beside a salon that's being arranged.
+import ./game
+import ./notice
+import ./rules/change { Thing, things_in }
+import ./rules/color { Shade }
+import ./rules/place { Place }
+import ./rules/plan { Guest, look_count }
+import ./rules/space { spot }
+import ./studio
+import ./swatch { Swatch }
+
+pub view Arranging() {
+  live is_usable = game.can_begin and studio.typing_fault is none
+
+  <aside class="panel arranging" aria-label="Arranging">
+    <div class="settings">
+      <label class="field">
+        "Title"
+        <input
+          autocomplete="off"
+          value={studio.typed_title}
+          on.input={studio.type_title(value)}
+          on.change={studio.finish_typing()}
+        />
+      </label>
+      <Things/>
+      <Details key={studio.chosen} thing={studio.chosen}/>
+      <ul class="looks" aria-label="Chalk marks">
+        for look in studio.plan.looks() { <LookRow look={look}/> }
+      </ul>
+    </div>
+    <p class="notice" role="status">
+      {studio.typing_fault else notice.text else game.holdup else ""}
+    </p>
+    <div class="actions">
+      <button class="primary" disabled={not @is_usable} on.click={studio.begin()}>
+        "Begin the show"
+      </button>
+      <button on.click={studio.cancel()}>"Cancel"</button>
+    </div>
+  </aside>
+}
+
+view Things() {
+  <div class="things" role="group" aria-label="On the stage">
+    for thing in things_in(studio.plan) key thing {
+      <button
+        class="plain"
+        autofocus={thing == studio.chosen}
+        aria-pressed={thing == studio.chosen}
+        on.click={studio.choose(thing)}
+      >
+        if thing is :guest(index) { <Swatch shade={studio.plan.guests[index].favorite}/> }
+        {thing.label_in(studio.plan)}
+      </button>
+    }
+  </div>
+  <div class="actions">
+    <button class="small" on.click={studio.add(:add_guest)}>"Add a critic"</button>
+    <button class="small" on.click={studio.add(:add_piece(:topiary))}>"Add a hedge"</button>
+    <button class="small" on.click={studio.add(:add_piece(:column))}>"Add a column"</button>
+  </div>
+}
+
+view Details(thing: Thing) {
+  label = thing.label_in(studio.plan)
+
+  <section class="details" aria-label="About {label}">
+    if thing is :guest(index) {
+      <GuestFields index={index} guest={studio.plan.guests[index]}/>
+    }
+    <div class="line">
+      <PlaceForm thing={thing} at={thing.place_in(studio.plan)}/>
+      match thing {
+        :guest(index) => <button class="small" on.click={studio.remove(:remove_guest(index))}>
+          "Remove"
+        </button>
+        :piece(index) => <button class="small" on.click={studio.remove(:remove_piece(index))}>
+          "Remove"
+        </button>
+        else => {}
+      }
+    </div>
+  </section>
+}
+
+view GuestFields(index: Int, guest: Guest) {
+  fn replace(with_guest: Guest) { _ = studio.apply(:replace_guest(index, with_guest)) }
+
+  <div class="line">
+    <label class="field">
+      "Name"
+      <input
+        autocomplete="off"
+        value={studio.typed_name}
+        on.input={studio.type_name(value)}
+        on.change={studio.finish_typing()}
+      />
+    </label>
+    <label>
+      <input
+        type="checkbox"
+        checked={guest.has_dais}
+        on.change={replace(Guest { ..guest, has_dais: checked })}
+      />
+      "Dais"
+    </label>
+  </div>
+  <div class="line">
+    <label class="field">
+      "Loves"
+      <select value={guest.favorite} on.change={replace(Guest { ..guest, favorite: value })}>
+        for shade in Shade.all { <option value={shade.name}>{shade.label}</option> }
+      </select>
+    </label>
+    <label class="field short">
+      "Look"
+      <select value={guest.look} on.change={replace(Guest { ..guest, look: value })}>
+        for look in 1..=look_count { <option value="{look}">"{look}"</option> }
+      </select>
+    </label>
+  </div>
+}
+
+// Both coordinates go at once, since the place between might be refused.
+view PlaceForm(thing: Thing, at: Place) {
+  var x: F64? = at.spot().x
+  var y: F64? = at.spot().y
+
+  fn show_place() {
+    now = thing.place_in(studio.plan).spot()
+    @x = now.x
+    @y = now.y
+  }
+
+  task follow_moves {
+    restart on at
+
+    show_place()
+  }
+
+  fn move() {
+    if @x is some(x) and @y is some(y) {
+      _ = studio.apply(:move(thing, Place.nearest(spot(x, y))))
+    } else {
+      notice.say("A place is two numbers, in meters from the middle of the floor.")
+    }
+
+    show_place()
+  }
+
+  <form class="line" novalidate on.submit={move()}>
+    <label class="field">"x" <input type="number" step="0.1" value={edit @x}/></label>
+    <label class="field">"y" <input type="number" step="0.1" value={edit @y}/></label>
+    <button class="small">"Move"</button>
+  </form>
+}
+
+view LookRow(look: Int) {
+  live finding = game.finding_for(look)
+
+  <li class.lacking={@finding == :no_mark}>
+    <b>"Look {look}"</b>
+    <span class="finding">
+      match @finding {
+        :unknown => "Looking for a mark…"
+        :no_mark => "No mark found"
+        :found(mark) => "✕ {mark.at.label()}, band {mark.band.label()}"
+      }
+    </span>
+    <small>{studio.plan.guests.filter(it => it.look == look).map(it => it.name).join(", ")}</small>
+  </li>
+}

@@ -1,0 +1,161 @@
+import test_tabs { BrowserTab, becomes_true, css, open_tab, role, wait }
+import ./gallery { on_card }
+
+with test_tabs
+
+pub fn arranging(title: Str = "The Fitting Room") -> BrowserTab {
+  tab = open_tab("/")
+  tab.set_frame_rate(2)
+  tab.click(title)
+  tab.click("Arrange a salon")
+  tab
+}
+
+// What each look says, once the search is over.
+pub fn findings(tab: BrowserTab) -> List<Text> {
+  expect becomes_true(5s, () => not tab.has_text(css(".looks"), "Looking for a mark…"))
+  tab.texts(css(".finding"))
+}
+
+pub fn marks(tab: BrowserTab) -> List<Text> {
+  findings(tab).map(text => text.cut_text(", band").0.replace("✕ ", ""))
+}
+
+pub fn said(tab: BrowserTab) -> Text { tab.texts(css(".notice")).join("") }
+
+pub fn move_to(tab: BrowserTab, x: Str, y: Str) {
+  tab.type("x", x)
+  tab.type("y", y)
+  tab.click("Move")
+}
+
+pub fn add_at(tab: BrowserTab, what: Str, x: Str, y: Str) {
+  tab.click("Add a {what}")
+  move_to(tab, x, y)
+}
+
+pub fn chosen_place(tab: BrowserTab) -> (Text, Text) { (tab.value("x"), tab.value("y")) }
+
+// Begins whatever is on the stage once it's ready, and touches nothing until the gallery.
+pub fn watch(tab: BrowserTab) {
+  expect becomes_true(5s, () => tab.is_enabled("Begin the show"))
+  tab.set_frame_rate(5)
+  tab.click("Begin the show")
+  wait(36s)
+  tab.set_frame_rate(2)
+}
+
+pub const fitting_marks: List<Text> = ["(0, 0)", "(0.4, 0.8)", "(0, 0)"]
+
+test "an unchanged copy has marks and moments of its own, and leaves the show's record alone" {
+  set_time_limit(3m)
+  tab = arranging()
+  tab.store(:local, "dress-for-every-seat.records", `{"best_stars":{"fitting":0}}`)
+  expect findings(tab)
+    == ["✕ (0, 0), band 70% to 100%", "✕ (0.4, 0.8), band 60% to 80%", "✕ (0, 0), band 85% to 100%"]
+
+  tab.set_frame_rate(5)
+  tab.click("Begin the show")
+  var now = 0s
+  for (moment, before, after) in [
+    (10.5s, "Odile", "Bruno"),
+    (21s, "Bruno", "Colette Anselm"),
+    (31.5s, "Colette Anselm", ""),
+  ] {
+    wait(moment - 100ms - now)
+    expect tab.texts(css(".head b")).join(" ") == before
+    wait(600ms)
+    expect tab.texts(css(".head b")).join(" ") == after
+    now = moment + 500ms
+  }
+
+  wait(4s)
+  expect tab.texts(css(".approval")) == [10, 2, 24, 1].map(it => "Approval {it}%")
+  expect tab.is_visible("My Fitting Room: 1 of 20 stars, and 0 of 4 critics pleased.")
+  expect tab.texts(css(".gallery button")) == ["Back to arranging", "Save the sketches", "Encore"]
+  tab.click("Back to arranging")
+  expect marks(tab) == fitting_marks
+  tab.click("Cancel")
+  expect tab.texts(css(".venues small"))[0] == "★ 0 of 20"
+  expect tab.attribute("The Fitting Room", "aria-pressed") == "true"
+}
+
+test "a hedge moves the first mark, hides the entrance from Odile, and can't come within 1 m of her" {
+  set_time_limit(3m)
+  tab = arranging()
+  add_at(tab, "hedge", "-0.8", "1.4")
+  expect chosen_place(tab) == ("-0.8", "1.4")
+  move_to(tab, "-0.8", "1.5")
+  expect said(tab) == "Keep at least 1 m between a hedge and Odile."
+  expect chosen_place(tab) == ("-0.8", "1.4")
+
+  move_to(tab, "-1.04", "0.96")
+  expect chosen_place(tab) == ("-1", "1") and marks(tab) == ["(0.4, 0)", "(0.4, 0.8)", "(0, 0)"]
+  watch(tab)
+  expect on_card(tab, "Odile", "h4, .view") == ["A dress, presumably", "Saw 0% of a good view"]
+}
+
+test "a salon can't be begun the instant after a change, or while a look has no mark" {
+  set_time_limit(3m)
+  tab = arranging()
+  expect marks(tab) == fitting_marks and tab.is_enabled("Begin the show")
+  tab.click("Colette")
+  tab.type("Loves", "ruby")
+  expect tab.is_disabled("Begin the show") and said(tab) == "Looking for the chalk marks…"
+  expect marks(tab) == ["(0, 0)", "(0.4, 0.8)", "No mark found"]
+    and tab.is_disabled("Begin the show")
+  expect said(tab) == "Look 3 has no chalk mark, so this salon can’t be begun or shared."
+}
+
+test "a fifth critic can't join a full look or take a name, and refused text has to be mended" {
+  set_time_limit(3m)
+  tab = arranging()
+  for name in ["Odile", "Bruno"] {
+    tab.click(name)
+    tab.type("Look", "3")
+  }
+
+  tab.click("Add a critic")
+  tab.type("Look", "3")
+  expect said(tab) == "Look 3 can’t have more than 4 critics." and tab.value("Look") == "1"
+  tab.type("Name", "Odile")
+  tab.press("enter")
+  expect said(tab) == "Only one critic can be named Odile."
+  expect tab.texts(css(".looks small")) == ["Celeste", "Odile, Bruno, Colette, Anselm"]
+
+  tab.type("Name", "Odile II")
+  tab.click("Bruno")
+  expect not said(tab).contains("named") and tab.value("Name") == "Bruno"
+  expect tab.texts(css(".looks small")) == ["Odile II", "Odile, Bruno, Colette, Anselm"]
+}
+
+test "a title that's refused holds up the show, and a new title or name keeps the marks" {
+  set_time_limit(3m)
+  tab = arranging()
+  expect marks(tab) == fitting_marks
+  tab.type("Title", "x".repeat(31))
+  expect said(tab) == "A title has 1 to 30 characters." and tab.is_disabled("Begin the show")
+  tab.type("Title", "Zoë")
+  tab.type("Name", "Zoë")
+  tab.click("Begin the show")
+  expect tab.texts(css(".head b")) == ["Zoë"]
+  tab.click("Pause")
+  tab.click("Leave the show")
+  expect tab.value("Title") == "Zoë" and tab.is_enabled("Begin the show")
+}
+
+test "critics and furniture can be removed, but not the last critic" {
+  set_time_limit(3m)
+  tab = arranging(title: "The Opera Foyer")
+  expect tab.value("Title") == "My Opera Foyer" and tab.is_checked("Dais")
+  for name in [
+    "Column 2", "Aida", "Otto", "Mimi", "Tosca", "Rafael", "Lulu", "Carmen", "Igor", "Norma",
+  ] {
+    tab.click(name)
+    tab.click("Remove")
+  }
+
+  expect said(tab) == "A salon has 1 to 12 critics."
+  expect tab.texts(css(".things button")) == ["Norma", "Column 1", "Entrance", "Chandelier"]
+  expect tab.texts(css(".looks b")) == ["Look 3"]
+}

@@ -1,0 +1,90 @@
+// The salon that's being arranged, and what the player asks of it.
+import ./game
+import ./notice
+import ./rules/change { Change, Thing, changed, refusal }
+import ./rules/choice { Choice }
+import ./rules/plan { Guest, Plan }
+
+pub live is_open = game.phase == :lobby and game.choice is :draft(_)
+pub live plan = game.choice.plan()
+pub var chosen = Thing.entrance
+var opened_from = Choice.show(:fitting)
+
+// These count once their field is left. Text that's refused stays there to be mended, and until
+// then the salon can't be used.
+pub var typed_title = ""
+pub var typed_name = ""
+pub live typing_fault = typing().filter_map(change => refusal(@plan, change)).first()
+
+fn typing() -> List<Change> {
+  :guest(index) = @chosen else return [:retitle(@typed_title)]
+  [
+    :retitle(@typed_title),
+    :replace_guest(index, Guest { ..@plan.guests[index], name: @typed_name }),
+  ]
+}
+
+pub fn open_copy() {
+  @opened_from = game.choice
+  game.visit(:draft(game.choice.plan()))
+  @typed_title = @plan.title
+  point_out(:guest(0))
+}
+
+pub fn cancel() {
+  @chosen = :entrance
+  game.visit(@opened_from)
+}
+
+pub fn begin() {
+  finish_typing()
+  if @typing_fault is none { game.begin() }
+}
+
+// Returns false if it's refused.
+pub fn apply(change: Change) -> Bool {
+  after = changed(@plan, change) catch refused {
+    notice.say(refused.reason)
+    return false
+  }
+
+  game.visit(:draft(after))
+  true
+}
+
+pub fn type_title(text: Str) {
+  @typed_title = text
+  notice.clear()
+}
+
+pub fn type_name(text: Str) {
+  @typed_name = text
+  notice.clear()
+}
+
+pub fn finish_typing() {
+  for change in typing() { _ = apply(change) }
+}
+
+pub fn choose(thing: Thing) {
+  if thing == @chosen { return }
+  finish_typing()
+  point_out(thing)
+}
+
+fn point_out(thing: Thing) {
+  @chosen = thing
+  if thing is :guest(index) { @typed_name = @plan.guests[index].name }
+}
+
+pub fn add(change: Change) {
+  finish_typing()
+  if not apply(change) { return }
+  point_out(
+    if change == :add_guest { :guest(@plan.guests.size - 1) } else { :piece(@plan.pieces.size - 1) }
+  )
+}
+
+pub fn remove(change: Change) {
+  if apply(change) { point_out(:entrance) }
+}
