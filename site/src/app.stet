@@ -32,6 +32,11 @@ fn key_up(event: KeyEvent) {
   controls.release(event.code)
 }
 
+fn advice() -> Text {
+  if studio.is_open { return "Drag anything on the stage, or choose it and use the arrow keys." }
+  game.choice.advice()
+}
+
 view Page() {
   <main class="house dark" on.keydown={key_down(event)} on.keyup={key_up(event)}>
     <header>
@@ -63,7 +68,7 @@ view Page() {
         } else {
           <Wings/>
         }
-        <p class="murmur" role="status">{review.murmur(game.current) else game.choice.advice()}</p>
+        <p class="murmur" role="status">{review.murmur(game.current) else advice()}</p>
       </div>
     }
     if game.phase == :paused { <Interval/> }

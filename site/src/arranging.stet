@@ -49,6 +49,7 @@ view Things() {
         autofocus={thing == studio.chosen}
         aria-pressed={thing == studio.chosen}
         on.click={studio.choose(thing)}
+        on.keydown={studio.nudge(thing, event)}
       >
         if thing is :guest(index) { <Swatch shade={studio.plan.guests[index].favorite}/> }
         {thing.label_in(studio.plan)}

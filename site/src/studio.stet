@@ -1,14 +1,25 @@
 // The salon that's being arranged, and what the player asks of it.
+import ./draw/handles { Grip }
 import ./game
 import ./notice
 import ./rules/change { Change, Thing, changed, refusal }
 import ./rules/choice { Choice }
-import ./rules/plan { Guest, Plan }
+import ./rules/place { place }
+import ./rules/plan { Guest }
+import ./rules/space { Spot }
 
 pub live is_open = game.phase == :lobby and game.choice is :draft(_)
 pub live plan = game.choice.plan()
 pub var chosen = Thing.entrance
 var opened_from = Choice.show(:fitting)
+
+// `pressed_at` is none once the pointer has really moved, so that an unsteady tap only chooses.
+data Drag { pointer: Int, grip: Grip, pressed_at: Spot? }
+
+// In the stage's pixels.
+const steady_reach = 7.0
+
+var drag: Drag? = none
 
 // These count once their field is left. Text that's refused stays there to be mended, and until
 // then the salon can't be used.
@@ -32,7 +43,7 @@ pub fn open_copy() {
 }
 
 pub fn cancel() {
-  @chosen = :entrance
+  point_out(:entrance)
   game.visit(@opened_from)
 }
 
@@ -73,6 +84,7 @@ pub fn choose(thing: Thing) {
 }
 
 fn point_out(thing: Thing) {
+  @drag = none
   @chosen = thing
   if thing is :guest(index) { @typed_name = @plan.guests[index].name }
 }
@@ -87,4 +99,38 @@ pub fn add(change: Change) {
 
 pub fn remove(change: Change) {
   if apply(change) { point_out(:entrance) }
+}
+
+pub fn pick_up(pointer: Int, grip: Grip, pixel: Spot) {
+  choose(grip.thing)
+  @drag = Drag { pointer, grip, pressed_at: pixel }
+}
+
+pub fn carry(pointer: Int, pixel: Spot) {
+  held = @drag else return
+  if held.pointer != pointer or not @is_open { return }
+  if held.pressed_at is some(start) and (pixel - start).length() < steady_reach { return }
+  @drag = Drag { ..held, pressed_at: none }
+  _ = apply(:move(held.grip.thing, held.grip.place_for(pixel)))
+}
+
+pub fn put_down(pointer: Int) {
+  if @drag?.pointer == pointer { @drag = none }
+}
+
+// An arrow key moves a thing by 0.1 m.
+pub fn nudge(thing: Thing, event: KeyEvent) {
+  if event.ctrl or event.meta or event.alt { return }
+  (across, back) = match event.key {
+    "ArrowLeft" => (-1, 0)
+    "ArrowRight" => (1, 0)
+    "ArrowUp" => (0, 1)
+    "ArrowDown" => (0, -1)
+    else => return
+  }
+
+  event.prevent_default()
+  choose(thing)
+  from = thing.place_in(@plan)
+  _ = apply(:move(thing, place(from.x + across, from.y + back)))
 }

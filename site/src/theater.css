@@ -18,3 +18,9 @@ canvas {
   cursor: crosshair;
   touch-action: none;
 }
+
+.arranged canvas {
+  cursor: grab;
+  outline-offset: -2px;
+  touch-action: none;
+}

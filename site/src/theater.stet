@@ -3,13 +3,22 @@ import browser
 import ./controls
 import ./draw/brush { Brush, fresh_pen }
 import ./draw/circles { Circles }
+import ./draw/handles
 import ./draw/room
 import ./draw/stage
 import ./game
 import ./rules/space { Spot, spot }
+import ./studio
 
 live is_arranged = game.choice is not :show(_)
 live circles = if @is_arranged { Circles.fitted_to(game.staged) } else { Circles.usual() }
+
+live marks_found = studio.plan.looks()
+  .filter_map(look => if game.finding_for(look) is :found(mark) {
+    some((look, mark.at))
+  } else {
+    none
+  })
 
 // Enough pixels for a picture that's as wide as the window.
 fn density() -> F64 {
@@ -28,7 +37,13 @@ fn paint_stage(canvas: HTMLCanvasElement) {
   loop {
     pen = fresh_pen(canvas, stage.size, density()) else return
     if game.phase == :lobby {
+      brush = Brush { pen, camera: stage.balcony }
+      if studio.is_open {
+        handles.draw_guides(brush, studio.plan, studio.chosen, @marks_found)
+      }
+
       stage.draw_rehearsal(pen, game.current.salon, game.rehearsal, game.glimpses, @circles)
+      if studio.is_open { handles.draw_look_numbers(brush, @marks_found) }
     } else {
       stage.draw_show(pen, game.current, game.glimpses, @circles, controls.goal)
     }
@@ -37,14 +52,36 @@ fn paint_stage(canvas: HTMLCanvasElement) {
   }
 }
 
-fn floor_under(event: PointerEvent) -> Spot {
-  stage.balcony.floor_at(spot(event.x, event.y) * (stage.size.x / event.width))
+fn pixel_under(event: PointerEvent) -> Spot {
+  spot(event.x, event.y) * (stage.size.x / event.width)
+}
+
+fn floor_under(event: PointerEvent) -> Spot { stage.balcony.floor_at(pixel_under(event)) }
+
+fn press(event: PointerEvent) {
+  if event.button != 0 { return }
+  if game.phase == :playing { controls.start_leading(event.id, floor_under(event)) }
+  if not studio.is_open { return }
+
+  // A finger is blunter than a mouse.
+  slack = if event.touch { 35.0 } else { 10.0 }
+  if handles.grip_at(studio.plan, @circles, pixel_under(event), slack) is some(grip) {
+    studio.pick_up(event.id, grip, pixel_under(event))
+  }
+}
+
+fn follow(event: PointerEvent) {
+  controls.lead(event.id, floor_under(event))
+  studio.carry(event.id, pixel_under(event))
+}
+
+fn release(event: PointerEvent) {
+  controls.stop_leading(event.id)
+  studio.put_down(event.id)
 }
 
 pub view Theater() {
-  live is_playing = game.phase == :playing
-
-  <div class="theater" class.playing={@is_playing}>
+  <div class="theater" class.playing={game.phase == :playing} class.arranged={studio.is_open}>
     <canvas
       key="{game.choice.room().name} {game.staged.lamp.x} {game.staged.lamp.y}"
       aria-hidden="true"
@@ -54,14 +91,12 @@ pub view Theater() {
       role="img"
       aria-label="The salon"
       on.mount={await paint_stage(element)}
-      on.pointerdown={
-        if @is_playing and event.button == 0 {
-          controls.start_leading(event.id, floor_under(event))
-        }
-      }
-      on.pointermove={controls.lead(event.id, floor_under(event))}
-      on.pointerup={controls.stop_leading(event.id)}
-      on.pointercancel={controls.stop_leading(event.id)}
+      tabindex={if studio.is_open { some(0) } else { none }}
+      on.keydown={if studio.is_open { studio.nudge(studio.chosen, event) }}
+      on.pointerdown={press(event)}
+      on.pointermove={follow(event)}
+      on.pointerup={release(event)}
+      on.pointercancel={release(event)}
     ></canvas>
   </div>
 }

@@ -63,7 +63,7 @@ fn directions(offset: Spot) -> Text {
   "✕ {offset.length().to_fixed(1)} m {way}"
 }
 
-fn draw_cross(brush: Brush, at: Spot) {
+pub fn draw_cross(brush: Brush, at: Spot) {
   brush.pool(at, 0.6, "#ffffff", "40")
   for slant in [spot(0.2, 0.2), spot(0.2, -0.2)] {
     brush.rod([above(at - slant, 0.0), above(at + slant, 0.0)], 0.05, white)
@@ -78,9 +78,16 @@ fn in_the_way(show: Show, mark: Spot) -> List<Area> {
 }
 
 fn draw_tag(brush: Brush, text: Str, model_at: Spot, taken: [Area]) {
+  draw_label(brush, text, tag_place(model_at, half_size(brush, text), taken))
+}
+
+fn half_size(brush: Brush, text: Str) -> Spot {
   brush.pen.font = tag_font
-  half = spot(brush.pen.measure_text(text).width / 2.0 + 9.0, 12.0)
-  at = tag_place(model_at, half, taken)
+  spot(brush.pen.measure_text(text).width / 2.0 + 9.0, 12.0)
+}
+
+pub fn draw_label(brush: Brush, text: Str, at: Spot) {
+  half = half_size(brush, text)
   brush.pen.begin_path()
   brush.pen.round_rect(at.x - half.x, at.y - half.y, 2.0 * half.x, 2.0 * half.y, half.y)
   fill(brush.pen, "#17101cd0")

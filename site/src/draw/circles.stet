@@ -6,7 +6,8 @@ import ./area { Area }
 import ./signals
 import ./stage { balcony }
 
-// A circle goes this many pixels out of its way to keep off those who aren't looking.
+// A circle goes this many pixels out of its way to keep off the entrance, the chandelier and those
+// who aren't looking.
 const polite_reach = 200.0
 
 // A circle that was fitted in is tied to its critic by a line.
@@ -70,7 +71,10 @@ fn room_for(salon: Salon, critic: Critic, placed: [Placed]) -> Spot {
     + placed.map(it => area_at(it.at))
     + salon.critics.filter(it => it.bar == critic.bar).map(it => signals.stars_area(it, 1.0))
     + [salon.marks.get(look)].filter_map(mark => mark.map(at => area.of_model(at)))
-  polite = wanted + salon.critics.map(it => area.of_critic(it)) + [area.of_model(salon.entrance)]
+  polite = wanted + salon.critics.map(it => area.of_critic(it)) + [
+    area.of_model(salon.entrance),
+    Area.around(salon.lamp.xy(), 0.25, (salon.lamp.z, salon.lamp.z)),
+  ]
 
   usual = usual_place(critic)
   anywhere = stage.size.length()

@@ -1,0 +1,100 @@
+// What can be picked up on the stage while a salon is arranged, and the guides that go with it.
+import browser
+import ../rules/change { Thing, things_in }
+import ../rules/model { reach }
+import ../rules/place { Place }
+import ../rules/plan { Draft }
+import ../rules/space { Point, Spot, above, point, spot }
+import ./area
+import ./brush { Brush, stroke }
+import ./camera { Camera }
+import ./chalk
+import ./circles { Circles }
+import ./stage { balcony }
+
+// A rod in the picture that stands for a thing. It's dragged as if it were `height` off the floor.
+data Handle { thing: Thing, from: Spot, to: Spot, radius: F64, height: F64 }
+
+fn upright(thing: Thing, at: Spot, radius: F64, heights: (F64, F64)) -> Handle {
+  (foot, top) = (above(at, heights.0), above(at, heights.1))
+  Handle {
+    thing,
+    from: balcony.project(foot),
+    to: balcony.project(top),
+    radius: radius * balcony.scale_at(top),
+    height: (heights.0 + heights.1) / 2.0,
+  }
+}
+
+fn Handle.distance_to(self, pixel: Spot) -> F64 { area.distance_to_line(pixel, @from, @to) - @radius }
+
+// Whatever is painted on top comes first. The chandelier can hang out of the picture, so the star
+// under it is a handle too.
+fn handles_in(draft: Draft, circles: Circles) -> List<Handle> {
+  salon = draft.salon()
+  medallions = List.filled_by(salon.critics.size, index => {
+    at = circles.place_of(salon.critics[index])
+    Handle { thing: :guest(index), from: at, to: at, radius: 39.0, height: 1.5 }
+  })
+
+  figures = things_in(draft).sorted_by(thing => thing.place_in(draft).y).filter_map(thing => {
+    at = thing.place_in(draft).spot()
+    match thing {
+      :guest(index) => some(upright(thing, at, 0.3, (0.1, salon.critics[index].eye().z - 0.1)))
+      :piece(index) => some(upright(thing, at, draft.pieces[index].kind.radius, (0.1, draft.pieces[index].kind.height - 0.1)))
+      :entrance => some(upright(thing, at, 0.35, (0.1, 1.5)))
+      :lamp => none
+    }
+  })
+
+  under_lamp = salon.lamp.xy()
+  medallions
+    + [upright(:lamp, under_lamp, 0.36, (salon.lamp.z, salon.lamp.z + 0.1))]
+    + figures
+    + [upright(:lamp, under_lamp, 0.55, (0.0, 0.0))]
+}
+
+// A hold on a thing, which doesn't jump to the pointer.
+pub type Grip { pub readonly thing: Thing, height: F64, offset: Spot }
+
+// A press that misses everything takes the nearest thing within `slack` pixels.
+pub fn grip_at(draft: Draft, circles: Circles, pixel: Spot, slack: F64) -> Grip? {
+  near = handles_in(draft, circles).filter(it => it.distance_to(pixel) <= slack)
+  handle = try near.min_by(it => max(it.distance_to(pixel), 0.0))
+  offset = handle.thing.place_in(draft).spot() - under(pixel, handle.height)
+  Grip { thing: handle.thing, height: handle.height, offset }
+}
+
+// Past the edge of the floor, the thing slides along it.
+pub fn Grip.place_for(self, pixel: Spot) -> Place {
+  Place.nearest((under(pixel, @height) + @offset).max(reach * -1.0).min(reach))
+}
+
+// The place on the floor below whatever shows at this pixel and is this high.
+fn under(pixel: Spot, height: F64) -> Spot {
+  Camera { ..balcony, eye: balcony.eye - point(0.0, 0.0, height) }.floor_at(pixel)
+}
+
+// The edge of the floor, the chalk marks, and a ring round the chosen thing. These go under everyone.
+pub fn draw_guides(brush: Brush, draft: Draft, chosen: Thing, marks: [(Int, Place)]) {
+  corners = [spot(1.0, 1.0), spot(1.0, -1.0), spot(-1.0, -1.0), spot(-1.0, 1.0), spot(1.0, 1.0)]
+  brush.trace(corners.map(corner => above(reach * corner, 0.0)))
+  stroke(brush.pen, 1.5, "#f4ead850")
+  for (_, at) in marks { chalk.draw_cross(brush, at.spot()) }
+
+  at = chosen.place_in(draft).spot()
+  brush.disc(above(at, 0.0), 0.7, "#ffd97730")
+  stroke(brush.pen, 4.0, "#ffd977")
+  if chosen == :lamp {
+    brush.trace([above(at, 0.0), draft.salon().lamp])
+    stroke(brush.pen, 1.5, "#ffd977")
+  }
+}
+
+// Each mark has the numbers of its looks beside it, even where someone hides it.
+pub fn draw_look_numbers(brush: Brush, marks: [(Int, Place)]) {
+  for at in Set.of(marks.map(((_, at)) => at)) {
+    looks = marks.filter(((_, other)) => other == at).map(((look, _)) => "{look}")
+    chalk.draw_label(brush, "✕ {looks.join(", ")}", balcony.project(above(at.spot(), 0.0)) + spot(0.0, 30.0))
+  }
+}
