@@ -6,9 +6,10 @@ import ./area { Area }
 import ./signals
 import ./stage { balcony }
 
-// A circle goes this many pixels out of its way to keep off the entrance, the chandelier and those
-// who aren't looking.
-const polite_reach = 200.0
+// How many pixels a circle will go from its usual place to be plainly its critic's, and how many to
+// keep off the entrance, the chandelier and those who aren't looking.
+const plain_reach = 200.0
+const polite_reach = 330.0
 
 // A circle that was fitted in is tied to its critic by a line.
 pub type Circles { fitted: Map<Text, Spot> }
@@ -42,7 +43,9 @@ pub fn usual_place(critic: Critic) -> Spot {
 }
 
 // Where a critic's line is tied.
-pub fn head_of(critic: Critic) -> Spot { balcony.project(critic.eye()) }
+pub fn head_of(critic: Critic) -> Spot {
+  balcony.project(above(critic.seat, critic.eye().z - 0.08))
+}
 
 data Placed { critic: Critic, at: Spot }
 
@@ -76,20 +79,34 @@ fn room_for(salon: Salon, critic: Critic, placed: [Placed]) -> Spot {
     Area.around(salon.lamp.xy(), 0.25, (salon.lamp.z, salon.lamp.z)),
   ]
 
-  usual = usual_place(critic)
-  anywhere = stage.size.length()
-  area.nearest_where(usual, polite_reach, at => fits(Placed { critic, at }, polite, placed))
-    else area.nearest_where(usual, anywhere, at => fits(Placed { critic, at }, wanted, is_up_with))
-    else area.nearest_where(usual, anywhere, at => fits(Placed { critic, at }, needed, []))
+  // Each try asks for less than the one before.
+  (usual, anywhere) = (usual_place(critic), stage.size.length())
+  heads = salon.critics.filter(it => it != critic).map(it => head_of(it))
+  head = head_of(critic)
+  area.nearest_where(
+    usual,
+    plain_reach,
+    at => fits(at, head, polite, placed) and is_plain(at, head, heads),
+  )
+    else area.nearest_where(usual, polite_reach, at => fits(at, head, polite, is_up_with))
+    else area.nearest_where(usual, anywhere, at => fits(at, head, wanted, is_up_with))
+    else area.nearest_where(usual, anywhere, at => fits(at, head, needed, []))
     else panic("seven circles and eight critics can't fill the stage")
 }
 
 // A line that ran under another circle could be taken for that one's.
-fn fits(circle: Placed, taken: [Area], others: [Placed]) -> Bool {
-  area_at(circle.at).fits_among(taken)
-    and not others.any(other => circle.runs_under(other) or other.runs_under(circle))
+fn fits(at: Spot, head: Spot, taken: [Area], others: [Placed]) -> Bool {
+  area_at(at).fits_among(taken)
+    and others.all(
+      other => area.distance_to_line(other.at, at, head) > 42.0
+        and area.distance_to_line(at, other.at, head_of(other.critic)) > 42.0
+    )
 }
 
-fn Placed.runs_under(self, other: Placed) -> Bool {
-  area.distance_to_line(other.at, @at, head_of(@critic)) < 42.0
+// Whether it's nearer its own critic's head than any other, and its line crosses no face.
+fn is_plain(at: Spot, head: Spot, others: [Spot]) -> Bool {
+  others.all(
+    other => (at - other).length() > (at - head).length()
+      and area.distance_to_line(other, at, head) > 26.0
+  )
 }

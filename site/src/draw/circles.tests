@@ -24,11 +24,15 @@ fn faults_in(salon: Salon) -> List<Text> {
   faults
 }
 
-test "four critics who huddle together each have a whole circle, close by and clear of the rest" {
+test "four critics who huddle together each have a whole circle, nearer to them than to the rest" {
   salon = huddled().salon()
   expect faults_in(salon) == []
   circles = Circles.fitted_to(salon)
-  expect salon.critics.all(it => (circles.place_of(it) - head_of(it)).length() < 190.0)
+  for critic in salon.critics {
+    at = circles.place_of(critic)
+    expect (at - head_of(critic)).length() < 190.0
+    expect salon.critics.min_by(other => (at - head_of(other)).length()) == critic
+  }
 }
 
 test "however critics are seated, each circle is whole, and covers no circle or critic who's next" {
