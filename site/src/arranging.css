@@ -62,7 +62,7 @@
   background: #ffffff0a;
 }
 
-.looks { display: grid; gap: 4px; margin: 0; padding: 0; list-style: none; }
+.looks { display: grid; gap: 4px; margin: 0; padding: 0; outline: none; list-style: none; }
 
 .looks li {
   display: grid;
@@ -76,4 +76,5 @@
 
 .looks b { color: var(--gilt); font-weight: 400; }
 .looks small { grid-area: 2 / 2; color: var(--faded); overflow-wrap: anywhere; }
+.looks button { grid-area: 1 / 3 / span 2; }
 .lacking .finding { color: #ff9d9d; }

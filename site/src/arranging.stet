@@ -25,7 +25,7 @@ pub view Arranging() {
       </label>
       <Things/>
       <Details key={studio.chosen} thing={studio.chosen}/>
-      <ul class="looks" aria-label="Chalk marks">
+      <ul class="looks" tabindex="-1" aria-label="Chalk marks">
         for look in studio.plan.looks() { <LookRow look={look}/> }
       </ul>
     </div>
@@ -170,5 +170,10 @@ view LookRow(look: Int) {
       }
     </span>
     <small>{studio.plan.guests.filter(it => it.look == look).map(it => it.name).join(", ")}</small>
+    if @finding == :no_mark {
+      <button class="small" aria-busy={studio.suggesting == look} on.click={studio.suggest(look)}>
+        "Suggest shades"
+      </button>
+    }
   </li>
 }

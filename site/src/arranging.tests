@@ -1,5 +1,11 @@
-import test_tabs { BrowserTab, becomes_true, css, open_tab, role, wait }
+import test_tabs { BrowserTab, becomes_true, css, in_row, open_tab, wait }
+import ./draw/circles { Circles }
+import ./draw/signals { rim_reaches }
 import ./gallery { on_card }
+import ./rules/marks { mark_for }
+import ./rules/plan { huddled }
+import ./rules/salon { Salon }
+import ./rules/suggestion { suggested }
 
 with test_tabs
 
@@ -158,4 +164,85 @@ test "critics and furniture can be removed, but not the last critic" {
   expect said(tab) == "A salon has 1 to 12 critics."
   expect tab.texts(css(".things button")) == ["Norma", "Column 1", "Entrance", "Chandelier"]
   expect tab.texts(css(".looks b")) == ["Look 3"]
+}
+
+pub fn favorites(tab: BrowserTab) -> List<Text> {
+  ["Odile", "Bruno", "Colette", "Anselm"].map(name => {
+    tab.click(name)
+    tab.value("Loves")
+  })
+}
+
+fn suggest(tab: BrowserTab, look: Int) -> Text {
+  _ = findings(tab)
+  tab.click(in_row("Look {look}", "Suggest shades"))
+  expect becomes_true(5s, () => not said(tab).starts_with("Trying"))
+  said(tab)
+}
+
+test "with Colette in ruby, a suggestion changes only her shade, and the salon can be begun" {
+  set_time_limit(3m)
+  tab = arranging()
+  expect marks(tab) == fitting_marks and not tab.is_visible("Suggest shades")
+  tab.click("Colette")
+  tab.type("Loves", "ruby")
+  expect suggest(tab, 3) == "Colette now loves turquoise."
+  expect favorites(tab) == ["sapphire", "violet", "turquoise", "ruby"]
+  expect marks(tab) == fitting_marks and tab.is_enabled("Begin the show")
+}
+
+test "walled in she has no marks and no shades will do, until a column goes" {
+  set_time_limit(3m)
+  tab = arranging()
+  tab.click("Entrance")
+  move_to(tab, "-4.4", "-2.7")
+  for (x, y) in [("-3.4", "-2.7"), ("-3.4", "-1.7"), ("-4.4", "-1.7")] {
+    add_at(tab, "column", x, y)
+  }
+
+  expect marks(tab) == List.filled(3, "No mark found")
+  for look in 1..=3 {
+    expect suggest(tab, look) == "No shades will give look {look} a mark. Try moving something."
+  }
+
+  expect favorites(tab) == ["sapphire", "violet", "turquoise", "ruby"]
+  tab.click("Column 1")
+  tab.click("Remove")
+  expect marks(tab) == fitting_marks
+}
+
+test "four critics in a huddle get three new shades, one look, and four whole circles" {
+  set_time_limit(3m)
+  tab = arranging()
+  for (name, x, y) in [
+    ("Odile", "0", "1.6"), ("Bruno", "1", "1.6"), ("Colette", "0", "2.6"), ("Anselm", "1", "2.6"),
+  ] {
+    tab.click(name)
+    move_to(tab, x, y)
+    tab.type("Look", "3")
+  }
+
+  expect suggest(tab, 3).split('.').list().size == 4
+  draft = suggested(huddled(), 3) else panic("there should be a suggestion")
+  expect favorites(tab) == draft.guests.map(it => copy it.favorite.name)
+    and favorites(tab)[2] == "turquoise"
+  mark = mark_for(draft, 3) else panic("there should be a mark")
+  expect marks(tab) == [mark.at.label()]
+
+  (width, height) = each((390, 800), (1366, 768))
+  tab.resize(width, height)
+  tab.set_frame_rate(10)
+  tab.click("Begin the show")
+  wait(10.4s)
+
+  // The count sits on the first quarter of each rim.
+  salon = Salon { ..draft.salon(), marks: [mark.at.spot()] }
+  fractions = [0.0, 0.25, 0.375, 0.5, 0.625, 0.75, 0.875]
+  for critic in salon.critics {
+    expect rim_reaches(tab, critic, fractions, circles: Circles.fitted_to(salon)) == fractions
+  }
+
+  expect tab.is_visible("Eyes up in 1")
+  wait(4s)
+  expect tab.texts(css("h3")) == ["Look 1: one instant, 4 seats"]
 }

@@ -1,12 +1,14 @@
 // The salon that's being arranged, and what the player asks of it.
+import ./background
 import ./draw/handles { Grip }
 import ./game
 import ./notice
 import ./rules/change { Change, Thing, changed, refusal }
 import ./rules/choice { Choice }
 import ./rules/place { place }
-import ./rules/plan { Guest }
+import ./rules/plan { Guest, Plan }
 import ./rules/space { Spot }
+import ./rules/suggestion { Suggestion }
 
 pub live is_open = game.phase == :lobby and game.choice is :draft(_)
 pub live plan = game.choice.plan()
@@ -20,6 +22,9 @@ data Drag { pointer: Int, grip: Grip, pressed_at: Spot? }
 const steady_reach = 7.0
 
 var drag: Drag? = none
+
+// The look that shades are being sought for.
+pub var suggesting: Int? = none
 
 // These count once their field is left. Text that's refused stays there to be mended, and until
 // then the salon can't be used.
@@ -43,6 +48,7 @@ pub fn open_copy() {
 }
 
 pub fn cancel() {
+  @suggesting = none
   point_out(:entrance)
   game.visit(@opened_from)
 }
@@ -59,8 +65,35 @@ pub fn apply(change: Change) -> Bool {
     return false
   }
 
-  game.visit(:draft(after))
+  put_on_stage(after)
   true
+}
+
+// A suggestion that's under way was for the layout as it was.
+fn put_on_stage(after: Plan) {
+  if after.layout() != @plan.layout() { @suggesting = none }
+  game.visit(:draft(after))
+}
+
+pub fn suggest(look: Int) {
+  @suggesting = look
+  notice.say("Trying shades for look {look}…")
+}
+
+task seek_shades {
+  restart on @suggesting
+
+  look = @suggesting else return
+  suggestion = await background.finish(Suggestion(@plan.layout(), look))
+  @suggesting = none
+  if suggestion.applied_to(@plan) is some(after) {
+    news = after.guests.filter(guest => not @plan.guests.has(guest))
+      .map(guest => "{guest.name} now loves {guest.favorite.label}.")
+    put_on_stage(after)
+    notice.say(news.join(" "))
+  } else {
+    notice.say("No shades will give look {look} a mark. Try moving something.")
+  }
 }
 
 pub fn type_title(text: Str) {

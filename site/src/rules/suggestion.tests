@@ -3,7 +3,7 @@ import ./marks { mark_for, with_colette_in }
 import ./plan { fitting_copy, huddled, scattered, walled_in }
 import ./salon { Critic }
 
-fn suggested(draft: Draft, look: Int) -> Draft? {
+pub fn suggested(draft: Draft, look: Int) -> Draft? {
   finished(Suggestion(draft.layout(), look)).applied_to(draft)
 }
 
