@@ -1,0 +1,94 @@
+// The salons that are kept in a browser, each with its best total.
+import json { Json }
+import ./plan { Plan, Refusal }
+
+pub const most_kept = 8
+
+// `best` was earned in this very layout.
+pub data Entry is Json { plan: Plan, best: Int? = none }
+
+pub fn Entry.best_for(self, plan: Plan) -> Int? {
+  if plan.layout() == @plan.layout() { @best } else { none }
+}
+
+// A show of some other layout doesn't count, as when another tab has rearranged it meanwhile.
+pub fn Entry.record(edit self, played: Plan, stars: Int) {
+  claim identical(@plan, old @plan)
+  claim @best
+    == if played.layout() == @plan.layout() {
+      some(max(stars, (old @best) else 0))
+    } else {
+      old @best
+    }
+
+  if played.layout() == @plan.layout() { @best = max(stars, @best else 0) }
+}
+
+// An id is never used twice, so a tab can't mistake a new salon for one that has been deleted.
+pub type Shelf { pub readonly entries: Map<Int, Entry>, next_id: Int }
+  claim @entries.size <= 8
+  claim every id, _ in @entries { id < @next_id }
+
+pub Shelf is Json
+
+pub fn Shelf.new() -> Shelf { Shelf { entries: Map(), next_id: 1 } }
+
+pub fn Shelf.is_full(self) -> Bool { @entries.size >= most_kept }
+
+// Returns the new salon's id.
+pub fn Shelf.add(edit self, entry: Entry) -> Int {
+  claim fails == (old @entries.size == 8)
+  claim if fails {
+    identical(self, old self)
+  } else {
+    @entries.get(result) == entry and not (old @entries).has(result)
+  }
+
+  // It replaces nothing.
+  claim every id, other in old @entries { @entries.get(id) == other }
+
+  if @is_full() {
+    fail Refusal { reason: "Up to {most_kept} salons can be kept. Delete one to make room." }
+  }
+
+  @entries[@next_id] = entry
+  @next_id += 1
+  @next_id - 1
+}
+
+// A salon that has been deleted meanwhile is kept as a new one. Returns its id.
+pub fn Shelf.rearrange(edit self, id: Int, plan: Plan) -> Int {
+  claim if succeeds { @entries.get(result)?.plan == plan } else { identical(self, old self) }
+  claim every other, entry in old @entries { other == id or @entries.get(other) == entry }
+
+  // One that's kept can always be saved, and only a new title or new names leave it its best.
+  claim if (old @entries).get(id) is some(before) {
+    succeeds
+      and result == id
+      and @entries.size == old @entries.size
+      and @entries.get(id) == Entry {
+        plan,
+        best: if plan.layout() == before.plan.layout() { before.best } else { none },
+      }
+  }
+
+  before = @entries.get(id) else return @add(Entry { plan })
+  @entries[id] = Entry { plan, best: before.best_for(plan) }
+  id
+}
+
+pub fn Shelf.record(edit self, id: Int, played: Plan, stars: Int) {
+  claim @entries.size == old @entries.size
+  claim every other, entry in old @entries {
+    @entries.get(other)?.plan == entry.plan and (other == id or @entries.get(other) == entry)
+  }
+
+  if edit @entries.get(id) is some(entry) { entry.record(played, stars) }
+}
+
+pub fn Shelf.delete(edit self, id: Int) {
+  claim not @entries.has(id)
+  claim every other, entry in old @entries { other == id or @entries.get(other) == entry }
+
+  @entries.retain((other, _) => other != id)
+}

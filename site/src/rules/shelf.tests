@@ -1,0 +1,61 @@
+import ./change { Change, changed }
+import ./place { place }
+import ./plan { Draft, Guest, fitting_copy, scattered, with_hedge }
+
+pub fn full_shelf() -> Shelf {
+  var shelf = Shelf()
+  for seed in 1..=8 {
+    _ = shelf.add(Entry { plan: scattered(seed, seed + 4) }) catch _ { panic("it's full") }
+  }
+
+  shelf
+}
+
+test "a best total outlasts a new title or name, and no other change" {
+  odile = with_hedge().guests[0]
+  (change, is_kept) = each<(Change, Bool)>(
+    (:retitle("Zoë & Co. #1?"), true),
+    (:replace_guest(0, Guest { ..odile, name: "Zoë" }), true),
+    (:replace_guest(0, Guest { ..odile, favorite: :gold }), false),
+    (:replace_guest(0, Guest { ..odile, has_dais: true }), false),
+    (:replace_guest(0, Guest { ..odile, look: 2 }), false),
+    (:move(:guest(0), place(-14, 23)), false),
+    (:move(:piece(0), place(-10, 11)), false),
+    (:move(:entrance, place(-6, -5)), false),
+    (:move(:lamp, place(-24, 4)), false),
+    (:add_guest, false),
+    (:remove_piece(0), false),
+  )
+  var shelf = Shelf()
+  id = shelf.add(Entry { plan: with_hedge(), best: 1 })
+  after = changed(with_hedge(), change)
+  expect shelf.rearrange(id, after) == id
+  expect shelf.entries.get(id) == Entry { plan: after, best: if is_kept { some(1) } else { none } }
+}
+
+test "only a better show of the kept layout sets its record" {
+  var shelf = Shelf()
+  id = shelf.add(Entry { plan: fitting_copy() })
+  for (plan, stars, best) in [
+    (fitting_copy(), 0, 0), (fitting_copy(), 7, 7), (fitting_copy(), 3, 7), (with_hedge(), 20, 7),
+  ] {
+    shelf.record(id, plan, stars)
+    expect shelf.entries.get(id) == Entry { plan: fitting_copy(), best }
+  }
+}
+
+test "a ninth is refused, and one that was deleted comes back as a new one at the end" {
+  var shelf = full_shelf()
+  expect shelf.add(Entry { plan: fitting_copy() }) fails Refusal { .. }
+  shelf.delete(3)
+  expect shelf.rearrange(3, fitting_copy()) == 9
+  expect shelf.entries.keys() == [1, 2, 4, 5, 6, 7, 8, 9]
+  expect shelf.rearrange(3, fitting_copy()) fails Refusal { .. }
+}
+
+test "a shelf reads back as it was written, and one that breaks a rule isn't read" {
+  text = json.encode(full_shelf())
+  expect json.try_decode<Shelf>(text) == full_shelf()
+  expect json.try_decode<Shelf>(text.replace("Critic 1", "Critic 0")) is none
+  expect json.try_decode<Shelf>(text.replace(`"next_id":9`, `"next_id":8`)) is none
+}
