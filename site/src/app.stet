@@ -33,7 +33,10 @@ fn key_up(event: KeyEvent) {
 }
 
 fn advice() -> Text {
-  if studio.is_open { return "Drag anything on the stage, or choose it and use the arrow keys." }
+  if studio.is_open {
+    return "Drag anything on the stage, or choose it and use the arrow keys."
+  }
+
   game.choice.advice()
 }
 
@@ -72,6 +75,7 @@ view Page() {
       </div>
     }
     if game.phase == :paused { <Interval/> }
+    <dialog.ConfirmDialog/>
   </main>
 }
 

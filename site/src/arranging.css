@@ -62,6 +62,10 @@
   background: #ffffff0a;
 }
 
+.kept { margin: 0; outline: none; }
+.kept span { flex: 1; overflow-wrap: anywhere; }
+.best { color: var(--gilt); }
+
 .looks { display: grid; gap: 4px; margin: 0; padding: 0; outline: none; list-style: none; }
 
 .looks li {

@@ -6,6 +6,7 @@ import ./rules/color { Shade }
 import ./rules/place { Place }
 import ./rules/plan { Guest, look_count }
 import ./rules/space { spot }
+import ./salons
 import ./studio
 import ./swatch { Swatch }
 
@@ -14,6 +15,7 @@ pub view Arranging() {
 
   <aside class="panel arranging" aria-label="Arranging">
     <div class="settings">
+      if studio.needs_room { <MakingRoom/> }
       <label class="field">
         "Title"
         <input
@@ -28,6 +30,9 @@ pub view Arranging() {
       <ul class="looks" tabindex="-1" aria-label="Chalk marks">
         for look in studio.plan.looks() { <LookRow look={look}/> }
       </ul>
+      if salons.best(game.choice) is some(stars) {
+        <small class="best">"Best: ★ {stars} of {game.staged.most_stars()}"</small>
+      }
     </div>
     <p class="notice" role="status">
       {studio.typing_fault else notice.text else game.holdup else ""}
@@ -36,9 +41,21 @@ pub view Arranging() {
       <button class="primary" disabled={not @is_usable} on.click={studio.begin()}>
         "Begin the show"
       </button>
+      <button disabled={studio.typing_fault is not none} on.click={studio.save()}>"Save"</button>
       <button on.click={studio.cancel()}>"Cancel"</button>
     </div>
   </aside>
+}
+
+view MakingRoom() {
+  <ul class="details kept" aria-label="Kept salons" tabindex="-1" autofocus>
+    for id, entry in salons.shelf.entries {
+      <li class="line">
+        <span>{entry.plan.title}</span>
+        <button class="small" on.click={studio.delete(id, entry.plan.title)}>"Delete"</button>
+      </li>
+    }
+  </ul>
 }
 
 view Things() {

@@ -13,6 +13,7 @@ import ./rules/season { Venue }
 import ./rules/show { Show }
 import ./rules/sketch { Sketch }
 import ./rules/waltz
+import ./salons
 
 const tick_ms = 1000.0 / F64(ticks_per_second)
 
@@ -124,6 +125,13 @@ task keep_forecast {
   }
 }
 
+// A show that's under way plays to its end as it began.
+task follow_shelf {
+  run while @phase == :lobby and salons.refreshed(@choice) != @choice
+
+  visit(salons.refreshed(@choice))
+}
+
 pub fn finding_for(look: Int) -> Finding { marks.finding_for(@choice.plan(), look, @searches) }
 
 task find_marks {
@@ -153,6 +161,6 @@ fn perform() {
   for note in waltz.notes(@current) { band.play(note) }
   if @current.is_over() {
     @phase = :gallery
-    if @choice is :show(venue) { records.add(venue, @current.stars()) }
+    if @choice is :show(venue) { records.add(venue, @current.stars()) } else { salons.record(@choice, @current.stars()) }
   }
 }

@@ -5,9 +5,26 @@
 
 .venues {
   display: grid;
-  flex: 1;
-  align-content: center;
+  flex: 1 1 0;
+  grid-auto-rows: max-content;
+  align-content: safe center;
   gap: 4px;
+  position: relative;
+  min-height: 130px;
+  margin: -4px;
+  padding: 4px;
+  overflow-y: auto;
+}
+
+.chosen { display: grid; gap: 6px; }
+.actions { display: flex; gap: 6px; }
+.actions button { flex: 1; padding-inline: 6px; white-space: nowrap; }
+
+h2 {
+  margin: 0;
+  color: var(--gilt);
+  font-size: 1.25rem;
+  overflow-wrap: anywhere;
 }
 
 .venues button {
@@ -20,6 +37,7 @@
   border-radius: 8px;
 }
 
+.venues:has(> :nth-child(6)) button { padding-block: 6px; }
 .venues button:hover { background: #ffffff0c; }
 
 .venues button[aria-pressed="true"] {
@@ -27,7 +45,8 @@
   background: #e3c27d14;
 }
 
-.title { font: 1.1rem var(--font-heading); }
+.title { font: 1.1rem var(--font-heading); overflow-wrap: anywhere; white-space: normal; }
+.venues small { white-space: nowrap; }
 
 small, dd { color: var(--faded); }
 .best { color: var(--gilt); }
@@ -50,5 +69,5 @@ dd { margin: 0; }
 /* On a small screen the list may run off the bottom, so the button goes above it. */
 @media (max-height: 620px), (max-width: 900px) and (orientation: portrait) {
   .lead { font-size: 1rem; }
-  .venues { order: 1; }
+  .venues { flex-basis: auto; order: 1; }
 }

@@ -1,34 +1,34 @@
 // The panel that explains the game, and offers the shows.
+import browser
 import ./game
+import ./notice
 import ./records
+import ./rules/choice { Choice }
 import ./rules/season { Venue }
+import ./salons
 import ./studio
 
 pub view Lobby() {
   <aside class="panel" aria-label="Shows">
-    <p class="lead">
-      "Like a beetle’s wing, this dress is a different color from every seat. "
-      "Show each critic the shade they wear, at the moment they look up."
-    </p>
+    if game.choice is :kept(id, plan) {
+      <Chosen>
+        <button on.click={studio.open(id)}>"Rearrange"</button>
+        <button on.click={studio.delete(id, plan.title)}>"Delete"</button>
+      </Chosen>
+    } else {
+      <p class="lead">
+        "Like a beetle’s wing, this dress is a different color from every seat. "
+        "Show each critic the shade they wear, at the moment they look up."
+      </p>
+    }
     <div class="venues">
-      for venue in Venue.all {
-        <button
-          class="plain"
-          aria-label={venue.title}
-          aria-pressed={game.choice == :show(venue)}
-          on.click={game.visit(:show(venue))}
-        >
-          <span class="title">{venue.title}</span>
-          if records.best(venue) is some(stars) {
-            <small class="best">"★ {stars} of {venue.salon().most_stars()}"</small>
-          } else {
-            <small>"{venue.salon().critics.size} critics"</small>
-          }
-        </button>
-      }
+      for venue in Venue.all { <Listing choice={:show(venue)} best={records.best(venue)}/> }
+      for id, entry in salons.shelf.entries { <Listing choice={:kept(id, entry.plan)} best={entry.best}/> }
     </div>
-    <button class="primary" autofocus on.click={game.begin()}>"Begin the show"</button>
-    <button on.click={studio.open_copy()}>"Arrange a salon"</button>
+    <div class="actions">
+      <button class="primary" autofocus disabled={not game.can_begin} on.click={game.begin()}>"Begin the show"</button>
+      <button on.click={studio.open(none)}>"Arrange a salon"</button>
+    </div>
     <dl class="keys">
       <dt>"Walk"</dt>
       <dd>"Click or tap the floor, or use the arrows"</dd>
@@ -40,4 +40,35 @@ pub view Lobby() {
       <dd>"A chalk ✕ marks a good place to stand"</dd>
     </dl>
   </aside>
+}
+
+// This scrolls only the list, so that a phone still shows the stage.
+fn bring_into_view(row: HTMLElement) {
+  if row.parent_element is some(list) { list.scroll_top = F64(row.offset_top - list.client_height / 2) }
+}
+
+view Listing(choice: Choice, best: Int?) {
+  <button
+    class="plain"
+    aria-label={choice.title()}
+    aria-pressed={choice == game.choice}
+    on.click={game.visit(choice)}
+    on.mount={if choice == game.choice { bring_into_view(element) }}
+  >
+    <span class="title">{choice.title()}</span>
+    if best is some(stars) {
+      <small class="best">"★ {stars} of {choice.salon().most_stars()}"</small>
+    } else {
+      <small>{choice.salon().critics.size.with_noun("critic", "critics")}</small>
+    }
+  </button>
+}
+
+// A salon of the player's own, and what can be done with it.
+view Chosen(children: view()) {
+  <section class="chosen">
+    <h2>{game.choice.title()}</h2>
+    <div class="actions">children()</div>
+    <p class="notice" role="status">{notice.text else game.holdup else ""}</p>
+  </section>
 }

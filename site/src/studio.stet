@@ -1,4 +1,5 @@
 // The salon that's being arranged, and what the player asks of it.
+import widgets/dialog
 import ./background
 import ./draw/handles { Grip }
 import ./game
@@ -9,11 +10,16 @@ import ./rules/place { place }
 import ./rules/plan { Guest, Plan }
 import ./rules/space { Spot }
 import ./rules/suggestion { Suggestion }
+import ./salons
 
-pub live is_open = game.phase == :lobby and game.choice is :draft(_)
+pub live is_open = game.phase == :lobby and game.choice is :draft(_, _)
 pub live plan = game.choice.plan()
 pub var chosen = Thing.entrance
 var opened_from = Choice.show(:fitting)
+
+// A ninth salon can make room for itself, without being closed.
+var was_refused_room = false
+pub live needs_room = @was_refused_room and salons.shelf.is_full()
 
 // `pressed_at` is none once the pointer has really moved, so that an unsteady tap only chooses.
 data Drag { pointer: Int, grip: Grip, pressed_at: Spot? }
@@ -40,17 +46,44 @@ fn typing() -> List<Change> {
   ]
 }
 
-pub fn open_copy() {
+// With an id, it rearranges that kept salon, and otherwise a copy of whatever is chosen.
+pub fn open(id: Int?) {
   @opened_from = game.choice
-  game.visit(:draft(game.choice.plan()))
+  @was_refused_room = false
+  salons.forget_trial()
+  game.visit(:draft(id, game.choice.plan()))
   @typed_title = @plan.title
   point_out(:guest(0))
 }
 
-pub fn cancel() {
+fn close(next: Choice) {
   @suggesting = none
   point_out(:entrance)
-  game.visit(@opened_from)
+  game.visit(next)
+}
+
+pub fn cancel() { close(@opened_from) }
+
+pub fn save() {
+  finish_typing()
+  if @typing_fault is not none { return }
+  kept = salons.keep(game.choice) catch refused {
+    @was_refused_room = salons.shelf.is_full()
+    return notice.say(refused.reason)
+  }
+
+  close(kept)
+  notice.say("Saved in this browser.")
+}
+
+pub action delete(id: Int, title: Text) {
+  skip if running
+
+  detail = "Its best total goes with it."
+  if await dialog.confirm("Delete “{title}”?", detail: detail, accept: "Delete", decline: "Keep it", is_destructive: true) {
+    salons.delete(id)
+    notice.clear()
+  }
 }
 
 pub fn begin() {
@@ -72,7 +105,7 @@ pub fn apply(change: Change) -> Bool {
 // A suggestion that's under way was for the layout as it was.
 fn put_on_stage(after: Plan) {
   if after.layout() != @plan.layout() { @suggesting = none }
-  game.visit(:draft(after))
+  if game.choice is :draft(id, _) { game.visit(:draft(id, after)) }
 }
 
 pub fn suggest(look: Int) {

@@ -5,14 +5,14 @@ import ./plan { Plan, copy_of }
 import ./salon { Salon }
 import ./season { Venue }
 
-// A draft is being arranged.
-pub type Choice = show(Venue) | draft(Plan)
+// A draft is being arranged. It has an id if saving it will replace a kept salon.
+pub type Choice = show(Venue) | kept(Int, Plan) | draft(Int?, Plan)
 
 // For one of the five shows, it's a copy.
 pub fn Choice.plan(self) -> Plan {
   match self {
     :show(venue) => copy_of(venue)
-    :draft(plan) => plan
+    :kept(_, plan) | :draft(_, plan) => plan
   }
 }
 
@@ -48,7 +48,7 @@ pub fn Choice.file_name(self) -> Text {
   if words.is_empty() { "salon" } else { words.join("-") }
 }
 
-expect Choice.draft(plan.Draft { ..copy_of(:opera), title: "Zoë & Co. #1?" }).file_name()
+expect Choice.kept(1, plan.Draft { ..copy_of(:opera), title: "Zoë & Co. #1?" }).file_name()
   == "zoë-co-1"
 
-expect Choice.draft(plan.Draft { ..copy_of(:opera), title: "../?" }).file_name() == "salon"
+expect Choice.kept(1, plan.Draft { ..copy_of(:opera), title: "../?" }).file_name() == "salon"

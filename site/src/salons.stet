@@ -1,0 +1,57 @@
+// The player's own salons in this browser, and their best totals.
+import storage
+import ./rules/choice { Choice }
+import ./rules/plan { Plan, Refusal }
+import ./rules/shelf { Entry, Shelf }
+
+live saved = storage.slot("dress-for-every-seat.salons", Shelf())
+pub live shelf = @saved.value
+
+// The best total of a new draft, which is stored only if the draft is.
+var trial: Entry? = none
+
+pub fn forget_trial() { @trial = none }
+
+pub fn best(choice: Choice) -> Int? {
+  entry = try match choice {
+    :show(_) => none
+    :kept(id, _) | :draft(some(id), _) => @shelf.entries.get(id)
+    :draft(none, _) => @trial
+  }
+
+  entry.best_for(choice.plan())
+}
+
+pub fn record(choice: Choice, stars: Int) {
+  match choice {
+    :show(_) => {}
+    :kept(id, plan) | :draft(some(id), plan) => @saved.change(it => it.record(id, plan, stars))
+    :draft(none, plan) => @trial = Entry { plan, best: max(stars, best(choice) else 0) }
+  }
+}
+
+// Returns the salon as it's now kept, or fails with a Refusal.
+pub fn keep(choice: Choice) -> Choice {
+  @saved.read_again()
+  (before, entry) = (@shelf, Entry { plan: choice.plan(), best: best(choice) })
+  id = match choice {
+    :draft(some(kept_as), plan) => @saved.change(it => it.rearrange(kept_as, plan))
+    else => @saved.change(it => it.add(entry))
+  }
+
+  // The slot would go on showing what it couldn't store, and another try would add it twice.
+  if @saved.has_failed {
+    @saved.set(before)
+    fail Refusal { reason: "This browser wouldn’t store the salon." }
+  }
+
+  :kept(id, entry.plan)
+}
+
+pub fn delete(id: Int) { @saved.change(it => it.delete(id)) }
+
+// What has become of a kept salon, which another tab can rearrange or delete.
+pub fn refreshed(choice: Choice) -> Choice {
+  :kept(id, _) = choice else return choice
+  if @shelf.entries.get(id) is some(entry) { :kept(id, entry.plan) } else { :show(choice.room()) }
+}

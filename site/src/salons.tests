@@ -1,0 +1,189 @@
+import json
+import test_tabs { BrowserTab, css, in_row, open_tab, wait }
+import ./arranging {
+  arranging, chosen_place, favorites, fitting_marks, marks, move_to, said, watch,
+}
+import ./rules/shelf { full_shelf }
+
+with test_tabs
+
+pub const key = "dress-for-every-seat.salons"
+pub const no_room = "Up to 8 salons can be kept. Delete one to make room."
+
+// The rows after the five shows.
+pub fn listed(tab: BrowserTab) -> List<Text> {
+  (titles, notes) = (tab.texts(css(".venues .title")), tab.texts(css(".venues small")))
+  List.filled_by(titles.size, row => "{titles[row]}: {notes[row]}")[5..]
+}
+
+fn save_as(tab: BrowserTab, title: Str) {
+  tab.type("Title", title)
+  tab.click("Save")
+}
+
+fn answer(tab: BrowserTab, label: Str) { tab.click(css("dialog button", text: label)) }
+
+test "a best total outlasts a new title and a canceled move, but not a saved one" {
+  set_time_limit(3m)
+  tab = arranging()
+  tab.click("Save")
+  expect listed(tab) == ["My Fitting Room: 4 critics"]
+  watch(tab)
+  tab.click("All shows")
+  expect listed(tab) == ["My Fitting Room: ★ 1 of 20"]
+  expect tab.texts(css(".venues small"))[0] == "4 critics"
+  expect tab.stored_keys(:local) == [key]
+
+  tab.click("Rearrange")
+  save_as(tab, "Zoë & Co. #1?")
+  expect listed(tab) == ["Zoë & Co. #1?: ★ 1 of 20"]
+  for (button, note) in [("Cancel", "★ 1 of 20"), ("Save", "4 critics")] {
+    tab.click("Rearrange")
+    tab.click("Chandelier")
+    expect chosen_place(tab) == ("2.4", "0.4")
+    move_to(tab, "-2.4", "0.4")
+    tab.click(button)
+    expect listed(tab) == ["Zoë & Co. #1?: {note}"]
+  }
+
+  tab.click("Rearrange")
+  expect marks(tab) == ["(-0.4, -0.8)", "(1.6, -1.2)", "No mark found"]
+}
+
+test "a new salon that's played first stores nothing until it's saved, and then has its best" {
+  set_time_limit(3m)
+  tab = arranging()
+  watch(tab)
+  tab.click("Back to arranging")
+  expect tab.is_visible("Best: ★ 1 of 20") and tab.stored_keys(:local) == []
+  tab.click("Save")
+  expect listed(tab) == ["My Fitting Room: ★ 1 of 20"]
+
+  // A copy of it is another salon, with no best of its own.
+  tab.click("Arrange a salon")
+  save_as(tab, "Second")
+  expect listed(tab) == ["My Fitting Room: ★ 1 of 20", "Second: 4 critics"]
+}
+
+test "a salon with no mark is saved, is the same after a reload, and can't be begun" {
+  set_time_limit(3m)
+  tab = arranging()
+  tab.click("Colette")
+  tab.type("Loves", "ruby")
+  tab.click("Save")
+  tab.reload()
+  tab.click("My Fitting Room")
+  expect tab.is_disabled("Begin the show")
+  wait(5s)
+  expect tab.is_disabled("Begin the show")
+  expect said(tab) == "Look 3 has no chalk mark, so this salon can’t be begun or shared."
+  tab.click("Rearrange")
+  expect favorites(tab) == ["sapphire", "violet", "ruby", "ruby"]
+  expect marks(tab) == ["(0, 0)", "(0.4, 0.8)", "No mark found"]
+}
+
+test "deleting asks first" {
+  set_time_limit(3m)
+  tab = arranging()
+  tab.click("Save")
+  tab.click("Delete")
+  expect tab.is_visible("Delete “My Fitting Room”?")
+  answer(tab, "Keep it")
+  expect listed(tab).size == 1
+  tab.click("Delete")
+  answer(tab, "Delete")
+  expect listed(tab) == [] and tab.attribute("The Fitting Room", "aria-pressed") == "true"
+  tab.reload()
+  expect listed(tab) == []
+}
+
+test "a ninth is refused and stays open until there's room, and one of the eight can be saved" {
+  set_time_limit(3m)
+  tab = open_tab("/")
+  tab.set_frame_rate(2)
+  tab.store(:local, key, json.encode(full_shelf()))
+  tab.click("Salon 2")
+  tab.click("Rearrange")
+  save_as(tab, "Second")
+  expect listed(tab).size == 8 and listed(tab)[..2] == ["Salon 1: 5 critics", "Second: 6 critics"]
+
+  before = tab.stored(:local, key)
+  tab.click("The Fitting Room")
+  tab.click("Arrange a salon")
+  save_as(tab, "Ninth")
+  expect said(tab) == no_room
+    and tab.value("Title") == "Ninth"
+    and tab.stored(:local, key) == before
+  tab.click(in_row("Salon 1", "Delete"))
+  answer(tab, "Delete")
+  tab.click("Save")
+  expect listed(tab).size == 8 and listed(tab)[0] == "Second: 6 critics"
+  expect listed(tab)[7] == "Ninth: 4 critics"
+}
+
+test "three tabs that each save a new salon keep them all" {
+  set_time_limit(3m)
+  tabs = [arranging(), arranging(), arranging()]
+  for number, tab in tabs { tab.type("Title", "Tab {number}") }
+  for tab in tabs { tab.click("Save") }
+  for tab in tabs {
+    expect listed(tab) == [0, 1, 2].map(number => "Tab {number}: 4 critics")
+  }
+}
+
+test "a save adds to what's stored now, and not to what this tab last heard of" {
+  set_time_limit(3m)
+  tab = arranging()
+  var seven = full_shelf()
+  seven.delete(8)
+  tab.store(:local, key, json.encode(seven), is_heard: false)
+  tab.click("Save")
+  expect listed(tab).size == 8
+}
+
+test "a salon that another tab rearranges in mid-show gets no record from that show" {
+  set_time_limit(3m)
+  (player, other) = (arranging(), open_tab("/"))
+  other.set_frame_rate(2)
+  expect marks(player) == fitting_marks
+  player.click("Save")
+  player.set_frame_rate(5)
+  player.click("Begin the show")
+  other.click("My Fitting Room")
+  other.click("Rearrange")
+  other.click("Remove")
+  other.click("Save")
+  wait(36s)
+  expect player.has_text(css(".summary"), ": 1 of 20 stars")
+  player.click("All shows")
+  expect listed(player) == ["My Fitting Room: 3 critics"]
+  expect player.attribute("My Fitting Room", "aria-pressed") == "true"
+
+  // Nor does deleting it lose the work of a tab that's rearranging it.
+  player.click("Rearrange")
+  other.click("Delete")
+  answer(other, "Delete")
+  save_as(player, "Rescued")
+  expect listed(other) == ["Rescued: 3 critics"]
+}
+
+test "a salon that the browser won't store stays open, and is kept once when it will" {
+  set_time_limit(3m)
+  tab = arranging()
+  tab.set_storage_full(true)
+  for _ in 0..2 {
+    tab.click("Save")
+    expect said(tab) == "This browser wouldn’t store the salon."
+  }
+
+  tab.set_storage_full(false)
+  tab.click("Save")
+  expect listed(tab) == ["My Fitting Room: 4 critics"]
+}
+
+test "salons that can't be read leave the five shows as they were" {
+  tab = open_tab("/")
+  tab.store(:local, key, "not json")
+  tab.reload()
+  expect listed(tab) == [] and tab.is_enabled("Begin the show")
+}
