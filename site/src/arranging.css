@@ -32,7 +32,7 @@
 .field :is(input, select) { flex: 1; width: 100%; min-width: 0; padding-inline: 6px; }
 .line button { align-self: center; margin: 0; }
 .actions { flex-wrap: wrap; }
-.actions button { flex: 1; padding-inline: 4px; white-space: nowrap; }
+.actions > :global(button) { flex: 1; padding-inline: 4px; white-space: nowrap; }
 .actions .primary { flex-basis: 100%; }
 
 .things { display: flex; flex-wrap: wrap; gap: 4px; }

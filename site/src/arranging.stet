@@ -7,12 +7,11 @@ import ./rules/place { Place }
 import ./rules/plan { Guest, look_count }
 import ./rules/space { spot }
 import ./salons
+import ./sharing { CopyLink }
 import ./studio
 import ./swatch { Swatch }
 
 pub view Arranging() {
-  live is_usable = game.can_begin and studio.typing_fault is none
-
   <aside class="panel arranging" aria-label="Arranging">
     <div class="settings">
       if studio.needs_room { <MakingRoom/> }
@@ -38,10 +37,11 @@ pub view Arranging() {
       {studio.typing_fault else notice.text else game.holdup else ""}
     </p>
     <div class="actions">
-      <button class="primary" disabled={not @is_usable} on.click={studio.begin()}>
+      <button class="primary" disabled={not studio.is_usable} on.click={studio.begin()}>
         "Begin the show"
       </button>
       <button disabled={studio.typing_fault is not none} on.click={studio.save()}>"Save"</button>
+      <CopyLink/>
       <button on.click={studio.cancel()}>"Cancel"</button>
     </div>
   </aside>

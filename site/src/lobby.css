@@ -16,9 +16,10 @@
   overflow-y: auto;
 }
 
+.alert { margin: 0; overflow-wrap: anywhere; }
 .chosen { display: grid; gap: 6px; }
 .actions { display: flex; gap: 6px; }
-.actions button { flex: 1; padding-inline: 6px; white-space: nowrap; }
+.actions > :global(button) { flex: 1; padding-inline: 6px; white-space: nowrap; }
 
 h2 {
   margin: 0;

@@ -6,6 +6,7 @@ import ./records
 import ./rules/choice { Choice }
 import ./rules/season { Venue }
 import ./salons
+import ./sharing { CopyLink }
 import ./studio
 
 pub view Lobby() {
@@ -13,9 +14,18 @@ pub view Lobby() {
     if game.choice is :kept(id, plan) {
       <Chosen>
         <button on.click={studio.open(id)}>"Rearrange"</button>
+        <CopyLink/>
         <button on.click={studio.delete(id, plan.title)}>"Delete"</button>
       </Chosen>
     } else {
+      if game.choice is :linked(_) {
+        <Chosen news="This salon came in a link. Begin the show to play it.">
+          <button on.click={sharing.keep()}>"Keep"</button>
+          <CopyLink/>
+        </Chosen>
+      } else if notice.text is some(text) {
+        <p class="alert warning" role="alert">{text}</p>
+      }
       <p class="lead">
         "Like a beetle’s wing, this dress is a different color from every seat. "
         "Show each critic the shade they wear, at the moment they look up."
@@ -24,6 +34,7 @@ pub view Lobby() {
     <div class="venues">
       for venue in Venue.all { <Listing choice={:show(venue)} best={records.best(venue)}/> }
       for id, entry in salons.shelf.entries { <Listing choice={:kept(id, entry.plan)} best={entry.best}/> }
+      if salons.offered is some(entry) { <Listing choice={:linked(entry.plan)} best={entry.best}/> }
     </div>
     <div class="actions">
       <button class="primary" autofocus disabled={not game.can_begin} on.click={game.begin()}>"Begin the show"</button>
@@ -56,6 +67,7 @@ view Listing(choice: Choice, best: Int?) {
     on.mount={if choice == game.choice { bring_into_view(element) }}
   >
     <span class="title">{choice.title()}</span>
+    if choice is :linked(_) { <span class="badge">"Not kept"</span> }
     if best is some(stars) {
       <small class="best">"★ {stars} of {choice.salon().most_stars()}"</small>
     } else {
@@ -65,10 +77,10 @@ view Listing(choice: Choice, best: Int?) {
 }
 
 // A salon of the player's own, and what can be done with it.
-view Chosen(children: view()) {
+view Chosen(children: view(), news: Str = "") {
   <section class="chosen">
     <h2>{game.choice.title()}</h2>
     <div class="actions">children()</div>
-    <p class="notice" role="status">{notice.text else game.holdup else ""}</p>
+    <p class="notice" role="status">{notice.text else game.holdup else news}</p>
   </section>
 }

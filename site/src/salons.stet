@@ -10,12 +10,18 @@ pub live shelf = @saved.value
 // The best total of a new draft, which is stored only if the draft is.
 var trial: Entry? = none
 
+// The salon that a link offers. Nothing of it is stored until it's kept.
+pub var offered: Entry? = none
+
 pub fn forget_trial() { @trial = none }
+pub fn offer(plan: Plan) { @offered = Entry { plan } }
+pub fn withdraw_offer() { @offered = none }
 
 pub fn best(choice: Choice) -> Int? {
   entry = try match choice {
     :show(_) => none
     :kept(id, _) | :draft(some(id), _) => @shelf.entries.get(id)
+    :linked(_) => @offered
     :draft(none, _) => @trial
   }
 
@@ -26,6 +32,7 @@ pub fn record(choice: Choice, stars: Int) {
   match choice {
     :show(_) => {}
     :kept(id, plan) | :draft(some(id), plan) => @saved.change(it => it.record(id, plan, stars))
+    :linked(plan) => if edit @offered is some(entry) { entry.record(plan, stars) }
     :draft(none, plan) => @trial = Entry { plan, best: max(stars, best(choice) else 0) }
   }
 }
@@ -50,8 +57,13 @@ pub fn keep(choice: Choice) -> Choice {
 
 pub fn delete(id: Int) { @saved.change(it => it.delete(id)) }
 
-// What has become of a kept salon, which another tab can rearrange or delete.
+// What has become of a salon. Another tab can rearrange or delete one, and another link replace one.
 pub fn refreshed(choice: Choice) -> Choice {
-  :kept(id, _) = choice else return choice
-  if @shelf.entries.get(id) is some(entry) { :kept(id, entry.plan) } else { :show(choice.room()) }
+  latest = match choice {
+    :kept(id, _) => @shelf.entries.get(id).map(entry => Choice.kept(id, entry.plan))
+    :linked(_) => @offered.map(entry => Choice.linked(entry.plan))
+    else => some(choice)
+  }
+
+  latest else :show(choice.room())
 }

@@ -38,6 +38,9 @@ pub var typed_title = ""
 pub var typed_name = ""
 pub live typing_fault = typing().filter_map(change => refusal(@plan, change)).first()
 
+// Whether what's on the stage can be begun and shared.
+pub live is_usable = game.can_begin and (not @is_open or @typing_fault is none)
+
 fn typing() -> List<Change> {
   :guest(index) = @chosen else return [:retitle(@typed_title)]
   [

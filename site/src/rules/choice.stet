@@ -6,13 +6,13 @@ import ./salon { Salon }
 import ./season { Venue }
 
 // A draft is being arranged. It has an id if saving it will replace a kept salon.
-pub type Choice = show(Venue) | kept(Int, Plan) | draft(Int?, Plan)
+pub type Choice = show(Venue) | kept(Int, Plan) | linked(Plan) | draft(Int?, Plan)
 
 // For one of the five shows, it's a copy.
 pub fn Choice.plan(self) -> Plan {
   match self {
     :show(venue) => copy_of(venue)
-    :kept(_, plan) | :draft(_, plan) => plan
+    :kept(_, plan) | :linked(plan) | :draft(_, plan) => plan
   }
 }
 

@@ -1,0 +1,139 @@
+import json
+import test_tabs { BrowserTab, becomes_true, css, open_tab, role, wait }
+import ./arranging { add_at, arranging, fitting_marks, marks, said, watch }
+import ./draw/pixels { rgb_at }
+import ./gallery { save_sketches }
+import ./rules/marks as search { with_colette_in }
+import ./rules/plan { Draft, copy_of, fitting_copy }
+import ./rules/shelf { full_shelf }
+import ./rules/space { spot }
+import ./salons { key, listed, no_room }
+
+with test_tabs
+
+// The copied link, from the slash after its site.
+fn copied_link(tab: BrowserTab) -> Text {
+  expect becomes_true(5s, () => tab.is_enabled("Copy link"))
+  tab.click("Copy link")
+  expect said(tab) == "Link copied."
+  (site, fragment) = (tab.copied() else "").cut('#')
+  expect site.starts_with("http") and site.ends_with("/")
+  "/#{fragment else ""}"
+}
+
+fn link_to(draft: Draft) -> Text { "/#{link.fragment_for(draft)}" }
+
+fn opened(address: Str) -> BrowserTab {
+  tab = open_tab(address, browser: "friend")
+  tab.set_frame_rate(2)
+  tab
+}
+
+fn zoes_salon() -> BrowserTab {
+  tab = arranging()
+  add_at(tab, "hedge", "-1", "1")
+  tab.type("Title", "Zoë & Co. #1?")
+  tab
+}
+
+test "a link opens the same salon in a fresh browser, and nothing is stored until it's kept" {
+  set_time_limit(3m)
+  author = zoes_salon()
+  address = copied_link(author)
+  watch(author)
+  approvals = author.texts(css(".approval"))
+  author.close()
+
+  friend = opened(address)
+  expect friend.texts(css("h2")) == ["Zoë & Co. #1?"]
+  watch(friend)
+  expect friend.texts(css(".approval")) == approvals and approvals[0] == "Approval 0%"
+  expect friend.has_text(css(".summary"), "Zoë & Co. #1?: 1 of 20 stars")
+  expect save_sketches(friend).name == "sketches-zoë-co-1.png"
+  friend.click("All shows")
+  expect friend.stored_keys(:local) == [] and friend.stored_keys(:session) == []
+  friend.click("Arrange a salon")
+  expect marks(friend) == ["(0.4, 0)", "(0.4, 0.8)", "(0, 0)"]
+  friend.click("Cancel")
+
+  friend.click("Keep")
+  expect friend.address() == "/" and copied_link(friend) == address
+  friend.reload()
+  expect listed(friend) == ["Zoë & Co. #1?: ★ 1 of 20"]
+}
+
+test "a link keeps its room, and keeping it twice replaces nothing" {
+  set_time_limit(3m)
+  tab = opened("/")
+  tab.click("The Winter Garden")
+  wall = rgb_at(tab, css(".theater canvas:first-child"), spot(20.0, 20.0))
+  for _ in 0..2 {
+    tab.click("The Fitting Room")
+    expect rgb_at(tab, css(".theater canvas:first-child"), spot(20.0, 20.0)) != wall
+    tab.visit(link_to(copy_of(:garden)))
+    expect rgb_at(tab, css(".theater canvas:first-child"), spot(20.0, 20.0)) == wall
+    tab.click("Keep")
+  }
+
+  expect listed(tab) == List.filled(2, "My Winter Garden: 7 critics")
+}
+
+test "a link with its last third cut off is damaged, and the five shows play as usual" {
+  set_time_limit(3m)
+  author = zoes_salon()
+  address = copied_link(author)
+  author.close()
+  tab = opened(address[..address.size * 2 / 3])
+  expect tab.texts(role(:alert))
+    == ["That link is damaged. Ask for it again, or play one of these shows."]
+  expect listed(tab) == []
+  watch(tab)
+  expect tab.has_text(css(".summary"), "The Fitting Room: 1 of 20 stars")
+}
+
+test "a link that breaks a rule, or has a look with no mark, says so and can't be begun" {
+  set_time_limit(3m)
+  tab = opened(link_to(Draft { ..fitting_copy(), title: "" }))
+  expect tab.texts(role(:alert))
+    == ["That link’s salon breaks a rule. A title has 1 to 30 characters."]
+  tab.visit(link_to(with_colette_in(:ruby)))
+  wait(5s)
+  expect said(tab) == "Look 3 has no chalk mark, so this salon can’t be begun or shared."
+  expect tab.is_disabled("Begin the show") and tab.is_disabled("Copy link")
+}
+
+test "a salon can't be shared the instant after a change, or while a look has no mark" {
+  set_time_limit(3m)
+  tab = arranging()
+  expect marks(tab) == fitting_marks and tab.is_enabled("Copy link")
+  tab.click("Colette")
+  tab.type("Loves", "ruby")
+  expect tab.is_disabled("Copy link")
+  expect marks(tab)[2] == "No mark found" and tab.is_disabled("Copy link")
+}
+
+test "with eight kept, a linked salon is refused and stays open, and can be kept once there's room" {
+  set_time_limit(3m)
+  tab = opened(link_to(fitting_copy()))
+  tab.store(:local, key, json.encode(full_shelf()))
+  tab.click("Keep")
+  expect said(tab) == no_room and tab.texts(css("h2")) == ["My Fitting Room"]
+  expect tab.stored(:local, key) == json.encode(full_shelf())
+
+  tab.click("Salon 8")
+  tab.click("Delete")
+  tab.click(css("dialog button", text: "Delete"))
+  tab.click("My Fitting Room")
+  tab.click("Keep")
+  expect listed(tab)[6..] == ["Salon 7: 11 critics", "My Fitting Room: 4 critics"]
+}
+
+test "a link that's pasted into the tab doesn't interrupt an arrangement" {
+  set_time_limit(3m)
+  tab = zoes_salon()
+  tab.visit(link_to(copy_of(:opera)))
+  expect tab.value("Title") == "Zoë & Co. #1?"
+  expect said(tab) == "“My Opera Foyer” is waiting in the list of shows."
+  tab.click("Save")
+  expect listed(tab) == ["Zoë & Co. #1?: 4 critics", "My Opera Foyer: 9 critics"]
+}
