@@ -21,6 +21,7 @@ h2 {
   margin: 4px 0 0;
   color: var(--faded);
   font-size: 1rem;
+  overflow-wrap: anywhere;
 }
 
 .scale { font-size: 0.85rem; }

@@ -23,7 +23,7 @@ canvas {
 
 .pleased canvas { box-shadow: 0 0 0 2px var(--gilt), 0 0 18px var(--gilt); }
 
-b { font: 1.05rem/1.2 var(--font-heading); }
+b { font: 1.05rem/1.2 var(--font-heading); overflow-wrap: anywhere; text-align: center; }
 
 small { color: var(--faded); font-size: 0.75rem; white-space: nowrap; }
 

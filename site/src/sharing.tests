@@ -1,12 +1,13 @@
 import json
 import test_tabs { BrowserTab, becomes_true, css, open_tab, role, wait }
 import ./arranging { add_at, arranging, fitting_marks, marks, said, watch }
-import ./draw/pixels { rgb_at }
+import ./draw/pixels { read_png, rgb_at }
 import ./gallery { save_sketches }
 import ./rules/marks as search { with_colette_in }
-import ./rules/plan { Draft, copy_of, fitting_copy }
+import ./rules/plan { Draft, copy_of, fitting_copy, huddled }
 import ./rules/shelf { full_shelf }
 import ./rules/space { spot }
+import ./rules/suggestion { suggested }
 import ./salons { key, listed, no_room }
 
 with test_tabs
@@ -136,4 +137,33 @@ test "a link that's pasted into the tab doesn't interrupt an arrangement" {
   expect said(tab) == "“My Opera Foyer” is waiting in the list of shows."
   tab.click("Save")
   expect listed(tab) == ["Zoë & Co. #1?: 4 critics", "My Opera Foyer: 9 critics"]
+}
+
+test "the widest title and names fit a phone, the gauge and the saved picture" {
+  set_time_limit(3m)
+  var draft = suggested(huddled(), 3) else panic("there should be a suggestion")
+  draft.title = "W".repeat(30)
+  for index in 0..4 { draft.guests[index].name = "{"W".repeat(11)}{index}" }
+  tab = opened(link_to(draft))
+  tab.resize(360, 640)
+  expect not tab.overflows_horizontally(css("html, .panel, .venues"))
+  tab.click("Arrange a salon")
+  expect becomes_true(5s, () => tab.is_enabled("Begin the show"))
+  expect not tab.overflows_horizontally(css("html, .panel, .settings"))
+  for label in ["Begin the show", "Save", "Copy link", "Cancel"] {
+    box = tab.bounding_box(label)
+    expect box.y + box.height <= 640.0
+  }
+
+  tab.set_frame_rate(5)
+  tab.click("Begin the show")
+  expect not tab.overflows_horizontally(css("html, .head"))
+  wait(15s)
+  expect not tab.overflows_horizontally(css("html"))
+
+  // The title is written across the top, and stops short of both edges.
+  picture = read_png(save_sketches(tab).body)
+  inked =
+    List.filled_by(picture.width, x => x).filter(x => picture.at(F64(x), 84.0) != (29, 21, 35))
+  expect 40 < inked[0] < 100 and 40 < picture.width - inked[inked.size - 1] < 100
 }

@@ -33,7 +33,8 @@ pub fn draw_poster(pen: Pen, title: Str, sketches: [Sketch]) {
   size = size_for(sketches.size)
   pen.fill_style = "#1d1523"
   pen.fill_rect(0, 0, size.x, size.y)
-  letter(pen, title, spot(size.x, title_height) / 2.0, "italic 30px Georgia, serif", "#e3c27d")
+  font = font_to_fit(pen, title, "italic", 30.0, size.x - 2.0 * margin)
+  letter(pen, title, spot(size.x, title_height) / 2.0, font, "#e3c27d")
 
   for index, sketch in sketches {
     at = corner(index % columns(sketches.size), index / columns(sketches.size))
@@ -54,13 +55,19 @@ fn draw_card(pen: Pen, sketch: Sketch) {
 
   below = spot(page_size.x / 2.0, page_size.y + 12.0)
   caption = review.caption(sketch)
-  letter(pen, caption, below, font_to_fit(pen, caption), "#2a2230")
+  letter(
+    pen,
+    caption,
+    below,
+    font_to_fit(pen, caption, "normal", caption_size, caption_width),
+    "#2a2230",
+  )
   letter(pen, review.star_marks(sketch.stars()), below + spot(0.0, 22.0), "16px serif", "#8a5f10")
 }
 
-// A caption that's too long for its card is set smaller.
-fn font_to_fit(pen: Pen, caption: Str) -> Text {
-  pen.font = "{caption_size}px Georgia, serif"
-  scale = min(caption_width / pen.measure_text(caption).width, 1.0)
-  "{caption_size * scale}px Georgia, serif"
+// A title or a caption that's too long for its place is set smaller.
+fn font_to_fit(pen: Pen, text: Str, style: Str, size: F64, width: F64) -> Text {
+  pen.font = "{style} {size}px Georgia, serif"
+  scale = min(width / pen.measure_text(text).width, 1.0)
+  "{style} {size * scale}px Georgia, serif"
 }
