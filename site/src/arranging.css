@@ -2,7 +2,6 @@
 .arranging {
   --spacing: 3px;
   contain: size;
-  min-height: 280px;
   gap: 6px;
   padding: 12px;
 }
@@ -30,6 +29,8 @@
 .settings > .field { flex: none; }
 .short { flex: 0 0 6.5rem; }
 .field :is(input, select) { flex: 1; width: 100%; min-width: 0; padding-inline: 6px; }
+input[type="number"] { appearance: textfield; }
+input::-webkit-inner-spin-button { display: none; }
 .line button { align-self: center; margin: 0; }
 .actions { flex-wrap: wrap; }
 .actions > :global(button) { flex: 1; padding-inline: 4px; white-space: nowrap; }
@@ -82,3 +83,7 @@
 .looks small { grid-area: 2 / 2; color: var(--faded); overflow-wrap: anywhere; }
 .looks button { grid-area: 1 / 3 / span 2; }
 .lacking .finding { color: #ff9d9d; }
+
+@media (orientation: portrait) {
+  .arranging { min-height: 280px; }
+}

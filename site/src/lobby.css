@@ -10,7 +10,7 @@
   align-content: safe center;
   gap: 4px;
   position: relative;
-  min-height: 130px;
+  min-height: 199px;
   margin: -4px;
   padding: 4px;
   overflow-y: auto;
@@ -38,6 +38,8 @@ h2 {
   border-radius: 8px;
 }
 
+/* Part of a sixth row shows that the list scrolls. */
+.venues:has(> :nth-child(6)) { min-height: 218px; }
 .venues:has(> :nth-child(6)) button { padding-block: 6px; }
 .venues button:hover { background: #ffffff0c; }
 
@@ -71,4 +73,8 @@ dd { margin: 0; }
 @media (max-height: 620px), (max-width: 900px) and (orientation: portrait) {
   .lead { font-size: 1rem; }
   .venues { flex-basis: auto; order: 1; }
+}
+
+@media (max-height: 620px) {
+  .chosen + .lead { display: none; }
 }

@@ -1,5 +1,6 @@
 import json
 import test_tabs { BrowserTab, becomes_true, css, open_tab, role, wait }
+import ./app
 import ./arranging { add_at, arranging, fitting_marks, marks, said, watch }
 import ./draw/pixels { read_png, rgb_at }
 import ./gallery { save_sketches }
@@ -150,9 +151,12 @@ test "the widest title and names fit a phone, the gauge and the saved picture" {
   tab.click("Arrange a salon")
   expect becomes_true(5s, () => tab.is_enabled("Begin the show"))
   expect not tab.overflows_horizontally(css("html, .panel, .settings"))
-  for label in ["Begin the show", "Save", "Copy link", "Cancel"] {
-    box = tab.bounding_box(label)
-    expect box.y + box.height <= 640.0
+  for (width, height) in [(844, 390), (1366, 640), (360, 640)] {
+    tab.resize(width, height)
+    for label in [app.salon(), "Begin the show", "Save", "Copy link", "Cancel"] {
+      box = tab.bounding_box(label)
+      expect box.y >= 0.0 and box.y + box.height <= F64(height)
+    }
   }
 
   tab.set_frame_rate(5)

@@ -7,55 +7,57 @@ import ./stage { balcony }
 // How many pixels apart the places are that `nearest_where` tries.
 const search_step = 6.0
 
-// An upright rectangle.
-pub data Area { low: Spot, high: Spot }
+// All that's within `radius` of a line, which makes a rod with round ends.
+pub data Area { from: Spot, to: Spot, radius: F64 }
 
-pub fn Area.centered(middle: Spot, half: Spot) -> Area {
-  Area { low: middle - half, high: middle + half }
+// A label that lies level, with half of its width and height.
+pub fn Area.label(middle: Spot, half: Spot) -> Area {
+  along = spot(half.x - half.y, 0.0)
+  Area { from: middle - along, to: middle + along, radius: half.y }
 }
 
-// All that a cylinder covers, which stands at this place between these heights.
-pub fn Area.around(at: Spot, radius: F64, heights: (F64, F64)) -> Area {
-  var low = balcony.project(above(at, heights.0))
-  var high = low
-  for height in [heights.0, heights.1] {
-    for side in [spot(radius, 0.0), spot(-radius, 0.0), spot(0.0, radius), spot(0.0, -radius)] {
-      pixel = balcony.project(above(at + side, height))
-      low = low.min(pixel)
-      high = high.max(pixel)
-    }
+// A rod that stands at this place, with the middles of its ends at these heights. It's in meters.
+pub fn Area.upright(at: Spot, radius: F64, heights: (F64, F64)) -> Area {
+  (foot, top) = (above(at, heights.0), above(at, heights.1))
+  Area {
+    from: balcony.project(foot),
+    to: balcony.project(top),
+    radius: radius * balcony.scale_at(top),
   }
-
-  Area { low, high }
 }
 
-pub fn Area.middle(self) -> Spot { (@low + @high) / 2.0 }
+pub fn Area.middle(self) -> Spot { (@from + @to) / 2.0 }
+
+// It's negative inside.
+pub fn Area.distance_to(self, at: Spot) -> F64 { distance_to_line(at, @from, @to) - @radius }
 
 pub fn Area.overlaps(self, other: Area) -> Bool {
-  @low.x < other.high.x
-    and other.low.x < @high.x
-    and @low.y < other.high.y
-    and other.low.y < @high.y
+  min(@distance_to(other.from), @distance_to(other.to)) < other.radius
+    or min(other.distance_to(@from), other.distance_to(@to)) < @radius
+    or (@divides(other) and other.divides(self))
+}
+
+// Whether the other's ends are on either side of this one's line.
+fn Area.divides(self, other: Area) -> Bool {
+  (@to - @from).cross(other.from - @from) * (@to - @from).cross(other.to - @from) < 0.0
 }
 
 // Whether it's whole on the stage, and clear of the others.
 pub fn Area.fits_among(self, others: [Area]) -> Bool {
-  @low.x >= 0.0
-    and @low.y >= 0.0
-    and @high.x <= stage.size.x
-    and @high.y <= stage.size.y
+  (low, high) = (@from.min(@to), stage.size - @from.max(@to))
+  min(min(low.x, low.y), min(high.x, high.y)) >= @radius
     and not others.any(other => @overlaps(other))
 }
 
 // A critic in any hat, with their chair and dais.
 pub fn of_critic(critic: Critic) -> Area {
-  Area.around(critic.seat, 0.47, (0.0, critic.dais + 1.4))
+  Area.upright(critic.seat, 0.46, (if critic.dais > 0.0 { 0.0 } else { 0.15 }, critic.dais + 1.25))
 }
 
 // The model, and the floor at her feet.
-pub fn of_model(at: Spot) -> Area { Area.around(at, 0.9, (0.0, 1.3)) }
+pub fn of_model(at: Spot) -> Area { Area.upright(at, 0.8, (0.3, 1.1)) }
 
-pub fn distance_to_line(at: Spot, from: Spot, to: Spot) -> F64 {
+fn distance_to_line(at: Spot, from: Spot, to: Spot) -> F64 {
   along = (at - from).dot(to - from) / max((to - from).length_squared(), 1.0)
   (at - from.mix(to, along.clamp(0.0, 1.0))).length()
 }

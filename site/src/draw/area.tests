@@ -6,10 +6,21 @@ test "a critic's area takes in all of them, in any hat and anywhere on the floor
   for step in 0..23 * 10 {
     seat = spot(F64(step % 23) * 0.4 - 4.4, F64(step / 23) * 0.6 - 2.7)
     critic = Critic { name, favorite: :ruby, seat, bar: 1, dais }
-    Area { low, high } = of_critic(critic)
-    for (at, radius) in figure_of(critic) {
-      expect at.max(low + spot(radius, radius)).min(high - spot(radius, radius)) == at
-    }
+    for (at, radius) in figure_of(critic) { expect of_critic(critic).distance_to(at) <= -radius }
+  }
+}
+
+test "two rods overlap if they cross, or an end of one is near the other" {
+  level = Area.label(spot(100.0, 100.0), spot(90.0, 10.0))
+  for (from, to, does_overlap) in [
+    (spot(100.0, 0.0), spot(100.0, 200.0), true),
+    (spot(100.0, 0.0), spot(100.0, 86.0), true),
+    (spot(100.0, 0.0), spot(100.0, 84.0), false),
+    (spot(194.0, 0.0), spot(194.0, 200.0), true),
+    (spot(196.0, 0.0), spot(196.0, 200.0), false),
+  ] {
+    rod = Area { from, to, radius: 5.0 }
+    expect level.overlaps(rod) == does_overlap and rod.overlaps(level) == does_overlap
   }
 }
 

@@ -73,8 +73,8 @@ pub fn draw_cross(brush: Brush, at: Spot) {
 // The critics, the stars that they've given, and the mark.
 fn in_the_way(show: Show, mark: Spot) -> List<Area> {
   show.salon.critics.map(critic => area.of_critic(critic))
-    + show.sketches().map(sketch => signals.stars_area(sketch.critic, 0.0))
-    + [Area.around(mark, 0.3, (0.0, 0.0))]
+    + show.sketches().map(sketch => signals.stars_area(sketch.critic))
+    + [Area.upright(mark, 0.3, (0.0, 0.0))]
 }
 
 fn draw_tag(brush: Brush, text: Str, model_at: Spot, taken: [Area]) {
@@ -98,8 +98,8 @@ pub fn draw_label(brush: Brush, text: Str, at: Spot) {
 fn tag_place(model_at: Spot, half: Spot, taken: [Area]) -> Spot {
   others = taken + [area.of_model(model_at)]
   in_front = stage.balcony.project(above(model_at - spot(0.0, 1.2), 0.0))
-  if Area.centered(in_front, half).fits_among(others) { return in_front }
+  if Area.label(in_front, half).fits_among(others) { return in_front }
   waist = stage.balcony.project(above(model_at, 0.6))
-  area.nearest_where(waist, stage.size.length(), at => Area.centered(at, half).fits_among(others))
+  area.nearest_where(waist, stage.size.length(), at => Area.label(at, half).fits_among(others))
     else panic("the back wall always has room for the tag")
 }

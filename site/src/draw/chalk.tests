@@ -7,7 +7,7 @@ import ../rules/season { Venue }
 import ../rules/skirt { Pose }
 import ./circles { Circles }
 import ./figure { extremities }
-import ./signals { Disc, circle_of, figure_of }
+import ./signals { Disc, circle_of, figure_of, overlap }
 import ./stage { balcony, garden_mark, stage_color, stage_pixel }
 
 // Whether the left of the gold ring is there. Her shadow can darken it a little.
@@ -66,10 +66,9 @@ test "the mark is only drawn on top when it's clear of all of her" (
 // This is a little larger than the longest tag, "✕ 1.0 m to the right".
 const tag_half = spot(90.0, 12.0)
 
+// The tag has round ends, so it's a row of discs.
 fn tag_covers(middle: Spot, discs: [Disc]) -> Bool {
-  discs.any(
-    ((at, radius)) => (at.max(middle - tag_half).min(middle + tag_half) - at).length() < radius
-  )
+  overlap(List.filled_by(27, step => (middle + spot(6.0 * F64(step - 13), 0.0), tag_half.y)), discs)
 }
 
 // The show as each chalk mark appears, with what the tag has to keep off then.

@@ -6,10 +6,10 @@ import ./area { Area }
 import ./signals
 import ./stage { balcony }
 
-// How many pixels a circle will go from its usual place to be plainly its critic's, and how many to
-// keep off the entrance, the chandelier and those who aren't looking.
-const plain_reach = 200.0
-const polite_reach = 330.0
+// How many pixels a circle will shift and still count as in its usual place, and how far from its
+// critic it will go to keep off the entrance, the chandelier and those who aren't looking.
+const usual_reach = 48.0
+const polite_reach = 300.0
 
 // A circle that was fitted in is tied to its critic by a line.
 pub type Circles { fitted: Map<Text, Spot> }
@@ -26,7 +26,7 @@ pub fn Circles.area_of(self, critic: Critic) -> Area { area_at(@place_of(critic)
 
 // All that a circle can cover, with its border and its count.
 fn area_at(middle: Spot) -> Area {
-  Area { low: middle - spot(39.0, 47.0), high: middle + spot(47.0, 39.0) }
+  Area { from: middle, to: middle + spot(14.0, -14.0), radius: 39.0 }
 }
 
 // It goes usual, clear of the tallest hat. In the front row it would hide the floor there, or
@@ -69,28 +69,32 @@ fn room_for(salon: Salon, critic: Critic, placed: [Placed]) -> Spot {
   needed = is_up_with.map(it => area_at(it.at))
     + salon.critics.filter(it => critic.bar <= it.bar <= following).map(it => area.of_critic(it))
 
-  // Their stars would swell over it as it fades, and it would hide her on the chalk mark.
+  // Nor should it hide the stars that it's up with, or her on the chalk mark.
   wanted = needed
     + placed.map(it => area_at(it.at))
-    + salon.critics.filter(it => it.bar == critic.bar).map(it => signals.stars_area(it, 1.0))
+    + salon.critics.filter(it => it.bar == critic.bar).map(it => signals.stars_area(it))
     + [salon.marks.get(look)].filter_map(mark => mark.map(at => area.of_model(at)))
   polite = wanted + salon.critics.map(it => area.of_critic(it)) + [
     area.of_model(salon.entrance),
-    Area.around(salon.lamp.xy(), 0.25, (salon.lamp.z, salon.lamp.z)),
+    Area.upright(salon.lamp.xy(), 0.3, (salon.lamp.z, salon.lamp.z)),
   ]
 
   // Each try asks for less than the one before.
-  (usual, anywhere) = (usual_place(critic), stage.size.length())
+  (usual, head, anywhere) = (usual_place(critic), head_of(critic), stage.size.length())
   heads = salon.critics.filter(it => it != critic).map(it => head_of(it))
-  head = head_of(critic)
   area.nearest_where(
     usual,
-    plain_reach,
-    at => fits(at, head, polite, placed) and is_plain(at, head, heads),
+    usual_reach,
+    at => is_plain(at, head, heads) and fits(at, head, polite, placed),
   )
-    else area.nearest_where(usual, polite_reach, at => fits(at, head, polite, is_up_with))
-    else area.nearest_where(usual, anywhere, at => fits(at, head, wanted, is_up_with))
-    else area.nearest_where(usual, anywhere, at => fits(at, head, needed, []))
+    else area.nearest_where(
+      head,
+      polite_reach,
+      at => is_plain(at, head, heads) and fits(at, head, polite, placed),
+    )
+    else area.nearest_where(head, polite_reach, at => fits(at, head, polite, is_up_with))
+    else area.nearest_where(head, anywhere, at => fits(at, head, wanted, is_up_with))
+    else area.nearest_where(head, anywhere, at => fits(at, head, needed, []))
     else panic("seven circles and eight critics can't fill the stage")
 }
 
@@ -98,15 +102,19 @@ fn room_for(salon: Salon, critic: Critic, placed: [Placed]) -> Spot {
 fn fits(at: Spot, head: Spot, taken: [Area], others: [Placed]) -> Bool {
   area_at(at).fits_among(taken)
     and others.all(
-      other => area.distance_to_line(other.at, at, head) > 42.0
-        and area.distance_to_line(at, other.at, head_of(other.critic)) > 42.0
+      other => passes(at, head, other.at, 42.0)
+        and passes(other.at, head_of(other.critic), at, 42.0)
     )
 }
 
 // Whether it's nearer its own critic's head than any other, and its line crosses no face.
 fn is_plain(at: Spot, head: Spot, others: [Spot]) -> Bool {
   others.all(
-    other => (at - other).length() > (at - head).length()
-      and area.distance_to_line(other, at, head) > 26.0
+    other => (at - other).length() > (at - head).length() and passes(at, head, other, 26.0)
   )
+}
+
+// Whether the line between two pixels gives a third this wide a berth.
+fn passes(from: Spot, to: Spot, other: Spot, berth: F64) -> Bool {
+  Area { from, to, radius: berth }.distance_to(other) > 0.0
 }

@@ -1,5 +1,6 @@
 import ../rules/place { place }
-import ../rules/plan { Draft, huddled, scattered }
+import ../rules/plan { Draft, copy_of, huddled, scattered }
+import ../rules/season { Venue }
 import ./signals { circle_of, figure_of, overlap }
 
 // Each circle is up with its own look's, and as it fades with the next look's.
@@ -32,6 +33,17 @@ test "four critics who huddle together each have a whole circle, nearer to them 
     at = circles.place_of(critic)
     expect (at - head_of(critic)).length() < 190.0
     expect salon.critics.min_by(other => (at - head_of(other)).length()) == critic
+  }
+}
+
+test "in a copy of any show, every circle is close to its critic and covers nobody" {
+  salon = copy_of(each(Venue.all)).salon()
+  circles = Circles.fitted_to(salon)
+  figures = salon.critics.flat_map(critic => figure_of(critic))
+  for critic in salon.critics {
+    expect (critic.name, (circles.place_of(critic) - head_of(critic)).length() < 210.0)
+      == (critic.name, true)
+    expect not overlap(circle_of(critic, circles: circles), figures)
   }
 }
 

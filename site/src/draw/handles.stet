@@ -5,28 +5,19 @@ import ../rules/model { reach }
 import ../rules/place { Place }
 import ../rules/plan { Draft }
 import ../rules/space { Point, Spot, above, point, spot }
-import ./area
+import ./area { Area }
 import ./brush { Brush, stroke }
 import ./camera { Camera }
 import ./chalk
 import ./circles { Circles }
 import ./stage { balcony }
 
-// A rod in the picture that stands for a thing. It's dragged as if it were `height` off the floor.
-data Handle { thing: Thing, from: Spot, to: Spot, radius: F64, height: F64 }
+// A part of the picture that stands for a thing. It's dragged as if it were `height` off the floor.
+data Handle { thing: Thing, area: Area, height: F64 }
 
 fn upright(thing: Thing, at: Spot, radius: F64, heights: (F64, F64)) -> Handle {
-  (foot, top) = (above(at, heights.0), above(at, heights.1))
-  Handle {
-    thing,
-    from: balcony.project(foot),
-    to: balcony.project(top),
-    radius: radius * balcony.scale_at(top),
-    height: (heights.0 + heights.1) / 2.0,
-  }
+  Handle { thing, area: Area.upright(at, radius, heights), height: (heights.0 + heights.1) / 2.0 }
 }
-
-fn Handle.distance_to(self, pixel: Spot) -> F64 { area.distance_to_line(pixel, @from, @to) - @radius }
 
 // Whatever is painted on top comes first. The chandelier can hang out of the picture, so the star
 // under it is a handle too.
@@ -34,7 +25,7 @@ fn handles_in(draft: Draft, circles: Circles) -> List<Handle> {
   salon = draft.salon()
   medallions = List.filled_by(salon.critics.size, index => {
     at = circles.place_of(salon.critics[index])
-    Handle { thing: :guest(index), from: at, to: at, radius: 39.0, height: 1.5 }
+    Handle { thing: :guest(index), area: Area { from: at, to: at, radius: 39.0 }, height: 1.5 }
   })
 
   figures = things_in(draft).sorted_by(thing => thing.place_in(draft).y).filter_map(thing => {
@@ -59,8 +50,8 @@ pub type Grip { pub readonly thing: Thing, height: F64, offset: Spot }
 
 // A press that misses everything takes the nearest thing within `slack` pixels.
 pub fn grip_at(draft: Draft, circles: Circles, pixel: Spot, slack: F64) -> Grip? {
-  near = handles_in(draft, circles).filter(it => it.distance_to(pixel) <= slack)
-  handle = try near.min_by(it => max(it.distance_to(pixel), 0.0))
+  near = handles_in(draft, circles).filter(it => it.area.distance_to(pixel) <= slack)
+  handle = try near.min_by(it => max(it.area.distance_to(pixel), 0.0))
   offset = handle.thing.place_in(draft).spot() - under(pixel, handle.height)
   Grip { thing: handle.thing, height: handle.height, offset }
 }

@@ -15,6 +15,7 @@ import ./sketchbook
 import ./stage
 
 const medallion_radius = 33.0
+const star_size = 15.0
 
 // How long a critic's look and its applause stay on the stage.
 const afterglow_ticks = 110
@@ -121,27 +122,25 @@ pub fn afterimage_alpha(sketch: Sketch, tick: Int) -> F64 {
 }
 
 // The medallion holds what they saw for a moment, and then fades.
-pub fn draw_afterimage(brush: Brush, sketch: Sketch, at: Spot, tick: Int) {
+pub fn draw_afterimage(brush: Brush, sketch: Sketch, circles: Circles, tick: Int) {
   brush.pen.global_alpha = afterimage_alpha(sketch, tick)
-  draw_medallion(brush, sketch, at, 1.0)
+  draw_medallion(brush, sketch, circles.place_of(sketch.critic), 1.0)
   brush.pen.global_alpha = 1
 }
 
-fn star_size(fresh: F64) -> F64 { 15.0 + 12.0 * fresh.powi(2) }
-
-// They go in front of the chair, or as near there as they stay on the stage.
-pub fn stars_area(critic: Critic, fresh: F64) -> Area {
-  half = spot(2.7, 0.7) * star_size(0.0)
+// They go in front of the chair, or as near there as they stay on the stage. This is once they've
+// stopped swelling.
+pub fn stars_area(critic: Critic) -> Area {
+  half = spot(2.7, 0.7) * star_size
   in_front = stage.balcony.project(above(critic.seat, 0.0)) + spot(0.0, 34.0)
-  middle = in_front.max(half).min(stage.size - half)
-  Area.centered(middle, spot(2.7, 0.7) * star_size(fresh))
+  Area.label(in_front.max(half).min(stage.size - half), half)
 }
 
 pub fn draw_stars(brush: Brush, sketch: Sketch, tick: Int) {
   claim letter(text: review.star_marks(sketch.stars())) called
 
-  at = stars_area(sketch.critic, 0.0).middle()
-  size = star_size(freshness(sketch, tick))
+  at = stars_area(sketch.critic).middle()
+  size = star_size + 12.0 * freshness(sketch, tick).powi(2)
   brush.pen.begin_path()
   brush.pen.round_rect(at.x - size * 2.7, at.y - size * 0.7, size * 5.4, size * 1.4, size)
   fill(brush.pen, "#17101cd0")

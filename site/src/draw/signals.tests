@@ -9,7 +9,12 @@ import ./stage { balcony, stage_color }
 with test_tabs
 
 // Which of these fractions of the way round a critic's medallion have a rim in their shade.
-pub fn rim_reaches(tab: BrowserTab, critic: Critic, fractions: [F64], circles: Circles = Circles.usual()) -> List<F64> {
+pub fn rim_reaches(
+  tab: BrowserTab,
+  critic: Critic,
+  fractions: [F64],
+  circles: Circles = Circles.usual(),
+) -> List<F64> {
   middle = circles.place_of(critic)
   lit = Color { ..critic.favorite.color(), shine: 70 }.rgb()
   fractions.filter(it => stage_color(tab, middle + compass(tau * it - pi / 2.0) * 36.0) == lit)

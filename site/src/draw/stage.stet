@@ -79,11 +79,18 @@ pub fn draw_show(pen: Pen, show: Show, glimpses: [Sketch], circles: Circles, goa
 
   for sketch in sketches {
     if signals.freshness(sketch, show.tick) > 0.0 {
-      signals.draw_afterimage(brush, sketch, circles.place_of(sketch.critic), show.tick)
+      if not circles.is_tied(sketch.critic) { signals.draw_afterimage(brush, sketch, circles, show.tick) }
       signals.draw_stars(brush, sketch, show.tick)
     }
 
     if show.has_ovation(sketch.critic.bar) { signals.draw_ovation(brush, sketch, show.tick) }
+  }
+
+  // A circle that was fitted in may be beside anyone's stars, which mustn't swell over it.
+  for sketch in sketches {
+    if signals.freshness(sketch, show.tick) > 0.0 and circles.is_tied(sketch.critic) {
+      signals.draw_afterimage(brush, sketch, circles, show.tick)
+    }
   }
 
   for glimpse in glimpses {
