@@ -62,7 +62,7 @@ pub fn refreshed(choice: Choice) -> Choice {
   latest = match choice {
     :kept(id, _) => @shelf.entries.get(id).map(entry => Choice.kept(id, entry.plan))
     :linked(_) => @offered.map(entry => Choice.linked(entry.plan))
-    else => some(choice)
+    else => return choice
   }
 
   latest else :show(choice.room())
