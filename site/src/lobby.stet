@@ -32,12 +32,20 @@ pub view Lobby() {
       </p>
     }
     <div class="venues">
-      for venue in Venue.all { <Listing choice={:show(venue)} best={records.best(venue)}/> }
-      for id, entry in salons.shelf.entries { <Listing choice={:kept(id, entry.plan)} best={entry.best}/> }
-      if salons.offered is some(entry) { <Listing choice={:linked(entry.plan)} best={entry.best}/> }
+      for venue in Venue.all {
+        <Listing choice={:show(venue)} best={records.best(venue)}/>
+      }
+      for id, entry in salons.shelf.entries {
+        <Listing choice={:kept(id, entry.plan)} best={entry.best}/>
+      }
+      if salons.offered is some(entry) {
+        <Listing choice={:linked(entry.plan)} best={entry.best}/>
+      }
     </div>
     <div class="actions">
-      <button class="primary" autofocus disabled={not game.can_begin} on.click={game.begin()}>"Begin the show"</button>
+      <button class="primary" autofocus disabled={not game.can_begin} on.click={game.begin()}>
+        "Begin the show"
+      </button>
       <button on.click={studio.open(none)}>"Arrange a salon"</button>
     </div>
     <dl class="keys">
@@ -55,7 +63,9 @@ pub view Lobby() {
 
 // This scrolls only the list, so that a phone still shows the stage.
 fn bring_into_view(row: HTMLElement) {
-  if row.parent_element is some(list) { list.scroll_top = F64(row.offset_top - list.client_height / 2) }
+  if row.parent_element is some(list) {
+    list.scroll_top = F64(row.offset_top - list.client_height / 2)
+  }
 }
 
 view Listing(choice: Choice, best: Int?) {

@@ -57,7 +57,8 @@ pub fn keep(choice: Choice) -> Choice {
 
 pub fn delete(id: Int) { @saved.change(it => it.delete(id)) }
 
-// What has become of a salon. Another tab can rearrange or delete one, and another link replace one.
+// What has become of a salon. Another tab can rearrange or delete one, and another link replace
+// one.
 pub fn refreshed(choice: Choice) -> Choice {
   latest = match choice {
     :kept(id, _) => @shelf.entries.get(id).map(entry => Choice.kept(id, entry.plan))

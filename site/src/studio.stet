@@ -83,7 +83,13 @@ pub action delete(id: Int, title: Text) {
   skip if running
 
   detail = "Its best total goes with it."
-  if await dialog.confirm("Delete “{title}”?", detail: detail, accept: "Delete", decline: "Keep it", is_destructive: true) {
+  if await dialog.confirm(
+    "Delete “{title}”?",
+    detail: detail,
+    accept: "Delete",
+    decline: "Keep it",
+    is_destructive: true,
+  ) {
     salons.delete(id)
     notice.clear()
   }
@@ -123,7 +129,8 @@ task seek_shades {
   suggestion = await background.finish(Suggestion(@plan.layout(), look))
   @suggesting = none
   if suggestion.applied_to(@plan) is some(after) {
-    news = after.guests.filter(guest => not @plan.guests.has(guest))
+    news = after.guests
+      .filter(guest => not @plan.guests.has(guest))
       .map(guest => "{guest.name} now loves {guest.favorite.label}.")
     put_on_stage(after)
     notice.say(news.join(" "))

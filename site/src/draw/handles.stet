@@ -32,7 +32,14 @@ fn handles_in(draft: Draft, circles: Circles) -> List<Handle> {
     at = thing.place_in(draft).spot()
     match thing {
       :guest(index) => some(upright(thing, at, 0.3, (0.1, salon.critics[index].eye().z - 0.1)))
-      :piece(index) => some(upright(thing, at, draft.pieces[index].kind.radius, (0.1, draft.pieces[index].kind.height - 0.1)))
+      :piece(index) => some(
+        upright(
+          thing,
+          at,
+          draft.pieces[index].kind.radius,
+          (0.1, draft.pieces[index].kind.height - 0.1),
+        )
+      )
       :entrance => some(upright(thing, at, 0.35, (0.1, 1.5)))
       :lamp => none
     }
@@ -66,7 +73,8 @@ fn under(pixel: Spot, height: F64) -> Spot {
   Camera { ..balcony, eye: balcony.eye - point(0.0, 0.0, height) }.floor_at(pixel)
 }
 
-// The edge of the floor, the chalk marks, and a ring round the chosen thing. These go under everyone.
+// The edge of the floor, the chalk marks, and a ring round the chosen thing. These go under
+// everyone.
 pub fn draw_guides(brush: Brush, draft: Draft, chosen: Thing, marks: [(Int, Place)]) {
   corners = [spot(1.0, 1.0), spot(1.0, -1.0), spot(-1.0, -1.0), spot(-1.0, 1.0), spot(1.0, 1.0)]
   brush.trace(corners.map(corner => above(reach * corner, 0.0)))
@@ -86,6 +94,10 @@ pub fn draw_guides(brush: Brush, draft: Draft, chosen: Thing, marks: [(Int, Plac
 pub fn draw_look_numbers(brush: Brush, marks: [(Int, Place)]) {
   for at in Set.of(marks.map(((_, at)) => at)) {
     looks = marks.filter(((_, other)) => other == at).map(((look, _)) => "{look}")
-    chalk.draw_label(brush, "✕ {looks.join(", ")}", balcony.project(above(at.spot(), 0.0)) + spot(0.0, 30.0))
+    chalk.draw_label(
+      brush,
+      "✕ {looks.join(", ")}",
+      balcony.project(above(at.spot(), 0.0)) + spot(0.0, 30.0),
+    )
   }
 }

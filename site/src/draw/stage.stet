@@ -79,7 +79,10 @@ pub fn draw_show(pen: Pen, show: Show, glimpses: [Sketch], circles: Circles, goa
 
   for sketch in sketches {
     if signals.freshness(sketch, show.tick) > 0.0 {
-      if not circles.is_tied(sketch.critic) { signals.draw_afterimage(brush, sketch, circles, show.tick) }
+      if not circles.is_tied(sketch.critic) {
+        signals.draw_afterimage(brush, sketch, circles, show.tick)
+      }
+
       signals.draw_stars(brush, sketch, show.tick)
     }
 

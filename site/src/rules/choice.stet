@@ -31,6 +31,9 @@ pub fn Choice.salon(self) -> Salon {
 
 // The salon with all of its marks, which is none until it can be begun.
 pub fn Choice.ready(self, searches: [Search]) -> Salon? {
+  // The five shows keep their own marks, whatever has been searched for.
+  claim if self is :show(venue) { identical(result, some(venue.salon())) }
+
   if self is :show(venue) { venue.salon() } else { marks.chalked(@plan(), searches) }
 }
 

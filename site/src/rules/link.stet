@@ -27,6 +27,9 @@ pub fn plan_in(fragment: Str) -> Plan {
   }
 }
 
+// A salon comes back from its link exactly as it was arranged.
+pub proof fn comes_back(plan: Plan) { claim draft_in(fragment_for(plan)) == plan }
+
 fn draft_in(fragment: Str) -> Draft? {
   (packed, sum) = (try fragment.strip_prefix(prefix)).cut('.')
   body = try codec.from_base64_exact(packed.bytes, codec.base64_url_safe)

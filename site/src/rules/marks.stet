@@ -31,8 +31,25 @@ pub fn standing_at(layout: Draft, look: Int, at: Place) -> Stance {
   Stance { salon, critics, at: at.spot(), trail: spot(0.0, 0.0) }
 }
 
+// What a mark promises: she can walk to it, and standing there the gauge has this bright band.
+pub spec fn is_sound(mark: Mark, layout: Draft, look: Int) -> Bool {
+  Floor.of(layout.salon()).can_reach(mark.at)
+    and 0 <= mark.band.low < mark.band.high <= 20
+    and is_all_bright(standing_at(layout, look, mark.at), mark.band.low, mark.band.high + 1)
+}
+
+spec fn is_all_bright(stance: Stance, from: Int, to: Int) -> Bool {
+  every index in from..to { stance.is_bright(index) }
+}
+
+spec fn has_no_band(stance: Stance, height: Int) -> Bool {
+  every from in 0..=21 - height { not is_all_bright(stance, from, from + height) }
+}
+
 // The places that could be a mark, in the order in which they win a tie.
 pub fn candidates(layout: Draft) -> List<Place> {
+  claim every at in result { Floor.of(layout.salon()).can_reach(at) }
+
   floor = Floor.of(layout.salon())
   from_the_middle(mark_spacing).filter(at => floor.can_reach(at))
 }
@@ -45,6 +62,8 @@ pub type Search {
   places: List<Place>,
   tried: Int,
 }
+  claim every at in @places { Floor.of(@layout.salon()).can_reach(at) }
+  claim if @best is some(mark) { is_sound(mark, @layout, @look) }
 
 pub fn Search.new(layout: Draft, look: Int) -> Search {
   Search { layout, look, best: none, places: candidates(layout), tried: 0 }
@@ -66,9 +85,32 @@ pub Search is Job {
 
 // The tallest unbroken bright band, if it has more than `to_beat` rungs.
 fn tallest_band(stance: Stance, to_beat: Int) -> Band? {
+  require 0 <= to_beat <= rung_count
+  claim if result is some(band) {
+    0 <= band.low
+      and band.low + to_beat <= band.high <= 20
+      and is_all_bright(stance, band.low, band.high + 1)
+  }
+
+  // No band is taller, so none is missed.
+  claim match result {
+    some(band) => has_no_band(stance, band.height() + 1)
+    none => has_no_band(stance, to_beat + 1)
+  }
+
   var best: Band? = none
   var low = 0, needed = to_beat + 1
   while low + needed <= rung_count {
+    invariant low >= 0 and needed > to_beat
+    invariant needed - 1 == (best.map(band => band.height()) else to_beat)
+    invariant if best is some(band) {
+      0 <= band.low
+        and band.low + to_beat <= band.high <= 20
+        and is_all_bright(stance, band.low, band.high + 1)
+    }
+
+    invariant every from in 0..low { not is_all_bright(stance, from, from + needed) }
+
     // A dark rung rules out every band that starts at or below it here, so the top is tried first.
     if highest_dark(stance, low, low + needed) is some(dark) {
       low = dark + 1
@@ -82,6 +124,12 @@ fn tallest_band(stance: Stance, to_beat: Int) -> Band? {
 }
 
 fn highest_dark(stance: Stance, from: Int, to: Int) -> Int? {
+  claim if result is some(dark) {
+    from <= dark < to and not stance.is_bright(dark)
+  } else {
+    is_all_bright(stance, from, to)
+  }
+
   for index in reverse from..to {
     if not stance.is_bright(index) { return index }
   }
@@ -93,6 +141,8 @@ pub type Finding = unknown | no_mark | found(Mark)
 
 // Only a finished search of this very layout counts, so a change can't leave an old mark standing.
 pub fn finding_for(draft: Draft, look: Int, searches: [Search]) -> Finding {
+  claim if result is :found(mark) { is_sound(mark, draft.layout(), look) }
+
   layout = draft.layout()
   search = searches.first_where(it => it.look == look and it.layout == layout and it.is_over())
     else return :unknown
@@ -101,6 +151,19 @@ pub fn finding_for(draft: Draft, look: Int, searches: [Search]) -> Finding {
 
 // The salon with a mark for each look, if every one has been found.
 pub fn chalked(draft: Draft, searches: [Search]) -> Salon? {
+  spec looks = draft.looks()
+  claim (result is not none)
+    == every look in looks { finding_for(draft, look, searches) is :found(_) }
+  claim if result is some(ready) {
+    identical(ready.critics, draft.salon().critics)
+      and ready.marks.size == looks.size
+      and every index, look in looks {
+        finding_for(draft, look, searches) is :found(mark)
+          and identical(ready.marks[index], mark.at.spot())
+          and is_sound(mark, draft.layout(), look)
+      }
+  }
+
   var salon = draft.salon()
   for look in draft.looks() {
     :found(mark) = finding_for(draft, look, searches) else return none

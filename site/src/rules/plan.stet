@@ -116,6 +116,10 @@ fn Draft.fault_of(self, guest: Guest) -> Text? {
 }
 
 fn too_close(places: [Place]) -> (Int, Int)? {
+  claim (result is none) == every later in 0..places.size {
+    every earlier in 0..later { places[earlier].distance_squared(places[later]) >= 100 }
+  }
+
   for later, at in places {
     for earlier, other in places[..later] {
       if other.distance_squared(at) < least_gap * least_gap { return (earlier, later) }

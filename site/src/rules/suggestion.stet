@@ -81,6 +81,16 @@ fn changes_in(options: Options, stance: Stance) -> Int {
 pub fn Suggestion.applied_to(self, original: Plan) -> Draft? {
   require original.layout() == @layout
 
+  // It changes nothing but the favorites of this look's critics.
+  claim if result is some(after) {
+    Draft { ..after, guests: original.guests } == original
+      and after.guests.size == original.guests.size
+      and every index, guest in original.guests {
+        Guest { ..after.guests[index], favorite: guest.favorite } == guest
+          and (guest.look == @look or after.guests[index] == guest)
+      }
+  }
+
   shades = try @shades
   guests = List.filled_by(original.guests.size, index => {
     guest = original.guests[index]
