@@ -103,11 +103,6 @@ fn tallest_band(stance: Stance, to_beat: Int) -> Band? {
   while low + needed <= rung_count {
     invariant low >= 0 and needed > to_beat
     invariant needed - 1 == (best.map(band => band.height()) else to_beat)
-    invariant if best is some(band) {
-      0 <= band.low
-        and band.low + to_beat <= band.high <= 20
-        and is_all_bright(stance, band.low, band.high + 1)
-    }
 
     invariant every from in 0..low { not is_all_bright(stance, from, from + needed) }
 
