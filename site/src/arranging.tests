@@ -1,10 +1,12 @@
 import test_tabs { BrowserTab, becomes_true, css, in_row, open_tab, wait }
 import ./draw/circles { Circles }
 import ./draw/signals { rim_reaches }
+import ./draw/stage { balcony, stage_color }
 import ./gallery { on_card }
 import ./rules/marks { mark_for }
 import ./rules/plan { huddled }
 import ./rules/salon { Salon }
+import ./rules/space { point }
 import ./rules/suggestion { suggested }
 
 with test_tabs
@@ -245,4 +247,53 @@ test "four critics in a huddle get three new shades, one look, and four whole ci
   expect tab.is_visible("Eyes up in 1")
   wait(4s)
   expect tab.texts(css("h3")) == ["Look 1: one instant, 4 seats"]
+}
+
+test "a layout gets its marks again after so many changes that they've been forgotten" {
+  set_time_limit(3m)
+  tab = arranging()
+  expect marks(tab) == fitting_marks
+
+  // Walled in, each search is over at once. Sixteen layouts of three looks fill the memory.
+  tab.click("Entrance")
+  move_to(tab, "-4.4", "-2.7")
+  for (x, y) in [("-3.4", "-2.7"), ("-3.4", "-1.7"), ("-4.4", "-1.7")] {
+    add_at(tab, "column", x, y)
+  }
+
+  for _ in 0..16 {
+    tab.press_in("Chandelier", "left")
+    expect marks(tab) == List.filled(3, "No mark found")
+  }
+
+  tab.click("Cancel")
+  tab.click("Arrange a salon")
+  expect marks(tab) == fitting_marks and tab.is_enabled("Begin the show")
+}
+
+test "in its show, a salon's own mark is chalked on the floor, and a lone critic is counted as one" {
+  set_time_limit(3m)
+  tab = arranging()
+  for name in ["Odile", "Colette", "Anselm"] {
+    tab.click(name)
+    tab.click("Remove")
+  }
+
+  tab.click("Entrance")
+  move_to(tab, "-3", "-2")
+  expect marks(tab) == ["(0.4, 0.8)"]
+  tab.set_frame_rate(5)
+  tab.click("Begin the show")
+  mark = balcony.project(point(0.4, 0.8, 0.0))
+  wait(4s)
+  expect stage_color(tab, mark) != (255, 250, 240)
+  wait(1s)
+  expect stage_color(tab, mark) == (255, 250, 240)
+  wait(10s)
+  expect tab.is_visible("My Fitting Room: 0 of 5 stars, and 0 of 1 critic pleased.")
+}
+
+test "nothing that someone clicks or presses while arranging breaks the page" {
+  set_time_limit(3m)
+  arranging().run_random_steps(60)
 }

@@ -45,7 +45,7 @@ pub view Gallery() {
         <h2 tabindex="-1" autofocus>{review.headline(show.stars(), show.salon.most_stars())}</h2>
         <p class="summary">
           "{game.choice.title()}: {show.stars()} of {show.salon.most_stars()} stars, "
-          "and {pleased} of {show.pages.size} critics pleased."
+          "and {pleased} of {show.pages.size.with_noun("critic", "critics")} pleased."
         </p>
         <p class="scale">"A neighboring shade counts for a third, and every 13% earns a star."</p>
       </hgroup>

@@ -141,8 +141,9 @@ task find_marks {
 
   // A drag changes the layout many times a second.
   await sleep(150ms)
-  for look in sought.looks() {
-    if marks.finding_for(sought, look, @searches) != :unknown { continue }
+
+  // Remembering one search can push out another of this layout's, so each round asks afresh.
+  while sought.looks().first_where(it => marks.finding_for(sought, it, @searches) == :unknown) is some(look) {
     search = await background.finish(Search(sought, look))
     @searches.insert(0, search)
     @searches.truncate(searches_remembered)

@@ -78,7 +78,7 @@ fn in_the_way(show: Show, mark: Spot) -> List<Area> {
 }
 
 fn draw_tag(brush: Brush, text: Str, model_at: Spot, taken: [Area]) {
-  draw_label(brush, text, tag_place(model_at, half_size(brush, text), taken))
+  if tag_place(model_at, half_size(brush, text), taken) is some(at) { draw_label(brush, text, at) }
 }
 
 fn half_size(brush: Brush, text: Str) -> Spot {
@@ -94,12 +94,11 @@ pub fn draw_label(brush: Brush, text: Str, at: Spot) {
   letter(brush.pen, text, at, tag_font, white)
 }
 
-// In front of her, or else as near her as there's room.
-fn tag_place(model_at: Spot, half: Spot, taken: [Area]) -> Spot {
+// In front of her, or else as near her as there's room. With no room anywhere, there's no tag.
+fn tag_place(model_at: Spot, half: Spot, taken: [Area]) -> Spot? {
   others = taken + [area.of_model(model_at)]
   in_front = stage.balcony.project(above(model_at - spot(0.0, 1.2), 0.0))
   if Area.label(in_front, half).fits_among(others) { return in_front }
   waist = stage.balcony.project(above(model_at, 0.6))
   area.nearest_where(waist, stage.size.length(), at => Area.label(at, half).fits_among(others))
-    else panic("the back wall always has room for the tag")
 }

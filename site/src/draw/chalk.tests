@@ -2,7 +2,7 @@ import test_tabs { BrowserTab, wait }
 import ../app { begun, click_floor }
 import ../rules/model { Steering }
 import ../rules/plan { scattered }
-import ../rules/salon { Salon }
+import ../rules/salon { Critic, Salon }
 import ../rules/season { Venue }
 import ../rules/skirt { Pose }
 import ./circles { Circles }
@@ -71,14 +71,17 @@ fn tag_covers(middle: Spot, discs: [Disc]) -> Bool {
   overlap(List.filled_by(27, step => (middle + spot(6.0 * F64(step - 13), 0.0), tag_half.y)), discs)
 }
 
-// The show as each chalk mark appears, with what the tag has to keep off then.
-fn at_each_mark(salon: Salon, circles: Circles) -> List<(Show, List<Area>)> {
-  var show = Show(salon), moments = List<(Show, List<Area>)>()
+// Who's next as each chalk mark appears, and what the tag has to keep off then.
+fn at_each_mark(salon: Salon, circles: Circles) -> List<(List<Critic>, List<Area>)> {
+  var show = Show(salon), moments = List<(List<Critic>, List<Area>)>()
   for bar in salon.cues() {
     while show.tick < bar * 90 - 360 { show.step(Steering {}) }
     showing = show.next_critics().map(critic => circles.area_of(critic))
     moments.push(
-      (show, showing + in_the_way(show, show.chalk_mark() else panic("there's no mark")))
+      (
+        show.next_critics(),
+        showing + in_the_way(show, show.chalk_mark() else panic("there's no mark")),
+      )
     )
   }
 
@@ -88,13 +91,13 @@ fn at_each_mark(salon: Salon, circles: Circles) -> List<(Show, List<Area>)> {
 test "wherever she stands in any show, the tag is whole, near her, and off the critics and circles" {
   salon = each(Venue.all).salon()
   figures = salon.critics.flat_map(critic => figure_of(critic))
-  for (show, taken) in at_each_mark(salon, Circles.usual()) {
+  for (next, taken) in at_each_mark(salon, Circles.usual()) {
     for step in 0..23 * 10 {
       place = spot(F64(step % 23) * 0.4 - 4.4, F64(step / 23) * 0.6 - 2.7)
-      at = tag_place(place, tag_half, taken)
+      at = tag_place(place, tag_half, taken) else panic("there's no room for the tag")
       expect at.max(tag_half).min(stage.size - tag_half) == at
       expect (at - balcony.project(above(place, 0.9))).length() < 330.0
-      expect not tag_covers(at, figures + show.next_critics().flat_map(critic => circle_of(critic)))
+      expect not tag_covers(at, figures + next.flat_map(critic => circle_of(critic)))
     }
   }
 }
@@ -108,10 +111,11 @@ test "in a crowded salon of one's own, the tag still keeps off the critics and c
 
   circles = Circles.fitted_to(salon)
   figures = salon.critics.flat_map(critic => figure_of(critic))
-  for (show, taken) in at_each_mark(salon, circles) {
-    showing = show.next_critics().flat_map(critic => circle_of(critic, circles: circles))
+  for (next, taken) in at_each_mark(salon, circles) {
+    showing = next.flat_map(critic => circle_of(critic, circles: circles))
     for step in 0..16 {
       at = tag_place(spot(F64(step % 4) * 2.9 - 4.4, F64(step / 4) * 1.8 - 2.7), tag_half, taken)
+        else panic("there's no room for the tag")
       expect at.max(tag_half).min(stage.size - tag_half) == at
         and not tag_covers(at, figures + showing)
     }

@@ -95,7 +95,7 @@ fn room_for(salon: Salon, critic: Critic, placed: [Placed]) -> Spot {
     else area.nearest_where(head, polite_reach, at => fits(at, head, polite, is_up_with))
     else area.nearest_where(head, anywhere, at => fits(at, head, wanted, is_up_with))
     else area.nearest_where(head, anywhere, at => fits(at, head, needed, []))
-    else panic("seven circles and eight critics can't fill the stage")
+    else panic("seven circles and eight critics shouldn't fill the stage")
 }
 
 // A line that ran under another circle could be taken for that one's.

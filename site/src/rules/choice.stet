@@ -4,6 +4,7 @@ import ./marks { Search }
 import ./plan { Plan, copy_of }
 import ./salon { Salon }
 import ./season { Venue }
+import ./space
 
 // A draft is being arranged. It has an id if saving it will replace a kept salon.
 pub type Choice = show(Venue) | kept(Int, Plan) | linked(Plan) | draft(Int?, Plan)
@@ -55,3 +56,4 @@ expect Choice.kept(1, plan.Draft { ..copy_of(:opera), title: "Zoë & Co. #1?" })
   == "zoë-co-1"
 
 expect Choice.kept(1, plan.Draft { ..copy_of(:opera), title: "../?" }).file_name() == "salon"
+expect Choice.show(:fitting).ready([]).map(it => it.marks[0]) == space.spot(-0.6, 0.0)
