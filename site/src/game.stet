@@ -143,7 +143,8 @@ task find_marks {
   await sleep(150ms)
 
   // Remembering one search can push out another of this layout's, so each round asks afresh.
-  while sought.looks().first_where(it => marks.finding_for(sought, it, @searches) == :unknown) is some(look) {
+  while sought.looks().first_where(it => marks.finding_for(sought, it, @searches) == :unknown)
+      is some(look) {
     search = await background.finish(Search(sought, look))
     @searches.insert(0, search)
     @searches.truncate(searches_remembered)
