@@ -187,3 +187,20 @@ test "salons that can't be read leave the five shows as they were" {
   tab.reload()
   expect listed(tab) == [] and tab.is_enabled("Begin the show")
 }
+
+// The page wrote this before marks could be placed.
+const old_shelf = `{"entries":[[1,{"plan":{"title":"My Fitting Room","room":"fitting","entrance":{"x":-6,"y":-4},"lamp":{"x":24,"y":4},"pieces":[],"guests":[{"name":"Odile","favorite":"sapphire","seat":{"x":-14,"y":22},"has_dais":false,"look":1},{"name":"Bruno","favorite":"violet","seat":{"x":41,"y":16},"has_dais":false,"look":2},{"name":"Colette","favorite":"turquoise","seat":{"x":-32,"y":-2},"has_dais":false,"look":3},{"name":"Anselm","favorite":"ruby","seat":{"x":24,"y":-10},"has_dais":false,"look":3}]},"best":7}]],"next_id":2}`
+
+test "a salon that was kept before marks could be placed has its marks and its best, even saved again" {
+  set_time_limit(3m)
+  tab = open_tab("/")
+  tab.set_frame_rate(2)
+  tab.store(:local, key, old_shelf)
+  tab.reload()
+  expect listed(tab) == ["My Fitting Room: ★ 7 of 20"]
+  tab.click("My Fitting Room")
+  tab.click("Rearrange")
+  expect marks(tab) == fitting_marks and not tab.is_visible("Placed by hand")
+  tab.click("Save")
+  expect listed(tab) == ["My Fitting Room: ★ 7 of 20"]
+}

@@ -64,6 +64,17 @@ test "a link opens the same salon in a fresh browser, and nothing is stored unti
   expect listed(friend) == ["Zoë & Co. #1?: ★ 1 of 20"]
 }
 
+test "a link from before marks could be placed opens as it did" {
+  set_time_limit(3m)
+  tab = opened(
+    "/#salon=eyJ0aXRsZSI6IlNvbG8iLCJyb29tIjoiZml0dGluZyIsImVudHJhbmNlIjp7IngiOi02LCJ5IjotNH0sImxhbXAiOnsieCI6MjQsInkiOjR9LCJwaWVjZXMiOltdLCJndWVzdHMiOlt7Im5hbWUiOiJPZGlsZSIsImZhdm9yaXRlIjoic2FwcGhpcmUiLCJzZWF0Ijp7IngiOi0xNCwieSI6MjJ9LCJoYXNfZGFpcyI6ZmFsc2UsImxvb2siOjF9XX0.2966613871"
+  )
+  expect tab.texts(css("h2")) == ["Solo"] and listed(tab) == ["Solo: 1 critic"]
+  tab.click("Arrange a salon")
+  expect marks(tab) == ["(0, 0)"] and tab.texts(css(".looks small")) == ["Odile"]
+  expect not tab.is_visible("Placed by hand") and tab.is_enabled("Begin the show")
+}
+
 test "a link keeps its room, and keeping it twice replaces nothing" {
   set_time_limit(3m)
   tab = opened("/")

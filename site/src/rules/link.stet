@@ -1,5 +1,5 @@
-// A whole salon, as the part of an address that follows the #. Its marks aren't in it, since
-// they're always searched for afresh.
+// A whole salon, as the part of an address that follows the #. It has the marks that were placed by
+// hand, and the others are always searched for afresh.
 import codec
 import crc
 import json

@@ -21,6 +21,8 @@ const bars_per_look = 7
 const lamp_height = 3.4
 const dais_height = 0.8
 
+const off_the_floor = "Everything has to stay on the floor where she can walk."
+
 pub data Guest is Json { name: Text, favorite: Shade, seat: Place, has_dais: Bool, look: Int }
 pub data Piece is Json { kind: Furnishing, at: Place }
 
@@ -32,6 +34,8 @@ pub data Draft is Json {
   lamp: Place,
   pieces: List<Piece>,
   guests: List<Guest>,
+  // For each look in turn, the chalk mark that was placed by hand. The game chooses the others.
+  placed: [Place?; look_count] = [none; look_count],
 }
 
 // Only these are ever shown, played, saved or shared.
@@ -62,6 +66,11 @@ pub spec fn keeps_the_rules(draft: Draft) -> Bool {
     and (every at in standing { -44 <= at.x <= 44 and -27 <= at.y <= 27 })
     and -44 <= draft.lamp.x <= 44
     and -27 <= draft.lamp.y <= 27
+    and (every index, mark in draft.placed {
+      if mark is some(at) {
+        -44 <= at.x <= 44 and -27 <= at.y <= 27 and draft.guests.any(it => it.look == index + 1)
+      }
+    })
     and every later in 0..standing.size {
       every earlier in 0..later { standing[earlier].distance_squared(standing[later]) >= 100 }
     }
@@ -89,10 +98,14 @@ pub fn Draft.fault(self) -> Text? {
     if @fault_of(guest) is some(reason) { return reason }
   }
 
-  standing = @standing()
-  if not @lamp.is_on_floor() or not standing.all(at => at.is_on_floor()) {
-    return "Everything has to stay on the floor where she can walk."
+  for index, mark in @placed {
+    at = mark else continue
+    if not at.is_on_floor() { return off_the_floor }
+    if not @has_look(index + 1) { return "Look {index + 1} has no critics, so it has no mark." }
   }
+
+  standing = @standing()
+  if not @lamp.is_on_floor() or not standing.all(at => at.is_on_floor()) { return off_the_floor }
 
   (earlier, later) = try too_close(standing)
   "Keep at least 1 m between {@name_of(earlier)} and {@name_of(later)}."
@@ -161,8 +174,12 @@ pub fn copy_of(venue: Venue) -> Plan {
 
 // The looks that have anyone in them, in order.
 pub fn Draft.looks(self) -> List<Int> {
-  List.filled_by(look_count, index => index + 1).filter(look => @guests.any(it => it.look == look))
+  List.filled_by(look_count, index => index + 1).filter(look => @has_look(look))
 }
+
+pub fn Draft.has_look(self, look: Int) -> Bool { @guests.any(it => it.look == look) }
+
+pub fn Draft.placed_mark(self, look: Int) -> Place? { @placed[look - 1] }
 
 pub fn Draft.bar_of(self, look: Int) -> Bar { bars_per_look * @looks().count(it => it <= look) }
 

@@ -29,6 +29,11 @@ pub fn huddled() -> Draft {
   draft
 }
 
+pub fn with_mark(take draft: Draft, look: Int, at: Place) -> Draft {
+  draft.placed[look - 1] = at
+  draft
+}
+
 // A salon with this many critics, crowded round one place as closely as `spread` allows.
 pub fn scattered(seed: Int, critics: Int, spread: Int = 88) -> Plan {
   var rng = random.new(seed), places = List<Place>(), tries = 0
@@ -114,4 +119,17 @@ test "the title and the names have no part in a score" (seed: u16) {
   standing = model.Model.standing(named.entrance)
   expect named.critics.map(it => sketch.Sketch.of(named, it, standing).patches)
     == nameless.critics.map(it => sketch.Sketch.of(nameless, it, standing).patches)
+}
+
+test "a placed mark can be anywhere on the floor, even on someone, but only for a look with critics" {
+  for at in with_hedge().standing() + [place(44, 27), place(-44, -27)] {
+    expect with_mark(with_mark(with_hedge(), 1, at), 3, at).fault() is none
+  }
+
+  for at in [place(45, 0), place(-45, 0), place(0, 28), place(0, -Int.max_value())] {
+    expect with_mark(with_hedge(), 2, at).fault() == off_the_floor
+  }
+
+  expect with_mark(with_hedge(), 4, place(0, 0)).fault()
+    == "Look 4 has no critics, so it has no mark."
 }

@@ -1,6 +1,6 @@
 import ./change { Change, changed }
 import ./place { place }
-import ./plan { Draft, Guest, fitting_copy, scattered, with_hedge }
+import ./plan { Draft, Guest, fitting_copy, scattered, with_hedge, with_mark }
 
 pub fn full_shelf() -> Shelf {
   var shelf = Shelf()
@@ -58,4 +58,14 @@ test "a shelf reads back as it was written, and one that breaks a rule isn't rea
   expect json.try_decode<Shelf>(text) == full_shelf()
   expect json.try_decode<Shelf>(text.replace("Critic 1", "Critic 0")) is none
   expect json.try_decode<Shelf>(text.replace(`"next_id":9`, `"next_id":8`)) is none
+}
+
+test "placed marks read back exactly, and placing, moving or handing one back clears the best" {
+  plans = [fitting_copy()] + [place(0, 0), place(1, 0)].map(at => with_mark(fitting_copy(), 3, at))
+  (before, after) = (each(plans), each(plans))
+  var shelf = Shelf()
+  id = shelf.add(Entry { plan: before, best: 1 })
+  _ = shelf.rearrange(id, after)
+  expect json.decode<Shelf>(json.encode(shelf)).entries.get(id)
+    == Entry { plan: after, best: if before == after { some(1) } else { none } }
 }
