@@ -179,13 +179,7 @@ view LookRow(look: Int) {
 
   <li class.lacking={@finding == :no_mark}>
     <b>"Look {look}"</b>
-    <span class="finding">
-      match @finding {
-        :unknown => "Looking for a mark…"
-        :no_mark => "No mark found"
-        :found(mark) => "✕ {mark.at.label()}, band {mark.band.label()}"
-      }
-    </span>
+    <span class="finding">{@finding.label(studio.plan, look)}</span>
     <small>{studio.plan.guests.filter(it => it.look == look).map(it => it.name).join(", ")}</small>
     if @finding == :no_mark {
       <button class="small" aria-busy={studio.suggesting == look} on.click={studio.suggest(look)}>

@@ -1,4 +1,5 @@
-// The search for an arranged salon's chalk marks.
+// The search for an arranged salon's chalk marks. One that's placed by hand has to pass the same
+// checks as the game's own, so it's a search of just that place.
 import ./forecast { Stance, rung_count }
 import ./job { Job }
 import ./passage { Floor }
@@ -47,11 +48,17 @@ spec fn has_no_band(stance: Stance, height: Int) -> Bool {
 }
 
 // The places that could be a mark, in the order in which they win a tie.
-pub fn candidates(layout: Draft) -> List<Place> {
+pub fn candidates(layout: Draft, look: Int) -> List<Place> {
   claim every at in result { Floor.of(layout.salon()).can_reach(at) }
 
   floor = Floor.of(layout.salon())
-  from_the_middle(mark_spacing).filter(at => floor.can_reach(at))
+  places: List<Place> = if layout.placed_mark(look) is some(at) {
+    [at]
+  } else {
+    from_the_middle(mark_spacing)
+  }
+
+  places.filter(at => floor.can_reach(at))
 }
 
 // The search for one look's mark.
@@ -65,8 +72,9 @@ pub type Search {
   claim every at in @places { Floor.of(@layout.salon()).can_reach(at) }
   claim if @best is some(mark) { is_sound(mark, @layout, @look) }
 
-pub fn Search.new(layout: Draft, look: Int) -> Search {
-  Search { layout, look, best: none, places: candidates(layout), tried: 0 }
+pub fn Search.new(draft: Draft, look: Int) -> Search {
+  layout = draft.layout_for(look)
+  Search { layout, look, best: none, places: candidates(layout, look), tried: 0 }
 }
 
 pub Search is Job {
@@ -132,13 +140,34 @@ fn highest_dark(stance: Stance, from: Int, to: Int) -> Int? {
   none
 }
 
+// A look whose placed mark fails the checks has `no_mark`.
 pub type Finding = unknown | no_mark | found(Mark)
+
+// What the look's row says.
+pub fn Finding.label(self, draft: Draft, look: Int) -> Text {
+  match (self, draft.placed_mark(look)) {
+    (:found(mark), _) => "✕ {mark.at.label()}, band {mark.band.label()}"
+    (:unknown, none) => "Looking for a mark…"
+    (:unknown, some(at)) => "✕ {at.label()}, checking…"
+    (:no_mark, none) => "No mark found"
+    (:no_mark, some(at)) => "✕ {at.label()} {flaw(draft, look)}"
+  }
+}
+
+// What's wrong with a placed mark that has failed.
+fn flaw(draft: Draft, look: Int) -> Str {
+  if candidates(draft, look).is_empty() {
+    "is out of her reach"
+  } else {
+    "has no band two rungs tall"
+  }
+}
 
 // Only a finished search of this very layout counts, so a change can't leave an old mark standing.
 pub fn finding_for(draft: Draft, look: Int, searches: [Search]) -> Finding {
   claim if result is :found(mark) { is_sound(mark, draft.layout(), look) }
 
-  layout = draft.layout()
+  layout = draft.layout_for(look)
   search = searches.first_where(it => it.look == look and it.layout == layout and it.is_over())
     else return :unknown
   if search.best is some(mark) { :found(mark) } else { :no_mark }
@@ -172,5 +201,11 @@ pub fn chalked(draft: Draft, searches: [Search]) -> Salon? {
 pub fn holdup(draft: Draft, searches: [Search]) -> Text {
   look = draft.looks().first_where(it => finding_for(draft, it, searches) == :no_mark)
     else return "Looking for the chalk marks…"
-  "Look {look} has no chalk mark, so this salon can’t be begun or shared."
+  lack = if draft.placed_mark(look) is none {
+    " has no chalk mark"
+  } else {
+    "’s mark {flaw(draft, look)}"
+  }
+
+  "Look {look}{lack}, so this salon can’t be begun or shared."
 }

@@ -2,7 +2,7 @@ import ./color { Shade }
 import ./job { finished }
 import ./passage { walks_to }
 import ./place { place }
-import ./plan { copy_of, fitting_copy, scattered, walled_in, with_hedge }
+import ./plan { copy_of, fitting_copy, scattered, walled_in, with_hedge, with_mark }
 
 pub fn mark_for(draft: Draft, look: Int) -> Mark? { finished(Search(draft.layout(), look)).best }
 
@@ -87,4 +87,83 @@ test "the search agrees with a whole forecast at every place, and she can walk t
     expect found.map(mark => (mark.at, mark.band.height())) == slow_mark(draft, look)
     if found is some(mark) { expect walks_to(draft.salon(), mark.at) }
   }
+}
+
+fn searches_of(draft: Draft) -> List<Search> {
+  draft.looks().map(look => finished(Search(draft, look)))
+}
+
+fn row_for(draft: Draft, look: Int) -> Text {
+  finding_for(draft, look, [finished(Search(draft, look))]).label(draft, look)
+}
+
+test "a placed mark has the band of its own place" {
+  for (draft, look, at, band) in [
+    (fitting_copy(), 2, place(12, -12), "60% to 75%"),
+    (fitting_copy(), 2, place(13, -11), "60% to 80%"),
+    (fitting_copy(), 1, place(-6, 0), "65% to 90%"),
+    (fitting_copy(), 1, place(8, 3), "85% to 100%"),
+    (fitting_copy(), 2, place(8, 3), "70% to 85%"),
+    (fitting_copy(), 3, place(-12, -12), "60% to 75%"),
+    (with_hedge(), 1, place(8, 3), "85% to 100%"),
+    (with_colette_in(:gold), 3, place(-19, -3), "60% to 65%"),
+  ] {
+    expect row_for(with_mark(draft, look, at), look) == "✕ {at.label()}, band {band}"
+  }
+}
+
+test "placing a mark needs a new search for its own look, and for no other" {
+  (searches, draft) = (searches_of(fitting_copy()), with_mark(fitting_copy(), 2, place(12, -12)))
+  expect [1, 2, 3].map(look => finding_for(draft, look, searches).label(draft, look))
+    == ["✕ (0, 0), band 70% to 100%", "✕ (1.2, -1.2), checking…", "✕ (0, 0), band 85% to 100%"]
+  expect chalked(draft, searches) is none
+  expect chalked(draft, searches + [finished(Search(draft, 2))])?.marks
+    == [spot(0.0, 0.0), spot(1.2, -1.2), spot(0.0, 0.0)]
+}
+
+test "a placed mark that's on a hedge, fenced off or dark holds the salon up" {
+  (draft, at, reason) = each<(Draft, Place, Text)>(
+    (with_hedge(), place(-10, 10), "is out of her reach"),
+    (walled_in(), place(0, 0), "is out of her reach"),
+    (fitting_copy(), place(44, -27), "has no band two rungs tall"),
+  )
+  spoiled = with_mark(draft, 1, at)
+  searches = searches_of(spoiled)
+  expect row_for(spoiled, 1) == "✕ {at.label()} {reason}" and chalked(spoiled, searches) is none
+  expect holdup(spoiled, searches)
+    == "Look 1’s mark {reason}, so this salon can’t be begun or shared."
+}
+
+// The lowest of the tallest bright bands in the gauge's whole forecast. It may have no rungs.
+fn slow_band(draft: Draft, look: Int, at: Place) -> Band {
+  salon = draft.salon()
+  names = draft.guests.filter(guest => guest.look == look).map(guest => guest.name)
+  critics = salon.critics.filter(critic => names.has(critic.name))
+  stance = Stance { salon, critics, at: at.spot(), trail: spot(0.0, 0.0) }
+  var height = 0, tallest = Band { low: 0, high: -1 }
+  for high, rung in stance.forecast().rungs {
+    height = if rung.pleases_all() { height + 1 } else { 0 }
+    if height > tallest.height() { tallest = Band { low: high - height + 1, high } }
+  }
+
+  tallest
+}
+
+test "wherever a mark is placed, it agrees with the whole forecast there, and she can walk to it" {
+  set_time_limit(3m)
+  var heights = Set<Int>()
+  for draft in [fitting_copy(), copy_of(:garden), scattered(2, 5)] {
+    for step in 0..120 {
+      (look, at) = (draft.looks()[step % 3], place(step * 37 % 89 - 44, step * 23 % 55 - 27))
+      band = slow_band(draft, look, at)
+      is_good = band.height() >= 2 and Floor.of(draft.salon()).can_reach(at)
+      expect mark_for(with_mark(draft, look, at), look)
+        == if is_good { some(Mark { at, band }) } else { none }
+      if is_good { expect walks_to(draft.salon(), at) }
+      _ = heights.add(band.height())
+    }
+  }
+
+  // The places take in both sides of the limit.
+  expect [0, 1, 2, 3].all(height => heights.has(height))
 }

@@ -203,3 +203,10 @@ pub fn Draft.salon(self) -> Salon {
 pub fn Draft.layout(self) -> Draft {
   Draft { ..self, title: "", guests: @guests.map(guest => Guest { ..guest, name: "" }) }
 }
+
+// All that one look's mark depends on, which leaves out the other looks' marks.
+pub fn Draft.layout_for(self, look: Int) -> Draft {
+  var layout = Draft { ..@layout(), placed: [none; look_count] }
+  layout.placed[look - 1] = @placed_mark(look)
+  layout
+}

@@ -1,4 +1,4 @@
-// The search for shades that would give a look a chalk mark.
+// The search for shades that would give a look a chalk mark, or make its placed mark a good one.
 import ./color { Shade }
 import ./forecast { Stance, headings, rung_count, spin_at }
 import ./job { Job }
@@ -23,7 +23,14 @@ pub type Suggestion {
 
 pub fn Suggestion.new(layout: Draft, look: Int) -> Suggestion {
   changes_to_beat = layout.guests.count(guest => guest.look == look) + 1
-  Suggestion { layout, look, shades: none, changes_to_beat, places: candidates(layout), tried: 0 }
+  Suggestion {
+    layout,
+    look,
+    shades: none,
+    changes_to_beat,
+    places: candidates(layout, look),
+    tried: 0,
+  }
 }
 
 pub Suggestion is Job {

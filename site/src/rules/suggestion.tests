@@ -1,6 +1,7 @@
 import ./job { finished }
 import ./marks { mark_for, with_colette_in }
-import ./plan { fitting_copy, huddled, scattered, walled_in }
+import ./place { place }
+import ./plan { fitting_copy, huddled, scattered, walled_in, with_mark }
 import ./salon { Critic }
 
 pub fn suggested(draft: Draft, look: Int) -> Draft? {
@@ -33,7 +34,7 @@ test "a look that has a mark needs no change" {
 // The gauge's own rungs, at every place, with each critic in each shade. It's none if no shades do.
 fn fewest_changes(draft: Draft, look: Int) -> Int? {
   var counts = List<Int>()
-  for at in candidates(draft) {
+  for at in candidates(draft, look) {
     stance = standing_at(draft, look, at)
     pleasing = stance.critics.map(
       critic => List.filled_by(
@@ -69,4 +70,22 @@ test "it changes as few favorites as trying every shade does, and the look then 
     expect mark_for(changed, look) is not none
     expect changed.guests.all(guest => guest.look == look or draft.guests.has(guest))
   }
+}
+
+test "for a placed mark it suggests shades for that very place, and none if she can't walk there" {
+  set_time_limit(3m)
+  var mended = 0
+  for step in 0..45 {
+    at = place(step % 9 * 9 - 35, step / 9 * 11 - 23)
+    draft = with_mark(fitting_copy(), 3, at)
+    after = suggested(draft, 3)
+    expect after.map(it => recolored(draft, it).size) == fewest_changes(draft, 3)
+    if after is some(changed) {
+      expect changed.placed == draft.placed and mark_for(changed, 3)?.at == at
+      if changed != draft { mended += 1 }
+    }
+  }
+
+  expect mended >= 5
+  expect suggested(with_mark(walled_in(), 1, place(0, 0)), 1) is none
 }
