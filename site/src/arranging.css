@@ -81,7 +81,8 @@ input::-webkit-inner-spin-button { display: none; }
 
 .looks b { color: var(--gilt); font-weight: 400; }
 .looks small { grid-area: 2 / 2; color: var(--faded); overflow-wrap: anywhere; }
-.looks button { grid-area: 1 / 3 / span 2; }
+.looks li > button { grid-area: 1 / 3 / span 2; }
+.placed { grid-area: 3 / 2 / auto / -1; justify-content: space-between; color: var(--gilt); }
 .lacking .finding { color: #ff9d9d; }
 
 @media (orientation: portrait) {

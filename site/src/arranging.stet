@@ -88,7 +88,7 @@ view Details(thing: Thing) {
       <GuestFields index={index} guest={studio.plan.guests[index]}/>
     }
     <div class="line">
-      <PlaceForm thing={thing} at={thing.place_in(studio.plan)}/>
+      <PlaceForm thing={thing} at={studio.place_of(thing)}/>
       match thing {
         :guest(index) => <button class="small" on.click={studio.remove(:remove_guest(index))}>
           "Remove"
@@ -141,20 +141,25 @@ view GuestFields(index: Int, guest: Guest) {
 }
 
 // Both coordinates go at once, since the place between might be refused.
-view PlaceForm(thing: Thing, at: Place) {
-  var x: F64? = at.spot().x
-  var y: F64? = at.spot().y
+view PlaceForm(thing: Thing, at: Place?) {
+  var x = at?.spot().x
+  var y = at?.spot().y
+  var had_place = at is not none
 
   fn show_place() {
-    now = thing.place_in(studio.plan).spot()
-    @x = now.x
-    @y = now.y
+    now = studio.place_of(thing)?.spot()
+    @x = now?.x
+    @y = now?.y
+    @had_place = now is not none
   }
 
   task follow_moves {
     restart on at
 
-    show_place()
+    // The game can find a mark while a place is being typed for it.
+    is_being_typed = not @had_place and (@x is not none or @y is not none)
+    if not is_being_typed { show_place() }
+    @had_place = at is not none
   }
 
   fn move() {
@@ -181,6 +186,14 @@ view LookRow(look: Int) {
     <b>"Look {look}"</b>
     <span class="finding">{@finding.label(studio.plan, look)}</span>
     <small>{studio.plan.guests.filter(it => it.look == look).map(it => it.name).join(", ")}</small>
+    if studio.plan.placed_mark(look) is not none {
+      <div class="line placed">
+        <span>"Placed by hand"</span>
+        <button class="small" on.click={_ = studio.apply(:hand_back(look))}>
+          "Let the game choose"
+        </button>
+      </div>
+    }
     if @finding == :no_mark {
       <button class="small" aria-busy={studio.suggesting == look} on.click={studio.suggest(look)}>
         "Suggest shades"

@@ -21,7 +21,7 @@ pub fn arranging(title: Str = "The Fitting Room") -> BrowserTab {
 
 // What each look says, once the search is over.
 pub fn findings(tab: BrowserTab) -> List<Text> {
-  expect becomes_true(5s, () => not tab.has_text(css(".looks"), "Looking for a mark…"))
+  expect becomes_true(5s, () => not tab.has_text(css(".looks"), "…"))
   tab.texts(css(".finding"))
 }
 
@@ -164,7 +164,8 @@ test "critics and furniture can be removed, but not the last critic" {
   }
 
   expect said(tab) == "A salon has 1 to 12 critics."
-  expect tab.texts(css(".things button")) == ["Norma", "Column 1", "Entrance", "Chandelier"]
+  expect tab.texts(css(".things button"))
+    == ["Norma", "Column 1", "Entrance", "Chandelier", "Mark 3"]
   expect tab.texts(css(".looks b")) == ["Look 3"]
 }
 
@@ -175,7 +176,7 @@ pub fn favorites(tab: BrowserTab) -> List<Text> {
   })
 }
 
-fn suggest(tab: BrowserTab, look: Int) -> Text {
+pub fn suggest(tab: BrowserTab, look: Int) -> Text {
   _ = findings(tab)
   tab.click(in_row("Look {look}", "Suggest shades"))
   expect becomes_true(5s, () => not said(tab).starts_with("Trying"))

@@ -134,6 +134,8 @@ task follow_shelf {
 
 pub fn finding_for(look: Int) -> Finding { marks.finding_for(@choice.plan(), look, @searches) }
 
+pub live mark_places = marks.places_in(@choice.plan(), @searches)
+
 task find_marks {
   restart on @layout
 
@@ -146,6 +148,12 @@ task find_marks {
   while sought.looks().first_where(it => marks.finding_for(sought, it, @searches) == :unknown)
       is some(look) {
     search = await background.finish(Search(sought, look))
+
+    // A mark that's nudged across the floor mustn't push out the game's own, which are slow to find.
+    if sought.placed_mark(look) is not none {
+      @searches.retain(it => it.look != look or it.layout.placed_mark(look) is none)
+    }
+
     @searches.insert(0, search)
     @searches.truncate(searches_remembered)
   }

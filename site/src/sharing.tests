@@ -14,7 +14,7 @@ import ./salons { key, listed, no_room }
 with test_tabs
 
 // The copied link, from the slash after its site.
-fn copied_link(tab: BrowserTab) -> Text {
+pub fn copied_link(tab: BrowserTab) -> Text {
   expect becomes_true(5s, () => tab.is_enabled("Copy link"))
   tab.click("Copy link")
   expect said(tab) == "Link copied."
@@ -25,7 +25,7 @@ fn copied_link(tab: BrowserTab) -> Text {
 
 fn link_to(draft: Draft) -> Text { "/#{link.fragment_for(draft)}" }
 
-fn opened(address: Str) -> BrowserTab {
+pub fn opened(address: Str) -> BrowserTab {
   tab = open_tab(address, browser: "friend")
   tab.set_frame_rate(2)
   tab

@@ -6,7 +6,7 @@ import ./game
 import ./notice
 import ./rules/change { Change, Thing, changed, refusal }
 import ./rules/choice { Choice }
-import ./rules/place { place }
+import ./rules/place { Place, place }
 import ./rules/plan { Guest, Plan }
 import ./rules/space { Spot }
 import ./rules/suggestion { Suggestion }
@@ -134,6 +134,8 @@ task seek_shades {
       .map(guest => "{guest.name} now loves {guest.favorite.label}.")
     put_on_stage(after)
     notice.say(news.join(" "))
+  } else if @plan.placed_mark(look) is not none {
+    notice.say("No shades will do at look {look}’s mark. Move it, or let the game choose.")
   } else {
     notice.say("No shades will give look {look} a mark. Try moving something.")
   }
@@ -152,6 +154,9 @@ pub fn type_name(text: Str) {
 pub fn finish_typing() {
   for change in typing() { _ = apply(change) }
 }
+
+// It's none for a mark that the game hasn't found.
+pub fn place_of(thing: Thing) -> Place? { thing.place_in(@plan, game.mark_places) }
 
 pub fn choose(thing: Thing) {
   if thing == @chosen { return }
@@ -207,6 +212,6 @@ pub fn nudge(thing: Thing, event: KeyEvent) {
 
   event.prevent_default()
   choose(thing)
-  from = thing.place_in(@plan)
+  from = place_of(thing) else return notice.say("That mark has no place yet. Type one for it.")
   _ = apply(:move(thing, place(from.x + across, from.y + back)))
 }

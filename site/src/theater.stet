@@ -13,13 +13,6 @@ import ./studio
 live is_arranged = game.choice is not :show(_)
 live circles = if @is_arranged { Circles.fitted_to(game.staged) } else { Circles.usual() }
 
-live marks_found = studio.plan.looks()
-  .filter_map(look => if game.finding_for(look) is :found(mark) {
-    some((look, mark.at))
-  } else {
-    none
-  })
-
 // Enough pixels for a picture that's as wide as the window.
 fn density() -> F64 {
   (F64(Window.size().0) * window.device_pixel_ratio / stage.size.x).clamp(1.0, 2.0)
@@ -39,11 +32,11 @@ fn paint_stage(canvas: HTMLCanvasElement) {
     if game.phase == :lobby {
       brush = Brush { pen, camera: stage.balcony }
       if studio.is_open {
-        handles.draw_guides(brush, studio.plan, studio.chosen, @marks_found)
+        handles.draw_guides(brush, studio.plan, studio.chosen, game.mark_places)
       }
 
       stage.draw_rehearsal(pen, game.current.salon, game.rehearsal, game.glimpses, @circles)
-      if studio.is_open { handles.draw_look_numbers(brush, @marks_found) }
+      if studio.is_open { handles.draw_look_numbers(brush, game.mark_places) }
     } else {
       stage.draw_show(pen, game.current, game.glimpses, @circles, controls.goal)
     }

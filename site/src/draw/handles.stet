@@ -28,8 +28,9 @@ fn handles_in(draft: Draft, circles: Circles) -> List<Handle> {
     Handle { thing: :guest(index), area: Area { from: at, to: at, radius: 39.0 }, height: 1.5 }
   })
 
-  figures = things_in(draft).sorted_by(thing => thing.place_in(draft).y).filter_map(thing => {
-    at = thing.place_in(draft).spot()
+  things = things_in(draft).filter_map(thing => thing.place_in(draft, Map()).map(at => (thing, at)))
+  figures = things.sorted_by(((_, place)) => place.y).filter_map(((thing, place)) => {
+    at = place.spot()
     match thing {
       :guest(index) => some(upright(thing, at, 0.3, (0.1, salon.critics[index].eye().z - 0.1)))
       :piece(index) => some(
@@ -41,7 +42,7 @@ fn handles_in(draft: Draft, circles: Circles) -> List<Handle> {
         )
       )
       :entrance => some(upright(thing, at, 0.35, (0.1, 1.5)))
-      :lamp => none
+      :lamp | :mark(_) => none
     }
   })
 
@@ -59,7 +60,7 @@ pub type Grip { pub readonly thing: Thing, height: F64, offset: Spot }
 pub fn grip_at(draft: Draft, circles: Circles, pixel: Spot, slack: F64) -> Grip? {
   near = handles_in(draft, circles).filter(it => it.area.distance_to(pixel) <= slack)
   handle = try near.min_by(it => max(it.area.distance_to(pixel), 0.0))
-  offset = handle.thing.place_in(draft).spot() - under(pixel, handle.height)
+  offset = (try handle.thing.place_in(draft, Map())).spot() - under(pixel, handle.height)
   Grip { thing: handle.thing, height: handle.height, offset }
 }
 
@@ -75,13 +76,13 @@ fn under(pixel: Spot, height: F64) -> Spot {
 
 // The edge of the floor, the chalk marks, and a ring round the chosen thing. These go under
 // everyone.
-pub fn draw_guides(brush: Brush, draft: Draft, chosen: Thing, marks: [(Int, Place)]) {
+pub fn draw_guides(brush: Brush, draft: Draft, chosen: Thing, marks: Map<Int, Place>) {
   corners = [spot(1.0, 1.0), spot(1.0, -1.0), spot(-1.0, -1.0), spot(-1.0, 1.0), spot(1.0, 1.0)]
   brush.trace(corners.map(corner => above(reach * corner, 0.0)))
   stroke(brush.pen, 1.5, "#f4ead850")
-  for (_, at) in marks { chalk.draw_cross(brush, at.spot()) }
+  for _, at in marks { chalk.draw_cross(brush, at.spot()) }
 
-  at = chosen.place_in(draft).spot()
+  at = chosen.place_in(draft, marks)?.spot() else return
   brush.disc(above(at, 0.0), 0.7, "#ffd97730")
   stroke(brush.pen, 4.0, "#ffd977")
   if chosen == :lamp {
@@ -91,9 +92,9 @@ pub fn draw_guides(brush: Brush, draft: Draft, chosen: Thing, marks: [(Int, Plac
 }
 
 // Each mark has the numbers of its looks beside it, even where someone hides it.
-pub fn draw_look_numbers(brush: Brush, marks: [(Int, Place)]) {
-  for at in Set.of(marks.map(((_, at)) => at)) {
-    looks = marks.filter(((_, other)) => other == at).map(((look, _)) => "{look}")
+pub fn draw_look_numbers(brush: Brush, marks: Map<Int, Place>) {
+  for at in Set.of(marks.values()) {
+    looks = marks.filter((_, other) => other == at).keys().map(look => "{look}")
     chalk.draw_label(
       brush,
       "✕ {looks.join(", ")}",

@@ -11,8 +11,8 @@ const spare_names = [
   "Soren", "Thea", "Ugo",
 ]
 
-// A piece or a guest goes by its position in the draft's list.
-pub type Thing = entrance | lamp | piece(Int) | guest(Int)
+// A piece or a guest goes by its position in the draft's list, and a mark by its look.
+pub type Thing = entrance | lamp | piece(Int) | guest(Int) | mark(Int)
 
 pub type Change =
   | retitle(Text)
@@ -22,19 +22,23 @@ pub type Change =
   | remove_piece(Int)
   | remove_guest(Int)
   | replace_guest(Int, Guest)
+  | hand_back(look: Int)
 
 pub fn things_in(draft: Draft) -> List<Thing> {
   List.filled_by(draft.guests.size, index => Thing.guest(index))
     + List.filled_by(draft.pieces.size, index => Thing.piece(index))
     + [Thing.entrance, Thing.lamp]
+    + draft.looks().map(look => Thing.mark(look))
 }
 
-pub fn Thing.place_in(self, draft: Draft) -> Place {
+// `marks` has the place of each look's mark, if it has one.
+pub fn Thing.place_in(self, draft: Draft, marks: Map<Int, Place>) -> Place? {
   match self {
     :entrance => draft.entrance
     :lamp => draft.lamp
     :piece(index) => draft.pieces[index].at
     :guest(index) => draft.guests[index].seat
+    :mark(look) => marks.get(look)
   }
 }
 
@@ -42,6 +46,7 @@ pub fn Thing.label_in(self, draft: Draft) -> Text {
   match self {
     :entrance => "Entrance"
     :lamp => "Chandelier"
+    :mark(look) => "Mark {look}"
     :guest(index) => draft.guests[index].name
     :piece(index) => {
       kind = draft.pieces[index].kind
@@ -60,6 +65,8 @@ pub fn changed(plan: Plan, change: Change) -> Plan {
     :move(:lamp, to) => draft.lamp = to
     :move(:piece(index), to) => draft.pieces[index].at = to
     :move(:guest(index), to) => draft.guests[index].seat = to
+    :move(:mark(look), to) => draft.placed[look - 1] = to
+    :hand_back(look) => draft.placed[look - 1] = none
     :add_piece(kind) => draft.pieces.push(Piece { kind, at: free_place(plan) })
     :add_guest => draft.guests.push(newcomer(plan))
     :remove_piece(index) => _ = draft.pieces.remove(index)
@@ -68,6 +75,11 @@ pub fn changed(plan: Plan, change: Change) -> Plan {
       ..guest,
       name: unicode.trim(guest.name),
     }
+  }
+
+  // A look that loses its last critic forgets its placed mark.
+  for look in 1..=look_count {
+    if not draft.has_look(look) { draft.placed[look - 1] = none }
   }
 
   checked(draft)

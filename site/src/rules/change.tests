@@ -1,4 +1,5 @@
-import ./plan { copy_of, fitting_copy, huddled, scattered, with_hedge }
+import ./marks
+import ./plan { copy_of, fitting_copy, huddled, scattered, with_hedge, with_mark }
 
 test "a hedge can be exactly 1 m from Odile, and no nearer" {
   expect changed(with_hedge(), :move(:piece(0), place(-8, 14))).pieces[0].at == place(-8, 14)
@@ -16,7 +17,8 @@ test "the chandelier may hang over anything" {
 
 test "everything can go to a corner of the floor, and no further" {
   for thing in things_in(with_hedge()) {
-    expect thing.place_in(changed(with_hedge(), :move(thing, place(44, -27)))) == place(44, -27)
+    after = changed(with_hedge(), :move(thing, place(44, -27)))
+    expect thing.place_in(after, marks.places_in(after, [])) == place(44, -27)
     for beyond in [place(45, -27), place(44, -28), place(-45, 0), place(0, 28)] {
       expect refusal(with_hedge(), :move(thing, beyond))
         == "Everything has to stay on the floor where she can walk."
@@ -42,8 +44,10 @@ test "a salon fills up to twelve critics and four pieces, and empties down to on
   for kind in Furnishing.all[..] + Furnishing.all { draft = changed(draft, :add_piece(kind)) }
   expect refusal(draft, :add_guest) == "A salon has 1 to 12 critics."
   expect refusal(draft, :add_piece(:column)) == "A salon has at most 4 hedges and columns."
-  expect things_in(draft)[11..].map(thing => thing.label_in(draft))
-    == ["Priya", "Column 1", "Hedge 1", "Column 2", "Hedge 2", "Entrance", "Chandelier"]
+  expect things_in(draft)[11..].map(thing => thing.label_in(draft)) == [
+    "Priya", "Column 1", "Hedge 1", "Column 2", "Hedge 2", "Entrance", "Chandelier", "Mark 1",
+    "Mark 2", "Mark 3", "Mark 4",
+  ]
 
   draft = changed(draft, :remove_piece(0))
   expect draft.pieces.map(it => it.kind.label) == ["hedge", "column", "hedge"]
@@ -57,3 +61,22 @@ test "there's room for a twelfth critic, however the others are spread" (seed: u
 }
 
 expect changed(copy_of(:opera), :retitle(" Zoë & Co. #1? ")).title == "Zoë & Co. #1?"
+
+test "a mark can be put on anyone, and anything can be put on a mark" {
+  odile = with_hedge().guests[0].seat
+  marked = changed(with_hedge(), :move(:mark(2), odile))
+  expect marked == with_mark(with_hedge(), 2, odile)
+  expect changed(marked, :hand_back(2)) == with_hedge()
+
+  central = with_mark(with_hedge(), 1, place(8, 3))
+  expect changed(central, :move(:piece(0), place(8, 3))).placed == central.placed
+}
+
+test "a look forgets its placed mark when it loses its last critic, and not before" {
+  marked = with_mark(with_mark(fitting_copy(), 2, place(12, -12)), 3, place(-12, -12))
+  only_third = with_mark(fitting_copy(), 3, place(-12, -12)).placed
+  expect changed(marked, :remove_guest(1)).placed == only_third
+  expect changed(marked, :replace_guest(1, Guest { ..marked.guests[1], look: 4 })).placed
+    == only_third
+  expect changed(marked, :remove_guest(3)).placed == marked.placed
+}

@@ -173,6 +173,20 @@ pub fn finding_for(draft: Draft, look: Int, searches: [Search]) -> Finding {
   if search.best is some(mark) { :found(mark) } else { :no_mark }
 }
 
+// Where each look's ✕ lies while a salon is arranged. A placed one is there even if it has failed.
+pub fn places_in(draft: Draft, searches: [Search]) -> Map<Int, Place> {
+  var places = Map<Int, Place>()
+  for look in draft.looks() {
+    if draft.placed_mark(look) is some(at) {
+      places[look] = at
+    } else if finding_for(draft, look, searches) is :found(mark) {
+      places[look] = mark.at
+    }
+  }
+
+  places
+}
+
 // The salon with a mark for each look, if every one has been found.
 pub fn chalked(draft: Draft, searches: [Search]) -> Salon? {
   spec looks = draft.looks()
