@@ -58,7 +58,8 @@ fn press(event: PointerEvent) {
 
   // A finger is blunter than a mouse.
   slack = if event.touch { 35.0 } else { 10.0 }
-  if handles.grip_at(studio.plan, @circles, pixel_under(event), slack) is some(grip) {
+  if handles.grip_at(studio.plan, game.mark_places, @circles, pixel_under(event), slack)
+      is some(grip) {
     studio.pick_up(event.id, grip, pixel_under(event))
   }
 }

@@ -1,8 +1,11 @@
 import test_tabs { BrowserTab, css, open_blank_tab, wait }
 import ./app { salon }
-import ./arranging { add_at, arranging, chosen_place, marks, move_to, said }
+import ./arranging {
+  add_at, arranging, chosen_place, findings, fitting_marks, marks, move_to, said,
+}
 import ./draw/sketchbook { check_glimpse }
 import ./draw/stage { stage_color }
+import ./placing { placed_by_hand, put_mark }
 import ./rules/model { Model }
 import ./rules/place { place }
 import ./rules/plan { fitting_copy }
@@ -119,4 +122,47 @@ test "the stage shows each look's mark, and a circle follows its critic with the
   glimpse = Sketch.of(room, room.critics[1], Model.standing(room.entrance))
   middle = Circles.fitted_to(room).place_of(room.critics[1]) - spot(0.0, 2.0)
   check_glimpse(glimpse, middle, spot(56.0, 54.0), at => stage_color(tab, at))
+}
+
+test "a drag takes the earliest of the marks that coincide, and two looks can share a place" {
+  set_time_limit(3m)
+  tab = arranging()
+  expect marks(tab) == fitting_marks
+  tab.click("Mark 3")
+  drag(tab, [point(0.0, 0.0, 0.0), point(-0.3, 0.0, 0.0), point(-0.6, 0.0, 0.0)])
+  expect findings(tab)[0] == "✕ (-0.6, 0), band 65% to 90%" and marks(tab)[2] == "(0, 0)"
+  expect chosen(tab) == "Mark 1" and placed_by_hand(tab) == ["Look 1"]
+
+  for look in [1, 2] { put_mark(tab, look, "0.8", "0.3") }
+  expect findings(tab)[..2] == ["✕ (0.8, 0.3), band 85% to 100%", "✕ (0.8, 0.3), band 70% to 85%"]
+}
+
+test "a mark that has failed, or is behind her, can be dragged by its ✕ or its label" {
+  set_time_limit(3m)
+  tab = arranging()
+  put_mark(tab, 2, "-0.6", "0")
+  drag(tab, [point(-0.6, 0.0, 0.0), point(2.4, -1.0, 0.0)])
+  expect findings(tab)[1] == "✕ (2.4, -1) is out of her reach"
+  drag(tab, [point(2.4, -1.4, 0.0), point(2.4, -4.0, 0.0)])
+  expect chosen(tab) == "Mark 2" and chosen_place(tab) == ("2.4", "-2.7")
+  wait(1s)
+  expect stage_color(tab, stage.balcony.project(point(2.4, -2.7, 0.0))) == (255, 250, 240)
+
+  // The arrow keys go on from there.
+  tab.press("up")
+  expect chosen_place(tab) == ("2.4", "-2.6")
+}
+
+test "on a phone a tap chooses a mark without placing it, and a finger drags it" {
+  set_time_limit(3m)
+  tab = arranging()
+  tab.resize(390, 800)
+  expect marks(tab) == fitting_marks
+  (from, to) = (on_screen(tab, point(0.4, 0.8, 0.0)), on_screen(tab, point(1.2, -1.2, 0.0)))
+  tab.finger_down(salon(), from.x, from.y)
+  tab.finger_move(salon(), from.x, from.y + 2.0)
+  expect chosen(tab) == "Mark 2" and placed_by_hand(tab) == []
+  tab.finger_move(salon(), to.x, to.y)
+  tab.finger_up()
+  expect marks(tab) == ["(0, 0)", "(1.2, -1.2)", "(0, 0)"] and placed_by_hand(tab) == ["Look 2"]
 }
