@@ -15,6 +15,27 @@
   margin: -4px;
   padding: 4px;
   overflow-y: auto;
+  outline: none;
+  scroll-padding-bottom: 30px;
+}
+
+/* It takes no room, and lies over the bottom edge of the settings. */
+.more { position: sticky; bottom: -4px; margin-block: -8px; }
+
+.more button {
+  position: absolute;
+  inset: auto -4px 0;
+  min-height: 0;
+  height: 26px;
+  padding: 4px 0 0;
+  border: 0;
+  border-bottom: 1px solid var(--gilt-faint);
+  border-radius: 0;
+  background: linear-gradient(transparent, var(--plum) 35%) border-box;
+  box-shadow: none;
+  color: var(--gilt);
+  font-size: 0.82rem;
+  text-align: center;
 }
 
 .line, .field, .actions {
@@ -71,7 +92,7 @@ input::-webkit-inner-spin-button { display: none; }
 
 .looks li {
   display: grid;
-  grid-template-columns: auto 1fr auto;
+  grid-template-columns: auto 1fr;
   align-items: center;
   gap: 0 8px;
   margin: 0;
@@ -81,10 +102,30 @@ input::-webkit-inner-spin-button { display: none; }
 
 .looks b { color: var(--gilt); font-weight: 400; }
 .looks small { grid-area: 2 / 2; color: var(--faded); overflow-wrap: anywhere; }
-.looks li > button { grid-area: 1 / 3 / span 2; }
-.placed { grid-area: 3 / 2 / auto / -1; justify-content: space-between; color: var(--gilt); }
+.placed { grid-area: 3 / 2; justify-content: space-between; color: var(--gilt); }
 .lacking .finding { color: #ff9d9d; }
+
+.suggestions { display: flex; gap: 6px; margin: 0; padding: 0; outline: none; list-style: none; }
+.suggestions:empty { margin-bottom: -6px; }
+
+.suggestions li {
+  display: flex;
+  flex: 1;
+  flex-wrap: wrap;
+  align-items: center;
+  justify-content: center;
+  gap: 0 8px;
+  margin: 0;
+  font-size: 0.85rem;
+}
+
+.suggestions b { color: #ff9d9d; font-weight: 400; }
+.suggestions button { flex: 1 1 6.5rem; padding: 2px; line-height: 1.1; white-space: normal; }
 
 @media (orientation: portrait) {
   .arranging { min-height: 280px; }
+
+  /* One row of buttons leaves more room for the settings. */
+  .arranging > .actions { align-items: stretch; }
+  .arranging > .actions > :global(button) { flex-basis: auto; height: auto; }
 }

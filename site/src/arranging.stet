@@ -1,4 +1,5 @@
 // The panel beside a salon that's being arranged.
+import browser
 import ./game
 import ./notice
 import ./rules/change { Thing, things_in }
@@ -13,7 +14,7 @@ import ./swatch { Swatch }
 
 pub view Arranging() {
   <aside class="panel arranging" aria-label="Arranging">
-    <div class="settings">
+    <div class="settings" tabindex="-1">
       if studio.needs_room { <MakingRoom/> }
       <label class="field">
         "Title"
@@ -32,7 +33,9 @@ pub view Arranging() {
       if salons.best(game.choice) is some(stars) {
         <small class="best">"Best: ★ {stars} of {game.staged.most_stars()}"</small>
       }
+      <MoreBelow/>
     </div>
+    <Suggestions/>
     <p class="notice" role="status">
       {studio.typing_fault else notice.text else game.holdup else ""}
     </p>
@@ -45,6 +48,46 @@ pub view Arranging() {
       <button on.click={studio.cancel()}>"Cancel"</button>
     </div>
   </aside>
+}
+
+// This goes last in a box that scrolls, and says so until the end of the box is in sight.
+view MoreBelow() {
+  var is_hiding_more = false
+  var box: Element? = none
+
+  fn watch(end: HTMLElement) {
+    @box = end.parent_element
+    IntersectionObserver(
+      entries => for entry in entries { @is_hiding_more = not entry.is_intersecting },
+      root: @box,
+      root_margin: "4px",
+    ).observe(end)
+  }
+
+  fn turn_page() {
+    if @box is some(box) { box.scroll_top += 0.75 * F64(box.client_height) }
+  }
+
+  <div class="more">
+    if @is_hiding_more {
+      <button class="plain" on.click={turn_page()}>"More below ↓"</button>
+    }
+  </div>
+  <div on.mount={watch(element)}></div>
+}
+
+// These are outside the part that scrolls, so that they're always in sight.
+view Suggestions() {
+  <ul class="suggestions" tabindex="-1" aria-label="Looks with no mark">
+    for look in studio.plan.looks().filter(it => game.finding_for(it) == :no_mark) {
+      <li>
+        <b>"Look {look}"</b>
+        <button class="small" aria-busy={studio.suggesting == look} on.click={studio.suggest(look)}>
+          "Suggest shades"
+        </button>
+      </li>
+    }
+  </ul>
 }
 
 view MakingRoom() {
@@ -193,11 +236,6 @@ view LookRow(look: Int) {
           "Let the game choose"
         </button>
       </div>
-    }
-    if @finding == :no_mark {
-      <button class="small" aria-busy={studio.suggesting == look} on.click={studio.suggest(look)}>
-        "Suggest shades"
-      </button>
     }
   </li>
 }
