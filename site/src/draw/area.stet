@@ -10,6 +10,8 @@ const search_step = 6.0
 // All that's within `radius` of a line, which makes a rod with round ends.
 pub data Area { from: Spot, to: Spot, radius: F64 }
 
+pub fn Area.disc(middle: Spot, radius: F64) -> Area { Area { from: middle, to: middle, radius } }
+
 // A label that lies level, with half of its width and height.
 pub fn Area.label(middle: Spot, half: Spot) -> Area {
   along = spot(half.x - half.y, 0.0)

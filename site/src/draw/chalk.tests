@@ -91,13 +91,16 @@ fn at_each_mark(salon: Salon, circles: Circles) -> List<(List<Critic>, List<Area
 test "wherever she stands in any show, the tag is whole, near her, and off the critics and circles" {
   salon = each(Venue.all).salon()
   figures = salon.critics.flat_map(critic => figure_of(critic))
-  for (next, taken) in at_each_mark(salon, Circles.usual()) {
+  for (next, taken) in at_each_mark(salon, Circles.usual(salon)) {
     for step in 0..23 * 10 {
       place = spot(F64(step % 23) * 0.4 - 4.4, F64(step / 23) * 0.6 - 2.7)
       at = tag_place(place, tag_half, taken) else panic("there's no room for the tag")
       expect at.max(tag_half).min(stage.size - tag_half) == at
       expect (at - balcony.project(above(place, 0.9))).length() < 330.0
-      expect not tag_covers(at, figures + next.flat_map(critic => circle_of(critic)))
+      expect not tag_covers(
+        at,
+        figures + next.flat_map(critic => circle_of(critic, Circles.usual(salon))),
+      )
     }
   }
 }
@@ -112,7 +115,7 @@ test "in a crowded salon of one's own, the tag still keeps off the critics and c
   circles = Circles.fitted_to(salon)
   figures = salon.critics.flat_map(critic => figure_of(critic))
   for (next, taken) in at_each_mark(salon, circles) {
-    showing = next.flat_map(critic => circle_of(critic, circles: circles))
+    showing = next.flat_map(critic => circle_of(critic, circles))
     for step in 0..16 {
       at = tag_place(spot(F64(step % 4) * 2.9 - 4.4, F64(step / 4) * 1.8 - 2.7), tag_half, taken)
         else panic("there's no room for the tag")

@@ -12,15 +12,30 @@ const usual_reach = 48.0
 const polite_reach = 300.0
 
 // A circle that was fitted in is tied to its critic by a line.
-pub type Circles { fitted: Map<Text, Spot> }
+pub type Circles { places: Map<Text, Spot>, are_tied: Bool }
 
-pub fn Circles.usual() -> Circles { Circles { fitted: Map() } }
-
-pub fn Circles.place_of(self, critic: Critic) -> Spot {
-  @fitted.get(critic.name) else usual_place(critic)
+pub fn Circles.usual(salon: Salon) -> Circles {
+  Circles { places: Map.of(salon.critics, it => (it.name, off_stars(salon, it))), are_tied: false }
 }
 
-pub fn Circles.is_tied(self, critic: Critic) -> Bool { @fitted.has(critic.name) }
+// The usual place, or the nearest where it covers no stars. Its count is gone before its own look's
+// stars come.
+fn off_stars(salon: Salon, critic: Critic) -> Spot {
+  earlier = salon.critics.filter(it => it.bar < critic.bar).map(it => signals.stars_area(it))
+  together = salon.critics.filter(it => it.bar == critic.bar).map(it => signals.stars_area(it))
+  area.nearest_where(
+    usual_place(critic),
+    usual_reach,
+    at => Area.disc(at, 39.0).fits_among(earlier + together)
+      and Area.disc(at + spot(28.0, -28.0), 19.0).fits_among(earlier),
+  ) else panic("the five shows leave room for their circles")
+}
+
+pub fn Circles.place_of(self, critic: Critic) -> Spot {
+  @places.get(critic.name) else usual_place(critic)
+}
+
+pub fn Circles.is_tied(self, critic: Critic) -> Bool { @are_tied and @places.has(critic.name) }
 
 pub fn Circles.area_of(self, critic: Critic) -> Area { area_at(@place_of(critic)) }
 
@@ -55,7 +70,7 @@ pub fn Circles.fitted_to(salon: Salon) -> Circles {
     placed.push(Placed { critic, at: room_for(salon, critic, placed) })
   }
 
-  Circles { fitted: Map.of(placed, it => (it.critic.name, it.at)) }
+  Circles { places: Map.of(placed, it => (it.critic.name, it.at)), are_tied: true }
 }
 
 // `placed` has the circles of the earlier looks, and some of this one's.

@@ -8,7 +8,7 @@ fn faults_in(salon: Salon) -> List<Text> {
   circles = Circles.fitted_to(salon)
   var faults = List<Text>()
   for critic in salon.critics {
-    own = circle_of(critic, circles: circles)
+    own = circle_of(critic, circles)
     if own.any(((at, radius)) => min(min(at.x, 1000.0 - at.x), min(at.y, 660.0 - at.y)) < radius) {
       faults.push("{critic.name}’s is off the stage")
     }
@@ -16,7 +16,7 @@ fn faults_in(salon: Salon) -> List<Text> {
     if not circles.is_tied(critic) { faults.push("{critic.name}’s has no line") }
     for other in salon.critics.filter(it => it.bar - critic.bar is 0 | 7) {
       if overlap(own, figure_of(other)) { faults.push("{critic.name}’s covers {other.name}") }
-      if other != critic and overlap(own, circle_of(other, circles: circles)) {
+      if other != critic and overlap(own, circle_of(other, circles)) {
         faults.push("{critic.name}’s covers {other.name}’s")
       }
     }
@@ -43,7 +43,7 @@ test "in a copy of any show, every circle is close to its critic and covers nobo
   for critic in salon.critics {
     expect (critic.name, (circles.place_of(critic) - head_of(critic)).length() < 210.0)
       == (critic.name, true)
-    expect not overlap(circle_of(critic, circles: circles), figures)
+    expect not overlap(circle_of(critic, circles), figures)
   }
 }
 
@@ -92,9 +92,6 @@ test "where there's room, a circle keeps off her chalk mark" {
 
   (critic, mark) = (salon.critics[0], spot(2.9, 1.6))
   cross: List<signals.Disc> = [(balcony.project(above(mark, 0.0)), 25.0)]
-  expect overlap(circle_of(critic, circles: Circles.fitted_to(salon)), cross)
-  expect not overlap(
-    circle_of(critic, circles: Circles.fitted_to(Salon { ..salon, marks: [mark] })),
-    cross,
-  )
+  expect overlap(circle_of(critic, Circles.fitted_to(salon)), cross)
+  expect not overlap(circle_of(critic, Circles.fitted_to(Salon { ..salon, marks: [mark] })), cross)
 }

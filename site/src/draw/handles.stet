@@ -29,7 +29,7 @@ fn handles_in(draft: Draft, marks: Map<Int, Place>, circles: Circles, pixel: Spo
   arms = mark_handles(marks, pixel, at => Area.upright(at.spot(), 0.28, (0.0, 0.0)))
   medallions = List.filled_by(salon.critics.size, index => {
     at = circles.place_of(salon.critics[index])
-    Handle { thing: :guest(index), area: Area { from: at, to: at, radius: 39.0 }, height: 1.5 }
+    Handle { thing: :guest(index), area: Area.disc(at, 39.0), height: 1.5 }
   })
 
   things = things_in(draft).filter_map(thing => thing.place_in(draft, marks).map(at => (thing, at)))

@@ -2,7 +2,6 @@ import test_tabs { BrowserTab, open_blank_tab, wait }
 import ../app { begun }
 import ../rules/season { Venue }
 import ./audience { outline }
-import ./circles { usual_place }
 import ./sketchbook { check_glimpse, garden_sketches }
 import ./stage { balcony, stage_color }
 
@@ -13,7 +12,7 @@ pub fn rim_reaches(
   tab: BrowserTab,
   critic: Critic,
   fractions: [F64],
-  circles: Circles = Circles.usual(),
+  circles: Circles = Circles.usual(Venue.fitting.salon()),
 ) -> List<F64> {
   middle = circles.place_of(critic)
   lit = Color { ..critic.favorite.color(), shine: 70 }.rgb()
@@ -58,7 +57,9 @@ test "critics who look together are each signaled, and nobody else is" {
   tab = begun(title: "The Opera Foyer")
   wait(4s)
   critics = Venue.opera.salon().critics
-  with_rims = critics.filter(critic => rim_reaches(tab, critic, [0.1, 0.28]).size == 2)
+  circles = Circles.usual(Venue.opera.salon())
+  with_rims =
+    critics.filter(critic => rim_reaches(tab, critic, [0.1, 0.28], circles: circles).size == 2)
   with_rings = critics.filter(critic => has_ring(tab, critic))
   expect with_rims.map(critic => critic.name) == ["Aida", "Otto", "Mimi"]
   expect with_rings == with_rims
@@ -74,7 +75,7 @@ test "in the lobby, each medallion has its own seat's view, with hidden panels l
   tab.click("The Winter Garden")
   wait(200ms)
   for sketch in garden_sketches() {
-    middle = usual_place(sketch.critic) - spot(0.0, 2.0)
+    middle = Circles.usual(Venue.garden.salon()).place_of(sketch.critic) - spot(0.0, 2.0)
     check_glimpse(sketch, middle, spot(56.0, 54.0), at => stage_color(tab, at))
   }
 }
@@ -89,7 +90,10 @@ test "before the Midnight Ball's first look, the three circles are whole and lea
   // The count sits on the first quarter of each rim.
   critics = Venue.midnight.salon().critics[..3]
   fractions = [0.0, 0.25, 0.375, 0.5, 0.625, 0.75, 0.875]
-  for critic in critics { expect rim_reaches(tab, critic, fractions) == fractions }
+  circles = Circles.usual(Venue.midnight.salon())
+  for critic in critics {
+    expect rim_reaches(tab, critic, fractions, circles: circles) == fractions
+  }
 
   // This is a back leg of her gilt chair.
   expect stage_color(tab, balcony.project(above(spot(4.535, 0.855), 0.1))) == (201, 164, 92)
@@ -99,7 +103,7 @@ test "before the Midnight Ball's first look, the three circles are whole and lea
 pub type Disc = (Spot, F64)
 
 // A critic's circle with its dark border, and its count at the largest.
-pub fn circle_of(critic: Critic, circles: Circles = Circles.usual()) -> List<Disc> {
+pub fn circle_of(critic: Critic, circles: Circles) -> List<Disc> {
   middle = circles.place_of(critic)
   [(middle, 39.0), (middle + spot(28.0, -28.0), 19.0)]
 }
@@ -116,16 +120,16 @@ pub fn overlap(ones: [Disc], others: [Disc]) -> Bool {
 // this takes every pair, whenever they look.
 fn faults_in(venue: Venue) -> List<Text> {
   var faults = List<Text>()
-  critics = venue.salon().critics
+  (critics, circles) = (venue.salon().critics, Circles.usual(venue.salon()))
   for critic in critics {
-    own = circle_of(critic)
+    own = circle_of(critic, circles)
     if own.any(((at, radius)) => min(min(at.x, 1000.0 - at.x), min(at.y, 660.0 - at.y)) < radius) {
       faults.push("{critic.name}’s is off the stage")
     }
 
     for other in critics {
       if overlap(own, figure_of(other)) { faults.push("{critic.name}’s covers {other.name}") }
-      if other != critic and overlap(own, circle_of(other)) {
+      if other != critic and overlap(own, circle_of(other, circles)) {
         faults.push("{critic.name}’s covers {other.name}’s")
       }
     }
@@ -136,4 +140,45 @@ fn faults_in(venue: Venue) -> List<Text> {
 
 test "in every show, each circle is whole and covers no other circle and no critic" {
   expect Venue.all.flat_map(venue => faults_in(venue)) == []
+}
+
+// A critic's stars on their dark ground, as a row of discs, when they're this many pixels tall.
+fn stars_of(critic: Critic, size: F64) -> List<Disc> {
+  middle = stars_area(critic).middle()
+  List.filled_by(41, step => (middle + spot(size * F64(step - 20) / 10.0, 0.0), 0.7 * size))
+}
+
+// Stars swell as they're given, which is when the circles of their own look and the next are up. A
+// critic's own are then painted on top of their circle.
+test "in every show, no circle or count covers anyone's stars" {
+  salon = each(Venue.all).salon()
+  for critic in salon.critics {
+    own = circle_of(critic, Circles.usual(salon))
+    previous = salon.cues().last_where(bar => bar < critic.bar) else 0
+    for other in salon.critics.filter(it => it.bar <= critic.bar) {
+      stars = stars_of(other, if other != critic and other.bar >= previous { 27.0 } else { 15.0 })
+      is_covered = overlap(if other.bar == critic.bar { own[..1] } else { own }, stars)
+      expect (critic.name, other.name, is_covered) == (critic.name, other.name, false)
+    }
+  }
+}
+
+test "before the Midnight Ball's last look, all five of Kasimir's stars can be seen" {
+  set_time_limit(120s)
+  tab = begun(title: "The Midnight Ball")
+  tab.set_frame_rate(5)
+  salon = Venue.midnight.salon()
+  stars = stars_of(salon.critics[1], 15.0).flat_map(((at, _)) => [at, at - spot(8.0, 0.0)])
+
+  // Hugo's circle comes up at 28.5 s, and his count at 36 s.
+  wait(28s)
+  before = stars.map(at => stage_color(tab, at))
+  expect before.any(color => color.0 > 150)
+  wait(9s)
+  count = circle_of(salon.critics[11], Circles.usual(salon))[1].0
+  for _ in 0..5 {
+    expect stage_color(tab, count + spot(-10.0, 0.0)) == (255, 255, 255)
+    expect stars.map(at => stage_color(tab, at)) == before
+    wait(200ms)
+  }
 }
