@@ -149,7 +149,8 @@ task find_marks {
       is some(look) {
     search = await background.finish(Search(sought, look))
 
-    // A mark that's nudged across the floor mustn't push out the game's own, which are slow to find.
+    // A mark that's nudged across the floor mustn't push out the game's own, which are slow to
+    // find.
     if sought.placed_mark(look) is not none {
       @searches.retain(it => it.look != look or it.layout.placed_mark(look) is none)
     }

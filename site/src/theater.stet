@@ -11,7 +11,12 @@ import ./rules/space { Spot, spot }
 import ./studio
 
 live is_arranged = game.choice is not :show(_)
-live circles = if @is_arranged { Circles.fitted_to(game.staged) } else { Circles.usual(game.staged) }
+
+live circles = if @is_arranged {
+  Circles.fitted_to(game.staged)
+} else {
+  Circles.usual(game.staged)
+}
 
 // Enough pixels for a picture that's as wide as the window.
 fn density() -> F64 {

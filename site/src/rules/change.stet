@@ -58,6 +58,24 @@ pub fn Thing.label_in(self, draft: Draft) -> Text {
 
 // Fails with a Refusal if the salon would then break a rule.
 pub fn changed(plan: Plan, change: Change) -> Plan {
+  // A placed mark stays put until it's moved, it's handed back, or its look is left empty.
+  claim if succeeds {
+    every index, before in plan.placed {
+      result.placed[index] == match change {
+        _ if not result.has_look(index + 1) => none
+        :move(:mark(look), to) if look == index + 1 => some(to)
+        :hand_back(look) if look == index + 1 => none
+        else => before
+      }
+    }
+  }
+
+  // It can go anywhere on the floor, whatever is there, and nothing else moves.
+  claim if change is :move(:mark(look), to) and plan.has_look(look) {
+    succeeds == (-44 <= to.x <= 44 and -27 <= to.y <= 27)
+      and (fails or Draft { ..result, placed: plan.placed } == plan)
+  }
+
   var draft: Draft = plan
   match change {
     :retitle(title) => draft.title = unicode.trim(title)

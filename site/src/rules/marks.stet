@@ -47,6 +47,10 @@ spec fn has_no_band(stance: Stance, height: Int) -> Bool {
   every from in 0..=21 - height { not is_all_bright(stance, from, from + height) }
 }
 
+spec fn is_best_at(mark: Mark, at: Place, layout: Draft, look: Int) -> Bool {
+  mark.at == at and has_no_band(standing_at(layout, look, at), mark.band.height() + 1)
+}
+
 // The places that could be a mark, in the order in which they win a tie.
 pub fn candidates(layout: Draft, look: Int) -> List<Place> {
   claim every at in result { Floor.of(layout.salon()).can_reach(at) }
@@ -71,6 +75,12 @@ pub type Search {
 }
   claim every at in @places { Floor.of(@layout.salon()).can_reach(at) }
   claim if @best is some(mark) { is_sound(mark, @layout, @look) }
+  claim if @layout.placed[@look - 1] is some(at) {
+    @places == (if Floor.of(@layout.salon()).can_reach(at) { [at] } else { [] }) and match @best {
+      some(mark) => @tried == 1 and is_best_at(mark, at, @layout, @look)
+      none => @tried == 0 or has_no_band(standing_at(@layout, @look, at), 2)
+    }
+  }
 
 pub fn Search.new(draft: Draft, look: Int) -> Search {
   layout = draft.layout_for(look)
@@ -167,6 +177,16 @@ fn flaw(draft: Draft, look: Int) -> Str {
 pub fn finding_for(draft: Draft, look: Int, searches: [Search]) -> Finding {
   claim if result is :found(mark) { is_sound(mark, draft.layout(), look) }
 
+  // A placed mark is never traded for another, and only fails if there's no walking or no band.
+  claim if draft.placed[look - 1] is some(at) {
+    match result {
+      :found(mark) => is_best_at(mark, at, draft.layout(), look)
+      :no_mark => not Floor.of(draft.layout().salon()).can_reach(at)
+        or has_no_band(standing_at(draft.layout(), look, at), 2)
+      :unknown => true
+    }
+  }
+
   layout = draft.layout_for(look)
   search = searches.first_where(it => it.look == look and it.layout == layout and it.is_over())
     else return :unknown
@@ -200,6 +220,13 @@ pub fn chalked(draft: Draft, searches: [Search]) -> Salon? {
           and identical(ready.marks[index], mark.at.spot())
           and is_sound(mark, draft.layout(), look)
       }
+  }
+
+  // The show chalks a placed mark just where it was put.
+  claim if result is some(ready) {
+    every index, look in looks {
+      if draft.placed[look - 1] is some(at) { identical(ready.marks[index], at.spot()) }
+    }
   }
 
   var salon = draft.salon()

@@ -72,6 +72,11 @@ pub fn Shelf.rearrange(edit self, id: Int, plan: Plan) -> Int {
       }
   }
 
+  // A best that was earned by other marks doesn't stand.
+  claim if (old @entries).get(id) is some(before) and plan.placed != before.plan.placed {
+    @entries.get(id) == Entry { plan, best: none }
+  }
+
   before = @entries.get(id) else return @add(Entry { plan })
   @entries[id] = Entry { plan, best: before.best_for(plan) }
   id
