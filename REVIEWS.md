@@ -35,3 +35,36 @@ Three small bugs, all in the arranging panel. I found no wrong score, color, mar
 - **A mark can be too far to reach while it shows** (a stated limit). Put the entrance at (-4.4, -2.7), hedges at x = 0 and y = -2, -0.7, 0.6 and 1.9, a lone Odile at (2.4, -2), and her mark at (4.4, -2.7). The salon can be begun. The walk is about 14 m, which is over six seconds at her top speed. Placed marks make this easier to do, and whoever gets the link isn't told.
 - **A critic in a front corner can't be seen to look up** (a stated limit). On a dais at (4.4, -2.7), the head and most of the body are off the stage. The circle and its count still show.
 - **The stated limit about a tab that runs the older page didn't happen.** Once the new page had been opened, the older build stored nothing: its Save said "This browser wouldn’t store the salon.", and the placed marks survived. So what's at risk there is that tab's unsaved salon. I tried this with `stet build`, and not with two releases.
+
+## 2027-01-09, second review, at 279d3cf
+
+Two small bugs, both in how things are laid out. I found no wrong score and no panic. The code is as it was for the review above, so I looked at what that one left: the show, the pause, the gallery, the address bar and desktop windows.
+
+**What I tried,** on the built page in Chromium:
+- 40 random linked salons, played to the end, half untouched and half with Space held. All 139 approvals, their looks and the totals matched a Python copy of the scoring. That follows the game's own formulas, so it checks the way from a link to a card, and not the formulas.
+- Pausing, starting over and leaving by keys and mouse, a double tap on Delete, and the Midnight Ball at 12 screen sizes. Twelve encores in a row ended with 5 MB of heap and one worker.
+- Back and Forward, links pasted into an open tab, and links with huge numbers, deep nesting, markup or odd characters. Saving the picture under Hebrew, Hindi, Chinese and emoji titles. Storage that's blocked or full, and a worker whose script is missing or slow.
+- In tests that aren't committed: one click on each of the five shows' 16 marks gets her there from the one before within 2.7 s, and she could walk away from each of 15,000 places that she had wandered to.
+- Not tried: other browsers, a real phone, or listening to the sound.
+
+### Bugs, worst first
+
+**1. In a narrow desktop window, the arranging panel has no room for its settings, though most of the window is empty.**
+- Input: in a window of 640 by 600, with a mouse, copy the Fitting Room. Or use 683 by 657, which is half of a 1366 by 768 laptop, and give Colette gold.
+- Right: the panel scrolls through its settings, as the README promises where it doesn't fit, so that a critic's name, shade, look and place can be seen and changed.
+- Seen: the settings are 27 pixels tall in the first case and 25 in the second, and "More below" covers 26. No field can be seen whole. The whole panel is 173 and 201 pixels tall, with over 200 empty above it. At 683 by 657, an unchanged copy gets 55 pixels, which shows one line at a time.
+- This isn't bug 1 above, which needs a short screen and a look with no mark. Here the window has height to spare, and at 657 by 683 the settings get 142 pixels.
+
+**2. A title in Arabic or Hebrew scrambles the score in the gallery.**
+- Input: copy the Fitting Room, give it the title "صالوني", and play it untouched.
+- Right: the title, and then "1 of 20 stars", as with any other title.
+- Seen: from left to right, the line has "1", a colon, the title, and "of 20 stars, and 0 of 4 critics pleased." So the title stands between the score and what it's out of. "הסלון שלי" does the same.
+
+### For the owner to decide
+
+- **A salon that isn't kept yet can lose its best total, with no warning.** The README says that it brings its best along when it's kept.
+  - Paste a link into an open tab and play it for a best. Press Back, and it's still listed with that best. Press Forward, and the best is gone, so Keep stores none.
+  - Play a new copy of the Fitting Room for a best of 1 of 20, add a column, play again, and remove the column. The first best is gone. Without the second play it comes back.
+- **Nothing asks before unsaved work goes** (two stated limits). A reload while arranging drops the salon. A link that's pasted into the tab, or reached by Forward, closes the gallery and loses its sketches, though a link leaves an arrangement alone.
+- **The gauge waits for a slow worker for as long as it takes.** I held the worker's script back for 20 seconds and began the Fitting Room. A second and a half after the first look, the gauge had no bars and no advice, and the show ran on. When the script fails outright, the page does the work itself, as the README says.
+- **The gold ring can light where there's no bright band.** For the Midnight Ball's last look, that's at (-0.3, 0.6), 0.22 m from the mark, and for the Opera Foyer's it's at (-0.6, 0.2). I found this by the gauge's own function, at 4 of the 400 places that I tried round the five shows' marks.
