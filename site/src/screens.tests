@@ -1,0 +1,119 @@
+// How the arranging panel fits screens of every size.
+import test_tabs { BoundingBox, BrowserTab, css, open_blank_tab, wait }
+import ./arranging { findings, marks, move_to }
+import ./placing { put_mark }
+
+with test_tabs
+
+pub type Pointer = mouse | finger
+
+pub data Screen { tab: BrowserTab, width: Int, height: Int }
+
+// A fresh copy of the Fitting Room.
+pub fn arranging_on(width: Int, height: Int, pointer: Pointer) -> Screen {
+  tab = open_blank_tab()
+  if pointer == :finger { tab.add_touch_screen() }
+  tab.resize(width, height)
+  tab.set_frame_rate(2)
+  tab.visit("/")
+  tab.click("Arrange a salon")
+  Screen { tab, width, height }
+}
+
+fn Screen.resized(self, width: Int, height: Int) -> Screen {
+  @tab.resize(width, height)
+  @tab.scroll_by(css("h1"), 0.0, -9999.0)
+  Screen { tab: @tab, width, height }
+}
+
+fn bottom(box: BoundingBox) -> F64 { box.y + box.height }
+
+// Boxes are laid out in fractions of a pixel, and scroll by whole ones.
+fn holds(outer: BoundingBox, inner: BoundingBox) -> Bool {
+  outer.x - 1.0 < inner.x
+    and inner.x + inner.width < outer.x + outer.width + 1.0
+    and outer.y - 1.0 < inner.y
+    and bottom(inner) < bottom(outer) + 1.0
+}
+
+fn Screen.shows(self, box: BoundingBox) -> Bool {
+  holds(BoundingBox { x: 0.0, y: 0.0, width: F64(@width), height: F64(@height) }, box)
+    and holds(@tab.bounding_box(css(".arranging")), box)
+}
+
+// Whether every match is whole on the screen as it's scrolled now.
+fn Screen.has_in_sight(self, target: Str) -> Bool {
+  @tab.bounding_boxes(target).all(box => @shows(box))
+}
+
+// The part of the settings that "More below" doesn't cover.
+fn Screen.uncovered(self) -> BoundingBox {
+  box = @tab.bounding_box(css(".settings"))
+  if not @tab.is_visible("More below ↓") { return box }
+  BoundingBox { ..box, height: @tab.bounding_box("More below ↓").y - box.y }
+}
+
+// Scrolls the settings to the first match, and says whether all of them are then whole at once.
+fn Screen.can_show_together(self, target: Str) -> Bool {
+  settings = css(".settings")
+  top = @tab.bounding_boxes(target).map(box => box.y).min() else panic("nothing matches")
+  @tab.scroll_by(settings, 0.0, (top - @tab.bounding_box(settings).y).floor())
+  wait(500ms)
+  uncovered = @uncovered()
+  @tab.bounding_boxes(target).all(box => holds(uncovered, box) and @shows(box))
+}
+
+// Scrolls whatever is round the foot of the panel to its end.
+fn Screen.scroll_to_foot(self) { @tab.scroll_by(css(".notice"), 0.0, 9999.0) }
+
+fn name_and_loves() -> Text { css(".details .field:has(select, [autocomplete])") }
+
+fn give_colette_gold(tab: BrowserTab) {
+  tab.click("Colette")
+  tab.type("Loves", "gold")
+  expect marks(tab)[2] == "No mark found"
+}
+
+test "in a narrow window, the panel uses the room, and Name and Loves show at once" {
+  set_time_limit(3m)
+  small = arranging_on(640, 600, :mouse)
+  expect small.can_show_together(name_and_loves())
+  expect small.tab.bounding_box(css(".arranging")).height > 500.0
+
+  half = small.resized(683, 657)
+  give_colette_gold(half.tab)
+  expect half.has_in_sight("Suggest shades") and half.has_in_sight("Begin the show")
+  expect half.can_show_together(name_and_loves())
+}
+
+test "on a small phone on its side, a look with no mark can be given one, and the show begun" {
+  set_time_limit(3m)
+  phone = arranging_on(568, 320, :finger)
+  give_colette_gold(phone.tab)
+  expect phone.can_show_together(name_and_loves())
+  phone.tab.tap("Mark 3")
+  phone.tab.type("x", "-1.9")
+  phone.tab.type("y", "-0.3")
+  phone.tab.tap("Move")
+  expect findings(phone.tab)[2] == "✕ (-1.9, -0.3), band 60% to 65%"
+  expect phone.can_show_together(css(".looks li:nth-child(3)"))
+  phone.tab.tap("Begin the show")
+  expect phone.tab.is_visible("Hold to twirl")
+}
+
+test "on a phone, with three looks that lack marks, every row and button can be reached" {
+  set_time_limit(3m)
+  phone = arranging_on(667, 375, :finger)
+  give_colette_gold(phone.tab)
+  put_mark(phone.tab, 1, "-1.4", "2.2")
+  put_mark(phone.tab, 2, "4.1", "1.6")
+  _ = findings(phone.tab)
+  expect phone.tab.count("Suggest shades") == 3 and phone.tab.count("Let the game choose") == 2
+  expect phone.can_show_together(css("[type=number]"))
+  for look in 1..=3 {
+    expect phone.can_show_together(css(".looks li:nth-child({look})"))
+  }
+
+  expect ["Suggest shades", "Save", "Cancel"].all(label => phone.has_in_sight(label))
+  expect phone.resized(390, 800).has_in_sight("Suggest shades")
+}
