@@ -1,7 +1,12 @@
 // How the arranging panel fits screens of every size.
+import json
+import random
 import test_tabs { BoundingBox, BrowserTab, css, open_blank_tab, wait }
-import ./arranging { findings, marks, move_to }
+import ./arranging { findings, marks, said }
 import ./placing { put_mark }
+import ./rules/plan { Draft, scattered }
+import ./rules/shelf { Entry, Shelf }
+import ./salons { key, no_room }
 
 with test_tabs
 
@@ -116,4 +121,67 @@ test "on a phone, with three looks that lack marks, every row and button can be 
 
   expect ["Suggest shades", "Save", "Cancel"].all(label => phone.has_in_sight(label))
   expect phone.resized(390, 800).has_in_sight("Suggest shades")
+}
+
+// All that the panel can hold at once: twelve critics, the widest title and names, four looks with
+// placed marks that fail, and eight kept salons to choose one to delete from.
+fn fullest_panel(pointer: Pointer) -> Screen {
+  var draft: Draft = scattered(1, 12)
+  draft.title = "W".repeat(30)
+  for index, edit guest in draft.guests {
+    guest.name = "{"W".repeat(10)}{index.zero_pad(2)}"
+    draft.placed[guest.look - 1] = guest.seat
+  }
+
+  var shelf = Shelf()
+  for _ in 0..8 {
+    _ = shelf.add(Entry { plan: draft }) catch _ { panic("it's full") }
+  }
+
+  screen = arranging_on(1280, 800, pointer)
+  screen.tab.store(:local, key, json.encode(shelf))
+  for target in ["Cancel", css(".venues button:last-child"), "Arrange a salon", "Save"] {
+    screen.tab.click(target)
+  }
+
+  _ = findings(screen.tab)
+  expect screen.tab.count("Suggest shades") == 4 and said(screen.tab) == no_room
+  screen
+}
+
+// The smallest screens, both sides of each change of layout, and others drawn at random.
+fn sizes() -> List<(Int, Int)> {
+  var rng = random.new(1)
+  drawn = List.filled_by(8, turn => {
+    (long, short) = (568 + rng.below(800), 320 + rng.below(600))
+    if turn % 2 == 0 { (long, short) } else { (short, long) }
+  })
+
+  drawn
+    + [(568, 320), (320, 568), (1400, 320), (320, 1400), (568, 520), (568, 521)]
+    + [(568, 567), (568, 568), (900, 900), (901, 901)]
+}
+
+test "on any screen, the fullest panel shows two rows of fields, and all of it can be reached" {
+  set_time_limit(5m)
+  fullest = fullest_panel(each(Pointer.all))
+  parts = css(".settings :is(button, label, .kept li, .looks li > *):not(.more *)")
+  foot = css(".suggestions li, .notice, .arranging > .actions > button")
+  for (width, height) in sizes() {
+    screen = fullest.resized(width, height)
+    tab = screen.tab
+    expect not tab.overflows_horizontally(css("html, .panel, .settings, .panel button"))
+    expect screen.can_show_together(name_and_loves())
+
+    // Whatever fits the uncovered part can be scrolled to, so long as both ends can.
+    uncovered = screen.uncovered()
+    expect screen.shows(uncovered)
+    expect tab.bounding_boxes(parts).all(box => box.height <= uncovered.height)
+    expect screen.can_show_together(css(".kept li:first-child"))
+    expect screen.can_show_together(css(".looks li:last-child button"))
+
+    // Only a screen that's too short for everything has to be scrolled to the panel's foot.
+    if height < (if width > height { 340 } else { 640 }) { screen.scroll_to_foot() }
+    expect screen.has_in_sight(foot)
+  }
 }
