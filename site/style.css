@@ -24,6 +24,9 @@ h1, h2, h3 {
   --panel-width: 330px;
   --gap: 16px;
 
+  /* What the header and the margins leave of the window. */
+  --floor-height: calc(100dvh - 80px);
+
   /* The stage is as wide as it can be while its whole height stays in the window. */
   --stage-width: min(100vw - var(--panel-width) - 3 * var(--gap), (100dvh - 120px) * 1000 / 660);
 
@@ -62,8 +65,12 @@ h1 {
 .floor {
   display: grid;
   grid-template-columns: minmax(0, 1fr) var(--panel-width);
+  grid-template-rows: auto 1fr;
   gap: 10px var(--gap);
 }
+
+/* However small the stage is, the arranging panel gets the window's height, or a desktop's worth. */
+.floor:has(> .arranging) { min-height: min(var(--floor-height), 40rem); }
 
 .murmur {
   margin: 0;
@@ -142,12 +149,17 @@ button.primary {
   .house {
     --panel-width: 290px;
     --gap: 8px;
+    --floor-height: calc(100dvh - 48px);
     --stage-width: min(100vw - var(--panel-width) - 3 * var(--gap), (100dvh - 84px) * 1000 / 660);
     gap: 0;
     padding-block: 0 4px;
   }
 
-  .floor { grid-template-rows: auto 1fr; row-gap: 4px; }
+  .floor { row-gap: 4px; }
   .murmur { font-size: 0.85rem; }
   .panel { grid-area: 1 / 2 / span 2; gap: 6px; padding: 8px 12px; }
+
+  /* The arranging panel reaches up beside the header. */
+  .house:has(.arranging) > header { margin-right: calc(var(--panel-width) + var(--gap)); }
+  .floor > .arranging { margin-top: -40px; padding-block: 8px; }
 }

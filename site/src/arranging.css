@@ -1,17 +1,19 @@
-/* It takes the room that the stage leaves, and scrolls inside, so that the stage stays in view. */
 .arranging {
   --spacing: 3px;
-  contain: size;
+  grid-area: 1 / 2 / span 2;
   gap: 6px;
   padding: 12px;
 }
 
+/* They take the room that's left, and scroll, so that the stage stays in view. They always keep
+   enough for two rows of a touch screen's fields above "More below", even if the page then scrolls. */
 .settings {
   display: flex;
   flex: 1;
   flex-direction: column;
   gap: 8px;
-  min-height: 0;
+  contain: size;
+  min-height: 8.5rem;
   margin: -4px;
   padding: 4px;
   overflow-y: auto;
@@ -122,10 +124,20 @@ input::-webkit-inner-spin-button { display: none; }
 .suggestions b { color: #ff9d9d; font-weight: 400; }
 .suggestions button { flex: 1 1 6.5rem; padding: 2px; line-height: 1.1; white-space: normal; }
 
-@media (orientation: portrait) {
-  .arranging { min-height: 280px; }
+/* It's under the stage. */
+@media (max-width: 900px) and (orientation: portrait) {
+  .arranging { grid-area: auto; }
+}
 
-  /* One row of buttons leaves more room for the settings. */
-  .arranging > .actions { align-items: stretch; }
-  .arranging > .actions > :global(button) { flex-basis: auto; height: auto; }
+/* One row of buttons leaves more room for the settings. */
+@media (orientation: portrait), (max-height: 520px) {
+  .arranging > .actions { flex-wrap: nowrap; align-items: stretch; }
+
+  .arranging > .actions > :global(button) {
+    flex-basis: auto;
+    height: auto;
+    padding-block: 0;
+    line-height: 1.1;
+    white-space: normal;
+  }
 }

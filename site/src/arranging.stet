@@ -76,7 +76,7 @@ view MoreBelow() {
   <div on.mount={watch(element)}></div>
 }
 
-// These are outside the part that scrolls, so that they're always in sight.
+// These are outside the settings, so that they stay in sight as those scroll.
 view Suggestions() {
   <ul class="suggestions" tabindex="-1" aria-label="Looks with no mark">
     for look in studio.plan.looks().filter(it => game.finding_for(it) == :no_mark) {

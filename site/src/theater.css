@@ -24,3 +24,11 @@ canvas {
   outline-offset: -2px;
   touch-action: none;
 }
+
+/* Above the arranging panel, it shrinks to leave that room, so long as it can still be used. */
+@media (max-width: 900px) and (orientation: portrait) {
+  .arranged {
+    justify-self: center;
+    width: min(100%, max(260px, (100dvh - 430px) * 1000 / 660));
+  }
+}
