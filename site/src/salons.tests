@@ -3,6 +3,7 @@ import test_tabs { BrowserTab, css, in_row, open_tab, wait }
 import ./arranging {
   arranging, chosen_place, favorites, fitting_marks, marks, move_to, said, watch,
 }
+import ./placing { placed_by_hand, put_mark }
 import ./rules/shelf { full_shelf }
 
 with test_tabs
@@ -165,6 +166,82 @@ test "a salon that another tab rearranges in mid-show gets no record from that s
   answer(other, "Delete")
   save_as(player, "Rescued")
   expect listed(other) == ["Rescued: 3 critics"]
+}
+
+const kept_beside = "The salon was changed in another tab, so this one was kept as a new one."
+
+fn rearranging(title: Str) -> BrowserTab {
+  tab = open_tab("/")
+  tab.set_frame_rate(2)
+  tab.click(title)
+  tab.click("Rearrange")
+  tab
+}
+
+// Saves the first tab's salon as "Mine", and returns a second tab that's rearranging it. Since that
+// began, the first has placed a mark, saved, and set a best.
+fn overtaken_by(first: BrowserTab) -> BrowserTab {
+  save_as(first, "Mine")
+  first.click("Rearrange")
+  second = rearranging("Mine")
+  put_mark(first, 2, "1.2", "-1.2")
+  first.click("Save")
+  second.hide()
+  watch(first)
+  first.close()
+  second.show()
+  second
+}
+
+test "a save from a second tab leaves what the first saved, and is kept as a new salon" {
+  set_time_limit(3m)
+  tab = overtaken_by(arranging())
+  save_as(tab, "Ours")
+  expect listed(tab) == ["Mine: ★ 1 of 20", "Ours: 4 critics"]
+  expect said(tab) == kept_beside and tab.attribute("Ours", "aria-pressed") == "true"
+
+  tab.reload()
+  expect listed(tab) == ["Mine: ★ 1 of 20", "Ours: 4 critics"]
+  for (title, mark, placed) in [("Mine", "(1.2, -1.2)", "Look 2"), ("Ours", "(0.4, 0.8)", "")] {
+    tab.click(title)
+    tab.click("Rearrange")
+    expect marks(tab)[1] == mark and placed_by_hand(tab).join("") == placed
+    tab.click("Cancel")
+  }
+}
+
+test "with eight kept, a second tab's save is refused and stays open until there's room" {
+  set_time_limit(3m)
+  first = arranging()
+  var seven = full_shelf()
+  seven.delete(8)
+  first.store(:local, key, json.encode(seven))
+  tab = overtaken_by(first)
+  before = tab.stored(:local, key)
+  save_as(tab, "Ours")
+  expect said(tab) == no_room and tab.value("Title") == "Ours" and tab.stored(:local, key) == before
+
+  tab.click(in_row("Salon 1", "Delete"))
+  answer(tab, "Delete")
+  tab.click("Save")
+  expect said(tab) == kept_beside and listed(tab)[6..] == ["Mine: ★ 1 of 20", "Ours: 4 critics"]
+}
+
+test "a save replaces a salon that another tab only played, or saved just as this one does" {
+  set_time_limit(3m)
+  other = arranging()
+  save_as(other, "Mine")
+  tab = rearranging("Mine")
+  tab.hide()
+  watch(other)
+  tab.show()
+  save_as(tab, "Ours")
+  expect said(tab) == "Saved in this browser." and listed(tab) == ["Ours: ★ 1 of 20"]
+
+  other.click("All shows")
+  for both in [tab, other] { both.click("Rearrange") }
+  for both in [tab, other] { save_as(both, "Agreed") }
+  expect said(other) == "Saved in this browser." and listed(other) == ["Agreed: ★ 1 of 20"]
 }
 
 test "a salon that the browser won't store stays open, and is kept once when it will" {
