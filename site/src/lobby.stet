@@ -13,7 +13,7 @@ pub view Lobby() {
   <aside class="panel" aria-label="Shows">
     if game.choice is :kept(id, plan) {
       <Chosen>
-        <button on.click={studio.open(id)}>"Rearrange"</button>
+        <button on.click={studio.open(salons.shelf.version_of(id))}>"Rearrange"</button>
         <CopyLink/>
         <button on.click={studio.delete(id, plan.title)}>"Delete"</button>
       </Chosen>

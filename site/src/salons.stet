@@ -2,7 +2,7 @@
 import storage
 import ./rules/choice { Choice }
 import ./rules/plan { Plan, Refusal }
-import ./rules/shelf { Entry, Shelf }
+import ./rules/shelf { Entry, Shelf, Version }
 
 live saved = storage.slot("dress-for-every-seat.salons", Shelf())
 pub live shelf = @saved.value
@@ -20,7 +20,7 @@ pub fn withdraw_offer() { @offered = none }
 pub fn best(choice: Choice) -> Int? {
   entry = try match choice {
     :show(_) => none
-    :kept(id, _) | :draft(some(id), _) => @shelf.entries.get(id)
+    :kept(id, _) | :draft(some(Version { id, .. }), _) => @shelf.entries.get(id)
     :linked(_) => @offered
     :draft(none, _) => @trial
   }
@@ -31,7 +31,7 @@ pub fn best(choice: Choice) -> Int? {
 pub fn record(choice: Choice, stars: Int) {
   match choice {
     :show(_) => {}
-    :kept(id, plan) | :draft(some(id), plan) => @saved.change(it => it.record(id, plan, stars))
+    :kept(id, plan) | :draft(some(Version { id, .. }), plan) => @saved.change(it => it.record(id, plan, stars))
     :linked(plan) => if edit @offered is some(entry) { entry.record(plan, stars) }
     :draft(none, plan) => @trial = Entry { plan, best: max(stars, best(choice) else 0) }
   }
@@ -42,7 +42,7 @@ pub fn keep(choice: Choice) -> Choice {
   @saved.read_again()
   (before, entry) = (@shelf, Entry { plan: choice.plan(), best: best(choice) })
   id = match choice {
-    :draft(some(kept_as), plan) => @saved.change(it => it.rearrange(kept_as, plan))
+    :draft(some(original), plan) => @saved.change(it => it.rearrange(original, plan))
     else => @saved.change(it => it.add(entry))
   }
 

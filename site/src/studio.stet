@@ -8,6 +8,7 @@ import ./rules/change { Change, Thing, changed, refusal }
 import ./rules/choice { Choice }
 import ./rules/place { Place, place }
 import ./rules/plan { Guest, Plan }
+import ./rules/shelf { Version }
 import ./rules/space { Spot }
 import ./rules/suggestion { Suggestion }
 import ./salons
@@ -49,12 +50,12 @@ fn typing() -> List<Change> {
   ]
 }
 
-// With an id, it rearranges that kept salon, and otherwise a copy of whatever is chosen.
-pub fn open(id: Int?) {
+// It rearranges `original`, or else a copy of whatever is chosen.
+pub fn open(original: Version?) {
   @opened_from = game.choice
   @was_refused_room = false
   salons.forget_trial()
-  game.visit(:draft(id, game.choice.plan()))
+  game.visit(:draft(original, original?.plan else game.choice.plan()))
   @typed_title = @plan.title
   point_out(:guest(0))
 }
@@ -114,7 +115,7 @@ pub fn apply(change: Change) -> Bool {
 // A suggestion that's under way was for the layout as it was.
 fn put_on_stage(after: Plan) {
   if after.layout() != @plan.layout() { @suggesting = none }
-  if game.choice is :draft(id, _) { game.visit(:draft(id, after)) }
+  if game.choice is :draft(original, _) { game.visit(:draft(original, after)) }
 }
 
 pub fn suggest(look: Int) {

@@ -4,10 +4,11 @@ import ./marks { Search }
 import ./plan { Plan, copy_of }
 import ./salon { Salon }
 import ./season { Venue }
+import ./shelf { Version }
 import ./space
 
-// A draft is being arranged. It has an id if saving it will replace a kept salon.
-pub type Choice = show(Venue) | kept(Int, Plan) | linked(Plan) | draft(Int?, Plan)
+// A draft is being arranged. If it's of a kept salon, it has the version that it began from.
+pub type Choice = show(Venue) | kept(Int, Plan) | linked(Plan) | draft(Version?, Plan)
 
 // For one of the five shows, it's a copy.
 pub fn Choice.plan(self) -> Plan {

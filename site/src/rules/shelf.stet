@@ -4,8 +4,12 @@ import ./plan { Plan, Refusal }
 
 pub const most_kept = 8
 
-// `best` was earned in this very layout.
-pub data Entry is Json { plan: Plan, best: Int? = none }
+// `best` was earned in this very layout. `revision` counts the changes that have been saved, so
+// that one shows even if the next undid it.
+pub data Entry is Json { plan: Plan, best: Int? = none, revision: Int = 0 }
+
+// A kept salon as it was when someone began to rearrange it.
+pub data Version { id: Int, plan: Plan, revision: Int }
 
 pub fn Entry.best_for(self, plan: Plan) -> Int? {
   if plan.layout() == @plan.layout() { @best } else { none }
@@ -13,7 +17,7 @@ pub fn Entry.best_for(self, plan: Plan) -> Int? {
 
 // A show of some other layout doesn't count, as when another tab has rearranged it meanwhile.
 pub fn Entry.record(edit self, played: Plan, stars: Int) {
-  claim identical(@plan, old @plan)
+  claim identical(@plan, old @plan) and @revision == old @revision
   claim @best
     == if played.layout() == @plan.layout() {
       some(max(stars, (old @best) else 0))
@@ -28,12 +32,25 @@ pub fn Entry.record(edit self, played: Plan, stars: Int) {
 pub type Shelf { pub readonly entries: Map<Int, Entry>, next_id: Int }
   claim @entries.size <= 8
   claim every id, _ in @entries { id < @next_id }
+  // A revision goes up just when its salon changes, and never for a best total.
+  claim every method {
+    every id, before in old @entries {
+      if @entries.get(id) is some(after) {
+        after.revision == before.revision + (if after.plan == before.plan { 0 } else { 1 })
+      }
+    }
+  }
 
 pub Shelf is Json
 
 pub fn Shelf.new() -> Shelf { Shelf { entries: Map(), next_id: 1 } }
 
 pub fn Shelf.is_full(self) -> Bool { @entries.size >= most_kept }
+
+pub fn Shelf.version_of(self, id: Int) -> Version? {
+  entry = try @entries.get(id)
+  Version { id, plan: entry.plan, revision: entry.revision }
+}
 
 // Returns the new salon's id.
 pub fn Shelf.add(edit self, entry: Entry) -> Int {
@@ -57,29 +74,43 @@ pub fn Shelf.add(edit self, entry: Entry) -> Int {
 }
 
 // A salon that has been deleted meanwhile is kept as a new one. Returns its id.
-pub fn Shelf.rearrange(edit self, id: Int, plan: Plan) -> Int {
-  claim if succeeds { @entries.get(result)?.plan == plan } else { identical(self, old self) }
-  claim every other, entry in old @entries { other == id or @entries.get(other) == entry }
+pub fn Shelf.rearrange(edit self, original: Version, plan: Plan) -> Int {
+  // Nothing that anyone saved is lost, but for the very version that was being rearranged.
+  claim every id, entry in old @entries {
+    Version { id, plan: entry.plan, revision: entry.revision } == original
+      or @entries.get(id) == entry
+  }
 
-  // One that's kept can always be saved, and only a new title or new names leave it its best.
-  claim if (old @entries).get(id) is some(before) {
+  claim if succeeds { @entries.get(result)?.plan == plan } else { identical(self, old self) }
+
+  spec kept = (old @entries).get(original.id)
+  spec replaces = kept is some(it)
+    and (it.plan == plan or (it.plan == original.plan and it.revision == original.revision))
+
+  // There's always room to replace one, and only a new title or new names leave it its best.
+  claim if replaces and kept is some(before) {
     succeeds
-      and result == id
+      and result == original.id
       and @entries.size == old @entries.size
-      and @entries.get(id) == Entry {
-        plan,
-        best: if plan.layout() == before.plan.layout() { before.best } else { none },
-      }
+      and @entries[result].best
+        == if plan.layout() == before.plan.layout() { before.best } else { none }
   }
 
   // A best that was earned by other marks doesn't stand.
-  claim if (old @entries).get(id) is some(before) and plan.placed != before.plan.placed {
-    @entries.get(id) == Entry { plan, best: none }
+  claim if succeeds and kept is some(before) and plan.placed != before.plan.placed {
+    @entries[result].best is none
   }
 
-  before = @entries.get(id) else return @add(Entry { plan })
-  @entries[id] = Entry { plan, best: before.best_for(plan) }
-  id
+  // Otherwise it's a new salon with no best, and needs room like any other.
+  claim if not replaces {
+    fails == (old @entries.size == 8)
+      and (fails or (@entries.get(result) == Entry { plan } and not (old @entries).has(result)))
+  }
+
+  before = @entries.get(original.id) else return @add(Entry { plan })
+  if plan == before.plan { return original.id }
+  @entries[original.id] = Entry { plan, best: before.best_for(plan), revision: before.revision + 1 }
+  original.id
 }
 
 pub fn Shelf.record(edit self, id: Int, played: Plan, stars: Int) {

@@ -11,6 +11,8 @@ pub fn full_shelf() -> Shelf {
   shelf
 }
 
+fn opened(shelf: Shelf, id: Int) -> Version { shelf.version_of(id) else panic("it isn't kept") }
+
 test "a best total outlasts a new title or name, and no other change" {
   odile = with_hedge().guests[0]
   (change, is_kept) = each<(Change, Bool)>(
@@ -29,8 +31,9 @@ test "a best total outlasts a new title or name, and no other change" {
   var shelf = Shelf()
   id = shelf.add(Entry { plan: with_hedge(), best: 1 })
   after = changed(with_hedge(), change)
-  expect shelf.rearrange(id, after) == id
-  expect shelf.entries.get(id) == Entry { plan: after, best: if is_kept { some(1) } else { none } }
+  expect shelf.rearrange(opened(shelf, id), after) == id
+  expect shelf.entries.get(id)
+    == Entry { plan: after, best: if is_kept { some(1) } else { none }, revision: 1 }
 }
 
 test "only a better show of the kept layout sets its record" {
@@ -47,10 +50,11 @@ test "only a better show of the kept layout sets its record" {
 test "a ninth is refused, and one that was deleted comes back as a new one at the end" {
   var shelf = full_shelf()
   expect shelf.add(Entry { plan: fitting_copy() }) fails Refusal { .. }
+  third = opened(shelf, 3)
   shelf.delete(3)
-  expect shelf.rearrange(3, fitting_copy()) == 9
+  expect shelf.rearrange(third, fitting_copy()) == 9
   expect shelf.entries.keys() == [1, 2, 4, 5, 6, 7, 8, 9]
-  expect shelf.rearrange(3, fitting_copy()) fails Refusal { .. }
+  expect shelf.rearrange(third, fitting_copy()) fails Refusal { .. }
 }
 
 test "a shelf reads back as it was written, and one that breaks a rule isn't read" {
@@ -65,7 +69,55 @@ test "placed marks read back exactly, and placing, moving or handing one back cl
   (before, after) = (each(plans), each(plans))
   var shelf = Shelf()
   id = shelf.add(Entry { plan: before, best: 1 })
-  _ = shelf.rearrange(id, after)
+  _ = shelf.rearrange(opened(shelf, id), after)
   expect json.decode<Shelf>(json.encode(shelf)).entries.get(id)
-    == Entry { plan: after, best: if before == after { some(1) } else { none } }
+    == if before == after {
+      Entry { plan: after, best: 1 }
+    } else {
+      Entry { plan: after, revision: 1 }
+    }
+}
+
+type Few = Int where 0 <= it < 3
+type Step = open(tab: Few) | save(tab: Few, plan: Few) | play(stars: Few)
+
+// Three tabs share one salon, and there are few enough plans that they undo and repeat each other.
+test "however tabs take turns, a save replaces a salon only if no other change came between" (
+  steps: List<Step>,
+) {
+  plans: List<Plan> = [fitting_copy(), Draft { ..fitting_copy(), title: "Ours" }, with_hedge()]
+  var shelf = Shelf()
+  id = shelf.add(Entry { plan: plans[0] })
+  var began_from = List.filled(3, opened(shelf, id)), is_overtaken = [false; 3]
+  for step in steps {
+    before = copy shelf.entries[id]
+    match step {
+      :play(stars) => shelf.record(id, before.plan, stars)
+      :open(tab) => {
+        began_from[tab] = opened(shelf, id)
+        is_overtaken[tab] = false
+      }
+      :save(tab, number) => {
+        plan = plans[number]
+        saved_as = shelf.rearrange(began_from[tab], plan)
+        if plan == before.plan {
+          expect saved_as == id and shelf.entries[id] == before
+        } else if is_overtaken[tab] {
+          expect shelf.entries[id] == before and shelf.entries[saved_as] == Entry { plan }
+          shelf.delete(saved_as)
+        } else {
+          expect saved_as == id and shelf.entries[id].plan == plan
+          is_overtaken = [true; 3]
+        }
+      }
+    }
+  }
+}
+
+test "a change counts even if the other tab undid it" {
+  var shelf = Shelf()
+  id = shelf.add(Entry { plan: fitting_copy() })
+  mine = opened(shelf, id)
+  for plan in [with_hedge(), fitting_copy()] { _ = shelf.rearrange(opened(shelf, id), plan) }
+  expect shelf.rearrange(mine, with_hedge()) != id and shelf.entries[id].plan == fitting_copy()
 }
