@@ -31,7 +31,8 @@ pub fn best(choice: Choice) -> Int? {
 pub fn record(choice: Choice, stars: Int) {
   match choice {
     :show(_) => {}
-    :kept(id, plan) | :draft(some(Version { id, .. }), plan) => @saved.change(it => it.record(id, plan, stars))
+    :kept(id, plan) | :draft(some(Version { id, .. }), plan) =>
+      @saved.change(it => it.record(id, plan, stars))
     :linked(plan) => if edit @offered is some(entry) { entry.record(plan, stars) }
     :draft(none, plan) => @trial = Entry { plan, best: max(stars, best(choice) else 0) }
   }

@@ -165,7 +165,7 @@ test "a salon that another tab rearranges in mid-show gets no record from that s
   other.click("Delete")
   answer(other, "Delete")
   save_as(player, "Rescued")
-  expect listed(other) == ["Rescued: 3 critics"]
+  expect listed(other) == ["Rescued: 3 critics"] and said(player) == "Saved in this browser."
 }
 
 const kept_beside = "The salon was changed in another tab, so this one was kept as a new one."
@@ -225,6 +225,20 @@ test "with eight kept, a second tab's save is refused and stays open until there
   answer(tab, "Delete")
   tab.click("Save")
   expect said(tab) == kept_beside and listed(tab)[6..] == ["Mine: ★ 1 of 20", "Ours: 4 critics"]
+}
+
+test "a save leaves a change that this tab never heard of, even on a second try" {
+  set_time_limit(3m)
+  tab = arranging()
+  save_as(tab, "Mine")
+  tab.click("Rearrange")
+  theirs = (tab.stored(:local, key) else "").replace("Mine", "Theirs")
+  tab.set_storage_full(true)
+  save_as(tab, "Ours")
+  tab.set_storage_full(false)
+  tab.store(:local, key, theirs, is_heard: false)
+  tab.click("Save")
+  expect said(tab) == kept_beside and listed(tab) == ["Theirs: 4 critics", "Ours: 4 critics"]
 }
 
 test "a save replaces a salon that another tab only played, or saved just as this one does" {

@@ -76,8 +76,16 @@ pub fn save() {
     return notice.say(refused.reason)
   }
 
+  is_beside_original = game.choice is :draft(some(original), _)
+    and kept is :kept(id, _)
+    and id != original.id
+    and salons.shelf.entries.has(original.id)
   close(kept)
-  notice.say("Saved in this browser.")
+  if is_beside_original {
+    notice.say("The salon was changed in another tab, so this one was kept as a new one.")
+  } else {
+    notice.say("Saved in this browser.")
+  }
 }
 
 pub action delete(id: Int, title: Text) {

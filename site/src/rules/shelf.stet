@@ -73,7 +73,7 @@ pub fn Shelf.add(edit self, entry: Entry) -> Int {
   @next_id - 1
 }
 
-// A salon that has been deleted meanwhile is kept as a new one. Returns its id.
+// A salon that has been changed or deleted meanwhile is kept as a new one. Returns its id.
 pub fn Shelf.rearrange(edit self, original: Version, plan: Plan) -> Int {
   // Nothing that anyone saved is lost, but for the very version that was being rearranged.
   claim every id, entry in old @entries {
@@ -109,6 +109,7 @@ pub fn Shelf.rearrange(edit self, original: Version, plan: Plan) -> Int {
 
   before = @entries.get(original.id) else return @add(Entry { plan })
   if plan == before.plan { return original.id }
+  if @version_of(original.id) != original { return @add(Entry { plan }) }
   @entries[original.id] = Entry { plan, best: before.best_for(plan), revision: before.revision + 1 }
   original.id
 }
