@@ -30,7 +30,7 @@ fn drag(tab: BrowserTab, path: [Point]) {
   tab.pointer_up()
 }
 
-fn chosen(tab: BrowserTab) -> Text { tab.texts(css(".things [aria-pressed=true]")).join("") }
+pub fn chosen(tab: BrowserTab) -> Text { tab.texts(css(".things [aria-pressed=true]")).join("") }
 
 test "a mouse drags a critic, a hedge, the entrance and the chandelier, or the star under it" {
   set_time_limit(3m)
