@@ -1,5 +1,11 @@
 // What becomes of a name or a title that's typed, when something else is pressed next.
+import json
 import test_tabs { BrowserTab, css }
+import ./arranging { findings }
+import ./rules/place { Place, place }
+import ./rules/plan { fitting_copy, with_mark }
+import ./rules/shelf { Entry, Shelf }
+import ./salons { key }
 import ./screens { Pointer, arranging_on }
 import ./theater { chosen }
 
@@ -24,4 +30,51 @@ test "one press on Bruno renames Odile and chooses him" {
   tab.type("Name", "Alexandrina")
   press(tab, "Bruno", pointer)
   expect chosen(tab) == "Bruno" and tab.texts(css(".looks small"))[0] == "Alexandrina"
+}
+
+// Leaves whatever is going on, and rearranges a kept Fitting Room whose first mark was placed.
+fn start_over(tab: BrowserTab, mark: Place) {
+  for label in ["Pause", "Leave the show", "Cancel"] {
+    if tab.is_visible(label) { tab.click(label) }
+  }
+
+  var shelf = Shelf()
+  _ = shelf.add(Entry { plan: with_mark(fitting_copy(), 1, mark) }) catch _ { panic("it's full") }
+  tab.store(:local, key, json.encode(shelf))
+  tab.click(css(".venues button:last-child"))
+  tab.click("Rearrange")
+  _ = findings(tab)
+}
+
+// With the first of these the show can be begun, and with the second, shades can be suggested.
+const good_mark = place(8, 3)
+const bad_mark = place(-14, 22)
+
+// All that can be pressed in the panel as it is now. The chosen critic may yet be renamed.
+fn controls(tab: BrowserTab) -> List<Text> {
+  labels = tab.texts(css(".arranging button:enabled:not(.more *, [aria-pressed=true])"))
+  labels + [css(".things [aria-pressed=true]"), "Dais"]
+}
+
+test "after typing, one press on any control does just what it would have done after Enter" {
+  set_time_limit(5m)
+  pointer = each(Pointer.all)
+  tab = copy_for(pointer)
+
+  // The widest name wraps the row of critics, and so moves all that's below it.
+  for (field, text) in [("Name", "W".repeat(12)), ("Title", "W".repeat(30))] {
+    start_over(tab, good_mark)
+    presses = controls(tab).map(it => (copy it, good_mark))
+    for (target, mark) in presses + [("Suggest shades", bad_mark)] {
+      outcomes = [true, false].map(has_entered => {
+        start_over(tab, mark)
+        tab.type(field, text)
+        if has_entered { tab.press("enter") }
+        press(tab, target, pointer)
+        tab.screen()
+      })
+
+      expect outcomes[0] == outcomes[1]
+    }
+  }
 }
