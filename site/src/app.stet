@@ -41,7 +41,7 @@ fn advice() -> Text {
 }
 
 view Page() {
-  <main class="house dark" on.keydown={key_down(event)} on.keyup={key_up(event)}>
+  <main class="house dark" on.keydown={key_down(event)} on.keyup={key_up(event)} on.mousedown={studio.start_press()} on.mouseup={studio.end_press()}>
     <header>
       <h1>"A Dress for Every Seat"</h1>
       if game.phase is :playing | :paused {

@@ -22,7 +22,7 @@ pub view Arranging() {
           autocomplete="off"
           value={studio.typed_title}
           on.input={studio.type_title(value)}
-          on.change={studio.finish_typing()}
+          on.change={studio.leave_field()}
         />
       </label>
       <Things/>
@@ -155,7 +155,7 @@ view GuestFields(index: Int, guest: Guest) {
         autocomplete="off"
         value={studio.typed_name}
         on.input={studio.type_name(value)}
-        on.change={studio.finish_typing()}
+        on.change={studio.leave_field()}
       />
     </label>
     <label>

@@ -39,6 +39,12 @@ pub var typed_title = ""
 pub var typed_name = ""
 pub live typing_fault = typing().filter_map(change => refusal(@plan, change)).first()
 
+// A new name can move the panel's buttons, and one that moved between the two halves of a click
+// would lose it. So a field that's left by a press counts when that ends. A tap is a press too.
+type Press = up | down | down_leaving_field
+
+var press = Press.up
+
 // Whether what's on the stage can be begun and shared.
 pub live is_usable = game.can_begin and (not @is_open or @typing_fault is none)
 
@@ -152,12 +158,31 @@ task seek_shades {
 
 pub fn type_title(text: Str) {
   @typed_title = text
-  notice.clear()
+  start_typing()
 }
 
 pub fn type_name(text: Str) {
   @typed_name = text
+  start_typing()
+}
+
+// The end of a press can go unheard, as when it opens a menu.
+fn start_typing() {
+  @press = :up
   notice.clear()
+}
+
+pub fn leave_field() {
+  if @press == :up { finish_typing() } else { @press = :down_leaving_field }
+}
+
+pub fn start_press() {
+  if @press == :up { @press = :down }
+}
+
+pub fn end_press() {
+  if @press == :down_leaving_field and @is_open { finish_typing() }
+  @press = :up
 }
 
 pub fn finish_typing() {
