@@ -23,7 +23,7 @@ fn point_at(tab: BrowserTab, at: Point) {
   tab.point_at(salon(), pixel.x, pixel.y)
 }
 
-fn drag(tab: BrowserTab, path: [Point]) {
+pub fn drag(tab: BrowserTab, path: [Point]) {
   point_at(tab, path[0])
   tab.pointer_down()
   for at in path[1..] { point_at(tab, at) }

@@ -1,13 +1,15 @@
 // What becomes of a name or a title that's typed, when something else is pressed next.
 import json
 import test_tabs { BrowserTab, css }
-import ./arranging { findings }
+import ./arranging { arranging, findings, fitting_marks, marks, said }
+import ./placing { placed_by_hand }
 import ./rules/place { Place, place }
 import ./rules/plan { fitting_copy, with_mark }
 import ./rules/shelf { Entry, Shelf }
-import ./salons { key }
+import ./rules/space { point }
+import ./salons { key, listed }
 import ./screens { Pointer, arranging_on }
-import ./theater { chosen }
+import ./theater { chosen, drag }
 
 with test_tabs
 
@@ -77,4 +79,43 @@ test "after typing, one press on any control does just what it would have done a
       expect outcomes[0] == outcomes[1]
     }
   }
+}
+
+const name_reason = "A name has 1 to 12 characters."
+
+fn is_held_up(tab: BrowserTab) -> Bool {
+  ["Save", "Copy link", "Begin the show"].all(label => tab.is_disabled(label))
+}
+
+test "a refused name stays through adding, choosing and dragging, until it's mended" {
+  set_time_limit(3m)
+  tab = arranging()
+  expect marks(tab) == fitting_marks
+  tab.type("Name", "Bartholomew III")
+  tab.click("Add a hedge")
+  tab.click("Bruno")
+  drag(tab, [point(0.4, 0.8, 0.0), point(1.2, -1.2, 0.0)])
+  expect not tab.is_visible("Hedge 1") and marks(tab) == fitting_marks and placed_by_hand(tab) == []
+  expect chosen(tab) == "Odile" and tab.value("Name") == "Bartholomew III"
+  expect said(tab) == name_reason and is_held_up(tab)
+
+  tab.type("Name", "Bart")
+  tab.click("Add a hedge")
+  expect chosen(tab) == "Hedge 1" and tab.texts(css(".looks small"))[0] == "Bart"
+  tab.click("Save")
+  expect listed(tab) == ["My Fitting Room: 4 critics"]
+}
+
+test "Remove and Cancel still work while a name is refused" {
+  set_time_limit(3m)
+  tab = arranging()
+  tab.type("Name", "")
+  tab.click("Cancel")
+  tab.click("Arrange a salon")
+  expect tab.value("Name") == "Odile" and tab.is_enabled("Save")
+  tab.type("Name", "bruno")
+  tab.click("Remove")
+  expect not tab.is_visible("Odile") and not said(tab).contains("named")
+  tab.click("Save")
+  expect listed(tab) == ["My Fitting Room: 3 critics"]
 }
