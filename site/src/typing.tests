@@ -1,12 +1,12 @@
 // What becomes of a name or a title that's typed, when something else is pressed next.
 import json
 import test_tabs { BrowserTab, css }
-import ./arranging { arranging, findings, fitting_marks, marks, said }
+import ./arranging { arranging, chosen_place, findings, fitting_marks, marks, said }
 import ./placing { placed_by_hand }
 import ./rules/place { Place, place }
 import ./rules/plan { fitting_copy, with_mark }
 import ./rules/shelf { Entry, Shelf }
-import ./rules/space { point }
+import ./rules/space { Point, point }
 import ./salons { key, listed }
 import ./screens { Pointer, arranging_on }
 import ./theater { chosen, drag }
@@ -118,4 +118,54 @@ test "Remove and Cancel still work while a name is refused" {
   expect not tab.is_visible("Odile") and not said(tab).contains("named")
   tab.click("Save")
   expect listed(tab) == ["My Fitting Room: 3 critics"]
+}
+
+type Step = shade | press(Text) | nudge(Text) | drag(Point)
+
+test "whatever is pressed or dragged, refused text stays with its reason, and holds the salon up" {
+  set_time_limit(5m)
+  (field, text, reason) = each(
+    ("Name", "Bartholomew III", name_reason),
+    ("Name", "Bruno", "Only one critic can be named Bruno."),
+    ("Title", " ", "A title has 1 to 30 characters."),
+  )
+  tab = copy_for(:mouse)
+  start_over(tab, bad_mark)
+  things = tab.texts(css(".things button"))
+  stored = tab.stored(:local, key)
+  tab.type(field, text)
+
+  // The last comes first, since choosing something else takes the critic's controls away.
+  presses = controls(tab).reversed().filter(it => it != "Remove" and it != "Cancel")
+  steps = [Step.shade]
+    + presses.map(it => Step.press(it))
+    + things.map(it => Step.nudge(it))
+    + [point(-1.4, 2.2, 0.6), point(4.1, 1.6, 0.6), point(2.4, 0.4, 3.4), point(0.4, 0.8, 0.0)].map(
+      it => Step.drag(it)
+    )
+
+  for step in steps {
+    match step {
+      :shade => tab.type("Loves", "turquoise")
+      :press(target) => tab.click(target)
+      :nudge(target) => tab.press_in(target, "left")
+      :drag(from) => drag(tab, [from, from - point(0.5, 0.0, 0.0)])
+    }
+
+    expect tab.value(field) == text and said(tab) == reason
+    expect is_held_up(tab) and tab.stored(:local, key) == stored
+    if field == "Name" {
+      expect chosen(tab) == "Odile" and tab.texts(css(".things button")) == things
+    }
+  }
+
+  // Nothing else was moved on the way.
+  if field == "Name" {
+    tab.type("Name", "Bart")
+    expect placed_by_hand(tab) == []
+    for (thing, at) in [("Bruno", ("4.1", "1.6")), ("Chandelier", ("2.4", "0.4"))] {
+      tab.click(thing)
+      expect chosen_place(tab) == at
+    }
+  }
 }
