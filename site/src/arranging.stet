@@ -108,7 +108,7 @@ view Things() {
         class="plain"
         autofocus={thing == studio.chosen}
         aria-pressed={thing == studio.chosen}
-        on.click={studio.choose(thing)}
+        on.click={_ = studio.choose(thing)}
         on.keydown={studio.nudge(thing, event)}
       >
         if thing is :guest(index) { <Swatch shade={studio.plan.guests[index].favorite}/> }

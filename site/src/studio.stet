@@ -37,7 +37,8 @@ pub var suggesting: Int? = none
 // then the salon can't be used.
 pub var typed_title = ""
 pub var typed_name = ""
-pub live typing_fault = typing().filter_map(change => refusal(@plan, change)).first()
+live name_fault = refusal(@plan, try renaming())
+pub live typing_fault = @name_fault else refusal(@plan, :retitle(@typed_title))
 
 // A new name can move the panel's buttons, and one that moved between the two halves of a click
 // would lose it. So a field that's left by a press counts when that ends. A tap is a press too.
@@ -48,12 +49,9 @@ var press = Press.up
 // Whether what's on the stage can be begun and shared.
 pub live is_usable = game.can_begin and (not @is_open or @typing_fault is none)
 
-fn typing() -> List<Change> {
-  :guest(index) = @chosen else return [:retitle(@typed_title)]
-  [
-    :retitle(@typed_title),
-    :replace_guest(index, Guest { ..@plan.guests[index], name: @typed_name }),
-  ]
+fn renaming() -> Change? {
+  :guest(index) = @chosen else return none
+  :replace_guest(index, Guest { ..@plan.guests[index], name: @typed_name })
 }
 
 // It rearranges `original`, or else a copy of whatever is chosen.
@@ -186,16 +184,24 @@ pub fn end_press() {
 }
 
 pub fn finish_typing() {
-  for change in typing() { _ = apply(change) }
+  _ = apply(:retitle(@typed_title))
+  if renaming() is some(change) { _ = apply(change) }
 }
 
 // It's none for a mark that the game hasn't found.
 pub fn place_of(thing: Thing) -> Place? { thing.place_in(@plan, game.mark_places) }
 
-pub fn choose(thing: Thing) {
-  if thing == @chosen { return }
+// Returns false if the chosen critic's name is refused. It would go with their field, so they stay
+// chosen until it's mended.
+fn try_to_move_on() -> Bool {
   finish_typing()
-  point_out(thing)
+  @name_fault is none
+}
+
+// Returns false if it can't be chosen yet.
+pub fn choose(thing: Thing) -> Bool {
+  if thing != @chosen and try_to_move_on() { point_out(thing) }
+  thing == @chosen
 }
 
 fn point_out(thing: Thing) {
@@ -205,8 +211,7 @@ fn point_out(thing: Thing) {
 }
 
 pub fn add(change: Change) {
-  finish_typing()
-  if not apply(change) { return }
+  if not try_to_move_on() or not apply(change) { return }
   point_out(
     if change == :add_guest { :guest(@plan.guests.size - 1) } else { :piece(@plan.pieces.size - 1) }
   )
@@ -217,8 +222,7 @@ pub fn remove(change: Change) {
 }
 
 pub fn pick_up(pointer: Int, grip: Grip, pixel: Spot) {
-  choose(grip.thing)
-  @drag = Drag { pointer, grip, pressed_at: pixel }
+  if choose(grip.thing) { @drag = Drag { pointer, grip, pressed_at: pixel } }
 }
 
 pub fn carry(pointer: Int, pixel: Spot) {
@@ -245,7 +249,7 @@ pub fn nudge(thing: Thing, event: KeyEvent) {
   }
 
   event.prevent_default()
-  choose(thing)
+  if not choose(thing) { return }
   from = place_of(thing) else return notice.say("That mark has no place yet. Type one for it.")
   _ = apply(:move(thing, place(from.x + across, from.y + back)))
 }

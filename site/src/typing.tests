@@ -120,6 +120,16 @@ test "Remove and Cancel still work while a name is refused" {
   expect listed(tab) == ["My Fitting Room: 3 critics"]
 }
 
+test "with both refused, the name's reason is given, and then the title's" {
+  set_time_limit(3m)
+  tab = arranging()
+  for field in ["Title", "Name"] { tab.type(field, "") }
+  tab.click("Bruno")
+  expect chosen(tab) == "Odile" and said(tab) == name_reason
+  tab.click("Remove")
+  expect said(tab) == "A title has 1 to 30 characters." and is_held_up(tab)
+}
+
 type Step = shade | press(Text) | nudge(Text) | drag(Point)
 
 test "whatever is pressed or dragged, refused text stays with its reason, and holds the salon up" {
