@@ -14,6 +14,9 @@ import ./wings { Wings }
 
 fn key_down(event: KeyEvent) {
   if event.ctrl or event.meta or event.alt { return }
+
+  // The end of a press goes unheard if it opened one of the browser's menus.
+  studio.end_press()
   if game.phase == :playing and event.key == "Escape" and not event.repeat {
     event.prevent_default()
     game.pause()
@@ -41,7 +44,13 @@ fn advice() -> Text {
 }
 
 view Page() {
-  <main class="house dark" on.keydown={key_down(event)} on.keyup={key_up(event)} on.mousedown={studio.start_press()} on.mouseup={studio.end_press()}>
+  <main
+    class="house dark"
+    on.keydown={key_down(event)}
+    on.keyup={key_up(event)}
+    on.mousedown={studio.start_press()}
+    on.mouseup={studio.end_press()}
+  >
     <header>
       <h1>"A Dress for Every Seat"</h1>
       if game.phase is :playing | :paused {

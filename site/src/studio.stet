@@ -156,17 +156,11 @@ task seek_shades {
 
 pub fn type_title(text: Str) {
   @typed_title = text
-  start_typing()
+  notice.clear()
 }
 
 pub fn type_name(text: Str) {
   @typed_name = text
-  start_typing()
-}
-
-// The end of a press can go unheard, as when it opens a menu.
-fn start_typing() {
-  @press = :up
   notice.clear()
 }
 

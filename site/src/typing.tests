@@ -34,6 +34,16 @@ test "one press on Bruno renames Odile and chooses him" {
   expect chosen(tab) == "Bruno" and tab.texts(css(".looks small"))[0] == "Alexandrina"
 }
 
+test "Enter takes a name even if the page never heard the last press end" {
+  set_time_limit(3m)
+  tab = arranging()
+  tab.type("Name", "Alexandrina")
+  tab.hover("Name")
+  tab.pointer_down()
+  tab.press("enter")
+  expect chosen(tab) == "Alexandrina"
+}
+
 // Leaves whatever is going on, and rearranges a kept Fitting Room whose first mark was placed.
 fn start_over(tab: BrowserTab, mark: Place) {
   for label in ["Pause", "Leave the show", "Cancel"] {
