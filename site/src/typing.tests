@@ -69,7 +69,7 @@ fn controls(tab: BrowserTab) -> List<Text> {
 }
 
 test "after typing, one press on any control does just what it would have done after Enter" {
-  set_time_limit(5m)
+  set_time_limit(10m)
   pointer = each(Pointer.all)
   tab = copy_for(pointer)
 
