@@ -2,7 +2,7 @@
 import json
 import random
 import test_tabs { BoundingBox, BrowserTab, css, open_blank_tab, wait }
-import ./arranging { findings, marks, said }
+import ./arranging { chosen_place, findings, marks, said }
 import ./placing { put_mark }
 import ./rules/plan { Draft, scattered }
 import ./rules/shelf { Entry, Shelf }
@@ -95,6 +95,7 @@ test "on a small phone on its side, a look with no mark can be given one, and th
   set_time_limit(3m)
   phone = arranging_on(568, 320, :finger)
   give_colette_gold(phone.tab)
+  expect phone.has_in_sight("Suggest shades") and phone.has_in_sight("Begin the show")
   expect phone.can_show_together(name_and_loves())
   phone.tab.tap("Mark 3")
   phone.tab.type("x", "-1.9")
@@ -184,4 +185,60 @@ test "on any screen, the fullest panel shows two rows of fields, and all of it c
     if height < (if width > height { 340 } else { 640 }) { screen.scroll_to_foot() }
     expect screen.has_in_sight(foot)
   }
+}
+
+// The fields hold this place, and no part of it is cut off or scrolled out of sight.
+fn Screen.expect_place(self, x: Str, y: Str) {
+  fields = css("[type=number]")
+  expect chosen_place(@tab) == (x, y) and @can_show_together(fields)
+  expect not @tab.overflows_horizontally(fields)
+}
+
+test "on a phone on its side, Colette's and Bruno's places can be read whole" {
+  set_time_limit(3m)
+  (width, height) = each((844, 390), (568, 320), (667, 375), (915, 412), (932, 430))
+  phone = arranging_on(width, height, :finger)
+  phone.tab.tap("Colette")
+  phone.expect_place("-3.2", "-0.2")
+  phone.tab.tap("Bruno")
+  phone.expect_place("4.1", "1.6")
+}
+
+test "on a phone on its side, a hedge's place shows whole as it's typed, and after Move" {
+  set_time_limit(3m)
+  phone = arranging_on(667, 375, :finger)
+
+  // It lies where "Arrange a salon" did, so a quick tap would be ignored as a double press.
+  wait(1s)
+  phone.tab.tap("Add a hedge")
+  phone.tab.type("x", "-3.4")
+  phone.tab.type("y", "-2.7")
+  phone.expect_place("-3.4", "-2.7")
+  expect phone.tab.is_focused("y")
+  phone.tab.tap("Move")
+  phone.expect_place("-3.4", "-2.7")
+  expect phone.tab.is_visible("Hedge 1")
+  phone.tab.tap("Remove")
+  expect not phone.tab.is_visible("Hedge 1")
+}
+
+test "on the smallest phone, Otto's and a column's places show whole, and so do their buttons" {
+  set_time_limit(3m)
+  phone = arranging_on(568, 320, :finger)
+  for label in ["Cancel", "The Opera Foyer", "Arrange a salon"] { phone.tab.tap(label) }
+  for (label, x, y) in [("Otto", "-4.3", "-0.9"), ("Column 1", "-1.9", "1.9")] {
+    phone.tab.tap(label)
+    phone.expect_place(x, y)
+    expect phone.can_show_together("Move") and phone.can_show_together("Remove")
+  }
+}
+
+test "on an upright phone, or with a mouse, Colette's place can be read whole" {
+  set_time_limit(3m)
+  (width, height, pointer) =
+    each((320, 568, Pointer.finger), (390, 800, :finger), (1280, 500, :mouse), (1280, 800, :mouse))
+
+  screen = arranging_on(width, height, pointer)
+  screen.tab.click("Colette")
+  screen.expect_place("-3.2", "-0.2")
 }
