@@ -4,9 +4,11 @@ import random
 import test_tabs { BoundingBox, BrowserTab, css, open_blank_tab, wait }
 import ./arranging { chosen_place, findings, marks, said }
 import ./placing { put_mark }
+import ./rules/place { half_depth, half_width }
 import ./rules/plan { Draft, scattered }
 import ./rules/shelf { Entry, Shelf }
 import ./salons { key, no_room }
+import ./theater { chosen }
 
 with test_tabs
 
@@ -241,4 +243,49 @@ test "on an upright phone, or with a mouse, Colette's place can be read whole" {
   screen = arranging_on(width, height, pointer)
   screen.tab.click("Colette")
   screen.expect_place("-3.2", "-0.2")
+}
+
+// The tests' browser hides scroll bars, which elsewhere take 15 pixels each. This leaves the fields
+// less room than any screen of 568 by 320 does with them.
+const as_if_with_scroll_bars = (290, 568)
+
+// The sizes of screen at which a place's number, or anything round it, is cut off.
+fn sizes_that_cut_off(tab: BrowserTab) -> List<(Int, Int)> {
+  (sizes() + [as_if_with_scroll_bars]).filter(((width, height)) => {
+    tab.resize(width, height)
+    tab.overflows_horizontally(css(".settings, .details, .details button, [type=number]"))
+  })
+}
+
+test "on any screen, whatever is chosen, its place shows whole as it's typed, and afterward" {
+  set_time_limit(5m)
+  tab = arranging_on(1280, 800, each(Pointer.all)).tab
+  wait(1s)
+  for label in ["Add a hedge", "Add a column"] { tab.click(label) }
+  for (thing, x, y) in [
+    ("Odile", "-4.4", "-2.7"),
+    ("Hedge 1", "-3.3", "-2.6"),
+    ("Column 1", "-2.2", "-2.5"),
+    ("Entrance", "-0.8", "-0.9"),
+    ("Chandelier", "-1.1", "-1.8"),
+    ("Mark 1", "-3.9", "-0.4"),
+  ] {
+    tab.click(thing)
+    tab.type("x", x)
+    tab.type("y", y)
+    expect sizes_that_cut_off(tab) == [] and tab.is_focused("y")
+    tab.click("Move")
+    expect sizes_that_cut_off(tab) == [] and chosen(tab) == thing and chosen_place(tab) == (x, y)
+  }
+}
+
+test "in the narrowest panel, every x and y on the floor shows whole" {
+  set_time_limit(5m)
+  tab = arranging_on(568, 320, each(Pointer.all)).tab
+  for (field, reach) in [("x", half_width), ("y", half_depth)] {
+    for tenths in -reach..=reach {
+      tab.type(field, "{F64(tenths) / 10.0}")
+      expect not tab.overflows_horizontally(field)
+    }
+  }
 }
