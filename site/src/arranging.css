@@ -48,11 +48,13 @@
   margin: 0;
 }
 
-.field, form { flex: 1; min-width: 0; }
+.field, form { flex: 1; min-width: min-content; }
 .settings > .field { flex: none; }
 .short { flex: 0 0 6.5rem; }
 .field :is(input, select) { flex: 1; width: 100%; min-width: 0; padding-inline: 6px; }
-input[type="number"] { appearance: textfield; }
+
+/* There's always room inside it for a sign, two digits, a point and the caret. */
+input[type="number"] { min-width: calc(3.5ch + 10px); padding-inline: 4px; appearance: textfield; }
 input::-webkit-inner-spin-button { display: none; }
 .line button { align-self: center; margin: 0; }
 .actions { flex-wrap: wrap; }
@@ -84,6 +86,15 @@ input::-webkit-inner-spin-button { display: none; }
   padding: 8px;
   border-radius: 8px;
   background: #ffffff0a;
+  container-type: inline-size;
+}
+
+/* A row that can't hold all its fields whole goes onto a second line. */
+.details > .line { flex-wrap: wrap; }
+
+/* In a narrow panel, Move and Remove give up some padding to stay beside the place. */
+@container (max-width: 280px) {
+  .line:has(> form) button { padding-inline: 6px; }
 }
 
 .kept { margin: 0; outline: none; }
