@@ -245,6 +245,40 @@ test "on an upright phone, or with a mouse, Colette's place can be read whole" {
   screen.expect_place("-3.2", "-0.2")
 }
 
+// How wide a word is in a field's lettering, which is 16 pixels by touch and 14 with a mouse. A
+// select can't be asked, so this measures the chosen critic's button, whose lettering is 13.12.
+fn width_of(tab: BrowserTab, word: Str, pointer: Pointer) -> F64 {
+  name = tab.value("Name")
+  widths = ["{word}|", "|", name].map(typed => {
+    tab.type("Name", typed)
+    tab.press("enter")
+    tab.bounding_box(css(".things [aria-pressed=true]")).width
+  })
+
+  (widths[0] - widths[1]) / 13.12 * (if pointer == :finger { 16.0 } else { 14.0 })
+}
+
+// A select's word starts 7 pixels from its left, and its arrow 21.5 from its right. This leaves 3
+// between them.
+fn room_in(tab: BrowserTab, select: Str) -> F64 { tab.bounding_box(select).width - 31.5 }
+
+test "Colette's turquoise is whole and clear of its arrow" {
+  set_time_limit(3m)
+  pointer = each(Pointer.all)
+  tab = arranging_on(1280, 800, pointer).tab
+  tab.click("Colette")
+  word = width_of(tab, tab.value("Loves"), pointer)
+  screens: List<(Int, Int)> = match pointer {
+    :finger => [(844, 390), (568, 320), (667, 375), (932, 430), (320, 568), (390, 800)]
+    :mouse => [(1280, 500), (1280, 800)]
+  }
+
+  for (width, height) in screens {
+    tab.resize(width, height)
+    expect tab.value("Loves") == "turquoise" and word <= room_in(tab, "Loves")
+  }
+}
+
 // The tests' browser hides scroll bars, which elsewhere take 15 pixels each. This leaves the fields
 // less room than any screen of 568 by 320 does with them.
 const as_if_with_scroll_bars = (290, 568)
