@@ -4,8 +4,9 @@ import random
 import test_tabs { BoundingBox, BrowserTab, css, open_blank_tab, wait }
 import ./arranging { chosen_place, findings, marks, said }
 import ./placing { put_mark }
+import ./rules/color { Shade }
 import ./rules/place { half_depth, half_width }
-import ./rules/plan { Draft, scattered }
+import ./rules/plan { Draft, look_count, scattered }
 import ./rules/shelf { Entry, Shelf }
 import ./salons { key, no_room }
 import ./theater { chosen }
@@ -320,6 +321,25 @@ test "in the narrowest panel, every x and y on the floor shows whole" {
     for tenths in -reach..=reach {
       tab.type(field, "{F64(tenths) / 10.0}")
       expect not tab.overflows_horizontally(field)
+    }
+  }
+}
+
+test "on any screen, each shade and each look is whole and clear of its arrow" {
+  set_time_limit(5m)
+  pointer = each(Pointer.all)
+  tab = arranging_on(1280, 800, pointer).tab
+  options = Shade.all.map(shade => ("Loves", "{shade.label}"))
+    + List.filled_by(look_count, index => ("Look", "{index + 1}"))
+
+  for (select, option) in options {
+    tab.type(select, option)
+    word = width_of(tab, option, pointer)
+    expect tab.value(select) == option and word > 0.0
+    for (width, height) in sizes() + [as_if_with_scroll_bars] {
+      tab.resize(width, height)
+      expect word <= room_in(tab, select)
+      expect not tab.overflows_horizontally(css(".settings, .details, .details .field"))
     }
   }
 }
