@@ -50,8 +50,11 @@
 
 .field, form { flex: 1; min-width: min-content; }
 .settings > .field { flex: none; }
-.short { flex: 0 0 6.5rem; }
-.field :is(input, select) { flex: 1; width: 100%; min-width: 0; padding-inline: 6px; }
+.short { max-width: 6.5rem; }
+.field input { flex: 1; width: 100%; min-width: 0; padding-inline: 6px; }
+
+/* It's never narrower than its widest option, with the arrow after that. */
+.field select { flex: 1 0 auto; width: auto; padding-inline: 6px 24px; }
 
 /* There's always room inside it for a sign, two digits, a point and the caret. */
 input[type="number"] { min-width: calc(3.5ch + 10px); padding-inline: 4px; appearance: textfield; }
