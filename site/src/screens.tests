@@ -233,6 +233,9 @@ test "on the smallest phone, Otto's and a column's places show whole, and so do 
     phone.tab.tap(label)
     phone.expect_place(x, y)
     expect phone.can_show_together("Move") and phone.can_show_together("Remove")
+
+    // There's room for the whole row on one line.
+    expect phone.tab.bounding_box("Move").y == phone.tab.bounding_box("Remove").y
   }
 }
 
