@@ -1,41 +1,18 @@
 import test_tabs { BrowserTab, css, open_tab, role, wait }
-import ./draw/stage { stage_pixel }
+import ./draw/stage
+import ./helpers/on_stage { click_floor, on_screen, stage_canvas, stage_pixel }
+import ./helpers/playing { begun, show_keys }
 import ./rules/fabric { shimmer }
 import ./rules/model { Model }
 import ./rules/season { Venue }
-import ./rules/space { Spot, above, compass, spot }
+import ./rules/space { Spot, above, compass, point, spot }
 
 with test_tabs
 
-pub fn salon() -> Text { role(:img, "The salon") }
-
-// Every key that does something during a show.
-pub const show_keys = ["space", "up", "down", "left", "right", "w", "a", "s", "d"]
-
-// Opens the page and begins a show. The clock runs on ticks, so a low frame rate plays the same.
-pub fn begun(title: Str = "The Fitting Room") -> BrowserTab {
-  tab = open_tab("/")
-  tab.set_frame_rate(10)
-  tab.click(title)
-  tab.click("Begin the show")
-  tab
-}
-
 // Whether anything solid is drawn at this fraction of the way across and down the stage.
 fn is_occupied(tab: BrowserTab, across: F64, down: F64) -> Bool {
-  box = tab.bounding_box(salon())
-  tab.color_at(salon(), box.width * across, box.height * down).a == 255
-}
-
-fn on_screen(tab: BrowserTab, place: Spot) -> Spot {
-  stage.balcony.project(above(place, 0.0)) * (tab.bounding_box(salon()).width / stage.size.x)
-}
-
-pub fn click_floor(tab: BrowserTab, place: Spot) {
-  pixel = on_screen(tab, place)
-  tab.point_at(salon(), pixel.x, pixel.y)
-  tab.pointer_down()
-  tab.pointer_up()
+  box = tab.bounding_box(stage_canvas())
+  tab.color_at(stage_canvas(), box.width * across, box.height * down).a == 255
 }
 
 fn hold(tab: BrowserTab, key: Str) {
@@ -57,24 +34,24 @@ fn countdown(tab: BrowserTab) -> Text { tab.texts(role(:timer)).join("") }
 test "the dress changes color as the model warms up" {
   set_time_limit(120s)
   tab = open_tab("/")
-  box = tab.bounding_box(salon())
+  box = tab.bounding_box(stage_canvas())
   (x, y) = (box.width * 0.44, box.height * 0.6)
-  hanging = tab.color_at(salon(), x, y)
+  hanging = tab.color_at(stage_canvas(), x, y)
   wait(3s)
-  expect tab.color_at(salon(), x, y) != hanging
+  expect tab.color_at(stage_canvas(), x, y) != hanging
 }
 
 test "the dress on the stage has the colors that the fabric gives from the balcony" {
   tab = begun()
   wait(200ms)
   room = Venue.fitting.salon()
-  scale = tab.bounding_box(salon()).width / stage.size.x
+  scale = tab.bounding_box(stage_canvas()).width / stage.size.x
 
   // These hem panels face the balcony, and are wide enough that no seam reaches their middles.
   panels = Model.standing(room.entrance).pose.panels()
   for panel in [panels[3], panels[7], panels[79]] {
     at = stage.balcony.project(panel.center - panel.tilt.grain * 0.05) * scale
-    pixel = tab.color_at(salon(), at.x, at.y)
+    pixel = tab.color_at(stage_canvas(), at.x, at.y)
     expect (pixel.r, pixel.g, pixel.b)
       == shimmer(panel.tilt, panel.center, room.lamp, stage.balcony.eye).rgb()
   }
@@ -129,35 +106,35 @@ test "the up key takes her toward the back wall, and overrides a click" {
 test "the chalk mark is drawn once its cue is near, and a ring shows round the model if she hides it" {
   set_time_limit(120s)
   tab = begun(title: "The Winter Garden")
-  mark = on_screen(tab, spot(0.4, -0.4))
+  mark = on_screen(tab, point(0.4, -0.4, 0.0))
   ring = List.filled_by(
     12,
-    step => on_screen(tab, spot(0.4, -0.4) + compass(2.4 + 0.06 * F64(step)) * 0.8),
+    step => on_screen(tab, above(spot(0.4, -0.4) + compass(2.4 + 0.06 * F64(step)) * 0.8, 0.0)),
   )
   wait(4s)
-  expect tab.color_at(salon(), mark.x, mark.y).b < 150
-  expect ring.all(at => tab.color_at(salon(), at.x, at.y).b < 150)
+  expect tab.color_at(stage_canvas(), mark.x, mark.y).b < 150
+  expect ring.all(at => tab.color_at(stage_canvas(), at.x, at.y).b < 150)
   wait(1s)
-  expect tab.color_at(salon(), mark.x, mark.y).b > 180
-  expect ring.any(at => tab.color_at(salon(), at.x, at.y).b > 180)
+  expect tab.color_at(stage_canvas(), mark.x, mark.y).b > 180
+  expect ring.any(at => tab.color_at(stage_canvas(), at.x, at.y).b > 180)
 }
 
 test "she walks to where the floor was clicked, and ignores a pointer that only passes over" {
   tab = begun()
-  box = tab.bounding_box(salon())
-  tab.point_at(salon(), box.width * 0.3, box.height * 0.85)
+  box = tab.bounding_box(stage_canvas())
+  tab.point_at(stage_canvas(), box.width * 0.3, box.height * 0.85)
   tab.pointer_down()
   tab.pointer_up()
-  tab.point_at(salon(), box.width * 0.6, box.height * 0.5)
+  tab.point_at(stage_canvas(), box.width * 0.6, box.height * 0.5)
   wait(3s)
   expect is_occupied(tab, 0.3, 0.82) and not is_occupied(tab, 0.6, 0.47)
 }
 
 test "she follows a finger that's dragged over the floor" {
   tab = begun()
-  box = tab.bounding_box(salon())
-  tab.finger_down(salon(), box.width * 0.6, box.height * 0.5)
-  tab.finger_move(salon(), box.width * 0.3, box.height * 0.85)
+  box = tab.bounding_box(stage_canvas())
+  tab.finger_down(stage_canvas(), box.width * 0.6, box.height * 0.5)
+  tab.finger_move(stage_canvas(), box.width * 0.3, box.height * 0.85)
   wait(3s)
   expect is_occupied(tab, 0.3, 0.82)
 }
@@ -216,7 +193,7 @@ test "a finger that slides off the Twirl button, or is interrupted, still ends t
   tab = begun()
   tab.finger_down("Hold to twirl", 10.0, 10.0)
   expect tab.attribute("Hold to twirl", "aria-pressed") == "true"
-  tab.finger_move(salon(), 50.0, 50.0)
+  tab.finger_move(stage_canvas(), 50.0, 50.0)
   if each(true, false) { tab.cancel_touch() } else { tab.finger_up() }
   expect tab.attribute("Hold to twirl", "aria-pressed") == "false"
 }
@@ -228,8 +205,8 @@ test "a medallion marks only the critic who looks next, and shows their view of 
   expect is_occupied(tab, 0.378, 0.235) and not is_occupied(tab, 0.862, 0.255)
 
   // Odile sees an emerald skirt, while from the balcony the same skirt is gold.
-  box = tab.bounding_box(salon())
-  hers = tab.color_at(salon(), box.width * 0.378, box.height * 0.237)
+  box = tab.bounding_box(stage_canvas())
+  hers = tab.color_at(stage_canvas(), box.width * 0.378, box.height * 0.237)
   expect hers.g > hers.r + 80 and hers.g > hers.b + 40
   wait(13s)
   expect is_occupied(tab, 0.862, 0.255) and not is_occupied(tab, 0.378, 0.235)
@@ -260,7 +237,7 @@ test "the stage and the buttons that matter fit a small screen" {
 
   tab.click("The Midnight Ball")
   tab.click("Begin the show")
-  for box in [tab.bounding_box(salon()), tab.bounding_box("Hold to twirl")] {
+  for box in [tab.bounding_box(stage_canvas()), tab.bounding_box("Hold to twirl")] {
     expect box.y >= 0.0 and box.y + box.height <= F64(height)
   }
 
@@ -271,10 +248,10 @@ test "for someone who prefers less motion, the model waits in the lobby without 
   tab = open_tab("/")
   tab.set_reduced_motion(true)
   wait(200ms)
-  box = tab.bounding_box(salon())
-  hanging = tab.color_at(salon(), box.width * 0.44, box.height * 0.6)
+  box = tab.bounding_box(stage_canvas())
+  hanging = tab.color_at(stage_canvas(), box.width * 0.44, box.height * 0.6)
   wait(3s)
-  expect tab.color_at(salon(), box.width * 0.44, box.height * 0.6) == hanging
+  expect tab.color_at(stage_canvas(), box.width * 0.44, box.height * 0.6) == hanging
 }
 
 test "nothing that someone clicks or presses breaks the page" {
@@ -286,14 +263,14 @@ test "nothing that someone clicks or presses breaks the page" {
 
 test "a drag that a pause interrupts is over, and Escape carries on" {
   tab = begun()
-  start = on_screen(tab, spot(-0.6, -0.4))
-  tab.point_at(salon(), start.x, start.y)
+  start = on_screen(tab, point(-0.6, -0.4, 0.0))
+  tab.point_at(stage_canvas(), start.x, start.y)
   tab.pointer_down()
   tab.press("escape")
   expect tab.is_visible("The band is waiting")
   tab.press("escape")
   expect not tab.is_visible("The band is waiting")
-  tab.point_at(salon(), start.x + 200.0, start.y)
+  tab.point_at(stage_canvas(), start.x + 200.0, start.y)
   wait(2s)
   expect is_occupied(tab, 0.44, 0.6)
 }
@@ -370,13 +347,13 @@ test "she follows whichever of two fingers stays on the floor" {
   set_time_limit(120s)
   (lifted, kept) = each((1, 2), (2, 1))
   tab = begun()
-  (start, end) = (on_screen(tab, spot(-0.6, -0.4)), on_screen(tab, spot(0.8, -2.0)))
+  (start, end) = (on_screen(tab, point(-0.6, -0.4, 0.0)), on_screen(tab, point(0.8, -2.0, 0.0)))
   for finger in [1, 2] {
-    tab.finger_down(salon(), start.x + 20.0 * F64(finger), start.y, finger: finger)
+    tab.finger_down(stage_canvas(), start.x + 20.0 * F64(finger), start.y, finger: finger)
   }
 
   tab.finger_up(finger: lifted)
-  tab.finger_move(salon(), end.x, end.y, finger: kept)
+  tab.finger_move(stage_canvas(), end.x, end.y, finger: kept)
   wait(3s)
   expect is_standing_at(tab, spot(0.8, -2.0))
 }

@@ -2,9 +2,9 @@ import test_tabs {
   BoundingBox, BrowserTab, becomes_true, css, in_row, open_blank_tab, open_tab, wait,
 }
 import ./draw/circles { Circles }
-import ./draw/signals { rim_reaches }
-import ./draw/stage { balcony, stage_color }
-import ./gallery { on_card }
+import ./draw/stage { balcony }
+import ./helpers/on_stage { rim_reaches, stage_color }
+import ./helpers/playing { on_card, watch }
 import ./rules/marks { mark_for }
 import ./rules/plan { huddled }
 import ./rules/salon { Salon }
@@ -45,15 +45,6 @@ pub fn add_at(tab: BrowserTab, what: Str, x: Str, y: Str) {
 }
 
 pub fn chosen_place(tab: BrowserTab) -> (Text, Text) { (tab.value("x"), tab.value("y")) }
-
-// Begins whatever is on the stage once it's ready, and touches nothing until the gallery.
-pub fn watch(tab: BrowserTab) {
-  expect becomes_true(5s, () => tab.is_enabled("Begin the show"))
-  tab.set_frame_rate(5)
-  tab.click("Begin the show")
-  wait(36s)
-  tab.set_frame_rate(2)
-}
 
 pub const fitting_marks: List<Text> = ["(0, 0)", "(0.4, 0.8)", "(0, 0)"]
 

@@ -1,7 +1,11 @@
 import test_tabs { BrowserTab, TestFile, becomes_true, css, role, wait }
-import ./app { begun, click_floor, salon, show_keys }
-import ./draw/pixels { rgb_at }
 import ./draw/sketchbook { check_page, garden_counts, garden_sketches }
+import ./helpers/on_stage { click_floor, stage_canvas }
+import ./helpers/pixels { rgb_at }
+import ./helpers/playing {
+  begun, card_of, finished_twirling, in_lobby, longest_show, on_card, save_sketches, show_keys,
+  watch,
+}
 import ./rules/model { Steering }
 import ./rules/season { Venue }
 import ./rules/show { Show }
@@ -9,48 +13,11 @@ import ./rules/space { spot }
 
 with test_tabs
 
-// Plays the Fitting Room without leaving the entrance, at a full spin throughout.
-pub fn finished_twirling() -> BrowserTab {
-  tab = begun()
-  tab.set_frame_rate(5)
-  tab.key_down("space")
-  wait(37s)
-  tab
-}
-
-// The browser encodes a picture in real time, which `becomes_true` doesn't wait for, since it skips
-// the page's clock ahead. So this looks again and again, for up to about a real minute.
-pub fn save_sketches(tab: BrowserTab) -> TestFile {
-  tab.click("Save the sketches")
-  for _ in 0..75_000 {
-    if not tab.downloads().is_empty() { break }
-    wait(10ms)
-  }
-
-  expect tab.downloads().size == 1
-  tab.downloads()[0]
-}
-
 // The same performance, with no page.
 fn twirled() -> Show {
   var show = Show(Venue.fitting.salon())
   while not show.is_over() { show.step(Steering { is_twirling: true }) }
   show
-}
-
-// Plays a whole show and touches nothing.
-pub fn watched(venue: Venue) -> BrowserTab {
-  tab = begun(title: venue.title)
-  tab.set_frame_rate(5)
-  wait(43s)
-  tab
-}
-
-fn card_of(name: Str) -> Text { "figure:has([aria-label='{name}’s sketch'])" }
-
-// The lines of text that these parts of one critic's card have, in order.
-pub fn on_card(tab: BrowserTab, name: Str, parts: Str) -> List<Text> {
-  tab.texts(css("{card_of(name)} :is({parts})"))
 }
 
 const marks = ".loves, .approval, .stars, .view"
@@ -200,7 +167,7 @@ test "a tap on the floor that comes just as the show ends doesn't throw the sket
   tab.resize(390, 700)
   tab.set_frame_rate(5)
   wait(35s)
-  floor = tab.bounding_box(salon())
+  floor = tab.bounding_box(stage_canvas())
   expect becomes_true(2s, () => tab.count(css("figure")) == 4)
 
   // On a phone, this button appears where the middle of the floor was.
@@ -257,7 +224,8 @@ test "the sketches can be saved as one picture" {
 
 test "a card gives the approval that its stars come from, and says if the view was poor" {
   set_time_limit(120s)
-  tab = watched(:morning)
+  tab = in_lobby(title: "The Morning Salon")
+  watch(tab, time: longest_show)
   expect on_card(tab, "Felix", marks)
     == ["Loves emerald", "Approval 55%", "★★★★☆", "Saw 70% of a good view"]
   expect on_card(tab, "Tomas", marks) == ["Loves turquoise", "Approval 10%", "☆☆☆☆☆"]
@@ -267,7 +235,8 @@ test "a card gives the approval that its stars come from, and says if the view w
 
 test "a critic who saw nothing has no approval, and none of a good view" {
   set_time_limit(120s)
-  tab = watched(:garden)
+  tab = in_lobby(title: "The Winter Garden")
+  watch(tab, time: longest_show)
   expect on_card(tab, "Noor", "h4, .approval, .view")
     == ["A dress, presumably", "Approval 0%", "Saw 0% of a good view"]
   expect on_card(tab, "Emeka", "h4, .loves, .approval, .stars")
@@ -277,7 +246,8 @@ test "a critic who saw nothing has no approval, and none of a good view" {
 test "on every card, the stars follow from the figure, and all of it comes from the scored sketch" {
   set_time_limit(120s)
   venue = each(Venue.all)
-  tab = watched(venue)
+  tab = in_lobby(title: venue.title)
+  watch(tab, time: longest_show)
   var show = Show(venue.salon())
   while not show.is_over() { show.step(Steering {}) }
   for sketch in show.sketches() {
@@ -299,7 +269,8 @@ test "on every card, the stars follow from the figure, and all of it comes from 
 
 test "a pleased critic who saw more of another shade names both" {
   set_time_limit(120s)
-  tab = watched(:midnight)
+  tab = in_lobby(title: "The Midnight Ball")
+  watch(tab, time: longest_show)
   expect tab.has_text(css(".summary"), ": 16 of 60 stars")
   expect on_card(tab, "Amara", "h4, .approval") == ["Evening gown in emerald", "Approval 71%"]
   expect on_card(tab, "Esme", ".approval, .view") == ["Approval 3%", "Saw 99% of a good view"]

@@ -1,7 +1,8 @@
 import test_tabs { BrowserTab, css, open_tab, role, wait }
-import ./app { begun, click_floor }
-import ./draw/pixels { rgb_at }
 import ./draw/sketchbook { check_glimpse, garden_sketches }
+import ./helpers/on_stage { click_floor }
+import ./helpers/pixels { rgb_at }
+import ./helpers/playing { begun }
 import ./rules/forecast { Forecast }
 import ./rules/model { Steering }
 import ./rules/season { Venue }

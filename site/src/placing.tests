@@ -1,10 +1,11 @@
 // Marks that are placed by hand.
 import test_tabs { BrowserTab, becomes_true, css, in_row, wait }
-import ./app { click_floor }
 import ./arranging {
-  add_at, arranging, chosen_place, findings, fitting_marks, marks, move_to, said, suggest, watch,
+  add_at, arranging, chosen_place, findings, fitting_marks, marks, move_to, said, suggest,
 }
-import ./draw/stage { balcony, stage_color }
+import ./draw/stage { balcony }
+import ./helpers/on_stage { click_floor, stage_color }
+import ./helpers/playing { watch }
 import ./rules/space { point, spot }
 import ./salons { listed }
 import ./sharing { copied_link, opened }

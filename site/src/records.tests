@@ -1,6 +1,5 @@
 import test_tabs { css, open_tab, wait }
-import ./app { begun }
-import ./gallery { finished_twirling }
+import ./helpers/playing { begun, finished_twirling }
 
 with test_tabs
 

@@ -1,8 +1,7 @@
 import json
 import test_tabs { BrowserTab, css, in_row, open_tab, wait }
-import ./arranging {
-  arranging, chosen_place, favorites, fitting_marks, marks, move_to, said, watch,
-}
+import ./arranging { arranging, chosen_place, favorites, fitting_marks, marks, move_to, said }
+import ./helpers/playing { in_lobby, watch }
 import ./placing { placed_by_hand, put_mark }
 import ./rules/shelf { full_shelf }
 
@@ -100,8 +99,7 @@ test "deleting asks first" {
 
 test "a ninth is refused and stays open until there's room, and one of the eight can be saved" {
   set_time_limit(3m)
-  tab = open_tab("/")
-  tab.set_frame_rate(2)
+  tab = in_lobby()
   tab.store(:local, key, json.encode(full_shelf()))
   tab.click("Salon 2")
   tab.click("Rearrange")
@@ -171,9 +169,7 @@ test "a salon that another tab rearranges in mid-show gets no record from that s
 const kept_beside = "The salon was changed in another tab, so this one was kept as a new one."
 
 fn rearranging(title: Str) -> BrowserTab {
-  tab = open_tab("/")
-  tab.set_frame_rate(2)
-  tab.click(title)
+  tab = in_lobby(title: title)
   tab.click("Rearrange")
   tab
 }
@@ -284,8 +280,7 @@ const old_shelf = `{"entries":[[1,{"plan":{"title":"My Fitting Room","room":"fit
 
 test "a salon that was kept before marks could be placed has its marks and its best, even saved again" {
   set_time_limit(3m)
-  tab = open_tab("/")
-  tab.set_frame_rate(2)
+  tab = in_lobby()
   tab.store(:local, key, old_shelf)
   tab.reload()
   expect listed(tab) == ["My Fitting Room: ★ 7 of 20"]

@@ -1,9 +1,9 @@
 import json
 import test_tabs { BrowserTab, becomes_true, css, open_tab, role, wait }
-import ./app
-import ./arranging { add_at, arranging, fitting_marks, marks, said, watch }
-import ./draw/pixels { read_png, rgb_at }
-import ./gallery { save_sketches }
+import ./arranging { add_at, arranging, fitting_marks, marks, said }
+import ./helpers/on_stage { stage_canvas }
+import ./helpers/pixels { read_png, rgb_at }
+import ./helpers/playing { save_sketches, watch }
 import ./rules/marks as search { with_colette_in }
 import ./rules/plan { Draft, copy_of, fitting_copy, huddled }
 import ./rules/shelf { full_shelf }
@@ -164,7 +164,7 @@ test "the widest title and names fit a phone, the gauge and the saved picture" {
   expect not tab.overflows_horizontally(css("html, .panel, .settings"))
   for (width, height) in [(844, 390), (1366, 640), (360, 640)] {
     tab.resize(width, height)
-    for label in [app.salon(), "Begin the show", "Save", "Copy link", "Cancel"] {
+    for label in [stage_canvas(), "Begin the show", "Save", "Copy link", "Cancel"] {
       box = tab.bounding_box(label)
       expect box.y >= 0.0 and box.y + box.height <= F64(height)
     }

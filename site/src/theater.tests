@@ -1,10 +1,9 @@
 import test_tabs { BrowserTab, css, open_blank_tab, wait }
-import ./app { salon }
 import ./arranging {
   add_at, arranging, chosen_place, findings, fitting_marks, marks, move_to, said,
 }
 import ./draw/sketchbook { check_glimpse }
-import ./draw/stage { stage_color }
+import ./helpers/on_stage { drag, on_screen, point_at, stage_canvas, stage_color }
 import ./placing { placed_by_hand, put_mark }
 import ./rules/model { Model }
 import ./rules/place { place }
@@ -13,22 +12,6 @@ import ./rules/sketch { Sketch }
 import ./rules/space { Point, point }
 
 with test_tabs
-
-fn on_screen(tab: BrowserTab, at: Point) -> Spot {
-  stage.balcony.project(at) * (tab.bounding_box(salon()).width / stage.size.x)
-}
-
-fn point_at(tab: BrowserTab, at: Point) {
-  pixel = on_screen(tab, at)
-  tab.point_at(salon(), pixel.x, pixel.y)
-}
-
-pub fn drag(tab: BrowserTab, path: [Point]) {
-  point_at(tab, path[0])
-  tab.pointer_down()
-  for at in path[1..] { point_at(tab, at) }
-  tab.pointer_up()
-}
 
 pub fn chosen(tab: BrowserTab) -> Text { tab.texts(css(".things [aria-pressed=true]")).join("") }
 
@@ -69,14 +52,14 @@ test "on a phone a finger drags, and an unsteady tap or a second finger moves no
   tab = arranging()
   tab.resize(390, 800)
   (from, to) = (on_screen(tab, point(2.4, -1.0, 0.6)), on_screen(tab, point(1.0, -2.0, 0.6)))
-  tab.finger_down(salon(), from.x, from.y)
-  tab.finger_move(salon(), from.x, from.y + 2.0)
+  tab.finger_down(stage_canvas(), from.x, from.y)
+  tab.finger_move(stage_canvas(), from.x, from.y + 2.0)
   expect chosen(tab) == "Anselm" and chosen_place(tab) == ("2.4", "-1")
-  tab.finger_down(salon(), 20.0, 20.0, finger: 2)
-  tab.finger_move(salon(), 60.0, 20.0, finger: 2)
+  tab.finger_down(stage_canvas(), 20.0, 20.0, finger: 2)
+  tab.finger_move(stage_canvas(), 60.0, 20.0, finger: 2)
   tab.finger_up(finger: 2)
   expect chosen_place(tab) == ("2.4", "-1")
-  tab.finger_move(salon(), to.x, to.y)
+  tab.finger_move(stage_canvas(), to.x, to.y)
   tab.finger_up()
   expect chosen_place(tab) == ("1", "-2")
 }
@@ -89,7 +72,7 @@ test "the arrow keys move a thing by 0.1 m, from its button or from the stage" {
   expect chosen(tab) == "Bruno" and chosen_place(tab) == ("4.4", "1.7")
   tab.press("right")
   expect said(tab) == "Everything has to stay on the floor where she can walk."
-  tab.press_in(salon(), "left")
+  tab.press_in(stage_canvas(), "left")
   tab.press_in("Title", "left")
   expect chosen_place(tab) == ("4.3", "1.7")
 
@@ -159,10 +142,10 @@ test "on a phone a tap chooses a mark without placing it, and a finger drags it"
   tab.resize(390, 800)
   expect marks(tab) == fitting_marks
   (from, to) = (on_screen(tab, point(0.4, 0.8, 0.0)), on_screen(tab, point(1.2, -1.2, 0.0)))
-  tab.finger_down(salon(), from.x, from.y)
-  tab.finger_move(salon(), from.x, from.y + 2.0)
+  tab.finger_down(stage_canvas(), from.x, from.y)
+  tab.finger_move(stage_canvas(), from.x, from.y + 2.0)
   expect chosen(tab) == "Mark 2" and placed_by_hand(tab) == []
-  tab.finger_move(salon(), to.x, to.y)
+  tab.finger_move(stage_canvas(), to.x, to.y)
   tab.finger_up()
   expect marks(tab) == ["(0, 0)", "(1.2, -1.2)", "(0, 0)"] and placed_by_hand(tab) == ["Look 2"]
 }

@@ -2,6 +2,7 @@
 import json
 import test_tabs { BrowserTab, css }
 import ./arranging { arranging, chosen_place, findings, fitting_marks, marks, said }
+import ./helpers/on_stage { drag }
 import ./placing { placed_by_hand }
 import ./rules/place { Place, place }
 import ./rules/plan { fitting_copy, with_mark }
@@ -9,7 +10,7 @@ import ./rules/shelf { Entry, Shelf }
 import ./rules/space { Point, point }
 import ./salons { key, listed }
 import ./screens { Pointer, arranging_on }
-import ./theater { chosen, drag }
+import ./theater { chosen }
 
 with test_tabs
 

@@ -1,5 +1,6 @@
 import test_tabs { BrowserTab, wait }
-import ../app { begun, click_floor }
+import ../helpers/on_stage { click_floor, stage_color, stage_pixel }
+import ../helpers/playing { begun, garden_mark }
 import ../rules/model { Steering }
 import ../rules/plan { scattered }
 import ../rules/salon { Critic, Salon }
@@ -8,7 +9,7 @@ import ../rules/skirt { Pose }
 import ./circles { Circles }
 import ./figure { extremities }
 import ./signals { Disc, circle_of, figure_of, overlap }
-import ./stage { balcony, garden_mark, stage_color, stage_pixel }
+import ./stage { balcony }
 
 // Whether the left of the gold ring is there. Her shadow can darken it a little.
 fn has_gold_ring(tab: BrowserTab) -> Bool {

@@ -1,7 +1,7 @@
 import test_tabs { css, wait }
-import ../app { begun, click_floor }
-import ../gallery { save_sketches, watched }
-import ./pixels { Picture, Rgb, read_png }
+import ../helpers/on_stage { click_floor }
+import ../helpers/pixels { Picture, Rgb, read_png }
+import ../helpers/playing { begun, in_lobby, longest_show, save_sketches, watch }
 import ./sketchbook { check_page, garden_counts, garden_sketches }
 
 test "every card is on the sheet, and none covers another" {
@@ -88,7 +88,9 @@ test "the longest caption fits its card, on a phone and in the saved picture" wi
 test "in the saved picture, Stella's caption has a second shade and Amara's doesn't"
     with test_tabs {
   set_time_limit(120s)
-  picture = read_png(save_sketches(watched(:midnight)).body)
+  tab = in_lobby(title: "The Midnight Ball")
+  watch(tab, time: longest_show)
+  picture = read_png(save_sketches(tab).body)
 
   // This can't read them. Amara's is "Evening gown in emerald", and Stella's adds "gold and".
   (stella, amara) = (caption_ends(picture, 0, 2), caption_ends(picture, 1, 1))

@@ -1,23 +1,12 @@
 import test_tabs { BrowserTab, open_blank_tab, wait }
-import ../app { begun }
+import ../helpers/on_stage { rim_reaches, stage_color }
+import ../helpers/playing { begun }
 import ../rules/season { Venue }
 import ./audience { outline }
 import ./sketchbook { check_glimpse, garden_sketches }
-import ./stage { balcony, stage_color }
+import ./stage { balcony }
 
 with test_tabs
-
-// Which of these fractions of the way round a critic's medallion have a rim in their shade.
-pub fn rim_reaches(
-  tab: BrowserTab,
-  critic: Critic,
-  fractions: [F64],
-  circles: Circles = Circles.usual(Venue.fitting.salon()),
-) -> List<F64> {
-  middle = circles.place_of(critic)
-  lit = Color { ..critic.favorite.color(), shine: 70 }.rgb()
-  fractions.filter(it => stage_color(tab, middle + compass(tau * it - pi / 2.0) * 36.0) == lit)
-}
 
 // Whether the floor in front of their chair has a ring in their shade. The chair's shadow darkens
 // it by up to a tenth.

@@ -1,10 +1,10 @@
+import ../helpers/pixels { Rgb }
 import ../rules/model { Model, Steering }
 import ../rules/season { Venue }
 import ../rules/show { Show }
 import ../rules/skirt { Pose }
 import ../rules/space { toward }
 import ./figure { extremities }
-import ./pixels { Rgb }
 
 const bare_paper: Rgb = (246, 238, 221)
 

@@ -1,23 +1,13 @@
 import test_tabs { BrowserTab, TestColor, css, wait }
-import ../app { begun, click_floor }
+import ../helpers/on_stage { click_floor, stage_color, stage_pixel }
+import ../helpers/pixels { Rgb }
+import ../helpers/playing { begun, garden_mark }
 import ../rules/color { Shade }
 import ../rules/model { Steering }
 import ../rules/season { Venue }
 import ../rules/space { above }
-import ./pixels { Rgb }
 
 with test_tabs
-
-// The pixel at a place in the stage's picture.
-pub fn stage_pixel(tab: BrowserTab, at: Spot) -> TestColor {
-  scaled = at * (tab.bounding_box(app.salon()).width / size.x)
-  tab.color_at(app.salon(), scaled.x, scaled.y)
-}
-
-pub fn stage_color(tab: BrowserTab, at: Spot) -> Rgb {
-  pixel = stage_pixel(tab, at)
-  (pixel.r, pixel.g, pixel.b)
-}
 
 fn color_of(tab: BrowserTab, at: Point) -> Rgb { stage_color(tab, balcony.project(at)) }
 
@@ -107,9 +97,6 @@ test "in mid-twirl, the dress has the colors that the salon's own lamp gives fro
       == shimmer(panel.tilt, panel.center, show.salon.lamp, balcony.eye).rgb()
   }
 }
-
-// The Winter Garden's first chalk mark, which appears at 4.5 s.
-pub const garden_mark = spot(0.4, -0.4)
 
 test "at the Winter Garden's entrance, the chalk mark doesn't show through her waist" {
   set_time_limit(120s)

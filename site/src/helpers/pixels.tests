@@ -1,4 +1,4 @@
-// Helpers for tests that look at what was painted.
+// Reading back what was painted, from a canvas or a saved picture.
 import gzip
 import test_tabs { BrowserTab }
 import ../rules/space { Spot }
