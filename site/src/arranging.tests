@@ -1,52 +1,19 @@
-import test_tabs {
-  BoundingBox, BrowserTab, becomes_true, css, in_row, open_blank_tab, open_tab, wait,
-}
+import test_tabs { BoundingBox, BrowserTab, becomes_true, css, wait }
 import ./draw/circles { Circles }
 import ./draw/stage { balcony }
 import ./helpers/on_stage { rim_reaches, stage_color }
-import ./helpers/playing { on_card, watch }
-import ./rules/marks { mark_for }
+import ./helpers/panel {
+  add_at, arranging, chosen_place, favorites, findings, fitting_marks, marks, move_to, said,
+  suggest,
+}
+import ./helpers/playing { in_lobby, on_card, upright_phone, watch }
+import ./rules/marks as search { mark_for }
 import ./rules/plan { huddled }
 import ./rules/salon { Salon }
 import ./rules/space { point }
 import ./rules/suggestion { suggested }
 
 with test_tabs
-
-pub fn arranging(title: Str = "The Fitting Room") -> BrowserTab {
-  tab = open_tab("/")
-  tab.set_frame_rate(2)
-  tab.click(title)
-  tab.click("Arrange a salon")
-  tab
-}
-
-// What each look says, once the search is over.
-pub fn findings(tab: BrowserTab) -> List<Text> {
-  expect becomes_true(5s, () => not tab.has_text(css(".looks"), "…"))
-  tab.texts(css(".finding"))
-}
-
-pub fn marks(tab: BrowserTab) -> List<Text> {
-  findings(tab).map(text => text.cut_text(", band").0.replace("✕ ", ""))
-}
-
-pub fn said(tab: BrowserTab) -> Text { tab.texts(css(".notice")).join("") }
-
-pub fn move_to(tab: BrowserTab, x: Str, y: Str) {
-  tab.type("x", x)
-  tab.type("y", y)
-  tab.click("Move")
-}
-
-pub fn add_at(tab: BrowserTab, what: Str, x: Str, y: Str) {
-  tab.click("Add a {what}")
-  move_to(tab, x, y)
-}
-
-pub fn chosen_place(tab: BrowserTab) -> (Text, Text) { (tab.value("x"), tab.value("y")) }
-
-pub const fitting_marks: List<Text> = ["(0, 0)", "(0.4, 0.8)", "(0, 0)"]
 
 test "an unchanged copy has marks and moments of its own, and leaves the show's record alone" {
   set_time_limit(3m)
@@ -160,20 +127,6 @@ test "critics and furniture can be removed, but not the last critic" {
   expect tab.texts(css(".things button"))
     == ["Norma", "Column 1", "Entrance", "Chandelier", "Mark 3"]
   expect tab.texts(css(".looks b")) == ["Look 3"]
-}
-
-pub fn favorites(tab: BrowserTab) -> List<Text> {
-  ["Odile", "Bruno", "Colette", "Anselm"].map(name => {
-    tab.click(name)
-    tab.value("Loves")
-  })
-}
-
-pub fn suggest(tab: BrowserTab, look: Int) -> Text {
-  _ = findings(tab)
-  tab.click(in_row("Look {look}", "Suggest shades"))
-  expect becomes_true(5s, () => not said(tab).starts_with("Trying"))
-  said(tab)
 }
 
 test "with Colette in ruby, a suggestion changes only her shade, and the salon can be begun" {
@@ -300,11 +253,7 @@ fn is_in_sight(tab: BrowserTab, box: BoundingBox, within: Str = css(".arranging"
 
 test "on a phone, Suggest shades is in sight, and the panel says that there's more until its end" {
   set_time_limit(3m)
-  tab = open_blank_tab()
-  tab.add_touch_screen()
-  tab.resize(390, 800)
-  tab.set_frame_rate(2)
-  tab.visit("/")
+  tab = in_lobby(device: upright_phone)
   for label in [
     "The Opera Foyer", "Arrange a salon", "Add a critic", "Add a hedge", "Add a critic",
   ] {

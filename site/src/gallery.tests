@@ -1,4 +1,4 @@
-import test_tabs { BrowserTab, TestFile, becomes_true, css, role, wait }
+import test_tabs { becomes_true, css, role, wait }
 import ./draw/sketchbook { check_page, garden_counts, garden_sketches }
 import ./helpers/on_stage { click_floor, stage_canvas }
 import ./helpers/pixels { rgb_at }

@@ -1,14 +1,14 @@
 // Marks that are placed by hand.
 import test_tabs { BrowserTab, becomes_true, css, in_row, wait }
-import ./arranging {
-  add_at, arranging, chosen_place, findings, fitting_marks, marks, move_to, said, suggest,
-}
 import ./draw/stage { balcony }
+import ./helpers/keeping { copied_link, listed, opened }
 import ./helpers/on_stage { click_floor, stage_color }
+import ./helpers/panel {
+  add_at, arranging, chosen_place, findings, fitting_marks, marks, move_to, placed_by_hand,
+  put_mark, said, suggest,
+}
 import ./helpers/playing { watch }
 import ./rules/space { point, spot }
-import ./salons { listed }
-import ./sharing { copied_link, opened }
 
 with test_tabs
 
@@ -17,16 +17,6 @@ const fitting_rows: List<Text> = [
   "✕ (0.4, 0.8), band 60% to 80%",
   "✕ (0, 0), band 85% to 100%",
 ]
-
-pub fn put_mark(tab: BrowserTab, look: Int, x: Str, y: Str) {
-  tab.click("Mark {look}")
-  move_to(tab, x, y)
-}
-
-// The looks whose rows say that they were.
-pub fn placed_by_hand(tab: BrowserTab) -> List<Text> {
-  tab.texts(css(".looks li")).filter(row => row.contains("Placed by hand")).map(row => row[..6])
-}
 
 fn is_chalked(tab: BrowserTab, x: F64, y: F64) -> Bool {
   stage_color(tab, balcony.project(point(x, y, 0.0))) == (255, 250, 240)

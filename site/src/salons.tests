@@ -1,27 +1,13 @@
 import json
 import test_tabs { BrowserTab, css, in_row, open_tab, wait }
-import ./arranging { arranging, chosen_place, favorites, fitting_marks, marks, move_to, said }
+import ./helpers/keeping { answer, listed, no_room, save_as, shelf_key }
+import ./helpers/panel {
+  arranging, chosen_place, favorites, fitting_marks, marks, move_to, placed_by_hand, put_mark, said,
+}
 import ./helpers/playing { in_lobby, watch }
-import ./placing { placed_by_hand, put_mark }
 import ./rules/shelf { full_shelf }
 
 with test_tabs
-
-pub const key = "dress-for-every-seat.salons"
-pub const no_room = "Up to 8 salons can be kept. Delete one to make room."
-
-// The rows after the five shows.
-pub fn listed(tab: BrowserTab) -> List<Text> {
-  (titles, notes) = (tab.texts(css(".venues .title")), tab.texts(css(".venues small")))
-  List.filled_by(titles.size, row => "{titles[row]}: {notes[row]}")[5..]
-}
-
-fn save_as(tab: BrowserTab, title: Str) {
-  tab.type("Title", title)
-  tab.click("Save")
-}
-
-fn answer(tab: BrowserTab, label: Str) { tab.click(css("dialog button", text: label)) }
 
 test "a best total outlasts a new title and a canceled move, but not a saved one" {
   set_time_limit(3m)
@@ -32,7 +18,7 @@ test "a best total outlasts a new title and a canceled move, but not a saved one
   tab.click("All shows")
   expect listed(tab) == ["My Fitting Room: ★ 1 of 20"]
   expect tab.texts(css(".venues small"))[0] == "4 critics"
-  expect tab.stored_keys(:local) == [key]
+  expect tab.stored_keys(:local) == [shelf_key]
 
   tab.click("Rearrange")
   save_as(tab, "Zoë & Co. #1?")
@@ -100,19 +86,19 @@ test "deleting asks first" {
 test "a ninth is refused and stays open until there's room, and one of the eight can be saved" {
   set_time_limit(3m)
   tab = in_lobby()
-  tab.store(:local, key, json.encode(full_shelf()))
+  tab.store(:local, shelf_key, json.encode(full_shelf()))
   tab.click("Salon 2")
   tab.click("Rearrange")
   save_as(tab, "Second")
   expect listed(tab).size == 8 and listed(tab)[..2] == ["Salon 1: 5 critics", "Second: 6 critics"]
 
-  before = tab.stored(:local, key)
+  before = tab.stored(:local, shelf_key)
   tab.click("The Fitting Room")
   tab.click("Arrange a salon")
   save_as(tab, "Ninth")
   expect said(tab) == no_room
     and tab.value("Title") == "Ninth"
-    and tab.stored(:local, key) == before
+    and tab.stored(:local, shelf_key) == before
   tab.click(in_row("Salon 1", "Delete"))
   answer(tab, "Delete")
   tab.click("Save")
@@ -135,7 +121,7 @@ test "a save adds to what's stored now, and not to what this tab last heard of" 
   tab = arranging()
   var seven = full_shelf()
   seven.delete(8)
-  tab.store(:local, key, json.encode(seven), is_heard: false)
+  tab.store(:local, shelf_key, json.encode(seven), is_heard: false)
   tab.click("Save")
   expect listed(tab).size == 8
 }
@@ -211,11 +197,13 @@ test "with eight kept, a second tab's save is refused and stays open until there
   first = arranging()
   var seven = full_shelf()
   seven.delete(8)
-  first.store(:local, key, json.encode(seven))
+  first.store(:local, shelf_key, json.encode(seven))
   tab = overtaken_by(first)
-  before = tab.stored(:local, key)
+  before = tab.stored(:local, shelf_key)
   save_as(tab, "Ours")
-  expect said(tab) == no_room and tab.value("Title") == "Ours" and tab.stored(:local, key) == before
+  expect said(tab) == no_room
+    and tab.value("Title") == "Ours"
+    and tab.stored(:local, shelf_key) == before
 
   tab.click(in_row("Salon 1", "Delete"))
   answer(tab, "Delete")
@@ -228,11 +216,11 @@ test "a save leaves a change that this tab never heard of, even on a second try"
   tab = arranging()
   save_as(tab, "Mine")
   tab.click("Rearrange")
-  theirs = (tab.stored(:local, key) else "").replace("Mine", "Theirs")
+  theirs = (tab.stored(:local, shelf_key) else "").replace("Mine", "Theirs")
   tab.set_storage_full(true)
   save_as(tab, "Ours")
   tab.set_storage_full(false)
-  tab.store(:local, key, theirs, is_heard: false)
+  tab.store(:local, shelf_key, theirs, is_heard: false)
   tab.click("Save")
   expect said(tab) == kept_beside and listed(tab) == ["Theirs: 4 critics", "Ours: 4 critics"]
 }
@@ -270,7 +258,7 @@ test "a salon that the browser won't store stays open, and is kept once when it 
 
 test "salons that can't be read leave the five shows as they were" {
   tab = open_tab("/")
-  tab.store(:local, key, "not json")
+  tab.store(:local, shelf_key, "not json")
   tab.reload()
   expect listed(tab) == [] and tab.is_enabled("Begin the show")
 }
@@ -281,7 +269,7 @@ const old_shelf = `{"entries":[[1,{"plan":{"title":"My Fitting Room","room":"fit
 test "a salon that was kept before marks could be placed has its marks and its best, even saved again" {
   set_time_limit(3m)
   tab = in_lobby()
-  tab.store(:local, key, old_shelf)
+  tab.store(:local, shelf_key, old_shelf)
   tab.reload()
   expect listed(tab) == ["My Fitting Room: ★ 7 of 20"]
   tab.click("My Fitting Room")

@@ -1,31 +1,22 @@
 // How the arranging panel fits screens of every size.
 import json
 import random
-import test_tabs { BoundingBox, BrowserTab, css, open_blank_tab, wait }
-import ./arranging { chosen_place, findings, marks, said }
-import ./placing { put_mark }
+import test_tabs { BoundingBox, BrowserTab, css, wait }
+import ./helpers/keeping { no_room, shelf_key }
+import ./helpers/panel { arranging, chosen, chosen_place, findings, marks, put_mark, said }
+import ./helpers/playing { Device, Pointer }
 import ./rules/color { Shade }
 import ./rules/place { half_depth, half_width }
 import ./rules/plan { Draft, look_count, scattered }
 import ./rules/shelf { Entry, Shelf }
-import ./salons { key, no_room }
-import ./theater { chosen }
 
 with test_tabs
 
-pub type Pointer = mouse | finger
+// A tab with a fresh copy of the Fitting Room, and the size of its window.
+data Screen { tab: BrowserTab, width: Int, height: Int }
 
-pub data Screen { tab: BrowserTab, width: Int, height: Int }
-
-// A fresh copy of the Fitting Room.
-pub fn arranging_on(width: Int, height: Int, pointer: Pointer) -> Screen {
-  tab = open_blank_tab()
-  if pointer == :finger { tab.add_touch_screen() }
-  tab.resize(width, height)
-  tab.set_frame_rate(2)
-  tab.visit("/")
-  tab.click("Arrange a salon")
-  Screen { tab, width, height }
+fn Screen.new(width: Int, height: Int, pointer: Pointer) -> Screen {
+  Screen { tab: arranging(device: Device { width, height, pointer }), width, height }
 }
 
 fn Screen.resized(self, width: Int, height: Int) -> Screen {
@@ -84,7 +75,7 @@ fn give_colette_gold(tab: BrowserTab) {
 
 test "in a narrow window, the panel uses the room, and Name and Loves show at once" {
   set_time_limit(3m)
-  small = arranging_on(640, 600, :mouse)
+  small = Screen(640, 600, :mouse)
   expect small.can_show_together(name_and_loves())
   expect small.tab.bounding_box(css(".arranging")).height > 500.0
 
@@ -96,7 +87,7 @@ test "in a narrow window, the panel uses the room, and Name and Loves show at on
 
 test "on a small phone on its side, a look with no mark can be given one, and the show begun" {
   set_time_limit(3m)
-  phone = arranging_on(568, 320, :finger)
+  phone = Screen(568, 320, :finger)
   give_colette_gold(phone.tab)
   expect phone.has_in_sight("Suggest shades") and phone.has_in_sight("Begin the show")
   expect phone.can_show_together(name_and_loves())
@@ -112,7 +103,7 @@ test "on a small phone on its side, a look with no mark can be given one, and th
 
 test "on a phone, with three looks that lack marks, every row and button can be reached" {
   set_time_limit(3m)
-  phone = arranging_on(667, 375, :finger)
+  phone = Screen(667, 375, :finger)
   give_colette_gold(phone.tab)
   put_mark(phone.tab, 1, "-1.4", "2.2")
   put_mark(phone.tab, 2, "4.1", "1.6")
@@ -142,8 +133,8 @@ fn fullest_panel(pointer: Pointer) -> Screen {
     _ = shelf.add(Entry { plan: draft }) catch _ { panic("it's full") }
   }
 
-  screen = arranging_on(1280, 800, pointer)
-  screen.tab.store(:local, key, json.encode(shelf))
+  screen = Screen(1280, 800, pointer)
+  screen.tab.store(:local, shelf_key, json.encode(shelf))
   for target in ["Cancel", css(".venues button:last-child"), "Arrange a salon", "Save"] {
     screen.tab.click(target)
   }
@@ -200,7 +191,7 @@ fn Screen.expect_place(self, x: Str, y: Str) {
 test "on a phone on its side, Colette's and Bruno's places can be read whole" {
   set_time_limit(3m)
   (width, height) = each((844, 390), (568, 320), (667, 375), (915, 412), (932, 430))
-  phone = arranging_on(width, height, :finger)
+  phone = Screen(width, height, :finger)
   phone.tab.tap("Colette")
   phone.expect_place("-3.2", "-0.2")
   phone.tab.tap("Bruno")
@@ -209,7 +200,7 @@ test "on a phone on its side, Colette's and Bruno's places can be read whole" {
 
 test "on a phone on its side, a hedge's place shows whole as it's typed, and after Move" {
   set_time_limit(3m)
-  phone = arranging_on(667, 375, :finger)
+  phone = Screen(667, 375, :finger)
 
   // It lies where "Arrange a salon" did, so a quick tap would be ignored as a double press.
   wait(1s)
@@ -227,7 +218,7 @@ test "on a phone on its side, a hedge's place shows whole as it's typed, and aft
 
 test "on the smallest phone, Otto's and a column's places show whole, and so do their buttons" {
   set_time_limit(3m)
-  phone = arranging_on(568, 320, :finger)
+  phone = Screen(568, 320, :finger)
   for label in ["Cancel", "The Opera Foyer", "Arrange a salon"] { phone.tab.tap(label) }
   for (label, x, y) in [("Otto", "-4.3", "-0.9"), ("Column 1", "-1.9", "1.9")] {
     phone.tab.tap(label)
@@ -244,7 +235,7 @@ test "on an upright phone, or with a mouse, Colette's place can be read whole" {
   (width, height, pointer) =
     each((320, 568, Pointer.finger), (390, 800, :finger), (1280, 500, :mouse), (1280, 800, :mouse))
 
-  screen = arranging_on(width, height, pointer)
+  screen = Screen(width, height, pointer)
   screen.tab.click("Colette")
   screen.expect_place("-3.2", "-0.2")
 }
@@ -269,7 +260,7 @@ fn room_in(tab: BrowserTab, select: Str) -> F64 { tab.bounding_box(select).width
 test "Colette's turquoise is whole and clear of its arrow" {
   set_time_limit(3m)
   pointer = each(Pointer.all)
-  tab = arranging_on(1280, 800, pointer).tab
+  tab = Screen(1280, 800, pointer).tab
   tab.click("Colette")
   word = width_of(tab, tab.value("Loves"), pointer)
   screens: List<(Int, Int)> = match pointer {
@@ -297,7 +288,7 @@ fn sizes_that_cut_off(tab: BrowserTab) -> List<(Int, Int)> {
 
 test "on any screen, whatever is chosen, its place shows whole as it's typed, and afterward" {
   set_time_limit(5m)
-  tab = arranging_on(1280, 800, each(Pointer.all)).tab
+  tab = Screen(1280, 800, each(Pointer.all)).tab
   wait(1s)
   for label in ["Add a hedge", "Add a column"] { tab.click(label) }
   for (thing, x, y) in [
@@ -319,7 +310,7 @@ test "on any screen, whatever is chosen, its place shows whole as it's typed, an
 
 test "in the narrowest panel, every x and y on the floor shows whole" {
   set_time_limit(5m)
-  tab = arranging_on(568, 320, each(Pointer.all)).tab
+  tab = Screen(568, 320, each(Pointer.all)).tab
   for (field, reach) in [("x", half_width), ("y", half_depth)] {
     for tenths in -reach..=reach {
       tab.type(field, "{F64(tenths) / 10.0}")
@@ -331,7 +322,7 @@ test "in the narrowest panel, every x and y on the floor shows whole" {
 test "on any screen, each shade and each look is whole and clear of its arrow" {
   set_time_limit(5m)
   pointer = each(Pointer.all)
-  tab = arranging_on(1280, 800, pointer).tab
+  tab = Screen(1280, 800, pointer).tab
   options = Shade.all.map(shade => ("Loves", "{shade.label}"))
     + List.filled_by(look_count, index => ("Look", "{index + 1}"))
 

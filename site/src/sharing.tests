@@ -1,7 +1,8 @@
 import json
-import test_tabs { BrowserTab, becomes_true, css, open_tab, role, wait }
-import ./arranging { add_at, arranging, fitting_marks, marks, said }
+import test_tabs { BrowserTab, becomes_true, css, role, wait }
+import ./helpers/keeping { answer, copied_link, listed, no_room, opened, shelf_key }
 import ./helpers/on_stage { stage_canvas }
+import ./helpers/panel { add_at, arranging, fitting_marks, marks, said }
 import ./helpers/pixels { read_png, rgb_at }
 import ./helpers/playing { save_sketches, watch }
 import ./rules/marks as search { with_colette_in }
@@ -9,27 +10,10 @@ import ./rules/plan { Draft, copy_of, fitting_copy, huddled }
 import ./rules/shelf { full_shelf }
 import ./rules/space { spot }
 import ./rules/suggestion { suggested }
-import ./salons { key, listed, no_room }
 
 with test_tabs
 
-// The copied link, from the slash after its site.
-pub fn copied_link(tab: BrowserTab) -> Text {
-  expect becomes_true(5s, () => tab.is_enabled("Copy link"))
-  tab.click("Copy link")
-  expect said(tab) == "Link copied."
-  (site, fragment) = (tab.copied() else "").cut('#')
-  expect site.starts_with("http") and site.ends_with("/")
-  "/#{fragment else ""}"
-}
-
 fn link_to(draft: Draft) -> Text { "/#{link.fragment_for(draft)}" }
-
-pub fn opened(address: Str) -> BrowserTab {
-  tab = open_tab(address, browser: "friend")
-  tab.set_frame_rate(2)
-  tab
-}
 
 fn zoes_salon() -> BrowserTab {
   tab = arranging()
@@ -128,14 +112,14 @@ test "a salon can't be shared the instant after a change, or while a look has no
 test "with eight kept, a linked salon is refused and stays open, and can be kept once there's room" {
   set_time_limit(3m)
   tab = opened(link_to(fitting_copy()))
-  tab.store(:local, key, json.encode(full_shelf()))
+  tab.store(:local, shelf_key, json.encode(full_shelf()))
   tab.click("Keep")
   expect said(tab) == no_room and tab.texts(css("h2")) == ["My Fitting Room"]
-  expect tab.stored(:local, key) == json.encode(full_shelf())
+  expect tab.stored(:local, shelf_key) == json.encode(full_shelf())
 
   tab.click("Salon 8")
   tab.click("Delete")
-  tab.click(css("dialog button", text: "Delete"))
+  answer(tab, "Delete")
   tab.click("My Fitting Room")
   tab.click("Keep")
   expect listed(tab)[6..] == ["Salon 7: 11 critics", "My Fitting Room: 4 critics"]

@@ -1,19 +1,17 @@
-import test_tabs { BrowserTab, css, open_blank_tab, wait }
-import ./arranging {
-  add_at, arranging, chosen_place, findings, fitting_marks, marks, move_to, said,
-}
+import test_tabs { open_blank_tab, wait }
 import ./draw/sketchbook { check_glimpse }
 import ./helpers/on_stage { drag, on_screen, point_at, stage_canvas, stage_color }
-import ./placing { placed_by_hand, put_mark }
+import ./helpers/panel {
+  add_at, arranging, chosen, chosen_place, findings, fitting_marks, marks, move_to, placed_by_hand,
+  put_mark, said,
+}
 import ./rules/model { Model }
 import ./rules/place { place }
 import ./rules/plan { fitting_copy }
 import ./rules/sketch { Sketch }
-import ./rules/space { Point, point }
+import ./rules/space { point }
 
 with test_tabs
-
-pub fn chosen(tab: BrowserTab) -> Text { tab.texts(css(".things [aria-pressed=true]")).join("") }
 
 test "a mouse drags a critic, a hedge, the entrance and the chandelier, or the star under it" {
   set_time_limit(3m)

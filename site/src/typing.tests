@@ -1,22 +1,18 @@
 // What becomes of a name or a title that's typed, when something else is pressed next.
 import json
 import test_tabs { BrowserTab, css }
-import ./arranging { arranging, chosen_place, findings, fitting_marks, marks, said }
+import ./helpers/keeping { listed, shelf_key }
 import ./helpers/on_stage { drag }
-import ./placing { placed_by_hand }
+import ./helpers/panel {
+  arranging, chosen, chosen_place, findings, fitting_marks, marks, placed_by_hand, said,
+}
+import ./helpers/playing { Pointer, desktop, upright_phone }
 import ./rules/place { Place, place }
 import ./rules/plan { fitting_copy, with_mark }
 import ./rules/shelf { Entry, Shelf }
 import ./rules/space { Point, point }
-import ./salons { key, listed }
-import ./screens { Pointer, arranging_on }
-import ./theater { chosen }
 
 with test_tabs
-
-fn copy_for(pointer: Pointer) -> BrowserTab {
-  arranging_on(if pointer == :mouse { 1280 } else { 390 }, 800, pointer).tab
-}
 
 // The pointer stays where it came down, whatever moves under it.
 fn press(tab: BrowserTab, target: Str, pointer: Pointer) {
@@ -28,10 +24,10 @@ fn press(tab: BrowserTab, target: Str, pointer: Pointer) {
 
 test "one press on Bruno renames Odile and chooses him" {
   set_time_limit(3m)
-  pointer = each(Pointer.all)
-  tab = copy_for(pointer)
+  device = each(desktop, upright_phone)
+  tab = arranging(device: device)
   tab.type("Name", "Alexandrina")
-  press(tab, "Bruno", pointer)
+  press(tab, "Bruno", device.pointer)
   expect chosen(tab) == "Bruno" and tab.texts(css(".looks small"))[0] == "Alexandrina"
 }
 
@@ -53,7 +49,7 @@ fn start_over(tab: BrowserTab, mark: Place) {
 
   var shelf = Shelf()
   _ = shelf.add(Entry { plan: with_mark(fitting_copy(), 1, mark) }) catch _ { panic("it's full") }
-  tab.store(:local, key, json.encode(shelf))
+  tab.store(:local, shelf_key, json.encode(shelf))
   tab.click(css(".venues button:last-child"))
   tab.click("Rearrange")
   _ = findings(tab)
@@ -71,8 +67,8 @@ fn controls(tab: BrowserTab) -> List<Text> {
 
 test "after typing, one press on any control does just what it would have done after Enter" {
   set_time_limit(10m)
-  pointer = each(Pointer.all)
-  tab = copy_for(pointer)
+  device = each(desktop, upright_phone)
+  tab = arranging(device: device)
 
   // The widest name wraps the row of critics, and so moves all that's below it.
   for (field, text) in [("Name", "W".repeat(12)), ("Title", "W".repeat(30))] {
@@ -83,7 +79,7 @@ test "after typing, one press on any control does just what it would have done a
         start_over(tab, mark)
         tab.type(field, text)
         if has_entered { tab.press("enter") }
-        press(tab, target, pointer)
+        press(tab, target, device.pointer)
         tab.screen()
       })
 
@@ -150,10 +146,10 @@ test "whatever is pressed or dragged, refused text stays with its reason, and ho
     ("Name", "Bruno", "Only one critic can be named Bruno."),
     ("Title", " ", "A title has 1 to 30 characters."),
   )
-  tab = copy_for(:mouse)
+  tab = arranging(device: desktop)
   start_over(tab, bad_mark)
   things = tab.texts(css(".things button"))
-  stored = tab.stored(:local, key)
+  stored = tab.stored(:local, shelf_key)
   tab.type(field, text)
 
   // The last comes first, since choosing something else takes the critic's controls away.
@@ -174,7 +170,7 @@ test "whatever is pressed or dragged, refused text stays with its reason, and ho
     }
 
     expect tab.value(field) == text and said(tab) == reason
-    expect is_held_up(tab) and tab.stored(:local, key) == stored
+    expect is_held_up(tab) and tab.stored(:local, shelf_key) == stored
     if field == "Name" {
       expect chosen(tab) == "Odile" and tab.texts(css(".things button")) == things
     }

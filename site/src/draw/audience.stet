@@ -4,7 +4,7 @@ import math { tau }
 import ../rules/color { Color }
 import ../rules/salon { Critic, chair_height, chair_radius }
 import ../rules/space { Point, Spot, above, point, spot }
-import ./brush { Brush, fill, stroke }
+import ./brush { Brush, stroke }
 import ./room { gilt }
 
 const skins = ["#f0c9a8", "#8a5a3c", "#d9a47c", "#5f3d2b", "#e8b894"]

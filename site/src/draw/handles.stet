@@ -4,7 +4,7 @@ import ../rules/change { Thing, things_in }
 import ../rules/model { reach }
 import ../rules/place { Place }
 import ../rules/plan { Draft }
-import ../rules/space { Point, Spot, above, point, spot }
+import ../rules/space { Spot, above, point, spot }
 import ./area { Area }
 import ./brush { Brush, stroke }
 import ./camera { Camera }

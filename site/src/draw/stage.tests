@@ -1,4 +1,4 @@
-import test_tabs { BrowserTab, TestColor, css, wait }
+import test_tabs { BrowserTab, css, wait }
 import ../helpers/on_stage { click_floor, stage_color, stage_pixel }
 import ../helpers/pixels { Rgb }
 import ../helpers/playing { begun, garden_mark }

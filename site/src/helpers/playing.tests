@@ -1,5 +1,5 @@
 // Opening the page, playing a show, and reading the gallery.
-import test_tabs { BrowserTab, TestFile, becomes_true, css, open_tab, wait }
+import test_tabs { BrowserTab, TestFile, becomes_true, css, open_blank_tab, wait }
 import ../rules/space { spot }
 
 // Every key that does something during a show.
@@ -8,11 +8,23 @@ pub const show_keys = ["space", "up", "down", "left", "right", "w", "a", "s", "d
 // The Winter Garden's first chalk mark, which appears at 4.5 s.
 pub const garden_mark = spot(0.4, -0.4)
 
+pub type Pointer = mouse | finger
+pub data Device { width: Int, height: Int, pointer: Pointer }
+
+pub const desktop = Device { width: 1280, height: 800, pointer: :mouse }
+pub const upright_phone = Device { width: 390, height: 800, pointer: :finger }
+
 // Opens the page, and chooses a show if it's given one. The clock runs on ticks, so a low frame
-// rate plays the same.
-pub fn in_lobby(title: Str? = none) -> BrowserTab {
-  tab = open_tab("/")
+// rate plays the same. A test that depends on where things are laid out should name a device.
+pub fn in_lobby(title: Str? = none, device: Device? = none) -> BrowserTab {
+  tab = open_blank_tab()
+  if device is some(it) {
+    if it.pointer == :finger { tab.add_touch_screen() }
+    tab.resize(it.width, it.height)
+  }
+
   tab.set_frame_rate(2)
+  tab.visit("/")
   if title is some(label) { tab.click(label) }
   tab
 }

@@ -1,6 +1,6 @@
 import ./model { Model, Steering }
 import ./place { from_the_middle }
-import ./plan { Draft, Guest, Piece, fitting_copy, scattered, walled_in }
+import ./plan { Draft, Piece, scattered, walled_in }
 import ./space { Spot, spot }
 
 // Floods the floor from the entrance in steps of 2 cm, with each obstacle grown by `margin` meters.
