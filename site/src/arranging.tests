@@ -1,4 +1,4 @@
-import test_tabs { BoundingBox, BrowserTab, becomes_true, css, wait }
+import test_tabs { css, wait }
 import ./draw/circles { Circles }
 import ./draw/stage { balcony }
 import ./helpers/on_stage { rim_reaches, stage_color }
@@ -6,7 +6,7 @@ import ./helpers/panel {
   add_at, arranging, chosen_place, favorites, findings, fitting_marks, marks, move_to, said,
   suggest,
 }
-import ./helpers/playing { in_lobby, on_card, upright_phone, watch }
+import ./helpers/playing { on_card, watch }
 import ./rules/marks as search { mark_for }
 import ./rules/plan { huddled }
 import ./rules/salon { Salon }
@@ -243,58 +243,4 @@ test "in its show, a salon's own mark is chalked on the floor, and a lone critic
 test "nothing that someone clicks or presses while arranging breaks the page" {
   set_time_limit(3m)
   arranging().run_random_steps(60)
-}
-
-// Whether it lies between the top and the bottom of the panel, or of some part of it.
-fn is_in_sight(tab: BrowserTab, box: BoundingBox, within: Str = css(".arranging")) -> Bool {
-  outer = tab.bounding_box(within)
-  outer.y <= box.y and box.y + box.height <= outer.y + outer.height
-}
-
-test "on a phone, Suggest shades is in sight, and the panel says that there's more until its end" {
-  set_time_limit(3m)
-  tab = in_lobby(device: upright_phone)
-  for label in [
-    "The Opera Foyer", "Arrange a salon", "Add a critic", "Add a hedge", "Add a critic",
-  ] {
-    tab.tap(label)
-  }
-
-  expect marks(tab)[3] == "No mark found"
-  wait(1s)
-  (panel, settings) = (tab.bounding_box(css(".arranging")), tab.bounding_box(css(".settings")))
-  expect panel.y + panel.height <= 800.0 and is_in_sight(tab, tab.bounding_box("Suggest shades"))
-  expect not tab.bounding_box("Suggest shades").overlaps(settings)
-  expect is_in_sight(tab, tab.bounding_box("More below ↓"))
-  expect not is_in_sight(tab, tab.bounding_box(css(".looks")), within: css(".settings"))
-
-  for _ in 0..2 { tab.tap("More below ↓") }
-  expect becomes_true(5s, () => not tab.is_visible("More below ↓"))
-  expect is_in_sight(tab, tab.bounding_box(css(".looks")), within: css(".settings"))
-  tab.scroll_by(css(".settings"), 0.0, -100.0)
-  expect becomes_true(5s, () => tab.is_visible("More below ↓"))
-  tab.resize(1920, 1200)
-  expect becomes_true(5s, () => not tab.is_visible("More below ↓"))
-}
-
-test "with four looks that have no mark, each one's Suggest shades is in sight on any screen" {
-  set_time_limit(3m)
-  tab = arranging()
-  tab.click("Add a critic")
-  for look, (x, y) in [("-1.4", "2.2"), ("4.1", "1.6"), ("-3.2", "-0.2"), ("2.4", "-1")] {
-    tab.click("Mark {look + 1}")
-    move_to(tab, x, y)
-  }
-
-  _ = findings(tab)
-  for (width, height) in [(390, 800), (360, 640), (844, 390), (1366, 768)] {
-    tab.resize(width, height)
-    buttons = tab.bounding_boxes("Suggest shades")
-    expect buttons.size == 4 and not tab.overflows_horizontally(css("html, .panel, .suggestions"))
-    for box in buttons + [tab.bounding_box("Cancel")] {
-      expect is_in_sight(tab, box) and box.y + box.height <= F64(height)
-    }
-
-    expect tab.bounding_box(css(".settings")).height >= 60.0
-  }
 }

@@ -1,10 +1,10 @@
 // How the arranging panel fits screens of every size.
 import json
 import random
-import test_tabs { BoundingBox, BrowserTab, css, wait }
+import test_tabs { BoundingBox, BrowserTab, becomes_true, css, wait }
 import ./helpers/keeping { no_room, shelf_key }
 import ./helpers/panel { arranging, chosen, chosen_place, findings, marks, put_mark, said }
-import ./helpers/playing { Device, Pointer }
+import ./helpers/playing { Device, Pointer, in_lobby, upright_phone }
 import ./rules/color { Shade }
 import ./rules/place { half_depth, half_width }
 import ./rules/plan { Draft, look_count, scattered }
@@ -27,17 +27,16 @@ fn Screen.resized(self, width: Int, height: Int) -> Screen {
 
 fn bottom(box: BoundingBox) -> F64 { box.y + box.height }
 
-// Boxes are laid out in fractions of a pixel, and scroll by whole ones.
-fn holds(outer: BoundingBox, inner: BoundingBox) -> Bool {
-  outer.x - 1.0 < inner.x
-    and inner.x + inner.width < outer.x + outer.width + 1.0
-    and outer.y - 1.0 < inner.y
-    and bottom(inner) < bottom(outer) + 1.0
+// How many pixels the inner box sticks out of the outer, on its worst side.
+fn overhang(inner: BoundingBox, outer: BoundingBox) -> F64 {
+  across = max(outer.x - inner.x, inner.x + inner.width - (outer.x + outer.width))
+  max(across, max(outer.y - inner.y, bottom(inner) - bottom(outer)))
 }
 
+// Whether it's whole in the window and in the panel.
 fn Screen.shows(self, box: BoundingBox) -> Bool {
-  holds(BoundingBox { x: 0.0, y: 0.0, width: F64(@width), height: F64(@height) }, box)
-    and holds(@tab.bounding_box(css(".arranging")), box)
+  window = BoundingBox { x: 0.0, y: 0.0, width: F64(@width), height: F64(@height) }
+  overhang(box, window) <= 0.0 and overhang(box, @tab.bounding_box(css(".arranging"))) <= 0.0
 }
 
 // Whether every match is whole on the screen as it's scrolled now.
@@ -59,7 +58,9 @@ fn Screen.can_show_together(self, target: Str) -> Bool {
   @tab.scroll_by(settings, 0.0, (top - @tab.bounding_box(settings).y).floor())
   wait(500ms)
   uncovered = @uncovered()
-  @tab.bounding_boxes(target).all(box => holds(uncovered, box) and @shows(box))
+
+  // Boxes are laid out in fractions of a pixel, and scroll by whole ones.
+  @tab.bounding_boxes(target).all(box => overhang(box, uncovered) < 1.0 and @shows(box))
 }
 
 // Scrolls whatever is round the foot of the panel to its end.
@@ -116,6 +117,52 @@ test "on a phone, with three looks that lack marks, every row and button can be 
 
   expect ["Suggest shades", "Save", "Cancel"].all(label => phone.has_in_sight(label))
   expect phone.resized(390, 800).has_in_sight("Suggest shades")
+}
+
+test "on a phone, Suggest shades is in sight, and the panel says that there's more until its end" {
+  set_time_limit(3m)
+  tab = in_lobby(device: upright_phone)
+  phone = Screen { tab, width: upright_phone.width, height: upright_phone.height }
+  for label in [
+    "The Opera Foyer", "Arrange a salon", "Add a critic", "Add a hedge", "Add a critic",
+  ] {
+    tab.tap(label)
+  }
+
+  expect marks(tab)[3] == "No mark found"
+  wait(1s)
+  expect [css(".arranging"), "Suggest shades", "More below ↓"].all(it => phone.has_in_sight(it))
+  (looks, settings) = (css(".looks"), css(".settings"))
+  expect not tab.bounding_box("Suggest shades").overlaps(tab.bounding_box(settings))
+  expect bottom(tab.bounding_box(looks)) > bottom(tab.bounding_box(settings))
+
+  for _ in 0..2 { tab.tap("More below ↓") }
+  expect becomes_true(5s, () => not tab.is_visible("More below ↓"))
+  expect overhang(tab.bounding_box(looks), tab.bounding_box(settings)) <= 0.0
+  tab.scroll_by(settings, 0.0, -100.0)
+  expect becomes_true(5s, () => tab.is_visible("More below ↓"))
+  tab.resize(1920, 1200)
+  expect becomes_true(5s, () => not tab.is_visible("More below ↓"))
+}
+
+test "with four looks that have no mark, each one's Suggest shades is in sight on any screen" {
+  set_time_limit(3m)
+  first = Screen(1280, 800, :mouse)
+  tab = first.tab
+  tab.click("Add a critic")
+  for look, (x, y) in [("-1.4", "2.2"), ("4.1", "1.6"), ("-3.2", "-0.2"), ("2.4", "-1")] {
+    put_mark(tab, look + 1, x, y)
+  }
+
+  _ = findings(tab)
+  tab.click("Odile")
+  for (width, height) in [(390, 800), (360, 640), (844, 390), (1366, 768)] {
+    screen = first.resized(width, height)
+    expect tab.count("Suggest shades") == 4
+    expect not tab.overflows_horizontally(css("html, .panel, .suggestions"))
+    expect screen.has_in_sight("Suggest shades") and screen.has_in_sight("Cancel")
+    expect screen.can_show_together(name_and_loves())
+  }
 }
 
 // All that the panel can hold at once: twelve critics, the widest title and names, four looks with
