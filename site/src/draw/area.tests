@@ -1,4 +1,4 @@
-import ./signals { figure_of }
+import ../helpers/outlines { figure_of }
 
 test "a critic's area takes in all of them, in any hat and anywhere on the floor" {
   // Each of these names has a different hat.

@@ -1,5 +1,6 @@
 import test_tabs { BrowserTab, wait }
 import ../helpers/on_stage { click_floor, stage_color, stage_pixel }
+import ../helpers/outlines { Disc, circle_of, figure_of, overlap }
 import ../helpers/playing { begun, garden_mark }
 import ../rules/model { Steering }
 import ../rules/plan { scattered }
@@ -8,7 +9,6 @@ import ../rules/season { Venue }
 import ../rules/skirt { Pose }
 import ./circles { Circles }
 import ./figure { extremities }
-import ./signals { Disc, circle_of, figure_of, overlap }
 import ./stage { balcony }
 
 // Whether the left of the gold ring is there. Her shadow can darken it a little.

@@ -1,33 +1,20 @@
+import ../helpers/outlines { Disc, circle_of, faults_in, figure_of, overlap }
 import ../rules/place { place }
 import ../rules/plan { Draft, copy_of, huddled, scattered }
 import ../rules/season { Venue }
-import ./signals { circle_of, figure_of, overlap }
 
-// Each circle is up with its own look's, and as it fades with the next look's.
-fn faults_in(salon: Salon) -> List<Text> {
+// What's wrong with a salon's fitted circles. Each is up with its own look's, and as it fades with
+// the next look's.
+fn faults_once_fitted(salon: Salon) -> List<Text> {
   circles = Circles.fitted_to(salon)
-  var faults = List<Text>()
-  for critic in salon.critics {
-    own = circle_of(critic, circles)
-    if own.any(((at, radius)) => min(min(at.x, 1000.0 - at.x), min(at.y, 660.0 - at.y)) < radius) {
-      faults.push("{critic.name}’s is off the stage")
-    }
-
-    if not circles.is_tied(critic) { faults.push("{critic.name}’s has no line") }
-    for other in salon.critics.filter(it => it.bar - critic.bar is 0 | 7) {
-      if overlap(own, figure_of(other)) { faults.push("{critic.name}’s covers {other.name}") }
-      if other != critic and overlap(own, circle_of(other, circles)) {
-        faults.push("{critic.name}’s covers {other.name}’s")
-      }
-    }
-  }
-
-  faults
+  untied = salon.critics.filter(critic => not circles.is_tied(critic))
+  faults_in(salon, circles, (critic, other) => other.bar - critic.bar is 0 | 7)
+    + untied.map(critic => "{critic.name}’s has no line")
 }
 
 test "four critics who huddle together each have a whole circle, nearer to them than to the rest" {
   salon = huddled().salon()
-  expect faults_in(salon) == []
+  expect faults_once_fitted(salon) == []
   circles = Circles.fitted_to(salon)
   for critic in salon.critics {
     at = circles.place_of(critic)
@@ -52,12 +39,12 @@ test "however critics are seated, each circle is whole, and covers no circle or 
   for seed in 0..300 {
     salon = scattered(seed, 12 - seed % 5 * (seed % 2), spread: [88, 40, 10][seed % 3]).salon()
     marks = List.filled_by(4, look => spot(F64((seed + look) % 9) - 4.0, F64(seed % 5) - 2.0))
-    expect (seed, faults_in(Salon { ..salon, marks })) == (seed, [])
+    expect (seed, faults_once_fitted(Salon { ..salon, marks })) == (seed, [])
   }
 }
 
 // Twelve critics, 1 m apart, in rows of this many from this place.
-pub fn packed(corner: (Int, Int), per_row: Int, has_dais: Bool) -> Draft {
+fn packed(corner: (Int, Int), per_row: Int, has_dais: Bool) -> Draft {
   var draft = Draft { ..scattered(1, 12), pieces: [] }
   for index in 0..12 {
     draft.guests[index].seat =
@@ -81,7 +68,7 @@ test "that holds for twelve who are packed into a corner, a row or the middle" {
     ((-40, -27), 9),
     ((-40, 17), 9),
   )
-  expect faults_in(packed(corner, per_row, each(true, false)).salon()) == []
+  expect faults_once_fitted(packed(corner, per_row, each(true, false)).salon()) == []
 }
 
 test "where there's room, a circle keeps off her chalk mark" {
@@ -91,7 +78,7 @@ test "where there's room, a circle keeps off her chalk mark" {
   }
 
   (critic, mark) = (salon.critics[0], spot(2.9, 1.6))
-  cross: List<signals.Disc> = [(balcony.project(above(mark, 0.0)), 25.0)]
+  cross: List<Disc> = [(balcony.project(above(mark, 0.0)), 25.0)]
   expect overlap(circle_of(critic, Circles.fitted_to(salon)), cross)
   expect not overlap(circle_of(critic, Circles.fitted_to(Salon { ..salon, marks: [mark] })), cross)
 }

@@ -1,8 +1,8 @@
 import test_tabs { BrowserTab, open_blank_tab, wait }
 import ../helpers/on_stage { rim_reaches, stage_color }
+import ../helpers/outlines { Disc, circle_of, faults_in, overlap }
 import ../helpers/playing { begun }
 import ../rules/season { Venue }
-import ./audience { outline }
 import ./sketchbook { check_glimpse, garden_sketches }
 import ./stage { balcony }
 
@@ -88,47 +88,11 @@ test "before the Midnight Ball's first look, the three circles are whole and lea
   expect stage_color(tab, balcony.project(above(spot(4.535, 0.855), 0.1))) == (201, 164, 92)
 }
 
-// A middle and a radius, in the stage's picture.
-pub type Disc = (Spot, F64)
-
-// A critic's circle with its dark border, and its count at the largest.
-pub fn circle_of(critic: Critic, circles: Circles) -> List<Disc> {
-  middle = circles.place_of(critic)
-  [(middle, 39.0), (middle + spot(28.0, -28.0), 19.0)]
-}
-
-pub fn figure_of(critic: Critic) -> List<Disc> {
-  outline(critic).map(((at, radius)) => (balcony.project(at), radius * balcony.scale_at(at)))
-}
-
-pub fn overlap(ones: [Disc], others: [Disc]) -> Bool {
-  ones.any(one => others.any(other => (one.0 - other.0).length() < one.1 + other.1))
-}
-
 // The lobby has everyone's circle, and one that's fading is up beside those of the next critics. So
 // this takes every pair, whenever they look.
-fn faults_in(venue: Venue) -> List<Text> {
-  var faults = List<Text>()
-  (critics, circles) = (venue.salon().critics, Circles.usual(venue.salon()))
-  for critic in critics {
-    own = circle_of(critic, circles)
-    if own.any(((at, radius)) => min(min(at.x, 1000.0 - at.x), min(at.y, 660.0 - at.y)) < radius) {
-      faults.push("{critic.name}’s is off the stage")
-    }
-
-    for other in critics {
-      if overlap(own, figure_of(other)) { faults.push("{critic.name}’s covers {other.name}") }
-      if other != critic and overlap(own, circle_of(other, circles)) {
-        faults.push("{critic.name}’s covers {other.name}’s")
-      }
-    }
-  }
-
-  faults
-}
-
 test "in every show, each circle is whole and covers no other circle and no critic" {
-  expect Venue.all.flat_map(venue => faults_in(venue)) == []
+  salon = each(Venue.all).salon()
+  expect faults_in(salon, Circles.usual(salon), (_, _) => true) == []
 }
 
 // A critic's stars on their dark ground, as a row of discs, when they're this many pixels tall.

@@ -58,7 +58,8 @@ test "a salon is chalked only by finished searches of its own layout, whatever i
   expect chalked(renamed, searches) == Salon { ..renamed.salon(), marks }
 }
 
-// The ticket's rule, with the gauge's whole forecast at every place.
+// The place with the tallest bright band, and its height, from the gauge's whole forecast at every
+// place. Ties go to the nearest to the middle, then the leftmost, then the frontmost.
 fn slow_mark(draft: Draft, look: Int) -> (Place, Int)? {
   salon = draft.salon()
   names = draft.guests.filter(guest => guest.look == look).map(guest => guest.name)

@@ -6,19 +6,19 @@ import ./sketch
 
 pub fn fitting_copy() -> Draft { copy_of(:fitting) }
 
-// The ticket's second case.
+// The hedge stands between Odile and the entrance.
 pub fn with_hedge() -> Draft {
   Draft { ..fitting_copy(), pieces: [Piece { kind: :topiary, at: place(-10, 10) }] }
 }
 
-// The ticket's fourth case.
+// Three columns shut the entrance into a corner.
 pub fn walled_in() -> Draft {
   columns = [place(-34, -27), place(-34, -17), place(-44, -17)]
   pieces = columns.map(at => Piece { kind: :column, at })
   Draft { ..fitting_copy(), entrance: place(-44, -27), pieces }
 }
 
-// The ticket's fifth case.
+// All four critics sit in a square, 1 m apart, and look at once.
 pub fn huddled() -> Draft {
   var draft = fitting_copy()
   for index, seat in [place(0, 16), place(10, 16), place(0, 26), place(10, 26)] {
