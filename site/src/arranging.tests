@@ -3,7 +3,7 @@ import ./draw/circles { Circles }
 import ./draw/stage { balcony }
 import ./helpers/on_stage { rim_reaches, stage_color }
 import ./helpers/panel {
-  add_at, arranging, chosen_place, favorites, findings, fitting_marks, marks, move_to, said,
+  add_at, arranging, chosen, chosen_place, favorites, findings, fitting_marks, marks, move_to, said,
   suggest,
 }
 import ./helpers/playing { on_card, watch }
@@ -243,4 +243,36 @@ test "in its show, a salon's own mark is chalked on the floor, and a lone critic
 test "nothing that someone clicks or presses while arranging breaks the page" {
   set_time_limit(3m)
   arranging().run_random_steps(60)
+}
+
+test "a new critic has a spare name, the least worn shade, the emptiest look and a free seat" {
+  set_time_limit(3m)
+  tab = arranging()
+  for (name, shade, look, y) in [
+    ("Celeste", "gold", "4", "2.2"), ("Gaston", "emerald", "1", "1.2"),
+  ] {
+    tab.click("Add a critic")
+    expect (chosen(tab), tab.value("Loves"), tab.value("Look")) == (name, shade, look)
+    expect chosen_place(tab) == ("0", y) and not tab.is_checked("Dais")
+  }
+
+  expect marks(tab) == ["(1.2, 1.2)", "(0.8, 0.4)", "(-0.8, 0.8)", "(0.8, 1.2)"]
+}
+
+test "a dais moves its own look's mark, which comes back when the dais goes" {
+  set_time_limit(3m)
+  tab = arranging()
+  others = findings(tab)[1..]
+  for row in ["✕ (2.8, 1.6), band 70% to 95%", "✕ (0, 0), band 70% to 100%"] {
+    tab.click("Dais")
+    expect findings(tab)[0] == row and findings(tab)[1..] == others
+  }
+}
+
+test "a place with a number missing is refused, and the fields go back" {
+  set_time_limit(3m)
+  tab = arranging()
+  move_to(tab, "", "1")
+  expect said(tab) == "A place is two numbers, in meters from the middle of the floor."
+  expect chosen_place(tab) == ("-1.4", "2.2")
 }

@@ -281,3 +281,17 @@ test "a pleased critic who saw more of another shade names both" {
     "Such emerald! I very nearly smiled.",
   ]
 }
+
+test "untouched, each later show has its own total, and the last leads on to no other" {
+  set_time_limit(120s)
+  (title, total, onward) = each<(Text, Text, List<Text>)>(
+    ("The Morning Salon", "5 of 30 stars, and 1 of 6", ["On to The Winter Garden"]),
+    ("The Winter Garden", "2 of 35 stars, and 0 of 7", ["On to The Opera Foyer"]),
+    ("The Opera Foyer", "9 of 45 stars, and 1 of 9", ["On to The Midnight Ball"]),
+    ("The Midnight Ball", "16 of 60 stars, and 3 of 12", []),
+  )
+  tab = in_lobby(title: title)
+  watch(tab, time: longest_show)
+  expect tab.texts(css(".summary")) == ["{title}: {total} critics pleased."]
+  expect tab.texts(css(".gallery button")) == ["All shows", "Save the sketches", "Encore"] + onward
+}

@@ -51,6 +51,28 @@ test "a new salon that's played first stores nothing until it's saved, and then 
   expect listed(tab) == ["My Fitting Room: ★ 1 of 20", "Second: 4 critics"]
 }
 
+test "playing unsaved changes to a kept salon sets no best, whether they're then saved or not" {
+  set_time_limit(3m)
+  tab = arranging()
+  for label in ["Save", "Rearrange", "Add a column"] { tab.click(label) }
+  watch(tab)
+  expect tab.has_text(css(".summary"), ": 1 of 20 stars")
+  tab.click("Back to arranging")
+  expect tab.count(css(".best")) == 0
+  tab.click(each("Save", "Cancel"))
+  expect listed(tab) == ["My Fitting Room: 4 critics"]
+}
+
+test "canceling a new salon goes back to the one that it was copied from" {
+  set_time_limit(3m)
+  tab = arranging(title: "The Winter Garden")
+  save_as(tab, "Mine")
+  tab.click("Arrange a salon")
+  tab.type("Title", "Other")
+  tab.click("Cancel")
+  expect listed(tab) == ["Mine: 7 critics"] and tab.attribute("Mine", "aria-pressed") == "true"
+}
+
 test "a salon with no mark is saved, is the same after a reload, and can't be begun" {
   set_time_limit(3m)
   tab = arranging()

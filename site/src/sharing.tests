@@ -2,9 +2,11 @@ import json
 import test_tabs { BrowserTab, becomes_true, css, role, wait }
 import ./helpers/keeping { answer, copied_link, listed, no_room, opened, shelf_key }
 import ./helpers/on_stage { stage_canvas }
-import ./helpers/panel { add_at, arranging, fitting_marks, marks, said }
+import ./helpers/panel {
+  add_at, arranging, chosen, chosen_place, findings, fitting_marks, marks, placed_by_hand, said,
+}
 import ./helpers/pixels { read_png, rgb_at }
-import ./helpers/playing { save_sketches, watch }
+import ./helpers/playing { in_lobby, save_sketches, watch }
 import ./rules/marks as search { with_colette_in }
 import ./rules/plan { Draft, copy_of, fitting_copy, huddled }
 import ./rules/shelf { full_shelf }
@@ -57,6 +59,41 @@ test "a link from before marks could be placed opens as it did" {
   tab.click("Arrange a salon")
   expect marks(tab) == ["(0, 0)"] and tab.texts(css(".looks small")) == ["Odile"]
   expect not tab.is_visible("Placed by hand") and tab.is_enabled("Begin the show")
+}
+
+// The page wrote both of these for one salon, which has a dais, both kinds of furniture and a
+// placed mark. Their words mustn't change with the names in the code.
+const mine_linked = "/#salon=eyJ0aXRsZSI6Ik1pbmUiLCJyb29tIjoiZml0dGluZyIsImVudHJhbmNlIjp7IngiOi02LCJ5IjotNH0sImxhbXAiOnsieCI6MjQsInkiOjR9LCJwaWVjZXMiOlt7ImtpbmQiOiJ0b3BpYXJ5IiwiYXQiOnsieCI6LTM0LCJ5IjotMjd9fSx7ImtpbmQiOiJjb2x1bW4iLCJhdCI6eyJ4IjozNCwieSI6LTI3fX1dLCJndWVzdHMiOlt7Im5hbWUiOiJPZGlsZSIsImZhdm9yaXRlIjoic2FwcGhpcmUiLCJzZWF0Ijp7IngiOi0xNCwieSI6MjJ9LCJoYXNfZGFpcyI6dHJ1ZSwibG9vayI6MX0seyJuYW1lIjoiQnJ1bm8iLCJmYXZvcml0ZSI6InZpb2xldCIsInNlYXQiOnsieCI6NDEsInkiOjE2fSwiaGFzX2RhaXMiOmZhbHNlLCJsb29rIjoyfSx7Im5hbWUiOiJDb2xldHRlIiwiZmF2b3JpdGUiOiJ0dXJxdW9pc2UiLCJzZWF0Ijp7IngiOi0zMiwieSI6LTJ9LCJoYXNfZGFpcyI6ZmFsc2UsImxvb2siOjN9LHsibmFtZSI6IkFuc2VsbSIsImZhdm9yaXRlIjoicnVieSIsInNlYXQiOnsieCI6MjQsInkiOi0xMH0sImhhc19kYWlzIjpmYWxzZSwibG9vayI6M31dLCJwbGFjZWQiOltudWxsLHsieCI6MTIsInkiOi0xMn0sbnVsbCxudWxsXX0.2586260707"
+const mine_stored = `{"entries":[[1,{"plan":{"title":"Mine","room":"fitting","entrance":{"x":-6,"y":-4},"lamp":{"x":24,"y":4},"pieces":[{"kind":"topiary","at":{"x":-34,"y":-27}},{"kind":"column","at":{"x":34,"y":-27}}],"guests":[{"name":"Odile","favorite":"sapphire","seat":{"x":-14,"y":22},"has_dais":true,"look":1},{"name":"Bruno","favorite":"violet","seat":{"x":41,"y":16},"has_dais":false,"look":2},{"name":"Colette","favorite":"turquoise","seat":{"x":-32,"y":-2},"has_dais":false,"look":3},{"name":"Anselm","favorite":"ruby","seat":{"x":24,"y":-10},"has_dais":false,"look":3}],"placed":[null,{"x":12,"y":-12},null,null]},"best":1,"revision":0}]],"next_id":2}`
+
+test "a link that has been shared opens the same salon, and is copied letter for letter" {
+  set_time_limit(3m)
+  tab = opened(mine_linked)
+  expect tab.texts(css("h2")) == ["Mine"] and copied_link(tab) == mine_linked
+  tab.click("Arrange a salon")
+  expect chosen(tab) == "Odile" and tab.is_checked("Dais")
+  for (piece, x) in [("Hedge 1", "-3.4"), ("Column 1", "3.4")] {
+    tab.click(piece)
+    expect chosen_place(tab) == (x, "-2.7")
+  }
+
+  expect findings(tab)[1] == "✕ (1.2, -1.2), band 60% to 75%" and placed_by_hand(tab) == ["Look 2"]
+  tab.click("Cancel")
+  watch(tab)
+  expect tab.texts(css(".approval")) == [2, 2, 24, 1].map(it => "Approval {it}%")
+  tab.click("All shows")
+  tab.click("Keep")
+  expect tab.stored(:local, shelf_key) == mine_stored
+}
+
+test "a salon that has been stored is listed with its best, and has the same link" {
+  set_time_limit(3m)
+  tab = in_lobby()
+  tab.store(:local, shelf_key, mine_stored)
+  tab.reload()
+  expect listed(tab) == ["Mine: ★ 1 of 20"]
+  tab.click("Mine")
+  expect copied_link(tab) == mine_linked
 }
 
 test "a link keeps its room, and keeping it twice replaces nothing" {

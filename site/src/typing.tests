@@ -127,6 +127,24 @@ test "Remove and Cancel still work while a name is refused" {
   expect listed(tab) == ["My Fitting Room: 3 critics"]
 }
 
+test "the last critic can't be removed, so their refused name stays until it's mended" {
+  set_time_limit(3m)
+  tab = arranging()
+  for name in ["Bruno", "Colette", "Anselm"] {
+    tab.click(name)
+    tab.click("Remove")
+  }
+
+  tab.click("Odile")
+  tab.type("Name", "Bartholomew III")
+  tab.click("Remove")
+  expect chosen(tab) == "Odile" and tab.value("Name") == "Bartholomew III"
+  expect said(tab) == name_reason and tab.is_disabled("Save")
+  tab.type("Name", "  Bart ")
+  tab.press("enter")
+  expect chosen(tab) == "Bart" and tab.is_enabled("Save")
+}
+
 test "with both refused, the name's reason is given, and then the title's" {
   set_time_limit(3m)
   tab = arranging()
