@@ -51,6 +51,25 @@ test "a new salon that's played first stores nothing until it's saved, and then 
   expect listed(tab) == ["My Fitting Room: ★ 1 of 20", "Second: 4 critics"]
 }
 
+test "a new salon has a best only in the layout that was last played, and the next starts with none" {
+  set_time_limit(3m)
+  tab = arranging()
+  watch(tab)
+  tab.click("Back to arranging")
+  for (label, count) in [("Add a column", 0), ("Remove", 1), ("Add a column", 0)] {
+    tab.click(label)
+    expect tab.count(css(".best")) == count
+  }
+
+  watch(tab)
+  tab.click("Back to arranging")
+  expect tab.is_visible("Best: ★ 1 of 20")
+  tab.click("Remove")
+  expect tab.count(css(".best")) == 0
+  for label in ["Cancel", "Arrange a salon", "Add a column"] { tab.click(label) }
+  expect tab.count(css(".best")) == 0
+}
+
 test "playing unsaved changes to a kept salon sets no best, whether they're then saved or not" {
   set_time_limit(3m)
   tab = arranging()

@@ -96,6 +96,20 @@ test "a salon that has been stored is listed with its best, and has the same lin
   expect copied_link(tab) == mine_linked
 }
 
+test "a linked salon's best isn't its copy's, and lasts until its link is opened again" {
+  set_time_limit(3m)
+  tab = opened("/")
+  tab.visit(link_to(fitting_copy()))
+  watch(tab)
+  for label in ["All shows", "Arrange a salon"] { tab.click(label) }
+  expect tab.count(css(".best")) == 0
+  tab.click("Cancel")
+  tab.back()
+  expect listed(tab) == ["My Fitting Room: ★ 1 of 20"]
+  tab.forward()
+  expect listed(tab) == ["My Fitting Room: 4 critics"]
+}
+
 test "a link keeps its room, and keeping it twice replaces nothing" {
   set_time_limit(3m)
   tab = opened("/")

@@ -62,6 +62,17 @@ test "on a phone a finger drags, and an unsteady tap or a second finger moves no
   expect chosen_place(tab) == ("1", "-2")
 }
 
+test "choosing something else ends a drag, even if the dragged thing is chosen again" {
+  set_time_limit(3m)
+  tab = arranging()
+  point_at(tab, point(4.1, 1.6, 0.6))
+  tab.pointer_down()
+  point_at(tab, point(3.0, 2.5, 0.6))
+  for name in ["Odile", "Bruno"] { tab.press_in(name, "enter") }
+  point_at(tab, point(2.0, 2.5, 0.6))
+  expect chosen(tab) == "Bruno" and chosen_place(tab) == ("3", "2.5")
+}
+
 test "the arrow keys move a thing by 0.1 m, from its button or from the stage" {
   set_time_limit(3m)
   tab = arranging()
