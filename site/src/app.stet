@@ -4,6 +4,7 @@ import widgets/dialog
 import ./arranging { Arranging }
 import ./band
 import ./controls
+import ./editing
 import ./gallery { Gallery }
 import ./game
 import ./lobby { Lobby }
@@ -36,7 +37,7 @@ fn key_up(event: KeyEvent) {
 }
 
 fn advice() -> Text {
-  if studio.is_open {
+  if editing.is_open {
     return "Drag anything on the stage, or choose it and use the arrow keys."
   }
 
@@ -73,7 +74,7 @@ view Page() {
     } else {
       <div class="floor">
         <Theater/>
-        if studio.is_open {
+        if editing.is_open {
           <Arranging/>
         } else if game.phase == :lobby {
           <Lobby/>

@@ -1,5 +1,6 @@
 // The panel beside a salon that's being arranged.
 import browser
+import ./editing
 import ./game
 import ./notice
 import ./rules/change { Thing, things_in }
@@ -10,6 +11,7 @@ import ./rules/space { spot }
 import ./salons
 import ./sharing { CopyLink }
 import ./studio
+import ./suggesting
 import ./swatch { Swatch }
 
 pub view Arranging() {
@@ -28,7 +30,7 @@ pub view Arranging() {
       <Things/>
       <Details key={studio.chosen} thing={studio.chosen}/>
       <ul class="looks" tabindex="-1" aria-label="Chalk marks">
-        for look in studio.plan.looks() { <LookRow look={look}/> }
+        for look in editing.plan.looks() { <LookRow look={look}/> }
       </ul>
       if salons.best(game.choice) is some(stars) {
         <small class="best">"Best: ★ {stars} of {game.staged.most_stars()}"</small>
@@ -79,10 +81,14 @@ view MoreBelow() {
 // These are outside the settings, so that they stay in sight as those scroll.
 view Suggestions() {
   <ul class="suggestions" tabindex="-1" aria-label="Looks with no mark">
-    for look in studio.plan.looks().filter(it => game.finding_for(it) == :no_mark) {
+    for look in editing.plan.looks().filter(it => game.finding_for(it) == :no_mark) {
       <li>
         <b>"Look {look}"</b>
-        <button class="small" aria-busy={studio.suggesting == look} on.click={studio.suggest(look)}>
+        <button
+          class="small"
+          aria-busy={suggesting.sought_for == look}
+          on.click={suggesting.start(look)}
+        >
           "Suggest shades"
         </button>
       </li>
@@ -103,7 +109,7 @@ view MakingRoom() {
 
 view Things() {
   <div class="things" role="group" aria-label="On the stage">
-    for thing in things_in(studio.plan) key thing {
+    for thing in things_in(editing.plan) key thing {
       <button
         class="plain"
         autofocus={thing == studio.chosen}
@@ -111,8 +117,8 @@ view Things() {
         on.click={_ = studio.choose(thing)}
         on.keydown={studio.nudge(thing, event)}
       >
-        if thing is :guest(index) { <Swatch shade={studio.plan.guests[index].favorite}/> }
-        {thing.label_in(studio.plan)}
+        if thing is :guest(index) { <Swatch shade={editing.plan.guests[index].favorite}/> }
+        {thing.label_in(editing.plan)}
       </button>
     }
   </div>
@@ -124,14 +130,14 @@ view Things() {
 }
 
 view Details(thing: Thing) {
-  label = thing.label_in(studio.plan)
+  label = thing.label_in(editing.plan)
 
   <section class="details" aria-label="About {label}">
     if thing is :guest(index) {
-      <GuestFields index={index} guest={studio.plan.guests[index]}/>
+      <GuestFields index={index} guest={editing.plan.guests[index]}/>
     }
     <div class="line">
-      <PlaceForm thing={thing} at={studio.place_of(thing)}/>
+      <PlaceForm thing={thing} at={editing.place_of(thing)}/>
       match thing {
         :guest(index) => <button class="small" on.click={studio.remove(:remove_guest(index))}>
           "Remove"
@@ -146,7 +152,7 @@ view Details(thing: Thing) {
 }
 
 view GuestFields(index: Int, guest: Guest) {
-  fn replace(with_guest: Guest) { _ = studio.apply(:replace_guest(index, with_guest)) }
+  fn replace(with_guest: Guest) { _ = editing.apply(:replace_guest(index, with_guest)) }
 
   <div class="line">
     <label class="field">
@@ -190,7 +196,7 @@ view PlaceForm(thing: Thing, at: Place?) {
   var had_place = at is not none
 
   fn show_place() {
-    now = studio.place_of(thing)?.spot()
+    now = editing.place_of(thing)?.spot()
     @x = now?.x
     @y = now?.y
     @had_place = now is not none
@@ -207,7 +213,7 @@ view PlaceForm(thing: Thing, at: Place?) {
 
   fn move() {
     if @x is some(x) and @y is some(y) {
-      _ = studio.apply(:move(thing, Place.nearest(spot(x, y))))
+      _ = editing.apply(:move(thing, Place.nearest(spot(x, y))))
     } else {
       notice.say("A place is two numbers, in meters from the middle of the floor.")
     }
@@ -227,12 +233,12 @@ view LookRow(look: Int) {
 
   <li class.lacking={@finding == :no_mark}>
     <b>"Look {look}"</b>
-    <span class="finding">{@finding.label(studio.plan, look)}</span>
-    <small>{studio.plan.guests.filter(it => it.look == look).map(it => it.name).join(", ")}</small>
-    if studio.plan.placed_mark(look) is not none {
+    <span class="finding">{@finding.label(editing.plan, look)}</span>
+    <small>{editing.plan.guests.filter(it => it.look == look).map(it => it.name).join(", ")}</small>
+    if editing.plan.placed_mark(look) is not none {
       <div class="line placed">
         <span>"Placed by hand"</span>
-        <button class="small" on.click={_ = studio.apply(:hand_back(look))}>
+        <button class="small" on.click={_ = editing.apply(:hand_back(look))}>
           "Let the game choose"
         </button>
       </div>

@@ -9,6 +9,7 @@ import ./rules/choice { Choice }
 import ./rules/forecast { Forecast, Stance }
 import ./rules/marks { Finding, Search }
 import ./rules/model { Model, Steering, ticks_per_second }
+import ./rules/plan { Plan }
 import ./rules/season { Venue }
 import ./rules/show { Show }
 import ./rules/sketch { Sketch }
@@ -64,6 +65,11 @@ pub fn visit(chosen: Choice) {
   @rehearsal.pose.at = @current.salon.entrance
   notice.clear()
   controls.let_go()
+}
+
+// Puts a changed plan on the stage, in place of the one that's being arranged.
+pub fn revise(plan: Plan) {
+  if @choice is :draft(original, _) { visit(:draft(original, plan)) }
 }
 
 pub fn begin() {

@@ -2,6 +2,7 @@
 import browser
 import router
 import widgets/dialog
+import ./editing
 import ./game
 import ./notice
 import ./rules/link
@@ -43,7 +44,7 @@ pub view CopyLink() {
   action copy_link() {
     skip if running
 
-    if studio.is_open { studio.finish_typing() }
+    if editing.is_open { studio.finish_typing() }
     if not studio.is_usable { return }
     here = window.location
     address = "{here.origin}{here.pathname}#{link.fragment_for(game.choice.plan())}"

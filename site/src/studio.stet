@@ -1,20 +1,17 @@
 // The salon that's being arranged, and what the player asks of it.
 import widgets/dialog
-import ./background
-import ./draw/handles { Grip }
+import ./dragging
+import ./editing
 import ./game
 import ./notice
 import ./rules/change { Change, Thing, changed, refusal }
 import ./rules/choice { Choice }
-import ./rules/place { Place, place }
-import ./rules/plan { Guest, Plan }
+import ./rules/place { place }
+import ./rules/plan { Guest }
 import ./rules/shelf { Version }
-import ./rules/space { Spot }
-import ./rules/suggestion { Suggestion }
 import ./salons
+import ./suggesting
 
-pub live is_open = game.phase == :lobby and game.choice is :draft(_, _)
-pub live plan = game.choice.plan()
 pub var chosen = Thing.entrance
 var opened_from = Choice.show(:fitting)
 
@@ -22,23 +19,12 @@ var opened_from = Choice.show(:fitting)
 var was_refused_room = false
 pub live needs_room = @was_refused_room and salons.shelf.is_full()
 
-// `pressed_at` is none once the pointer has really moved, so that an unsteady tap only chooses.
-data Drag { pointer: Int, grip: Grip, pressed_at: Spot? }
-
-// In the stage's pixels.
-const steady_reach = 7.0
-
-var drag: Drag? = none
-
-// The look that shades are being sought for.
-pub var suggesting: Int? = none
-
 // These count once their field is left. Text that's refused stays there to be mended, and until
 // then the salon can't be used.
 pub var typed_title = ""
 pub var typed_name = ""
-live name_fault = refusal(@plan, try renaming())
-pub live typing_fault = @name_fault else refusal(@plan, :retitle(@typed_title))
+live name_fault = refusal(editing.plan, try renaming())
+pub live typing_fault = @name_fault else refusal(editing.plan, :retitle(@typed_title))
 
 // A new name can move the panel's buttons, and one that moved between the two halves of a click
 // would lose it. So a field that's left by a press counts when that ends. A tap is a press too.
@@ -47,11 +33,11 @@ type Press = up | down | down_leaving_field
 var press = Press.up
 
 // Whether what's on the stage can be begun and shared.
-pub live is_usable = game.can_begin and (not @is_open or @typing_fault is none)
+pub live is_usable = game.can_begin and (not editing.is_open or @typing_fault is none)
 
 fn renaming() -> Change? {
   :guest(index) = @chosen else return none
-  :replace_guest(index, Guest { ..@plan.guests[index], name: @typed_name })
+  :replace_guest(index, Guest { ..editing.plan.guests[index], name: @typed_name })
 }
 
 // It rearranges `original`, or else a copy of whatever is chosen.
@@ -60,12 +46,12 @@ pub fn open(original: Version?) {
   @was_refused_room = false
   salons.forget_trial()
   game.visit(:draft(original, original?.plan else game.choice.plan()))
-  @typed_title = @plan.title
+  @typed_title = editing.plan.title
   point_out(:guest(0))
 }
 
 fn close(next: Choice) {
-  @suggesting = none
+  suggesting.stop()
   point_out(:entrance)
   game.visit(next)
 }
@@ -113,47 +99,6 @@ pub fn begin() {
   if @typing_fault is none { game.begin() }
 }
 
-// Returns false if it's refused.
-pub fn apply(change: Change) -> Bool {
-  after = changed(@plan, change) catch refused {
-    notice.say(refused.reason)
-    return false
-  }
-
-  put_on_stage(after)
-  true
-}
-
-// A suggestion that's under way was for the layout as it was.
-fn put_on_stage(after: Plan) {
-  if after.layout() != @plan.layout() { @suggesting = none }
-  if game.choice is :draft(original, _) { game.visit(:draft(original, after)) }
-}
-
-pub fn suggest(look: Int) {
-  @suggesting = look
-  notice.say("Trying shades for look {look}…")
-}
-
-task seek_shades {
-  restart on @suggesting
-
-  look = @suggesting else return
-  suggestion = await background.finish(Suggestion(@plan.layout(), look))
-  @suggesting = none
-  if suggestion.applied_to(@plan) is some(after) {
-    news = after.guests
-      .filter(guest => not @plan.guests.has(guest))
-      .map(guest => "{guest.name} now loves {guest.favorite.label}.")
-    put_on_stage(after)
-    notice.say(news.join(" "))
-  } else if @plan.placed_mark(look) is not none {
-    notice.say("No shades will do at look {look}’s mark. Move it, or let the game choose.")
-  } else {
-    notice.say("No shades will give look {look} a mark. Try moving something.")
-  }
-}
-
 pub fn type_title(text: Str) {
   @typed_title = text
   notice.clear()
@@ -173,17 +118,14 @@ pub fn start_press() {
 }
 
 pub fn end_press() {
-  if @press == :down_leaving_field and @is_open { finish_typing() }
+  if @press == :down_leaving_field and editing.is_open { finish_typing() }
   @press = :up
 }
 
 pub fn finish_typing() {
-  _ = apply(:retitle(@typed_title))
-  if renaming() is some(change) { _ = apply(change) }
+  _ = editing.apply(:retitle(@typed_title))
+  if renaming() is some(change) { _ = editing.apply(change) }
 }
-
-// It's none for a mark that the game hasn't found.
-pub fn place_of(thing: Thing) -> Place? { thing.place_in(@plan, game.mark_places) }
 
 // Returns false if the chosen critic's name is refused. It would go with their field, so they stay
 // chosen until it's mended.
@@ -199,36 +141,24 @@ pub fn choose(thing: Thing) -> Bool {
 }
 
 fn point_out(thing: Thing) {
-  @drag = none
+  dragging.stop()
   @chosen = thing
-  if thing is :guest(index) { @typed_name = @plan.guests[index].name }
+  if thing is :guest(index) { @typed_name = editing.plan.guests[index].name }
 }
 
 pub fn add(change: Change) {
-  if not try_to_move_on() or not apply(change) { return }
+  if not try_to_move_on() or not editing.apply(change) { return }
   point_out(
-    if change == :add_guest { :guest(@plan.guests.size - 1) } else { :piece(@plan.pieces.size - 1) }
+    if change == :add_guest {
+      :guest(editing.plan.guests.size - 1)
+    } else {
+      :piece(editing.plan.pieces.size - 1)
+    }
   )
 }
 
 pub fn remove(change: Change) {
-  if apply(change) { point_out(:entrance) }
-}
-
-pub fn pick_up(pointer: Int, grip: Grip, pixel: Spot) {
-  if choose(grip.thing) { @drag = Drag { pointer, grip, pressed_at: pixel } }
-}
-
-pub fn carry(pointer: Int, pixel: Spot) {
-  held = @drag else return
-  if held.pointer != pointer or not @is_open { return }
-  if held.pressed_at is some(start) and (pixel - start).length() < steady_reach { return }
-  @drag = Drag { ..held, pressed_at: none }
-  _ = apply(:move(held.grip.thing, held.grip.place_for(pixel)))
-}
-
-pub fn put_down(pointer: Int) {
-  if @drag?.pointer == pointer { @drag = none }
+  if editing.apply(change) { point_out(:entrance) }
 }
 
 // An arrow key moves a thing by 0.1 m.
@@ -244,6 +174,7 @@ pub fn nudge(thing: Thing, event: KeyEvent) {
 
   event.prevent_default()
   if not choose(thing) { return }
-  from = place_of(thing) else return notice.say("That mark has no place yet. Type one for it.")
-  _ = apply(:move(thing, place(from.x + across, from.y + back)))
+  from =
+    editing.place_of(thing) else return notice.say("That mark has no place yet. Type one for it.")
+  _ = editing.apply(:move(thing, place(from.x + across, from.y + back)))
 }

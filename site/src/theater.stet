@@ -1,11 +1,13 @@
 // The picture of the salon. The room has a canvas of its own, since it seldom needs repainting.
 import browser
 import ./controls
+import ./dragging
 import ./draw/brush { Brush, fresh_pen }
 import ./draw/circles { Circles }
 import ./draw/handles
 import ./draw/room
 import ./draw/stage
+import ./editing
 import ./game
 import ./rules/space { Spot, spot }
 import ./studio
@@ -36,12 +38,12 @@ fn paint_stage(canvas: HTMLCanvasElement) {
     pen = fresh_pen(canvas, stage.size, density()) else return
     if game.phase == :lobby {
       brush = Brush { pen, camera: stage.balcony }
-      if studio.is_open {
-        handles.draw_guides(brush, studio.plan, studio.chosen, game.mark_places)
+      if editing.is_open {
+        handles.draw_guides(brush, editing.plan, studio.chosen, game.mark_places)
       }
 
       stage.draw_rehearsal(pen, game.current.salon, game.rehearsal, game.glimpses, @circles)
-      if studio.is_open { handles.draw_look_numbers(brush, game.mark_places) }
+      if editing.is_open { handles.draw_look_numbers(brush, game.mark_places) }
     } else {
       stage.draw_show(pen, game.current, game.glimpses, @circles, controls.goal)
     }
@@ -59,28 +61,27 @@ fn floor_under(event: PointerEvent) -> Spot { stage.balcony.floor_at(pixel_under
 fn press(event: PointerEvent) {
   if event.button != 0 { return }
   if game.phase == :playing { controls.start_leading(event.id, floor_under(event)) }
-  if not studio.is_open { return }
+  if not editing.is_open { return }
 
   // A finger is blunter than a mouse.
   slack = if event.touch { 35.0 } else { 10.0 }
-  if handles.grip_at(studio.plan, game.mark_places, @circles, pixel_under(event), slack)
-      is some(grip) {
-    studio.pick_up(event.id, grip, pixel_under(event))
-  }
+  pixel = pixel_under(event)
+  grip = handles.grip_at(editing.plan, game.mark_places, @circles, pixel, slack) else return
+  if studio.choose(grip.thing) { dragging.start(event.id, grip, pixel) }
 }
 
 fn follow(event: PointerEvent) {
   controls.lead(event.id, floor_under(event))
-  studio.carry(event.id, pixel_under(event))
+  dragging.carry(event.id, pixel_under(event))
 }
 
 fn release(event: PointerEvent) {
   controls.stop_leading(event.id)
-  studio.put_down(event.id)
+  dragging.put_down(event.id)
 }
 
 pub view Theater() {
-  <div class="theater" class.playing={game.phase == :playing} class.arranged={studio.is_open}>
+  <div class="theater" class.playing={game.phase == :playing} class.arranged={editing.is_open}>
     <canvas
       key="{game.choice.room().name} {game.staged.lamp.x} {game.staged.lamp.y}"
       aria-hidden="true"
@@ -90,8 +91,8 @@ pub view Theater() {
       role="img"
       aria-label="The salon"
       on.mount={await paint_stage(element)}
-      tabindex={if studio.is_open { some(0) } else { none }}
-      on.keydown={if studio.is_open { studio.nudge(studio.chosen, event) }}
+      tabindex={if editing.is_open { some(0) } else { none }}
+      on.keydown={if editing.is_open { studio.nudge(studio.chosen, event) }}
       on.pointerdown={press(event)}
       on.pointermove={follow(event)}
       on.pointerup={release(event)}
