@@ -9,15 +9,13 @@ import ./gallery { Gallery }
 import ./game
 import ./lobby { Lobby }
 import ./rules/review
-import ./studio
 import ./theater { Theater }
+import ./typing
 import ./wings { Wings }
 
 fn key_down(event: KeyEvent) {
   if event.ctrl or event.meta or event.alt { return }
-
-  // The end of a press goes unheard if it opened one of the browser's menus.
-  studio.end_press()
+  typing.key_down()
   if game.phase == :playing and event.key == "Escape" and not event.repeat {
     event.prevent_default()
     game.pause()
@@ -49,8 +47,8 @@ view Page() {
     class="house dark"
     on.keydown={key_down(event)}
     on.keyup={key_up(event)}
-    on.mousedown={studio.start_press()}
-    on.mouseup={studio.end_press()}
+    on.mousedown={typing.mouse_down()}
+    on.mouseup={typing.mouse_up()}
   >
     <header>
       <h1>"A Dress for Every Seat"</h1>

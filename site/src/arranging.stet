@@ -13,6 +13,7 @@ import ./sharing { CopyLink }
 import ./studio
 import ./suggesting
 import ./swatch { Swatch }
+import ./typing
 
 pub view Arranging() {
   <aside class="panel arranging" aria-label="Arranging">
@@ -22,9 +23,9 @@ pub view Arranging() {
         "Title"
         <input
           autocomplete="off"
-          value={studio.typed_title}
-          on.input={studio.type_title(value)}
-          on.change={studio.leave_field()}
+          value={typing.title}
+          on.input={typing.type_title(value)}
+          on.change={typing.leave_field()}
         />
       </label>
       <Things/>
@@ -38,14 +39,12 @@ pub view Arranging() {
       <MoreBelow/>
     </div>
     <Suggestions/>
-    <p class="notice" role="status">
-      {studio.typing_fault else notice.text else game.holdup else ""}
-    </p>
+    <p class="notice" role="status">{typing.fault else notice.text else game.holdup else ""}</p>
     <div class="actions">
       <button class="primary" disabled={not studio.is_usable} on.click={studio.begin()}>
         "Begin the show"
       </button>
-      <button disabled={studio.typing_fault is not none} on.click={studio.save()}>"Save"</button>
+      <button disabled={typing.fault is not none} on.click={studio.save()}>"Save"</button>
       <CopyLink/>
       <button on.click={studio.cancel()}>"Cancel"</button>
     </div>
@@ -159,9 +158,9 @@ view GuestFields(index: Int, guest: Guest) {
       "Name"
       <input
         autocomplete="off"
-        value={studio.typed_name}
-        on.input={studio.type_name(value)}
-        on.change={studio.leave_field()}
+        value={typing.name}
+        on.input={typing.type_name(value)}
+        on.change={typing.leave_field()}
       />
     </label>
     <label>

@@ -2,12 +2,12 @@
 import browser
 import router
 import widgets/dialog
-import ./editing
 import ./game
 import ./notice
 import ./rules/link
 import ./salons
 import ./studio
+import ./typing
 
 // A link can also be pasted into a tab that's already open. It doesn't interrupt an arrangement.
 task open_link {
@@ -44,8 +44,7 @@ pub view CopyLink() {
   action copy_link() {
     skip if running
 
-    if editing.is_open { studio.finish_typing() }
-    if not studio.is_usable { return }
+    if not typing.finish() or not game.can_begin { return }
     here = window.location
     address = "{here.origin}{here.pathname}#{link.fragment_for(game.choice.plan())}"
     if await Clipboard.write(address) { notice.say("Link copied.") } else { @uncopied = address }

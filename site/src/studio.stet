@@ -4,13 +4,13 @@ import ./dragging
 import ./editing
 import ./game
 import ./notice
-import ./rules/change { Change, Thing, changed, refusal }
+import ./rules/change { Change, Thing, changed }
 import ./rules/choice { Choice }
 import ./rules/place { place }
-import ./rules/plan { Guest }
 import ./rules/shelf { Version }
 import ./salons
 import ./suggesting
+import ./typing
 
 pub var chosen = Thing.entrance
 var opened_from = Choice.show(:fitting)
@@ -19,26 +19,8 @@ var opened_from = Choice.show(:fitting)
 var was_refused_room = false
 pub live needs_room = @was_refused_room and salons.shelf.is_full()
 
-// These count once their field is left. Text that's refused stays there to be mended, and until
-// then the salon can't be used.
-pub var typed_title = ""
-pub var typed_name = ""
-live name_fault = refusal(editing.plan, try renaming())
-pub live typing_fault = @name_fault else refusal(editing.plan, :retitle(@typed_title))
-
-// A new name can move the panel's buttons, and one that moved between the two halves of a click
-// would lose it. So a field that's left by a press counts when that ends. A tap is a press too.
-type Press = up | down | down_leaving_field
-
-var press = Press.up
-
 // Whether what's on the stage can be begun and shared.
-pub live is_usable = game.can_begin and (not editing.is_open or @typing_fault is none)
-
-fn renaming() -> Change? {
-  :guest(index) = @chosen else return none
-  :replace_guest(index, Guest { ..editing.plan.guests[index], name: @typed_name })
-}
+pub live is_usable = game.can_begin and typing.fault is none
 
 // It rearranges `original`, or else a copy of whatever is chosen.
 pub fn open(original: Version?) {
@@ -46,7 +28,7 @@ pub fn open(original: Version?) {
   @was_refused_room = false
   salons.forget_trial()
   game.visit(:draft(original, original?.plan else game.choice.plan()))
-  @typed_title = editing.plan.title
+  typing.show_title()
   point_out(:guest(0))
 }
 
@@ -59,8 +41,7 @@ fn close(next: Choice) {
 pub fn cancel() { close(@opened_from) }
 
 pub fn save() {
-  finish_typing()
-  if @typing_fault is not none { return }
+  if not typing.finish() { return }
   kept = salons.keep(game.choice) catch refused {
     @was_refused_room = salons.shelf.is_full()
     return notice.say(refused.reason)
@@ -76,6 +57,10 @@ pub fn save() {
   } else {
     notice.say("Saved in this browser.")
   }
+}
+
+pub fn begin() {
+  if typing.finish() { game.begin() }
 }
 
 pub action delete(id: Int, title: Text) {
@@ -94,60 +79,20 @@ pub action delete(id: Int, title: Text) {
   }
 }
 
-pub fn begin() {
-  finish_typing()
-  if @typing_fault is none { game.begin() }
-}
-
-pub fn type_title(text: Str) {
-  @typed_title = text
-  notice.clear()
-}
-
-pub fn type_name(text: Str) {
-  @typed_name = text
-  notice.clear()
-}
-
-pub fn leave_field() {
-  if @press == :up { finish_typing() } else { @press = :down_leaving_field }
-}
-
-pub fn start_press() {
-  if @press == :up { @press = :down }
-}
-
-pub fn end_press() {
-  if @press == :down_leaving_field and editing.is_open { finish_typing() }
-  @press = :up
-}
-
-pub fn finish_typing() {
-  _ = editing.apply(:retitle(@typed_title))
-  if renaming() is some(change) { _ = editing.apply(change) }
-}
-
-// Returns false if the chosen critic's name is refused. It would go with their field, so they stay
-// chosen until it's mended.
-fn try_to_move_on() -> Bool {
-  finish_typing()
-  @name_fault is none
-}
-
 // Returns false if it can't be chosen yet.
 pub fn choose(thing: Thing) -> Bool {
-  if thing != @chosen and try_to_move_on() { point_out(thing) }
+  if thing != @chosen and typing.finish_name() { point_out(thing) }
   thing == @chosen
 }
 
 fn point_out(thing: Thing) {
   dragging.stop()
   @chosen = thing
-  if thing is :guest(index) { @typed_name = editing.plan.guests[index].name }
+  typing.show_name_of(thing)
 }
 
 pub fn add(change: Change) {
-  if not try_to_move_on() or not editing.apply(change) { return }
+  if not typing.finish_name() or not editing.apply(change) { return }
   point_out(
     if change == :add_guest {
       :guest(editing.plan.guests.size - 1)

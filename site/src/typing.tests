@@ -15,7 +15,7 @@ import ./rules/space { Point, point }
 with test_tabs
 
 // The pointer stays where it came down, whatever moves under it.
-fn press(tab: BrowserTab, target: Str, pointer: Pointer) {
+fn press_once(tab: BrowserTab, target: Str, pointer: Pointer) {
   if pointer == :finger { return tab.tap(target) }
   tab.hover(target)
   tab.pointer_down()
@@ -27,7 +27,7 @@ test "one press on Bruno renames Odile and chooses him" {
   device = each(desktop, upright_phone)
   tab = arranging(device: device)
   tab.type("Name", "Alexandrina")
-  press(tab, "Bruno", device.pointer)
+  press_once(tab, "Bruno", device.pointer)
   expect chosen(tab) == "Bruno" and tab.texts(css(".looks small"))[0] == "Alexandrina"
 }
 
@@ -79,7 +79,7 @@ test "after typing, one press on any control does just what it would have done a
         start_over(tab, mark)
         tab.type(field, text)
         if has_entered { tab.press("enter") }
-        press(tab, target, device.pointer)
+        press_once(tab, target, device.pointer)
         tab.screen()
       })
 
