@@ -100,7 +100,9 @@ view MakingRoom() {
     for id, entry in salons.shelf.entries {
       <li class="line">
         <span>{entry.plan.title}</span>
-        <button class="small" on.click={studio.delete(id, entry.plan.title)}>"Delete"</button>
+        <button class="small" on.click={salons.ask_to_delete(id, entry.plan.title)}>
+          "Delete"
+        </button>
       </li>
     }
   </ul>

@@ -15,7 +15,7 @@ pub view Lobby() {
       <Chosen>
         <button on.click={studio.open(salons.shelf.version_of(id))}>"Rearrange"</button>
         <CopyLink/>
-        <button on.click={studio.delete(id, plan.title)}>"Delete"</button>
+        <button on.click={salons.ask_to_delete(id, plan.title)}>"Delete"</button>
       </Chosen>
     } else {
       if game.choice is :linked(_) {

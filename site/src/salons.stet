@@ -1,8 +1,10 @@
 // The player's own salons in this browser, and their best totals.
 import storage
+import widgets/dialog
+import ./notice
 import ./rules/choice { Choice }
 import ./rules/plan { Plan, Refusal }
-import ./rules/shelf { Entry, Shelf, Version }
+import ./rules/shelf { Entry, Saved, Shelf, Version }
 
 live saved = storage.slot("dress-for-every-seat.salons", Shelf())
 pub live shelf = @saved.value
@@ -38,13 +40,13 @@ pub fn record(choice: Choice, stars: Int) {
   }
 }
 
-// Returns the salon as it's now kept, or fails with a Refusal.
-pub fn keep(choice: Choice) -> Choice {
+// Fails with a Refusal if there's no room, or the browser won't store it.
+pub fn keep(choice: Choice) -> Saved {
   @saved.read_again()
   (before, entry) = (@shelf, Entry { plan: choice.plan(), best: best(choice) })
-  id = match choice {
+  outcome = match choice {
     :draft(some(original), plan) => @saved.change(it => it.rearrange(original, plan))
-    else => @saved.change(it => it.add(entry))
+    else => Saved { id: @saved.change(it => it.add(entry)) }
   }
 
   // The slot would go on showing what it couldn't store, and another try would add it twice.
@@ -53,10 +55,24 @@ pub fn keep(choice: Choice) -> Choice {
     fail Refusal { reason: "This browser wouldn’t store the salon." }
   }
 
-  :kept(id, entry.plan)
+  outcome
 }
 
-pub fn delete(id: Int) { @saved.change(it => it.delete(id)) }
+pub action ask_to_delete(id: Int, title: Text) {
+  skip if running
+
+  detail = "Its best total goes with it."
+  if await dialog.confirm(
+    "Delete “{title}”?",
+    detail: detail,
+    accept: "Delete",
+    decline: "Keep it",
+    is_destructive: true,
+  ) {
+    @saved.change(it => it.delete(id))
+    notice.clear()
+  }
+}
 
 // What has become of a salon. Another tab can rearrange or delete one, and another link replace
 // one.

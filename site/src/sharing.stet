@@ -31,10 +31,10 @@ task open_link {
 
 // The link leaves the address too, or a reload would offer the salon again.
 pub fn keep() {
-  kept = salons.keep(game.choice) catch refused { return notice.say(refused.reason) }
+  saved = salons.keep(game.choice) catch refused { return notice.say(refused.reason) }
   salons.withdraw_offer()
   router.replace("/")
-  game.visit(kept)
+  game.visit(:kept(saved.id, game.choice.plan()))
   notice.say("Kept in this browser.")
 }
 

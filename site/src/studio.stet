@@ -1,10 +1,9 @@
-// The salon that's being arranged, and what the player asks of it.
-import widgets/dialog
+// Opening and closing the studio where a salon is arranged, and choosing the things in it.
 import ./dragging
 import ./editing
 import ./game
 import ./notice
-import ./rules/change { Change, Thing, changed }
+import ./rules/change { Change, Thing }
 import ./rules/choice { Choice }
 import ./rules/place { place }
 import ./rules/shelf { Version }
@@ -42,17 +41,13 @@ pub fn cancel() { close(@opened_from) }
 
 pub fn save() {
   if not typing.finish() { return }
-  kept = salons.keep(game.choice) catch refused {
+  saved = salons.keep(game.choice) catch refused {
     @was_refused_room = salons.shelf.is_full()
     return notice.say(refused.reason)
   }
 
-  is_beside_original = game.choice is :draft(some(original), _)
-    and kept is :kept(id, _)
-    and id != original.id
-    and salons.shelf.entries.has(original.id)
-  close(kept)
-  if is_beside_original {
+  close(:kept(saved.id, editing.plan))
+  if saved.is_beside_original {
     notice.say("The salon was changed in another tab, so this one was kept as a new one.")
   } else {
     notice.say("Saved in this browser.")
@@ -61,22 +56,6 @@ pub fn save() {
 
 pub fn begin() {
   if typing.finish() { game.begin() }
-}
-
-pub action delete(id: Int, title: Text) {
-  skip if running
-
-  detail = "Its best total goes with it."
-  if await dialog.confirm(
-    "Delete “{title}”?",
-    detail: detail,
-    accept: "Delete",
-    decline: "Keep it",
-    is_destructive: true,
-  ) {
-    salons.delete(id)
-    notice.clear()
-  }
 }
 
 // Returns false if it can't be chosen yet.

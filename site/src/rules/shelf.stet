@@ -11,6 +11,10 @@ pub data Entry is Json { plan: Plan, best: Int? = none, revision: Int = 0 }
 // A kept salon as it was when someone began to rearrange it.
 pub data Version { id: Int, plan: Plan, revision: Int }
 
+// Where a salon was kept. It's beside its original if that had been changed meanwhile, and so was
+// left alone.
+pub data Saved { id: Int, is_beside_original: Bool = false }
+
 pub fn Entry.best_for(self, plan: Plan) -> Int? {
   if plan.layout() == @plan.layout() { @best } else { none }
 }
@@ -73,15 +77,15 @@ pub fn Shelf.add(edit self, entry: Entry) -> Int {
   @next_id - 1
 }
 
-// A salon that has been changed or deleted meanwhile is kept as a new one. Returns its id.
-pub fn Shelf.rearrange(edit self, original: Version, plan: Plan) -> Int {
+// A salon that has been changed or deleted meanwhile is kept as a new one.
+pub fn Shelf.rearrange(edit self, original: Version, plan: Plan) -> Saved {
   // Nothing that anyone saved is lost, but for the very version that was being rearranged.
   claim every id, entry in old @entries {
     Version { id, plan: entry.plan, revision: entry.revision } == original
       or @entries.get(id) == entry
   }
 
-  claim if succeeds { @entries.get(result)?.plan == plan } else { identical(self, old self) }
+  claim if succeeds { @entries.get(result.id)?.plan == plan } else { identical(self, old self) }
 
   spec kept = (old @entries).get(original.id)
   spec replaces = kept is some(it)
@@ -90,28 +94,36 @@ pub fn Shelf.rearrange(edit self, original: Version, plan: Plan) -> Int {
   // There's always room to replace one, and only a new title or new names leave it its best.
   claim if replaces and kept is some(before) {
     succeeds
-      and result == original.id
+      and result.id == original.id
       and @entries.size == old @entries.size
-      and @entries[result].best
+      and @entries[result.id].best
         == if plan.layout() == before.plan.layout() { before.best } else { none }
   }
 
   // A best that was earned by other marks doesn't stand.
   claim if succeeds and kept is some(before) and plan.placed != before.plan.placed {
-    @entries[result].best is none
+    @entries[result.id].best is none
   }
 
   // Otherwise it's a new salon with no best, and needs room like any other.
   claim if not replaces {
     fails == (old @entries.size == 8)
-      and (fails or (@entries.get(result) == Entry { plan } and not (old @entries).has(result)))
+      and (fails
+        or (@entries.get(result.id) == Entry { plan } and not (old @entries).has(result.id)))
   }
 
-  before = @entries.get(original.id) else return @add(Entry { plan })
-  if plan == before.plan { return original.id }
-  if @version_of(original.id) != original { return @add(Entry { plan }) }
+  claim if succeeds {
+    result.is_beside_original == (kept is not none and not replaces)
+  }
+
+  before = @entries.get(original.id) else return Saved { id: @add(Entry { plan }) }
+  if plan == before.plan { return Saved { id: original.id } }
+  if @version_of(original.id) != original {
+    return Saved { id: @add(Entry { plan }), is_beside_original: true }
+  }
+
   @entries[original.id] = Entry { plan, best: before.best_for(plan), revision: before.revision + 1 }
-  original.id
+  Saved { id: original.id }
 }
 
 pub fn Shelf.record(edit self, id: Int, played: Plan, stars: Int) {

@@ -31,7 +31,7 @@ test "a best total outlasts a new title or name, and no other change" {
   var shelf = Shelf()
   id = shelf.add(Entry { plan: with_hedge(), best: 1 })
   after = changed(with_hedge(), change)
-  expect shelf.rearrange(opened(shelf, id), after) == id
+  expect shelf.rearrange(opened(shelf, id), after) == Saved { id }
   expect shelf.entries.get(id)
     == Entry { plan: after, best: if is_kept { some(1) } else { none }, revision: 1 }
 }
@@ -52,7 +52,7 @@ test "a ninth is refused, and one that was deleted comes back as a new one at th
   expect shelf.add(Entry { plan: fitting_copy() }) fails Refusal { .. }
   third = opened(shelf, 3)
   shelf.delete(3)
-  expect shelf.rearrange(third, fitting_copy()) == 9
+  expect shelf.rearrange(third, fitting_copy()) == Saved { id: 9 }
   expect shelf.entries.keys() == [1, 2, 4, 5, 6, 7, 8, 9]
   expect shelf.rearrange(third, fitting_copy()) fails Refusal { .. }
 }
@@ -99,14 +99,15 @@ test "however tabs take turns, a save replaces a salon only if no other change c
       }
       :save(tab, number) => {
         plan = plans[number]
-        saved_as = shelf.rearrange(began_from[tab], plan)
+        saved = shelf.rearrange(began_from[tab], plan)
         if plan == before.plan {
-          expect saved_as == id and shelf.entries[id] == before
+          expect saved == Saved { id } and shelf.entries[id] == before
         } else if is_overtaken[tab] {
-          expect shelf.entries[id] == before and shelf.entries[saved_as] == Entry { plan }
-          shelf.delete(saved_as)
+          expect shelf.entries[id] == before and shelf.entries[saved.id] == Entry { plan }
+          expect saved.is_beside_original
+          shelf.delete(saved.id)
         } else {
-          expect saved_as == id and shelf.entries[id].plan == plan
+          expect saved == Saved { id } and shelf.entries[id].plan == plan
           is_overtaken = [true; 3]
         }
       }
@@ -119,5 +120,5 @@ test "a change counts even if the other tab undid it" {
   id = shelf.add(Entry { plan: fitting_copy() })
   mine = opened(shelf, id)
   for plan in [with_hedge(), fitting_copy()] { _ = shelf.rearrange(opened(shelf, id), plan) }
-  expect shelf.rearrange(mine, with_hedge()) != id and shelf.entries[id].plan == fitting_copy()
+  expect shelf.rearrange(mine, with_hedge()).id != id and shelf.entries[id].plan == fitting_copy()
 }
