@@ -3,6 +3,7 @@ import browser
 import ./editing
 import ./game
 import ./notice
+import ./records
 import ./rules/change { Thing, things_in }
 import ./rules/color { Shade }
 import ./rules/place { Place }
@@ -33,7 +34,7 @@ pub view Arranging() {
       <ul class="looks" tabindex="-1" aria-label="Chalk marks">
         for look in editing.plan.looks() { <LookRow look={look}/> }
       </ul>
-      if salons.best(game.choice) is some(stars) {
+      if records.best(game.choice) is some(stars) {
         <small class="best">"Best: ★ {stars} of {game.staged.most_stars()}"</small>
       }
       <MoreBelow/>

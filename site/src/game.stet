@@ -178,10 +178,6 @@ fn perform() {
   for note in waltz.notes(@current) { band.play(note) }
   if @current.is_over() {
     @phase = :gallery
-    if @choice is :show(venue) {
-      records.add(venue, @current.stars())
-    } else {
-      salons.record(@choice, @current.stars())
-    }
+    records.add(@choice, @current.stars())
   }
 }

@@ -33,13 +33,13 @@ pub view Lobby() {
     }
     <div class="venues">
       for venue in Venue.all {
-        <Listing choice={:show(venue)} best={records.best(venue)}/>
+        <Listing choice={:show(venue)}/>
       }
       for id, entry in salons.shelf.entries {
-        <Listing choice={:kept(id, entry.plan)} best={entry.best}/>
+        <Listing choice={:kept(id, entry.plan)}/>
       }
-      if salons.offered is some(entry) {
-        <Listing choice={:linked(entry.plan)} best={entry.best}/>
+      if salons.offered is some(plan) {
+        <Listing choice={:linked(plan)}/>
       }
     </div>
     <div class="actions">
@@ -68,7 +68,7 @@ fn bring_into_view(row: HTMLElement) {
   }
 }
 
-view Listing(choice: Choice, best: Int?) {
+view Listing(choice: Choice) {
   <button
     class="plain"
     aria-label={choice.title()}
@@ -78,7 +78,7 @@ view Listing(choice: Choice, best: Int?) {
   >
     <span class="title">{choice.title()}</span>
     if choice is :linked(_) { <span class="badge">"Not kept"</span> }
-    if best is some(stars) {
+    if records.best(choice) is some(stars) {
       <small class="best">"★ {stars} of {choice.salon().most_stars()}"</small>
     } else {
       <small>{choice.salon().critics.size.with_noun("critic", "critics")}</small>

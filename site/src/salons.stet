@@ -1,49 +1,29 @@
-// The player's own salons in this browser, and their best totals.
+// The player's own salons in this browser, and the one that a link offers.
 import storage
 import widgets/dialog
 import ./notice
 import ./rules/choice { Choice }
 import ./rules/plan { Plan, Refusal }
-import ./rules/shelf { Entry, Saved, Shelf, Version }
+import ./rules/shelf { Entry, Saved, Shelf }
 
 live saved = storage.slot("dress-for-every-seat.salons", Shelf())
 pub live shelf = @saved.value
 
-// The best total of a new draft, which is stored only if the draft is.
-var trial: Entry? = none
-
 // The salon that a link offers. Nothing of it is stored until it's kept.
-pub var offered: Entry? = none
+pub var offered: Plan? = none
 
-pub fn forget_trial() { @trial = none }
-pub fn offer(plan: Plan) { @offered = Entry { plan } }
+pub fn offer(plan: Plan) { @offered = plan }
 pub fn withdraw_offer() { @offered = none }
 
-pub fn best(choice: Choice) -> Int? {
-  entry = try match choice {
-    :show(_) => none
-    :kept(id, _) | :draft(some(Version { id, .. }), _) => @shelf.entries.get(id)
-    :linked(_) => @offered
-    :draft(none, _) => @trial
-  }
-
-  entry.best_for(choice.plan())
+pub fn record(id: Int, played: Plan, stars: Int) {
+  @saved.change(it => it.record(id, played, stars))
 }
 
-pub fn record(choice: Choice, stars: Int) {
-  match choice {
-    :show(_) => {}
-    :kept(id, plan) | :draft(some(Version { id, .. }), plan) =>
-      @saved.change(it => it.record(id, plan, stars))
-    :linked(plan) => if edit @offered is some(entry) { entry.record(plan, stars) }
-    :draft(none, plan) => @trial = Entry { plan, best: max(stars, best(choice) else 0) }
-  }
-}
-
-// Fails with a Refusal if there's no room, or the browser won't store it.
-pub fn keep(choice: Choice) -> Saved {
+// A salon that's new to the shelf brings `best` along. This fails with a Refusal if there's no
+// room, or the browser won't store it.
+pub fn keep(choice: Choice, best: Int?) -> Saved {
   @saved.read_again()
-  (before, entry) = (@shelf, Entry { plan: choice.plan(), best: best(choice) })
+  (before, entry) = (@shelf, Entry { plan: choice.plan(), best })
   outcome = match choice {
     :draft(some(original), plan) => @saved.change(it => it.rearrange(original, plan))
     else => Saved { id: @saved.change(it => it.add(entry)) }
@@ -79,7 +59,7 @@ pub action ask_to_delete(id: Int, title: Text) {
 pub fn refreshed(choice: Choice) -> Choice {
   latest = match choice {
     :kept(id, _) => @shelf.entries.get(id).map(entry => Choice.kept(id, entry.plan))
-    :linked(_) => @offered.map(entry => Choice.linked(entry.plan))
+    :linked(_) => @offered.map(plan => Choice.linked(plan))
     else => return choice
   }
 

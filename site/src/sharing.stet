@@ -4,6 +4,7 @@ import router
 import widgets/dialog
 import ./game
 import ./notice
+import ./records
 import ./rules/link
 import ./salons
 import ./studio
@@ -22,6 +23,7 @@ task open_link {
   }
 
   salons.offer(plan)
+  records.forget(:linked)
   if is_arranging {
     notice.say("“{plan.title}” is waiting in the list of shows.")
   } else {
@@ -31,7 +33,10 @@ task open_link {
 
 // The link leaves the address too, or a reload would offer the salon again.
 pub fn keep() {
-  saved = salons.keep(game.choice) catch refused { return notice.say(refused.reason) }
+  saved = salons.keep(game.choice, records.best(game.choice)) catch refused {
+    return notice.say(refused.reason)
+  }
+
   salons.withdraw_offer()
   router.replace("/")
   game.visit(:kept(saved.id, game.choice.plan()))

@@ -3,6 +3,7 @@ import ./dragging
 import ./editing
 import ./game
 import ./notice
+import ./records
 import ./rules/change { Change, Thing }
 import ./rules/choice { Choice }
 import ./rules/place { place }
@@ -25,7 +26,7 @@ pub live is_usable = game.can_begin and typing.fault is none
 pub fn open(original: Version?) {
   @opened_from = game.choice
   @was_refused_room = false
-  salons.forget_trial()
+  records.forget(:new)
   game.visit(:draft(original, original?.plan else game.choice.plan()))
   typing.show_title()
   point_out(:guest(0))
@@ -41,7 +42,7 @@ pub fn cancel() { close(@opened_from) }
 
 pub fn save() {
   if not typing.finish() { return }
-  saved = salons.keep(game.choice) catch refused {
+  saved = salons.keep(game.choice, records.best(game.choice)) catch refused {
     @was_refused_room = salons.shelf.is_full()
     return notice.say(refused.reason)
   }
