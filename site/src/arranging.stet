@@ -81,7 +81,7 @@ view MoreBelow() {
 // These are outside the settings, so that they stay in sight as those scroll.
 view Suggestions() {
   <ul class="suggestions" tabindex="-1" aria-label="Looks with no mark">
-    for look in editing.plan.looks().filter(it => game.finding_for(it) == :no_mark) {
+    for look in editing.plan.looks().filter(it => editing.finding_for(it) == :no_mark) {
       <li>
         <b>"Look {look}"</b>
         <button
@@ -231,7 +231,7 @@ view PlaceForm(thing: Thing, at: Place?) {
 }
 
 view LookRow(look: Int) {
-  live finding = game.finding_for(look)
+  live finding = editing.finding_for(look)
 
   <li class.lacking={@finding == :no_mark}>
     <b>"Look {look}"</b>

@@ -1,13 +1,16 @@
 // The salon that's being arranged, and how a change is made to it.
 import ./game
+import ./mark_finder
 import ./notice
 import ./rules/change { Change, Thing, changed }
+import ./rules/marks { Finding }
 import ./rules/place { Place }
 import ./suggesting
 
 // It's false while that salon is played.
 pub live is_open = game.phase == :lobby and game.choice is :draft(_, _)
 pub live plan = game.choice.plan()
+pub live mark_places = marks.places_in(@plan, mark_finder.searches)
 
 // Returns false if it's refused.
 pub fn apply(change: Change) -> Bool {
@@ -23,4 +26,6 @@ pub fn apply(change: Change) -> Bool {
 }
 
 // It's none for a mark that the game hasn't found.
-pub fn place_of(thing: Thing) -> Place? { thing.place_in(@plan, game.mark_places) }
+pub fn place_of(thing: Thing) -> Place? { thing.place_in(@plan, @mark_places) }
+
+pub fn finding_for(look: Int) -> Finding { marks.finding_for(@plan, look, mark_finder.searches) }

@@ -1,13 +1,13 @@
 // What's going on now, and the clock that moves it along.
-import worker
-import ./background
 import ./band
 import ./controls
+import ./forecaster
+import ./mark_finder
 import ./notice
 import ./records
 import ./rules/choice { Choice }
-import ./rules/forecast { Forecast, Stance }
-import ./rules/marks { Finding, Search }
+import ./rules/forecast { Stance }
+import ./rules/marks
 import ./rules/model { Model, Steering, ticks_per_second }
 import ./rules/plan { Plan }
 import ./rules/season { Venue }
@@ -21,27 +21,27 @@ const tick_ms = 1000.0 / F64(ticks_per_second)
 // A hidden or busy tab gets no frames, so a longer gap than this counts as this long.
 const longest_frame_ms = 250.0
 
-// Enough for every look of every kept salon, and a few changes besides.
-const searches_remembered = 48
-
 pub type Phase = lobby | playing | paused | gallery
 
 pub var phase = Phase.lobby
 pub var choice = Choice.show(:fitting)
 pub var current = Show(Venue.fitting.salon())
 
-var searches = List<Search>()
 live layout = if @choice is :show(_) { none } else { some(@choice.plan().layout()) }
-live ready = @choice.ready(@searches)
+live ready = @choice.ready(mark_finder.searches)
 pub live can_begin = @ready is not none
-pub live holdup = if @can_begin { none } else { some(marks.holdup(@choice.plan(), @searches)) }
+
+pub live holdup = if @can_begin {
+  none
+} else {
+  some(marks.holdup(@choice.plan(), mark_finder.searches))
+}
 
 // This is `current.salon`, but it doesn't change with every tick.
 pub live staged = if @phase != :lobby and @ready is some(salon) { salon } else { @choice.salon() }
 
-var latest_forecast = Forecast.of(Show(Venue.fitting.salon()))
 live next_critics = @current.next_critics()
-pub live outlook = @latest_forecast.shown_for(@next_critics)
+pub live outlook = forecaster.latest.shown_for(@next_critics)
 
 // In the lobby the show hasn't begun, and the model warms up by herself.
 pub var rehearsal = Model.standing(Venue.fitting.salon().entrance)
@@ -76,7 +76,7 @@ pub fn begin() {
   salon = @ready else return
   visit(@choice)
   @current = Show(salon)
-  @latest_forecast = Forecast.of(@current)
+  forecaster.start(@current)
   @phase = :playing
   band.tune_up()
 }
@@ -116,19 +116,19 @@ task keep_time {
   }
 }
 
-// A forecast takes longer than a frame, so a worker makes it, unless none could be loaded.
 task keep_forecast {
   run while @phase == :playing
 
   loop {
-    stance = Stance.of(@current)
-    if stance != @latest_forecast.stance {
-      made = await worker.run(() => stance.forecast())
-      @latest_forecast = made else stance.forecast()
-    }
-
+    await forecaster.catch_up(Stance.of(@current))
     await sleep(50ms)
   }
+}
+
+task find_marks {
+  restart on @layout
+
+  if @layout is not none { await mark_finder.find_all(@choice.plan()) }
 }
 
 // A show that's under way plays to its end as it began.
@@ -136,34 +136,6 @@ task follow_shelf {
   run while @phase == :lobby and salons.refreshed(@choice) != @choice
 
   visit(salons.refreshed(@choice))
-}
-
-pub fn finding_for(look: Int) -> Finding { marks.finding_for(@choice.plan(), look, @searches) }
-
-pub live mark_places = marks.places_in(@choice.plan(), @searches)
-
-task find_marks {
-  restart on @layout
-
-  sought = @layout else return
-
-  // A drag changes the layout many times a second.
-  await sleep(150ms)
-
-  // Remembering one search can push out another of this layout's, so each round asks afresh.
-  while sought.looks().first_where(it => marks.finding_for(sought, it, @searches) == :unknown)
-      is some(look) {
-    search = await background.finish(Search(sought, look))
-
-    // A mark that's nudged across the floor mustn't push out the game's own, which are slow to
-    // find.
-    if sought.placed_mark(look) is not none {
-      @searches.retain(it => it.look != look or it.layout.placed_mark(look) is none)
-    }
-
-    @searches.insert(0, search)
-    @searches.truncate(searches_remembered)
-  }
 }
 
 fn rehearse() {

@@ -39,11 +39,11 @@ fn paint_stage(canvas: HTMLCanvasElement) {
     if game.phase == :lobby {
       brush = Brush { pen, camera: stage.balcony }
       if editing.is_open {
-        handles.draw_guides(brush, editing.plan, studio.chosen, game.mark_places)
+        handles.draw_guides(brush, editing.plan, studio.chosen, editing.mark_places)
       }
 
       stage.draw_rehearsal(pen, game.current.salon, game.rehearsal, game.glimpses, @circles)
-      if editing.is_open { handles.draw_look_numbers(brush, game.mark_places) }
+      if editing.is_open { handles.draw_look_numbers(brush, editing.mark_places) }
     } else {
       stage.draw_show(pen, game.current, game.glimpses, @circles, controls.goal)
     }
@@ -66,7 +66,7 @@ fn press(event: PointerEvent) {
   // A finger is blunter than a mouse.
   slack = if event.touch { 35.0 } else { 10.0 }
   pixel = pixel_under(event)
-  grip = handles.grip_at(editing.plan, game.mark_places, @circles, pixel, slack) else return
+  grip = handles.grip_at(editing.plan, editing.mark_places, @circles, pixel, slack) else return
   if studio.choose(grip.thing) { dragging.start(event.id, grip, pixel) }
 }
 
