@@ -3,6 +3,7 @@ import ./game
 import ./mark_finder
 import ./notice
 import ./rules/change { Change, Thing, changed }
+import ./rules/layout { Layout }
 import ./rules/marks { Finding }
 import ./rules/place { Place }
 import ./suggesting
@@ -20,7 +21,7 @@ pub fn apply(change: Change) -> Bool {
   }
 
   // A suggestion that's under way was for the layout as it was.
-  if after.layout() != @plan.layout() { suggesting.stop() }
+  if Layout.of(after) != Layout.of(@plan) { suggesting.stop() }
   game.revise(after)
   true
 }

@@ -7,6 +7,7 @@ import ./notice
 import ./records
 import ./rules/choice { Choice }
 import ./rules/forecast { Stance }
+import ./rules/layout { Layout }
 import ./rules/marks
 import ./rules/model { Model, Steering, ticks_per_second }
 import ./rules/plan { Plan }
@@ -27,7 +28,7 @@ pub var phase = Phase.lobby
 pub var choice = Choice.show(:fitting)
 pub var current = Show(Venue.fitting.salon())
 
-live layout = if @choice is :show(_) { none } else { some(@choice.plan().layout()) }
+live layout = if @choice is :show(_) { none } else { some(Layout.of(@choice.plan())) }
 live ready = @choice.ready(mark_finder.searches)
 pub live can_begin = @ready is not none
 

@@ -18,7 +18,7 @@ task seek_shades {
   restart on @sought_for
 
   look = @sought_for else return
-  suggestion = await background.finish(Suggestion(game.choice.plan().layout(), look))
+  suggestion = await background.finish(Suggestion(game.choice.plan(), look))
   @sought_for = none
 
   // The title or a name may have changed meanwhile.

@@ -2,6 +2,7 @@
 // checks as the game's own, so it's a search of just that place.
 import ./forecast { Stance, rung_count }
 import ./job { Job }
+import ./layout { Layout }
 import ./passage { Floor }
 import ./place { Place, from_the_middle }
 import ./plan { Draft }
@@ -26,14 +27,14 @@ pub fn Band.label(self) -> Text {
 pub data Mark { at: Place, band: Band }
 
 // She stands still at this place, before this look.
-pub fn standing_at(layout: Draft, look: Int, at: Place) -> Stance {
+pub fn standing_at(layout: Layout, look: Int, at: Place) -> Stance {
   salon = layout.salon()
   critics = salon.critics.filter(critic => critic.bar == layout.bar_of(look))
   Stance { salon, critics, at: at.spot(), trail: spot(0.0, 0.0) }
 }
 
 // What a mark promises: she can walk to it, and standing there the gauge has this bright band.
-pub spec fn is_sound(mark: Mark, layout: Draft, look: Int) -> Bool {
+pub spec fn is_sound(mark: Mark, layout: Layout, look: Int) -> Bool {
   Floor.of(layout.salon()).can_reach(mark.at)
     and 0 <= mark.band.low < mark.band.high <= 20
     and is_all_bright(standing_at(layout, look, mark.at), mark.band.low, mark.band.high + 1)
@@ -47,12 +48,12 @@ spec fn has_no_band(stance: Stance, height: Int) -> Bool {
   every from in 0..=21 - height { not is_all_bright(stance, from, from + height) }
 }
 
-spec fn is_best_at(mark: Mark, at: Place, layout: Draft, look: Int) -> Bool {
+spec fn is_best_at(mark: Mark, at: Place, layout: Layout, look: Int) -> Bool {
   mark.at == at and has_no_band(standing_at(layout, look, at), mark.band.height() + 1)
 }
 
 // The places that could be a mark, in the order in which they win a tie.
-pub fn candidates(layout: Draft, look: Int) -> List<Place> {
+pub fn candidates(layout: Layout, look: Int) -> List<Place> {
   claim every at in result { Floor.of(layout.salon()).can_reach(at) }
 
   floor = Floor.of(layout.salon())
@@ -67,7 +68,7 @@ pub fn candidates(layout: Draft, look: Int) -> List<Place> {
 
 // The search for one look's mark.
 pub type Search {
-  pub readonly layout: Draft,
+  pub readonly layout: Layout,
   pub readonly look: Int,
   pub readonly best: Mark?,
   places: List<Place>,
@@ -75,7 +76,7 @@ pub type Search {
 }
   claim every at in @places { Floor.of(@layout.salon()).can_reach(at) }
   claim if @best is some(mark) { is_sound(mark, @layout, @look) }
-  claim if @layout.placed[@look - 1] is some(at) {
+  claim if @layout.placed_mark(@look) is some(at) {
     @places == (if Floor.of(@layout.salon()).can_reach(at) { [at] } else { [] }) and match @best {
       some(mark) => @tried == 1 and is_best_at(mark, at, @layout, @look)
       none => @tried == 0 or has_no_band(standing_at(@layout, @look, at), 2)
@@ -83,7 +84,7 @@ pub type Search {
   }
 
 pub fn Search.new(draft: Draft, look: Int) -> Search {
-  layout = draft.layout_for(look)
+  layout = Layout.for_look(draft, look)
   Search { layout, look, best: none, places: candidates(layout, look), tried: 0 }
 }
 
@@ -166,7 +167,7 @@ pub fn Finding.label(self, draft: Draft, look: Int) -> Text {
 
 // What's wrong with a placed mark that has failed.
 fn flaw(draft: Draft, look: Int) -> Str {
-  if candidates(draft, look).is_empty() {
+  if candidates(Layout.of(draft), look).is_empty() {
     "is out of her reach"
   } else {
     "has no band two rungs tall"
@@ -175,19 +176,19 @@ fn flaw(draft: Draft, look: Int) -> Str {
 
 // Only a finished search of this very layout counts, so a change can't leave an old mark standing.
 pub fn finding_for(draft: Draft, look: Int, searches: [Search]) -> Finding {
-  claim if result is :found(mark) { is_sound(mark, draft.layout(), look) }
+  claim if result is :found(mark) { is_sound(mark, Layout.of(draft), look) }
 
   // A placed mark is never traded for another, and only fails if there's no walking or no band.
   claim if draft.placed[look - 1] is some(at) {
     match result {
-      :found(mark) => is_best_at(mark, at, draft.layout(), look)
-      :no_mark => not Floor.of(draft.layout().salon()).can_reach(at)
-        or has_no_band(standing_at(draft.layout(), look, at), 2)
+      :found(mark) => is_best_at(mark, at, Layout.of(draft), look)
+      :no_mark => not Floor.of(Layout.of(draft).salon()).can_reach(at)
+        or has_no_band(standing_at(Layout.of(draft), look, at), 2)
       :unknown => true
     }
   }
 
-  layout = draft.layout_for(look)
+  layout = Layout.for_look(draft, look)
   search = searches.first_where(it => it.look == look and it.layout == layout and it.is_over())
     else return :unknown
   if search.best is some(mark) { :found(mark) } else { :no_mark }
@@ -218,7 +219,7 @@ pub fn chalked(draft: Draft, searches: [Search]) -> Salon? {
       and every index, look in looks {
         finding_for(draft, look, searches) is :found(mark)
           and identical(ready.marks[index], mark.at.spot())
-          and is_sound(mark, draft.layout(), look)
+          and is_sound(mark, Layout.of(draft), look)
       }
   }
 

@@ -4,7 +4,7 @@ import ./passage { walks_to }
 import ./place { place }
 import ./plan { copy_of, fitting_copy, scattered, walled_in, with_hedge, with_mark }
 
-pub fn mark_for(draft: Draft, look: Int) -> Mark? { finished(Search(draft.layout(), look)).best }
+pub fn mark_for(draft: Draft, look: Int) -> Mark? { finished(Search(draft, look)).best }
 
 fn marks_in(draft: Draft) -> List<Text> {
   draft.looks().map(look => mark_for(draft, look).map(mark => mark.at.label()) else "none")
@@ -44,12 +44,12 @@ test "walled in she has no marks, and with a way out she has them all" {
 
 test "a salon is chalked only by finished searches of its own layout, whatever its names" {
   draft = fitting_copy()
-  searches = [3, 1, 2].map(look => finished(Search(draft.layout(), look)))
+  searches = [3, 1, 2].map(look => finished(Search(draft, look)))
   marks = [spot(0.0, 0.0), spot(0.4, 0.8), spot(0.0, 0.0)]
   expect chalked(draft, searches) == Salon { ..draft.salon(), marks }
   expect chalked(draft, searches[1..]) is none and chalked(with_hedge(), searches) is none
 
-  var begun = Search(draft.layout(), 3)
+  var begun = Search(draft, 3)
   begun.try_next()
   expect begun.best is not none and finding_for(draft, 3, [begun]) == :unknown
 

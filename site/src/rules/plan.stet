@@ -198,15 +198,3 @@ pub fn Draft.salon(self) -> Salon {
     props: @pieces.map(piece => Prop { kind: piece.kind, at: piece.at.spot() }),
   }
 }
-
-// All but the title and the names, which have no part in a mark or a score.
-pub fn Draft.layout(self) -> Draft {
-  Draft { ..self, title: "", guests: @guests.map(guest => Guest { ..guest, name: "" }) }
-}
-
-// All that one look's mark depends on, which leaves out the other looks' marks.
-pub fn Draft.layout_for(self, look: Int) -> Draft {
-  var layout = Draft { ..@layout(), placed: [none; look_count] }
-  layout.placed[look - 1] = @placed_mark(look)
-  layout
-}

@@ -1,4 +1,5 @@
 import random
+import ./layout { Layout }
 import ./model { Steering }
 import ./place { place }
 import ./show { Show }
@@ -115,7 +116,7 @@ test "a place that's far off the floor is refused before any distance is worked 
 
 test "the title and the names have no part in a score" (seed: u16) {
   draft = scattered(seed, 6)
-  (named, nameless) = (draft.salon(), draft.layout().salon())
+  (named, nameless) = (draft.salon(), Layout.of(draft).salon())
   standing = model.Model.standing(named.entrance)
   expect named.critics.map(it => sketch.Sketch.of(named, it, standing).patches)
     == nameless.critics.map(it => sketch.Sketch.of(nameless, it, standing).patches)

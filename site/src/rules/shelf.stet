@@ -1,5 +1,6 @@
 // The salons that are kept in a browser, each with its best total.
 import json { Json }
+import ./layout { Layout }
 import ./plan { Plan, Refusal }
 
 pub const most_kept = 8
@@ -16,20 +17,20 @@ pub data Version { id: Int, plan: Plan, revision: Int }
 pub data Saved { id: Int, is_beside_original: Bool = false }
 
 pub fn Entry.best_for(self, plan: Plan) -> Int? {
-  if plan.layout() == @plan.layout() { @best } else { none }
+  if Layout.of(plan) == Layout.of(@plan) { @best } else { none }
 }
 
 // A show of some other layout doesn't count, as when another tab has rearranged it meanwhile.
 pub fn Entry.record(edit self, played: Plan, stars: Int) {
   claim identical(@plan, old @plan) and @revision == old @revision
   claim @best
-    == if played.layout() == @plan.layout() {
+    == if Layout.of(played) == Layout.of(@plan) {
       some(max(stars, (old @best) else 0))
     } else {
       old @best
     }
 
-  if played.layout() == @plan.layout() { @best = max(stars, @best else 0) }
+  if Layout.of(played) == Layout.of(@plan) { @best = max(stars, @best else 0) }
 }
 
 // An id is never used twice, so a tab can't mistake a new salon for one that has been deleted.
@@ -97,7 +98,7 @@ pub fn Shelf.rearrange(edit self, original: Version, plan: Plan) -> Saved {
       and result.id == original.id
       and @entries.size == old @entries.size
       and @entries[result.id].best
-        == if plan.layout() == before.plan.layout() { before.best } else { none }
+        == if Layout.of(plan) == Layout.of(before.plan) { before.best } else { none }
   }
 
   // A best that was earned by other marks doesn't stand.

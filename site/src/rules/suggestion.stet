@@ -2,6 +2,7 @@
 import ./color { Shade }
 import ./forecast { Stance, headings, rung_count, spin_at }
 import ./job { Job }
+import ./layout { Layout }
 import ./marks { candidates, standing_at }
 import ./place { Place }
 import ./plan { Draft, Guest, Plan }
@@ -10,10 +11,10 @@ import ./verdict { is_pleased, stars_for }
 // For each of a look's critics, the shades that they could love and still be pleased.
 type Options = List<List<Shade>>
 
-// `shades` has a favorite for each of the
-// look's critics, and is the fewest changes that it has found so far.
+// `shades` has a favorite for each of the look's critics, and is the fewest changes that it has
+// found so far.
 pub type Suggestion {
-  pub readonly layout: Draft,
+  pub readonly layout: Layout,
   pub readonly look: Int,
   pub readonly shades: List<Shade>?,
   changes_to_beat: Int,
@@ -21,8 +22,9 @@ pub type Suggestion {
   tried: Int,
 }
 
-pub fn Suggestion.new(layout: Draft, look: Int) -> Suggestion {
-  changes_to_beat = layout.guests.count(guest => guest.look == look) + 1
+pub fn Suggestion.new(draft: Draft, look: Int) -> Suggestion {
+  layout = Layout.of(draft)
+  changes_to_beat = draft.guests.count(guest => guest.look == look) + 1
   Suggestion {
     layout,
     look,
@@ -86,7 +88,7 @@ fn changes_in(options: Options, stance: Stance) -> Int {
 
 // The salon with the suggested favorites. It's none if no shades will do.
 pub fn Suggestion.applied_to(self, original: Plan) -> Draft? {
-  require original.layout() == @layout
+  require Layout.of(original) == @layout
 
   // It changes nothing but the favorites of this look's critics.
   claim if result is some(after) {

@@ -5,7 +5,7 @@ import ./plan { fitting_copy, huddled, scattered, walled_in, with_mark }
 import ./salon { Critic }
 
 pub fn suggested(draft: Draft, look: Int) -> Draft? {
-  finished(Suggestion(draft.layout(), look)).applied_to(draft)
+  finished(Suggestion(draft, look)).applied_to(draft)
 }
 
 fn recolored(before: Draft, after: Draft) -> List<Text> {
@@ -34,8 +34,8 @@ test "a look that has a mark needs no change" {
 // The gauge's own rungs, at every place, with each critic in each shade. It's none if no shades do.
 fn fewest_changes(draft: Draft, look: Int) -> Int? {
   var counts = List<Int>()
-  for at in candidates(draft, look) {
-    stance = standing_at(draft, look, at)
+  for at in candidates(Layout.of(draft), look) {
+    stance = standing_at(Layout.of(draft), look, at)
     pleasing = stance.critics.map(
       critic => List.filled_by(
         21,
