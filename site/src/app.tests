@@ -198,7 +198,7 @@ test "a finger that slides off the Twirl button, or is interrupted, still ends t
   expect tab.attribute("Hold to twirl", "aria-pressed") == "false"
 }
 
-test "a medallion marks only the critic who looks next, and shows their view of the dress" {
+test "a circle signals only the critic who looks next, and shows their view of the dress" {
   set_time_limit(120s)
   tab = begun()
   wait(1s)

@@ -126,7 +126,7 @@ view Things() {
   </div>
   <div class="actions">
     <button class="small" on.click={studio.add(:add_guest)}>"Add a critic"</button>
-    <button class="small" on.click={studio.add(:add_piece(:topiary))}>"Add a hedge"</button>
+    <button class="small" on.click={studio.add(:add_piece(:hedge))}>"Add a hedge"</button>
     <button class="small" on.click={studio.add(:add_piece(:column))}>"Add a column"</button>
   </div>
 }

@@ -9,7 +9,7 @@ import ./rules/place { Place }
 import ./suggesting
 
 // It's false while that salon is played.
-pub live is_open = game.phase == :lobby and game.choice is :draft(_, _)
+pub live is_open = game.phase == :lobby and game.choice is :arranging(_, _)
 pub live plan = game.choice.plan()
 pub live mark_places = marks.places_in(@plan, mark_finder.searches)
 

@@ -91,7 +91,7 @@ h4 {
 
 .shares { display: flex; height: 6px; }
 
-.marks {
+.score {
   display: flex;
   flex-wrap: wrap;
   align-items: baseline;
@@ -102,6 +102,6 @@ h4 {
 
 .loves, .view { flex-basis: 100%; }
 .approval { font-weight: 600; }
-.marks :global(.stars) { color: #8a5f10; font-size: 1.05rem; }
+.score :global(.stars) { color: #8a5f10; font-size: 1.05rem; }
 
 q { font: italic 0.95rem/1.3 var(--font-heading); }

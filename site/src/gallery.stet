@@ -51,7 +51,7 @@ pub view Gallery() {
       </hgroup>
       <div class="row" class.opening={@is_opening}>
         <button on.click={game.visit(game.choice)}>
-          if game.choice is :draft(_, _) { "Back to arranging" } else { "All shows" }
+          if game.choice is :arranging(_, _) { "Back to arranging" } else { "All shows" }
         </button>
         <button on.click={await save_poster()}>"Save the sketches"</button>
         <button on.click={game.begin()}>"Encore"</button>
@@ -103,7 +103,7 @@ view SketchCard(sketch: Sketch) {
           <Swatch shade={shade} style.flex-grow={sketch.percent_in(shade)}/>
         }
       </div>
-      <p class="marks">
+      <p class="score">
         <span class="loves">"Loves {critic.favorite.label}"</span>
         <span class="approval">"Approval {sketch.approval}%"</span>
         <StarRow stars={sketch.stars()}/>

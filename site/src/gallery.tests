@@ -20,10 +20,10 @@ fn twirled() -> Show {
   show
 }
 
-const marks = ".loves, .approval, .stars, .view"
+const score = ".loves, .approval, .stars, .view"
 
 // These figures were worked out by a separate program, with its own geometry and ray casting.
-test "the show closes with one sketch from each critic, and their marks" {
+test "the show closes with one sketch from each critic, and their scores" {
   set_time_limit(120s)
   tab = finished_twirling()
   expect tab.texts(css("h3")) == ["Look 1", "Look 2", "Look 3: one instant, 2 seats"]
@@ -226,9 +226,9 @@ test "a card gives the approval that its stars come from, and says if the view w
   set_time_limit(120s)
   tab = in_lobby(title: "The Morning Salon")
   watch(tab, time: longest_show)
-  expect on_card(tab, "Felix", marks)
+  expect on_card(tab, "Felix", score)
     == ["Loves emerald", "Approval 55%", "★★★★☆", "Saw 70% of a good view"]
-  expect on_card(tab, "Tomas", marks) == ["Loves turquoise", "Approval 10%", "☆☆☆☆☆"]
+  expect on_card(tab, "Tomas", score) == ["Loves turquoise", "Approval 10%", "☆☆☆☆☆"]
   expect tab.texts(css(".scale"))
     == ["A neighboring shade counts for a third, and every 13% earns a star."]
 }

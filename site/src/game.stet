@@ -70,7 +70,7 @@ pub fn visit(chosen: Choice) {
 
 // Puts a changed plan on the stage, in place of the one that's being arranged.
 pub fn revise(plan: Plan) {
-  if @choice is :draft(original, _) { visit(:draft(original, plan)) }
+  if @choice is :arranging(original, _) { visit(:arranging(original, plan)) }
 }
 
 pub fn begin() {

@@ -24,9 +24,9 @@ var unkept = Map<Unkept, Entry>()
 fn home_of(choice: Choice) -> Home {
   match choice {
     :show(venue) => :show(venue)
-    :kept(id, _) | :draft(some(Version { id, .. }), _) => :shelf(id)
+    :kept(id, _) | :arranging(some(Version { id, .. }), _) => :shelf(id)
     :linked(_) => :memory(:linked)
-    :draft(none, _) => :memory(:new)
+    :arranging(none, _) => :memory(:new)
   }
 }
 

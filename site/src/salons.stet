@@ -25,7 +25,7 @@ pub fn keep(choice: Choice, best: Int?) -> Saved {
   @saved.read_again()
   (before, entry) = (@shelf, Entry { plan: choice.plan(), best })
   outcome = match choice {
-    :draft(some(original), plan) => @saved.change(it => it.rearrange(original, plan))
+    :arranging(some(original), plan) => @saved.change(it => it.rearrange(original, plan))
     else => Saved { id: @saved.change(it => it.add(entry)) }
   }
 

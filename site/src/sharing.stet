@@ -15,7 +15,7 @@ task open_link {
   restart on router.fragment()
 
   if router.fragment().is_empty() { return }
-  is_arranging = game.choice is :draft(_, _)
+  is_arranging = game.choice is :arranging(_, _)
   plan = link.plan_in(router.fragment()) catch refused {
     salons.withdraw_offer()
     if not is_arranging { game.visit(:show(game.choice.room())) }

@@ -27,7 +27,7 @@ pub fn open(original: Version?) {
   @opened_from = game.choice
   @was_refused_room = false
   records.forget(:new)
-  game.visit(:draft(original, original?.plan else game.choice.plan()))
+  game.visit(:arranging(original, original?.plan else game.choice.plan()))
   typing.show_title()
   point_out(:guest(0))
 }

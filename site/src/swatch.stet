@@ -12,5 +12,5 @@ pub view Swatch(shade: Shade, ...span) {
 }
 
 pub view StarRow(stars: Stars) {
-  <span class="stars" role="img" aria-label="{stars} of 5 stars">{review.star_marks(stars)}</span>
+  <span class="stars" role="img" aria-label="{stars} of 5 stars">{review.star_text(stars)}</span>
 }

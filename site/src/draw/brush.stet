@@ -30,7 +30,7 @@ pub fn Brush.rod(self, points: [Point], width: F64, color: Str) {
 }
 
 pub fn Brush.ball(self, at: Point, radius: F64, color: Str) {
-  circle(@pen, @camera.project(at), radius * @camera.scale_at(at))
+  trace_circle(@pen, @camera.project(at), radius * @camera.scale_at(at))
   fill(@pen, color)
 }
 
@@ -92,7 +92,7 @@ pub fn Brush.pool(self, at: Spot, radius: F64, color: Str, strength: Str) {
   glow(@pen, @camera.project(above(at, 0.0)), Spot { x: across, y: deep }, color, strength)
 }
 
-pub fn circle(pen: Pen, at: Spot, radius: F64) {
+pub fn trace_circle(pen: Pen, at: Spot, radius: F64) {
   pen.begin_path()
   pen.arc(at.x, at.y, radius, 0, tau)
 }

@@ -11,7 +11,7 @@ pub fn draw_prop(brush: Brush, prop: Prop) {
   brush.pool(prop.at, prop.kind.radius * 2.0, "#000000", "a0")
   match prop.kind {
     :column => draw_column(brush, prop)
-    :topiary => draw_topiary(brush, prop)
+    :hedge => draw_hedge(brush, prop)
   }
 }
 
@@ -28,7 +28,7 @@ fn draw_column(brush: Brush, prop: Prop) {
   brush.disc(above(prop.at, height), radius - 0.03, "#d9cabb")
 }
 
-fn draw_topiary(brush: Brush, prop: Prop) {
+fn draw_hedge(brush: Brush, prop: Prop) {
   (radius, height) = (prop.kind.radius, prop.kind.height)
   brush.drum(prop.at, radius, (0.0, 0.36), "#b9a892")
   brush.drum(prop.at, radius, (0.4, height), "#2f5236")

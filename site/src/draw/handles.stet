@@ -27,7 +27,7 @@ fn handles_in(draft: Draft, marks: Map<Int, Place>, circles: Circles, pixel: Spo
   crosses = mark_handles(marks, pixel, at => Area.upright(at.spot(), 0.15, (0.0, 0.0)))
   labels = mark_handles(marks, pixel, at => label_area(marks, at))
   arms = mark_handles(marks, pixel, at => Area.upright(at.spot(), 0.28, (0.0, 0.0)))
-  medallions = List.filled_by(salon.critics.size, index => {
+  circle_handles = List.filled_by(salon.critics.size, index => {
     at = circles.place_of(salon.critics[index])
     Handle { thing: :guest(index), area: Area.disc(at, 39.0), height: 1.5 }
   })
@@ -53,7 +53,7 @@ fn handles_in(draft: Draft, marks: Map<Int, Place>, circles: Circles, pixel: Spo
   under_lamp = salon.lamp.xy()
   crosses
     + labels
-    + medallions
+    + circle_handles
     + [upright(:lamp, under_lamp, 0.36, (salon.lamp.z, salon.lamp.z + 0.1))]
     + figures
     + arms

@@ -47,7 +47,7 @@ pub fn draw_poster(pen: Pen, title: Str, sketches: [Sketch]) {
 
 fn draw_card(pen: Pen, sketch: Sketch) {
   claim letter(text: review.caption(sketch)) called
-  claim letter(text: review.star_marks(sketch.stars())) called
+  claim letter(text: review.star_text(sketch.stars())) called
 
   pen.fill_style = paper
   pen.fill_rect(0, 0, card_size.x, card_size.y)
@@ -62,7 +62,7 @@ fn draw_card(pen: Pen, sketch: Sketch) {
     font_to_fit(pen, caption, "normal", caption_size, caption_width),
     "#2a2230",
   )
-  letter(pen, review.star_marks(sketch.stars()), below + spot(0.0, 22.0), "16px serif", "#8a5f10")
+  letter(pen, review.star_text(sketch.stars()), below + spot(0.0, 22.0), "16px serif", "#8a5f10")
 }
 
 // A title or a caption that's too long for its place is set smaller.

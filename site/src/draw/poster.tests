@@ -79,7 +79,7 @@ test "the longest caption fits its card, on a phone and in the saved picture" wi
   wait(37s)
   tab.resize(360, 640)
   expect tab.texts(css("h4"))[0] == "Evening gown in turquoise and sapphire"
-  expect not tab.overflows_horizontally(css("figure, figcaption, h4, .marks"))
+  expect not tab.overflows_horizontally(css("figure, figcaption, h4, .score"))
 
   (start, end) = caption_ends(read_png(save_sketches(tab).body), 0, 0)
   expect 6 <= start <= 12 and 228 <= end <= 234

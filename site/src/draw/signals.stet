@@ -9,12 +9,12 @@ import ../rules/show { Show }
 import ../rules/sketch { Sketch }
 import ../rules/space { Spot, above, compass, spot }
 import ./area { Area }
-import ./brush { Brush, circle, fill, letter, stroke }
+import ./brush { Brush, fill, letter, stroke, trace_circle }
 import ./circles { Circles, head_of }
 import ./sketchbook
 import ./stage
 
-const medallion_radius = 33.0
+const circle_radius = 33.0
 const star_size = 15.0
 
 // How long a critic's look and its applause stay on the stage.
@@ -53,27 +53,27 @@ pub fn draw_tie(brush: Brush, critic: Critic, circles: Circles) {
   if not circles.is_tied(critic) { return }
   (middle, head) = (circles.place_of(critic), head_of(critic))
   way = (head - middle).normalize_or_zero()
-  (from, to) = (middle + way * (medallion_radius + 6.0), head - way * 14.0)
+  (from, to) = (middle + way * (circle_radius + 6.0), head - way * 14.0)
   for (width, color) in [(8.0, "#17101c"), (4.0, bright(critic.favorite))] {
     brush.pen.begin_path()
     brush.pen.move_to(from.x, from.y)
     brush.pen.line_to(to.x, to.y)
     stroke(brush.pen, width, color)
-    circle(brush.pen, to, 3.0 + width / 2.0)
+    trace_circle(brush.pen, to, 3.0 + width / 2.0)
     fill(brush.pen, color)
   }
 }
 
 // The dress as this critic would see it now. The rim is drawn for this fraction of the way round.
-pub fn draw_medallion(brush: Brush, glimpse: Sketch, at: Spot, rim: F64) {
-  circle(brush.pen, at, medallion_radius + 6.0)
+pub fn draw_circle(brush: Brush, glimpse: Sketch, at: Spot, rim: F64) {
+  trace_circle(brush.pen, at, circle_radius + 6.0)
   fill(brush.pen, "#17101ccc")
-  circle(brush.pen, at, medallion_radius)
+  trace_circle(brush.pen, at, circle_radius)
   fill(brush.pen, sketchbook.paper)
   sketchbook.draw_glimpse(brush.pen, glimpse, at - spot(0.0, 2.0), spot(56.0, 54.0))
 
   brush.pen.begin_path()
-  brush.pen.arc(at.x, at.y, medallion_radius + 3.0, -pi / 2.0, -pi / 2.0 + tau * rim)
+  brush.pen.arc(at.x, at.y, circle_radius + 3.0, -pi / 2.0, -pi / 2.0 + tau * rim)
   stroke(brush.pen, 5.0, bright(glimpse.critic.favorite))
 }
 
@@ -86,7 +86,7 @@ pub fn draw_countdown(brush: Brush, glimpse: Sketch, at: Spot, show: Show) {
 
   ticks_left = glimpse.critic.moment() - show.tick
   last_moment = (show.last_cue() else 0) * ticks_per_bar
-  draw_medallion(
+  draw_circle(
     brush,
     glimpse,
     at,
@@ -97,7 +97,7 @@ pub fn draw_countdown(brush: Brush, glimpse: Sketch, at: Spot, show: Show) {
 
   badge = at + spot(28.0, -28.0)
   swell = F64((ticks_left - 1) % ticks_per_second) / F64(ticks_per_second)
-  circle(brush.pen, badge, 13.0 + 6.0 * swell * swell)
+  trace_circle(brush.pen, badge, 13.0 + 6.0 * swell * swell)
   fill(brush.pen, "#fff")
   letter(brush.pen, "{seconds}", badge, "bold 20px sans-serif", "#17101c")
 }
@@ -121,10 +121,10 @@ pub fn afterimage_alpha(sketch: Sketch, tick: Int) -> F64 {
   min(freshness(sketch, tick) * 4.0, 1.0)
 }
 
-// The medallion holds what they saw for a moment, and then fades.
+// The circle holds what they saw for a moment, and then fades.
 pub fn draw_afterimage(brush: Brush, sketch: Sketch, circles: Circles, tick: Int) {
   brush.pen.global_alpha = afterimage_alpha(sketch, tick)
-  draw_medallion(brush, sketch, circles.place_of(sketch.critic), 1.0)
+  draw_circle(brush, sketch, circles.place_of(sketch.critic), 1.0)
   brush.pen.global_alpha = 1
 }
 
@@ -137,7 +137,7 @@ pub fn stars_area(critic: Critic) -> Area {
 }
 
 pub fn draw_stars(brush: Brush, sketch: Sketch, tick: Int) {
-  claim letter(text: review.star_marks(sketch.stars())) called
+  claim letter(text: review.star_text(sketch.stars())) called
 
   at = stars_area(sketch.critic).middle()
   size = star_size + 12.0 * freshness(sketch, tick).powi(2)
@@ -145,7 +145,7 @@ pub fn draw_stars(brush: Brush, sketch: Sketch, tick: Int) {
   brush.pen.round_rect(at.x - size * 2.7, at.y - size * 0.7, size * 5.4, size * 1.4, size)
   fill(brush.pen, "#17101cd0")
   color = if sketch.is_pleased() { "#ffd977" } else { "#cfc3c8" }
-  letter(brush.pen, review.star_marks(sketch.stars()), at, "{size}px sans-serif", color)
+  letter(brush.pen, review.star_text(sketch.stars()), at, "{size}px sans-serif", color)
 }
 
 // Critics who are pleased together throw petals in their own shades.

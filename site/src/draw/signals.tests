@@ -54,7 +54,7 @@ test "critics who look together are each signaled, and nobody else is" {
   expect with_rings == with_rims
 }
 
-test "in the lobby, each medallion has its own seat's view, with hidden panels left bare" {
+test "in the lobby, each circle has its own seat's view, with hidden panels left bare" {
   set_time_limit(120s)
   tab = open_blank_tab()
   tab.set_reduced_motion(true)

@@ -5,7 +5,7 @@ import ../rules/sight { faces }
 import ../rules/skirt { Panel }
 import ../rules/sketch { Sketch }
 import ../rules/space { Point, Spot, above, compass, point, spot }
-import ./brush { Brush, Pen, circle, fill, stroke }
+import ./brush { Brush, Pen, fill, stroke, trace_circle }
 import ./camera { Camera }
 import ./figure { Inks }
 
@@ -152,7 +152,7 @@ fn draw_dabs(pen: Pen, sketch: Sketch) {
   by_hue = sketch.patches.sorted_by(patch => patch.color.hue)
   if by_hue.is_empty() { return }
   for dab in 0..5 {
-    circle(pen, spot(18.0 + 11.0 * F64(dab), page_size.y - 16.0 + tremor(dab).x), 6.5)
+    trace_circle(pen, spot(18.0 + 11.0 * F64(dab), page_size.y - 16.0 + tremor(dab).x), 6.5)
     fill(pen, by_hue[by_hue.size * (2 * dab + 1) / 10].color.css())
   }
 }

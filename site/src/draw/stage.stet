@@ -32,15 +32,16 @@ const model_inks = Inks {
   outline: "#3a2320",
 }
 
-type Piece = model | critic(Critic) | prop(Prop)
+// Anyone or anything that stands on the floor.
+type Occupant = model | critic(Critic) | prop(Prop)
 
-// Before a show, every seat has a medallion with its own view of the dress.
+// Before a show, every seat has a circle with its own view of the dress.
 pub fn draw_rehearsal(pen: Pen, salon: Salon, model: Model, glimpses: [Sketch], circles: Circles) {
   brush = Brush { pen, camera: balcony }
   draw_company(brush, salon, model, 0)
   for glimpse in glimpses { signals.draw_tie(brush, glimpse.critic, circles) }
   for glimpse in glimpses {
-    signals.draw_medallion(brush, glimpse, circles.place_of(glimpse.critic), 1.0)
+    signals.draw_circle(brush, glimpse, circles.place_of(glimpse.critic), 1.0)
   }
 }
 
@@ -115,8 +116,8 @@ fn draw_ties(brush: Brush, show: Show, glimpses: [Sketch], circles: Circles) {
 // Everyone and everything that stands in the room, this many ticks into the show.
 fn draw_company(brush: Brush, salon: Salon, model: Model, tick: Int) {
   brush.pool(model.pose.at, 0.75 + 0.5 * model.pose.spin, "#000000", "a0")
-  for piece in back_to_front(salon, model) {
-    match piece {
+  for occupant in back_to_front(salon, model) {
+    match occupant {
       :model => draw_model(brush, model, salon.lamp)
       :critic(critic) => audience.draw_critic(brush, critic, attention(critic, tick), model.pose.at)
       :prop(prop) => furniture.draw_prop(brush, prop)
@@ -126,12 +127,12 @@ fn draw_company(brush: Brush, salon: Salon, model: Model, tick: Int) {
   furniture.draw_chandelier(brush, salon.lamp)
 }
 
-fn back_to_front(salon: Salon, model: Model) -> List<Piece> {
-  var pieces: List<(F64, Piece)> = [(model.pose.at.y, :model)]
-  for critic in salon.critics { pieces.push((critic.seat.y, :critic(critic))) }
-  for prop in salon.props { pieces.push((prop.at.y, :prop(prop))) }
-  pieces.sort_with((a, b) => a.0 > b.0)
-  pieces.map(((_, piece)) => piece)
+fn back_to_front(salon: Salon, model: Model) -> List<Occupant> {
+  var occupants: List<(F64, Occupant)> = [(model.pose.at.y, :model)]
+  for critic in salon.critics { occupants.push((critic.seat.y, :critic(critic))) }
+  for prop in salon.props { occupants.push((prop.at.y, :prop(prop))) }
+  occupants.sort_with((a, b) => a.0 > b.0)
+  occupants.map(((_, occupant)) => occupant)
 }
 
 // A critic's head comes up just in time for their moment, and goes down to draw a second later.

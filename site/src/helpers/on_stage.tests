@@ -42,7 +42,7 @@ pub fn stage_color(tab: BrowserTab, at: Spot) -> Rgb {
   (pixel.r, pixel.g, pixel.b)
 }
 
-// Which of these fractions of the way round a critic's medallion have a rim in their shade.
+// Which of these fractions of the way round a critic's circle have a rim in their shade.
 pub fn rim_reaches(
   tab: BrowserTab,
   critic: Critic,

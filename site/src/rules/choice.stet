@@ -7,14 +7,14 @@ import ./season { Venue }
 import ./shelf { Version }
 import ./space
 
-// A draft is being arranged. If it's of a kept salon, it has the version that it began from.
-pub type Choice = show(Venue) | kept(Int, Plan) | linked(Plan) | draft(Version?, Plan)
+// One that's being arranged has the version that it began from, if it's of a kept salon.
+pub type Choice = show(Venue) | kept(Int, Plan) | linked(Plan) | arranging(Version?, Plan)
 
 // For one of the five shows, it's a copy.
 pub fn Choice.plan(self) -> Plan {
   match self {
     :show(venue) => copy_of(venue)
-    :kept(_, plan) | :linked(plan) | :draft(_, plan) => plan
+    :kept(_, plan) | :linked(plan) | :arranging(_, plan) => plan
   }
 }
 

@@ -10,7 +10,7 @@ import ./verdict { Stars, is_pleased }
 
 pub const rung_count = 21
 
-// Her heading can move the marks by a star or two. These take in every way that the pleats can lie,
+// Her heading can move a score by a star or two. These take in every way that the pleats can lie,
 // and they're fixed in the room, so that the rungs don't flicker as she turns.
 pub const headings = List.filled_by(8, step => 0.3 + pleat_angle * F64(step) / 8.0)
 

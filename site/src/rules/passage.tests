@@ -99,7 +99,7 @@ test "she gets out of a corner between two obstacles just when the fences say so
   pieces: List<Piece> = [
     Piece { kind: kinds[first], at: one },
     Piece { kind: kinds[second], at: place(one.x + offset.x, one.y + offset.y) },
-    Piece { kind: :topiary, at: place(-44, one.y + offset.y + 9) },
+    Piece { kind: :hedge, at: place(-44, one.y + offset.y + 9) },
   ]
   room = Draft { ..walled_in(), pieces }.salon()
   expect Floor.of(room).can_reach(place(0, -12)) == is_open

@@ -23,6 +23,7 @@ const dais_height = 0.8
 
 const off_the_floor = "Everything has to stay on the floor where she can walk."
 
+// These are a Critic and a Prop as the player arranges them. A piece is a piece of furniture.
 pub data Guest is Json { name: Text, favorite: Shade, seat: Place, has_dais: Bool, look: Int }
 pub data Piece is Json { kind: Furnishing, at: Place }
 

@@ -9,7 +9,7 @@ pub fn fitting_copy() -> Draft { copy_of(:fitting) }
 
 // The hedge stands between Odile and the entrance.
 pub fn with_hedge() -> Draft {
-  Draft { ..fitting_copy(), pieces: [Piece { kind: :topiary, at: place(-10, 10) }] }
+  Draft { ..fitting_copy(), pieces: [Piece { kind: :hedge, at: place(-10, 10) }] }
 }
 
 // Three columns shut the entrance into a corner.

@@ -4,7 +4,7 @@ import ./show { Show }
 import ./sketch { Sketch }
 import ./verdict { Stars }
 
-pub fn star_marks(stars: Stars) -> Text { "★".repeat(stars) + "☆".repeat(5 - stars) }
+pub fn star_text(stars: Stars) -> Text { "★".repeat(stars) + "☆".repeat(5 - stars) }
 
 // What the critic believes they saw.
 pub fn caption(sketch: Sketch) -> Text {

@@ -84,7 +84,7 @@ test "the room hears of an ovation, or else from whoever liked it least" {
   expect murmur(show) == "West: “I am told that there was a dress.”"
 }
 
-expect star_marks(2) == "★★☆☆☆"
+expect star_text(2) == "★★☆☆☆"
 expect headline(20, 20) == "A dress for every seat" and headline(19, 20) == "The talk of the town"
 expect headline(16, 20) == "The talk of the town" and headline(15, 20) == "A warm reception"
 expect headline(8, 20) == "The critics are divided" and headline(7, 20) == "Polite applause"

@@ -41,10 +41,11 @@ fn Critic.chair(self) -> Obstacle {
 
 pub table Furnishing | label: Str | radius: F64 | height: F64 {
   column             | "column"   | 0.3         | 2.3
-  topiary            | "hedge"    | 0.42        | 1.5
+  hedge              | "hedge"    | 0.42        | 1.5
 }
 
-pub Furnishing is Json
+// Stored salons and links have an older word for a hedge.
+pub Furnishing is Json { hedge as "topiary" }
 
 pub data Prop { kind: Furnishing, at: Spot }
 

@@ -75,9 +75,9 @@ fn winter_garden() -> Salon {
       critic(22, "Flora", :violet, -1.7, -2.2),
     ],
     props: [
-      Prop { kind: :topiary, at: spot(2.6, 1.7) },
-      Prop { kind: :topiary, at: spot(-2.6, 0.1) },
-      Prop { kind: :topiary, at: spot(1.4, -0.9) },
+      Prop { kind: :hedge, at: spot(2.6, 1.7) },
+      Prop { kind: :hedge, at: spot(-2.6, 0.1) },
+      Prop { kind: :hedge, at: spot(1.4, -0.9) },
     ],
   }
 }

@@ -63,7 +63,7 @@ pub fn Sketch.percent_of_good_view(self) -> Int? {
 
 pub type Vantage = clear | blocked | distant
 
-// Why the critic saw too little, if they did. It explains their marks, and has no part in them.
+// Why the critic saw too little, if they did. It explains their score, and has no part in it.
 pub fn Sketch.vantage(self) -> Vantage {
   extent = verdict.extent_of(@patches)
   if extent >= verdict.good_view { return :clear }

@@ -11,8 +11,8 @@ data Post { at: Spot, radius: F64, height: F64 }
 fn eye_of(critic: Critic) -> Point { point(critic.seat.x, critic.seat.y, critic.dais + 1.2) }
 
 table post_for(kind: Furnishing, at: Spot) -> Post {
-  :column  | _ => Post { at, radius: 0.3, height: 2.3 }
-  :topiary | _ => Post { at, radius: 0.42, height: 1.5 }
+  :column | _ => Post { at, radius: 0.3, height: 2.3 }
+  :hedge  | _ => Post { at, radius: 0.42, height: 1.5 }
 }
 
 fn posts_around(salon: Salon, critic: Critic, pose: Pose) -> List<Post> {

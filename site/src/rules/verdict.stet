@@ -1,4 +1,4 @@
-// How a critic marks what they've seen.
+// How a critic scores what they've seen.
 import ./color { Percent, Shade }
 import ./sight { Patch }
 
@@ -32,7 +32,7 @@ pub fn approval(patches: [Patch], favorite: Shade) -> Percent {
   claim if patches.is_empty() { result == 0 }
   claim if loved == 0 and extent_next_to(patches, favorite) == 0 { result == 0 }
 
-  // A good look at nothing but the favorite gets full marks.
+  // A good look at nothing but the favorite gets full approval.
   claim if seen >= good_view and loved == seen { result == 100 }
 
   // Nobody is pleased unless over a quarter of what they saw was their shade.

@@ -9,7 +9,7 @@ test "the favorite counts in full, the shades next to it a third, and the rest n
   expect Shade.all.map(favorite => approval(patches, favorite)) == [46, 16, 20, 6, 16, 60]
 }
 
-test "half of a good view earns half the marks" {
+test "half of a good view earns half the approval" {
   expect approval([patch_of(:ruby, 25_000)], :ruby) == 50
   expect approval([patch_of(:ruby, 50_000)], :ruby) == 100
 }
