@@ -9,6 +9,9 @@
   --ivory: #f4ead8;
   --faded: #bcaeb4;
   --plum: #231a29;
+
+  /* The shape of `size` in src/draw/stage.stet. */
+  --stage-ratio: 1000 / 660;
 }
 
 html {
@@ -28,7 +31,10 @@ h1, h2, h3 {
   --floor-height: calc(100dvh - 80px);
 
   /* The stage is as wide as it can be while its whole height stays in the window. */
-  --stage-width: min(100vw - var(--panel-width) - 3 * var(--gap), (100dvh - 120px) * 1000 / 660);
+  --stage-width: min(
+    100vw - var(--panel-width) - 3 * var(--gap),
+    (100dvh - 120px) * var(--stage-ratio)
+  );
 
   display: grid;
   grid-template-columns: minmax(0, calc(var(--stage-width) + var(--gap) + var(--panel-width)));
@@ -150,7 +156,10 @@ button.primary {
     --panel-width: 290px;
     --gap: 8px;
     --floor-height: calc(100dvh - 48px);
-    --stage-width: min(100vw - var(--panel-width) - 3 * var(--gap), (100dvh - 84px) * 1000 / 660);
+    --stage-width: min(
+      100vw - var(--panel-width) - 3 * var(--gap),
+      (100dvh - 84px) * var(--stage-ratio)
+    );
     gap: 0;
     padding-block: 0 4px;
   }

@@ -1,6 +1,6 @@
 .theater {
   position: relative;
-  aspect-ratio: 1000 / 660;
+  aspect-ratio: var(--stage-ratio);
   overflow: hidden;
   border-radius: 10px;
   background: #1b1420;
@@ -29,6 +29,6 @@ canvas {
 @media (max-width: 900px) and (orientation: portrait) {
   .arranged {
     justify-self: center;
-    width: min(100%, max(260px, (100dvh - 430px) * 1000 / 660));
+    width: min(100%, max(260px, (100dvh - 430px) * var(--stage-ratio)));
   }
 }

@@ -1,18 +1,36 @@
-// Where each critic's circle goes. The five shows were seated to leave room for the usual places,
-// and an arranged salon may not have been.
+// How large each critic's circle is, and where it goes. The five shows were seated to leave room
+// for the usual places, and an arranged salon may not have been.
 import ../rules/salon { Critic, Salon }
 import ../rules/space { Spot, above, spot }
 import ./area { Area }
 import ./signals
 import ./stage { balcony }
 
+// In pixels. A circle is paper inside a dark border, and its rim runs along the middle of that.
+pub const paper_radius = 33.0
+const border = 6.0
+pub const rim_radius = paper_radius + border / 2.0
+pub const outer_radius = paper_radius + border
+
+// The count sits on its edge, at the top right, and swells with each second.
+pub const count_offset = spot(1.0, -1.0) * (outer_radius / 2.0.sqrt()).round()
+pub const count_radius = 13.0
+pub const count_swell = 6.0
+const swollen_count_radius = count_radius + count_swell
+
+// How far a circle keeps from the side of the stage, and from another circle's line.
+const clearance = 3.0
+
 // How many pixels a circle will shift and still count as in its usual place, and how far from its
 // critic it will go to keep off the entrance, the chandelier and those who aren't looking.
 const usual_reach = 48.0
 const polite_reach = 300.0
 
+// The pixels between a critic's eyes and their circle, which clear the tallest hat.
+const hat_room = 37.0
+
 // A circle that was fitted in is tied to its critic by a line.
-pub type Circles { places: Map<Text, Spot>, are_tied: Bool }
+pub type Circles { places: Map<Text, Spot>, pub readonly are_tied: Bool }
 
 pub fn Circles.usual(salon: Salon) -> Circles {
   Circles { places: Map.of(salon.critics, it => (it.name, off_stars(salon, it))), are_tied: false }
@@ -26,8 +44,8 @@ fn off_stars(salon: Salon, critic: Critic) -> Spot {
   area.nearest_where(
     usual_place(critic),
     usual_reach,
-    at => Area.disc(at, 39.0).fits_among(earlier + together)
-      and Area.disc(at + spot(28.0, -28.0), 19.0).fits_among(earlier),
+    at => Area.disc(at, outer_radius).fits_among(earlier + together)
+      and Area.disc(at + count_offset, swollen_count_radius).fits_among(earlier),
   ) else panic("the five shows leave room for their circles")
 }
 
@@ -41,20 +59,21 @@ pub fn Circles.area_of(self, critic: Critic) -> Area { area_at(@place_of(critic)
 
 // All that a circle can cover, with its border and its count.
 fn area_at(middle: Spot) -> Area {
-  Area { from: middle, to: middle + spot(14.0, -14.0), radius: 39.0 }
+  Area { from: middle, to: middle + count_offset / 2.0, radius: outer_radius }
 }
 
-// It goes usual, clear of the tallest hat. In the front row it would hide the floor there, or
-// whoever sits behind, so it goes beside the chair at the foot of the stage.
+// A circle goes over its critic's head. In the front row it would hide the floor there, or whoever
+// sits behind, so it goes beside the chair at the foot of the stage.
 pub fn usual_place(critic: Critic) -> Spot {
   place = if critic.seat.y < -1.5 {
     spot(balcony.project(above(critic.seat, 0.2)).x + critic.seat.x.sign() * 80.0, 608.0)
   } else {
-    balcony.project(critic.eye()) - spot(0.0, 76.0)
+    balcony.project(critic.eye()) - spot(0.0, hat_room + outer_radius)
   }
 
   // The count needs room on the right.
-  spot(place.x.clamp(42.0, 950.0), place.y)
+  (left, right) = (outer_radius + clearance, count_offset.x + swollen_count_radius + clearance)
+  spot(place.x.clamp(left, stage.size.x - right), place.y)
 }
 
 // Where a critic's line is tied.
@@ -115,10 +134,11 @@ fn room_for(salon: Salon, critic: Critic, placed: [Placed]) -> Spot {
 
 // A line that ran under another circle could be taken for that one's.
 fn fits(at: Spot, head: Spot, taken: [Area], others: [Placed]) -> Bool {
+  berth = outer_radius + clearance
   area_at(at).fits_among(taken)
     and others.all(
-      other => passes(at, head, other.at, 42.0)
-        and passes(other.at, head_of(other.critic), at, 42.0)
+      other => passes(at, head, other.at, berth)
+        and passes(other.at, head_of(other.critic), at, berth)
     )
 }
 

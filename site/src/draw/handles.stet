@@ -9,7 +9,7 @@ import ./area { Area }
 import ./brush { Brush, stroke }
 import ./camera { Camera }
 import ./chalk
-import ./circles { Circles }
+import ./circles { Circles, outer_radius }
 import ./stage { balcony }
 
 // A part of the picture that stands for a thing. It's dragged as if it were `height` off the floor.
@@ -29,7 +29,7 @@ fn handles_in(draft: Draft, marks: Map<Int, Place>, circles: Circles, pixel: Spo
   arms = mark_handles(marks, pixel, at => Area.upright(at.spot(), 0.28, (0.0, 0.0)))
   circle_handles = List.filled_by(salon.critics.size, index => {
     at = circles.place_of(salon.critics[index])
-    Handle { thing: :guest(index), area: Area.disc(at, 39.0), height: 1.5 }
+    Handle { thing: :guest(index), area: Area.disc(at, outer_radius), height: 1.5 }
   })
 
   things = things_in(draft).filter_map(thing => thing.place_in(draft, marks).map(at => (thing, at)))

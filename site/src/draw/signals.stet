@@ -10,12 +10,16 @@ import ../rules/sketch { Sketch }
 import ../rules/space { Spot, above, compass, spot }
 import ./area { Area }
 import ./brush { Brush, fill, letter, stroke, trace_circle }
-import ./circles { Circles, head_of }
+import ./circles {
+  Circles, count_offset, count_radius, count_swell, head_of, outer_radius, paper_radius, rim_radius,
+}
 import ./sketchbook
 import ./stage
 
-const circle_radius = 33.0
 const star_size = 15.0
+
+// The box that her figure fills in a circle.
+const figure_size = spot(paper_radius - 5.0, paper_radius - 6.0) * 2.0
 
 // How long a critic's look and its applause stay on the stage.
 const afterglow_ticks = 110
@@ -53,7 +57,7 @@ pub fn draw_tie(brush: Brush, critic: Critic, circles: Circles) {
   if not circles.is_tied(critic) { return }
   (middle, head) = (circles.place_of(critic), head_of(critic))
   way = (head - middle).normalize_or_zero()
-  (from, to) = (middle + way * (circle_radius + 6.0), head - way * 14.0)
+  (from, to) = (middle + way * outer_radius, head - way * 14.0)
   for (width, color) in [(8.0, "#17101c"), (4.0, bright(critic.favorite))] {
     brush.pen.begin_path()
     brush.pen.move_to(from.x, from.y)
@@ -66,14 +70,14 @@ pub fn draw_tie(brush: Brush, critic: Critic, circles: Circles) {
 
 // The dress as this critic would see it now. The rim is drawn for this fraction of the way round.
 pub fn draw_circle(brush: Brush, glimpse: Sketch, at: Spot, rim: F64) {
-  trace_circle(brush.pen, at, circle_radius + 6.0)
+  trace_circle(brush.pen, at, outer_radius)
   fill(brush.pen, "#17101ccc")
-  trace_circle(brush.pen, at, circle_radius)
+  trace_circle(brush.pen, at, paper_radius)
   fill(brush.pen, sketchbook.paper)
-  sketchbook.draw_glimpse(brush.pen, glimpse, at - spot(0.0, 2.0), spot(56.0, 54.0))
+  sketchbook.draw_glimpse(brush.pen, glimpse, at - spot(0.0, 2.0), figure_size)
 
   brush.pen.begin_path()
-  brush.pen.arc(at.x, at.y, circle_radius + 3.0, -pi / 2.0, -pi / 2.0 + tau * rim)
+  brush.pen.arc(at.x, at.y, rim_radius, -pi / 2.0, -pi / 2.0 + tau * rim)
   stroke(brush.pen, 5.0, bright(glimpse.critic.favorite))
 }
 
@@ -95,11 +99,11 @@ pub fn draw_countdown(brush: Brush, glimpse: Sketch, at: Spot, show: Show) {
   seconds = ticks_left.ceil_div(ticks_per_second)
   if seconds > 3 { return }
 
-  badge = at + spot(28.0, -28.0)
+  count_at = at + count_offset
   swell = F64((ticks_left - 1) % ticks_per_second) / F64(ticks_per_second)
-  trace_circle(brush.pen, badge, 13.0 + 6.0 * swell * swell)
+  trace_circle(brush.pen, count_at, count_radius + count_swell * swell * swell)
   fill(brush.pen, "#fff")
-  letter(brush.pen, "{seconds}", badge, "bold 20px sans-serif", "#17101c")
+  letter(brush.pen, "{seconds}", count_at, "bold 20px sans-serif", "#17101c")
 }
 
 // From 1 at the critic's moment, down to 0 when the afterglow is over.
@@ -123,6 +127,7 @@ pub fn afterimage_alpha(sketch: Sketch, tick: Int) -> F64 {
 
 // The circle holds what they saw for a moment, and then fades.
 pub fn draw_afterimage(brush: Brush, sketch: Sketch, circles: Circles, tick: Int) {
+  if freshness(sketch, tick) == 0.0 { return }
   brush.pen.global_alpha = afterimage_alpha(sketch, tick)
   draw_circle(brush, sketch, circles.place_of(sketch.critic), 1.0)
   brush.pen.global_alpha = 1

@@ -77,29 +77,30 @@ pub fn draw_show(pen: Pen, show: Show, glimpses: [Sketch], circles: Circles, goa
   draw_company(brush, show.salon, show.model, show.tick)
   draw_ties(brush, show, glimpses, circles)
   chalk.draw_on_top(brush, show, glimpses.map(it => circles.area_of(it.critic)))
-
-  for sketch in sketches {
-    if signals.freshness(sketch, show.tick) > 0.0 {
-      if not circles.is_tied(sketch.critic) {
-        signals.draw_afterimage(brush, sketch, circles, show.tick)
-      }
-
-      signals.draw_stars(brush, sketch, show.tick)
-    }
-
-    if show.has_ovation(sketch.critic.bar) { signals.draw_ovation(brush, sketch, show.tick) }
-  }
-
-  // A circle that was fitted in may be beside anyone's stars, which mustn't swell over it.
-  for sketch in sketches {
-    if signals.freshness(sketch, show.tick) > 0.0 and circles.is_tied(sketch.critic) {
-      signals.draw_afterimage(brush, sketch, circles, show.tick)
-    }
-  }
-
+  draw_afterglow(brush, show, sketches, circles)
   for glimpse in glimpses {
     signals.draw_countdown(brush, glimpse, circles.place_of(glimpse.critic), show)
   }
+}
+
+// What lingers after a look. The stars swell over a circle that's in its usual place. One that was
+// fitted in may be beside anyone's stars, so those circles go on top.
+fn draw_afterglow(brush: Brush, show: Show, sketches: [Sketch], circles: Circles) {
+  if circles.are_tied {
+    for sketch in sketches { draw_applause(brush, show, sketch) }
+    for sketch in sketches { signals.draw_afterimage(brush, sketch, circles, show.tick) }
+  } else {
+    for sketch in sketches {
+      signals.draw_afterimage(brush, sketch, circles, show.tick)
+      draw_applause(brush, show, sketch)
+    }
+  }
+}
+
+// Stars that have just been given show over everyone, and so do an ovation's petals.
+fn draw_applause(brush: Brush, show: Show, sketch: Sketch) {
+  if signals.freshness(sketch, show.tick) > 0.0 { signals.draw_stars(brush, sketch, show.tick) }
+  if show.has_ovation(sketch.critic.bar) { signals.draw_ovation(brush, sketch, show.tick) }
 }
 
 // These all go under the circles, so that each circle is whole.
