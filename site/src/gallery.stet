@@ -9,7 +9,8 @@ import ./rules/review
 import ./rules/salon { Bar }
 import ./rules/show { Show }
 import ./rules/sketch { Sketch }
-import ./swatch { StarRow, Swatch }
+import ./star_row { StarRow }
+import ./swatch { Swatch }
 
 fn save_poster() {
   claim before poster.draw_poster(_, _, given) {

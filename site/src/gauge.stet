@@ -8,7 +8,8 @@ import ./rules/forecast { Reading, rung_count }
 import ./rules/sketch { Sketch }
 import ./rules/space { spot }
 import ./rules/verdict { is_pleased }
-import ./swatch { StarRow, Swatch }
+import ./star_row { StarRow }
+import ./swatch { Swatch }
 
 const window_size = spot(80.0, 80.0)
 

@@ -1,7 +1,5 @@
-// Small pieces that several screens show.
+// A patch of one shade, which whoever shows it gives a size.
 import ./rules/color { Shade }
-import ./rules/review
-import ./rules/verdict { Stars }
 
 pub view Swatch(shade: Shade, ...span) {
   <span
@@ -9,8 +7,4 @@ pub view Swatch(shade: Shade, ...span) {
     style.background-color="rgb({shade.red} {shade.green} {shade.blue})"
     ...
   ></span>
-}
-
-pub view StarRow(stars: Stars) {
-  <span class="stars" role="img" aria-label="{stars} of 5 stars">{review.star_text(stars)}</span>
 }

@@ -29,11 +29,6 @@ pub fn Scene.seen_from(self, eye: Point) -> List<Patch> {
     result.map(patch => patch.panel),
     @panels.filter(panel => is_in_plain_view(self, panel, eye)),
   )
-  claim every patch in result {
-    faces(patch.panel, eye)
-      and not @obstacles.any(obstacle => obstacle.blocks(eye, patch.panel.center))
-      and not @panels.any(other => screens(other, eye, patch.panel.center))
-  }
 
   claim every patch in result {
     patch.color == shimmer(patch.panel.tilt, patch.panel.center, @lamp, eye)
